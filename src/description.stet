@@ -1,0 +1,189 @@
+// The file in which the gear engineer describes a rig. README.md explains its fields.
+import graph
+import json { Json }
+import vectors { vec2 }
+import ./cable { Cable }
+import ./rig { Joint, Payout, Rig, Rope, Streamer, Survey }
+import ./winch { Length, Winch }
+
+type Positive = F64 where it > 0.0, "must be more than 0"
+type NotNegative = F64 where it >= 0.0, "can't be negative"
+type Name = Text where not it.is_blank(), "can't be blank"
+
+// Every tenth of a knot up to the top speed is solved, so it needs some limit.
+type TopSpeed = F64 where 0.1 <= it <= 100.0, "must be from 0.1 to 100"
+
+pub data Description {
+  speed_knots: Positive,
+  cross_current_knots: F64 = 0.0,
+  top_speed_knots: TopSpeed = 10.0,
+  spacing_m: Positive,
+  spacing_tolerance_m: Positive,
+  cables: Map<Text, CableEntry>,
+  tow_points: List<TowPoint>,
+  deflectors: List<Deflector>,
+  junctions: List<Junction> = [],
+  streamers: List<StreamerEntry>,
+  ropes: List<RopeEntry>,
+}
+
+pub Description is Json
+
+pub data CableEntry {
+  diameter_mm: Positive,
+  normal_drag: Positive,
+  skin_drag: Positive,
+  stiffness_kn: Positive,
+  working_load_kn: Positive,
+  min_tension_kn: Positive? = none,
+}
+
+pub data TowPoint { name: Name, starboard_m: F64, aft_m: F64 = 0.0 }
+pub type Side = port | starboard
+pub data Deflector { name: Name, side: Side, area_m2: Positive, lift: Positive, drag: NotNegative }
+pub data Junction { name: Name, drag_m2: NotNegative = 0.0 }
+
+pub data StreamerEntry {
+  name: Name,
+  cable: Text,
+  length_m: Length,
+  head_drag_m2: NotNegative = 0.0,
+  tail_drag_m2: NotNegative = 0.0,
+}
+
+pub data RopeEntry {
+  name: Name,
+  from: Text,
+  to: Text,
+  cable: Text,
+  length_m: Length,
+  drum: Drum? = none,
+}
+
+pub data Drum { mark_m: Length, capacity_m: Length }
+
+// A description that can't be read, or doesn't make a rig.
+pub data Mistake { message: Text }
+
+fn mistake(take message: Text) -> Mistake { Mistake { message } }
+
+pub fn Description.read(source: [u8]) -> Description {
+  json.decode_strict<Description>(source, accepts_non_finite: false) catch e { fail mistake("{e}") }
+}
+
+pub fn Description.rig(self) -> Rig {
+  if @streamers.size < 2 { fail mistake("a spread needs at least two streamers") }
+  joints = @joints()
+  check_unique(joints.map(joint => joint.name) + @ropes.map(rope => rope.name))
+
+  var ropes = List<Rope>()
+  for entry in @ropes {
+    if entry.from == entry.to { fail mistake("{entry.name} has both ends on {entry.to}") }
+    ropes.push(Rope {
+      name: entry.name,
+      from: find_joint(joints, entry.from, entry.name),
+      to: find_joint(joints, entry.to, entry.name),
+      cable: @find_cable(entry.cable, entry.name),
+      payout: entry.payout(),
+    })
+  }
+
+  var streamers = List<Streamer>()
+  for entry in @streamers {
+    streamers.push(Streamer {
+      name: entry.name,
+      head: find_joint(joints, entry.name, entry.name),
+      cable: @find_cable(entry.cable, entry.name),
+      length: winch.to_float(entry.length_m),
+      tail_drag_area: entry.tail_drag_m2,
+    })
+  }
+
+  check_all_towed(joints, ropes)
+  Rig { survey: @survey(), joints, ropes, streamers }
+}
+
+fn Description.survey(self) -> Survey {
+  Survey {
+    speed: @speed_knots,
+    cross_current: @cross_current_knots,
+    top_speed: @top_speed_knots,
+    spacing: @spacing_m,
+    spacing_tolerance: @spacing_tolerance_m,
+  }
+}
+
+fn Description.joints(self) -> List<Joint> {
+  @tow_points.map(point => Joint {
+    name: point.name,
+    fixed_at: vec2(point.aft_m, point.starboard_m),
+  })
+    + @deflectors.map(deflector => deflector.joint())
+    + @junctions.map(junction => Joint { name: junction.name, drag_area: junction.drag_m2 })
+    + @streamers.map(streamer => Joint { name: streamer.name, drag_area: streamer.head_drag_m2 })
+}
+
+fn Deflector.joint(self) -> Joint {
+  lift_area = match @side {
+    :port => -@area_m2 * @lift
+    :starboard => @area_m2 * @lift
+  }
+
+  Joint { name: @name, drag_area: @area_m2 * @drag, lift_area }
+}
+
+fn RopeEntry.payout(self) -> Payout {
+  drum = @drum else return :fixed(@length_m)
+  :winched(Winch.new(drum.mark_m, drum.capacity_m, @length_m) catch refusal {
+    fail mistake(match refusal {
+      :between_marks => "the length of {@name} isn't a whole number of marks"
+      :over_capacity => "the length of {@name} is more than its drum holds"
+    })
+  })
+}
+
+fn Description.find_cable(self, name: Str, user: Str) -> Cable {
+  entry = @cables.get(name) else fail mistake("{user} is made of {name}, which isn't in cables")
+  min_tension_kn: F64 = entry.min_tension_kn else entry.working_load_kn / 100.0
+  if min_tension_kn >= entry.working_load_kn {
+    fail mistake("the minimum tension of {name} has to be below its working load")
+  }
+
+  Cable {
+    diameter: entry.diameter_mm / 1000.0,
+    normal_drag: entry.normal_drag,
+    skin_drag: entry.skin_drag,
+    stiffness: entry.stiffness_kn * 1000.0,
+    min_tension: min_tension_kn * 1000.0,
+    working_load: entry.working_load_kn * 1000.0,
+  }
+}
+
+fn find_joint(joints: [Joint], name: Str, user: Str) -> Size {
+  joints.find_where(joint => joint.name == name) else fail mistake(
+    "{user} leads to {name}, which isn't a tow point, deflector, junction or streamer"
+  )
+}
+
+fn check_unique(names: [Name]) {
+  var seen = Set<Text>()
+  for name in names {
+    if seen.has(name) { fail mistake("the name {name} is used twice") }
+    seen.add(name)
+  }
+}
+
+fn check_all_towed(joints: [Joint], ropes: [Rope]) {
+  var groups = graph.UnionFind.new()
+  ship = joints.size
+  for index, joint in joints {
+    if joint.fixed_at is not none { _ = groups.union(index, ship) }
+  }
+
+  for rope in ropes { _ = groups.union(rope.from, rope.to) }
+  for index, joint in joints {
+    if groups.find(index) != groups.find(ship) {
+      fail mistake("no ropes join {joint.name} to the ship")
+    }
+  }
+}

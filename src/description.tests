@@ -1,0 +1,81 @@
+const example: Str = embed "../examples/four-streamers.json"
+
+// Returns what's wrong with the example once `before` has been changed to `after`.
+fn complaint(before: Str, after: Str) -> Text {
+  expect example.contains(before)
+  _ = Description.read(example.replace(before, after)).rig() catch e { return e.message }
+  "nothing"
+}
+
+test "figures are converted to metres and newtons" {
+  rig = Description.read(example).rig()
+  expect rig.survey == Survey {
+    speed: 4.5,
+    cross_current: 0.3,
+    top_speed: 10.0,
+    spacing: 100.0,
+    spacing_tolerance: 1.0,
+  }
+
+  expect rig.joints[0] == Joint { name: "port quarter", fixed_at: vec2(0.0, -18.0) }
+  expect rig.joints[4] == Joint { name: "port deflector", drag_area: 3.6, lift_area: -13.5 }
+  expect rig.joints[5].lift_area == 13.5
+  expect rig.joints[rig.streamers[1].head] == Joint { name: "S2", drag_area: 0.4 }
+  expect rig.streamers[1].length == 4000.0 and rig.streamers[1].tail_drag_area == 0.5
+  expect rig.ropes[0] == Rope {
+    name: "port tow",
+    from: 0,
+    to: 4,
+    cable: Cable {
+      diameter: 0.032,
+      normal_drag: 1.2,
+      skin_drag: 0.02,
+      stiffness: 4e7,
+      min_tension: 1200.0,
+      working_load: 120_000.0,
+    },
+    payout: :winched(Winch.new(2, 800, 480)),
+  }
+
+  expect rig.ropes[6].payout == :fixed(60) and rig.ropes[6].cable.min_tension == 1500.0
+}
+
+test "a length has to suit its drum" {
+  expect complaint("480", "481") == "the length of port tow isn't a whole number of marks"
+  expect complaint("480", "802") == "the length of port tow is more than its drum holds"
+  expect complaint("480", "800") == "nothing"
+}
+
+test "the parts have to make one rig" {
+  expect complaint(`"name": "lead-in 2"`, `"name": "S1"`) == "the name S1 is used twice"
+  expect complaint(`"to": "S3"`, `"to": "S9"`)
+    == "lead-in 3 leads to S9, which isn't a tow point, deflector, junction or streamer"
+  expect complaint(`"from": "S1"`, `"from": "S2"`) == "spreader 1-2 has both ends on S2"
+  expect complaint(`"cable": "streamer"`, `"cable": "gel"`)
+    == "S1 is made of gel, which isn't in cables"
+  expect complaint(`"ropes"`, `"junctions": [{"name": "float"}], "ropes"`)
+    == "no ropes join float to the ship"
+  expect complaint(`"min_tension_kn": 1.5`, `"min_tension_kn": 50`)
+    == "the minimum tension of spreader has to be below its working load"
+
+  var lonely = Description.read(example)
+  lonely.streamers.truncate(1)
+  expect lonely.rig() fails Mistake { message: "a spread needs at least two streamers" }
+}
+
+test "a bad figure is reported with its place" {
+  expect complaint("4.5", "0") == `"speed_knots": must be more than 0`
+  expect complaint("0.3", "1e999") == `"cross_current_knots": is out of range`
+  expect complaint("480", "-2") == `"ropes[0].length_m": must be more than 0`
+  expect complaint("480", "480.0001")
+    == `"ropes[0].length_m": must have at most 3 digits after the point`
+  expect complaint("spacing_m", "spacing")
+    == "line 4: spacing isn't allowed here. Did you mean spacing_m?"
+}
+
+test "a damaged file is read or refused, and never panics" (position: u16, new_byte: u8?) {
+  var source = copy example.bytes
+  index = Int(position) % source.size
+  if new_byte is some(byte) { source[index] = byte } else { source.truncate(index) }
+  _ = Description.read(source).rig() catch e { expect not e.message.is_empty() }
+}

@@ -1,0 +1,46 @@
+// The towed gear, as a net of ropes between joints, and the job that it has to do.
+import ./cable { Cable, Flow, Vector }
+import ./winch { Length, Winch }
+
+// A place where ropes meet: a tow point, a deflector, a junction or a streamer's head.
+pub data Joint {
+  name: Text,
+  fixed_at: Vector? = none,  // Only a tow point is fixed.
+  drag_area: F64 = 0.0,      // An area times its coefficient.
+  lift_area: F64 = 0.0,      // The same. It's negative for a lift to port.
+}
+
+pub type Payout = fixed(Length) | winched(Winch)
+
+// `from` and `to` are positions in the rig's joints.
+pub data Rope { name: Text, from: Size, to: Size, cable: Cable, payout: Payout }
+
+// The length with no tension on it.
+pub fn Rope.length(self) -> Length {
+  match @payout {
+    :fixed(length) => length
+    :winched(winch) => winch.paid_out
+  }
+}
+
+pub data Streamer { name: Text, head: Size, cable: Cable, length: F64, tail_drag_area: F64 }
+
+// Speeds are in knots.
+pub data Survey {
+  speed: F64,
+  cross_current: F64,
+  top_speed: F64,
+  spacing: F64,
+  spacing_tolerance: F64,
+}
+
+pub data Rig {
+  survey: Survey,
+  joints: List<Joint>,
+  ropes: List<Rope>,
+  streamers: List<Streamer>,  // These are in order from port to starboard.
+}
+
+pub fn Rig.flow_at(self, speed: F64) -> Flow { Flow.of(speed, @survey.cross_current) }
+
+pub fn Rig.lengths(self) -> List<F64> { @ropes.map(rope => winch.to_float(rope.length())) }
