@@ -1,0 +1,51 @@
+// A rough pose for a net, found with no first guess, by the force density method.
+//
+// Each rope is a spring whose force is its chord times a density, with half its drag at each end.
+// After each round, a rope whose chord came out too long gets a higher density, and one whose chord
+// came out too short gets a lower one. That's slow to finish, but it only ever puts ropes in
+// tension, so it heads for the shape that a real rig would take.
+import vectors { vec2 }
+import ./cable { Flow, Vector }
+import ./net { Net, Pose, Span, Spring, Springs }
+
+type Guess { density: F64, drag: Vector }
+
+pub fn estimate(net: Net, rounds: Int) -> Pose? {
+  typical_load = net.loads.sum(load => load.length()) / F64(net.spans.size)
+  var guesses = net.spans.map(span => {
+    Guess { density: typical_load / span.length, drag: vec2(0.0, 0.0) }
+  })
+
+  for _ in 0..rounds {
+    pose = try net.balance(guesses.map(guess => guess.springs()))
+    for index, span in net.spans {
+      guesses[index] = guesses[index].improved(span, net.flow, span.chord(pose.places))
+    }
+  }
+
+  net.balance(guesses.map(guess => guess.springs()))
+}
+
+fn Guess.springs(self) -> Springs {
+  spring = Spring { base: @drag.scale(0.5), per_x: vec2(@density, 0.0), per_y: vec2(0.0, @density) }
+  Springs { start: spring, end: Spring { ..spring, base: @drag.scale(-0.5) } }
+}
+
+fn Guess.improved(self, span: Span, flow: Flow, chord: Vector) -> Guess {
+  // Going only part of the way stops a light rope from swinging back and forth between rounds.
+  drag = @drag.mix(straight_drag(span, flow, chord), 0.3)
+
+  // The second term shortens the chord by as much as a parabola under this drag sags.
+  tension = (chord.scale(@density).length_squared() + drag.length_squared() / 12.0).sqrt()
+  Guess { density: tension / span.cable.stretched(span.length, tension), drag }
+}
+
+// The drag that a rope would have if it lay straight along its chord.
+fn straight_drag(span: Span, flow: Flow, chord: Vector) -> Vector {
+  tangent = chord.normalize_or_zero()
+  along = tangent.scale(tangent.dot(flow.direction))
+  across = flow.direction - along
+  per_metre = across.scale(span.cable.broadside_drag(flow) * across.length())
+    + along.scale(span.cable.trailing_drag(flow) * along.length())
+  per_metre.scale(span.length)
+}

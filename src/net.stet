@@ -1,0 +1,107 @@
+// A rig at one speed, reduced to what its balance depends on.
+import vectors { vec2 }
+import ./cable { Cable, Flow, Station, Vector }
+import ./linear { Matrix }
+import ./rig { Rig, Streamer }
+
+// A rope, whose length needn't be a whole number of marks.
+pub data Span { from: Size, to: Size, cable: Cable, length: F64 }
+
+pub data Net {
+  flow: Flow,
+  fixed_at: List<Vector?>,  // One for each joint.
+  loads: List<Vector>,      // The force on each joint from all but its ropes.
+  spans: List<Span>,
+}
+
+// Where each joint is, and the pull at the start of each rope.
+pub data Pose { places: List<Vector>, pulls: List<Vector> }
+
+// A free streamer trails straight along the flow, so its head only feels this much drag.
+pub fn head_tension(streamer: Streamer, flow: Flow) -> F64 {
+  streamer.cable.trailing_drag(flow) * streamer.length + tail_tension(streamer, flow)
+}
+
+pub fn tail_tension(streamer: Streamer, flow: Flow) -> F64 {
+  flow.pressure * streamer.tail_drag_area
+}
+
+pub fn Net.of(rig: Rig, lengths: [F64], speed: F64) -> Net {
+  require lengths.size == rig.ropes.size
+
+  flow = rig.flow_at(speed)
+  var loads = rig.joints.map(joint => {
+    areas = flow.direction.scale(joint.drag_area) + flow.across().scale(joint.lift_area)
+    areas.scale(flow.pressure)
+  })
+
+  for streamer in rig.streamers {
+    loads[streamer.head] += flow.direction.scale(head_tension(streamer, flow))
+  }
+
+  var spans = List<Span>()
+  for index, rope in rig.ropes {
+    spans.push(Span { from: rope.from, to: rope.to, cable: rope.cable, length: lengths[index] })
+  }
+
+  Net { flow, fixed_at: rig.joints.map(joint => joint.fixed_at), loads, spans }
+}
+
+pub fn Span.chord(self, places: [Vector]) -> Vector { places[@to] - places[@from] }
+
+// The far end of a rope that starts at the origin with this pull.
+pub fn Span.far_end(self, flow: Flow, pull: Vector) -> Station {
+  @cable.follow(flow, @length, Station { at: vec2(0.0, 0.0), pull }, _ => {})
+}
+
+// A force that depends linearly on a rope's chord.
+pub data Spring { base: Vector, per_x: Vector, per_y: Vector }
+
+pub fn Spring.force(self, chord: Vector) -> Vector {
+  @base + @per_x.scale(chord.x) + @per_y.scale(chord.y)
+}
+
+// Stands in for a rope, by giving the pull at each of its ends.
+pub data Springs { start: Spring, end: Spring }
+
+// Returns the pose in which the net would balance if its ropes were these springs.
+pub fn Net.balance(self, springs: [Springs]) -> Pose? {
+  require springs.size == @spans.size
+
+  // Joint j has the rows and columns 2j and 2j + 1.
+  var matrix = Matrix.zero(2 * @loads.size), right = List<F64>()
+  for joint, fixed_at in @fixed_at {
+    if fixed_at is some(place) {
+      add_block(edit matrix, joint, joint, vec2(1.0, 0.0), vec2(0.0, 1.0))
+      right.extend([place.x, place.y])
+    } else {
+      right.extend([-@loads[joint].x, -@loads[joint].y])
+    }
+  }
+
+  for index, span in @spans {
+    ends = [(span.from, springs[index].start, 1.0), (span.to, springs[index].end, -1.0)]
+    for (joint, spring, sign) in ends {
+      if @fixed_at[joint] is not none { continue }
+      add_block(edit matrix, joint, span.to, spring.per_x.scale(sign), spring.per_y.scale(sign))
+      add_block(edit matrix, joint, span.from, spring.per_x.scale(-sign), spring.per_y.scale(-sign))
+      right[2 * joint] -= sign * spring.base.x
+      right[2 * joint + 1] -= sign * spring.base.y
+    }
+  }
+
+  answer = try matrix.solve(right)
+  places = List.filled_by(@loads.size, joint => {
+    @fixed_at[joint] else vec2(answer[2 * joint], answer[2 * joint + 1])
+  })
+
+  pulls = List.filled_by(@spans.size, at => springs[at].start.force(@spans[at].chord(places)))
+  Pose { places, pulls }
+}
+
+fn add_block(edit matrix: Matrix, row: Size, column: Size, per_x: Vector, per_y: Vector) {
+  matrix.add(2 * row, 2 * column, per_x.x)
+  matrix.add(2 * row + 1, 2 * column, per_x.y)
+  matrix.add(2 * row, 2 * column + 1, per_y.x)
+  matrix.add(2 * row + 1, 2 * column + 1, per_y.y)
+}

@@ -1,0 +1,81 @@
+// Rigs for the tests of several modules.
+import ./cable { Cable }
+import ./description { Description }
+import ./rig { Joint, Rig, Rope, Streamer }
+import ./winch { Length, Metres, Winch }
+
+pub const example_text: Str = embed "../examples/four-streamers.json"
+
+pub fn example() -> Rig { Description.read(example_text).rig() }
+
+// The example, with the named rope cut to another length.
+pub fn example_with(name: Str, length: Length) -> Rig {
+  var rig = example()
+  edit rope = rig.ropes.first_where(rope => rope.name == name) else panic("no such rope")
+  rope.payout = match rope.payout {
+    :fixed(_) => :fixed(length)
+    :winched(winch) => :winched(Winch.new(winch.mark, winch.capacity, length))
+  }
+
+  rig
+}
+
+// A rig of the example's gear with more streamers, whose lengths are a rough guess. `error` gives
+// the number of metres to add to the guess for each drum.
+pub fn wide_rig(pairs: Int, error: fn(Int) -> Int) -> Rig {
+  model = example()
+  var rig = Rig { survey: model.survey, joints: copy model.joints[..4], ropes: [], streamers: [] }
+  setback = 300.0 + 50.0 * F64(pairs)
+  area = 2.0 * F64(pairs * pairs) + 5.5
+  stronger = F64(pairs * pairs) / 4.0 + 1.0
+  (tow_rope, lead_in) = (model.ropes[0].cable, model.ropes[1].cable)
+  spreader = model.ropes[6].cable
+
+  // Deflectors and heads make one row, from port to starboard.
+  last = 2 * pairs + 1
+  for place in 0..=last {
+    is_port = place <= pairs
+    joint = rig.joints.size
+    is_deflector = place == 0 or place == last
+    offset = (F64(place - pairs) - 0.5).abs() * 100.0
+    reach = if is_deflector {
+      (offset - 58.0).hypot(setback)
+    } else {
+      (offset - 6.0).hypot(setback)
+    }
+
+    marks = ((reach * 1.005).round().to_int() else panic("it's small")) + error(place)
+    payout = Winch.new(1, 3000, Metres.units(marks * 1000))
+    if is_deflector {
+      lift_area = if is_port { -area } else { area }
+      rig.joints.push(Joint { name: "D{place}", drag_area: area / 4.0, lift_area })
+    } else {
+      rig.joints.push(Joint { name: "S{place}", drag_area: 0.4 })
+      rig.streamers.push(Streamer { ..model.streamers[0], name: "S{place}", head: joint })
+    }
+
+    tow_point = if is_deflector { 0 } else { 1 }
+    rig.ropes.push(Rope {
+      name: "line {place}",
+      from: if is_port { tow_point } else { 3 - tow_point },
+      to: joint,
+      cable: if is_deflector { strengthened(tow_rope, stronger) } else { lead_in },
+      payout: :winched(payout),
+    })
+
+    if place == 0 or place == pairs + 1 { continue }
+    rig.ropes.push(Rope {
+      name: "spreader {place}",
+      from: joint - 1,
+      to: joint,
+      cable: strengthened(spreader, stronger),
+      payout: :fixed(if place == 1 or place == last { 60 } else { 102 }),
+    })
+  }
+
+  rig
+}
+
+fn strengthened(cable: Cable, factor: F64) -> Cable {
+  Cable { ..cable, stiffness: cable.stiffness * factor, working_load: cable.working_load * factor }
+}

@@ -1,0 +1,110 @@
+// Finds the pose in which a net is steady, by Newton's method.
+import vectors { vec2 }
+import ./cable { Flow, Vector }
+import ./estimate { estimate }
+import ./net { Net, Pose, Span, Spring, Springs }
+
+// How far a rope may miss its joint, as a share of its length, and how much force may be left over
+// at a joint, as a share of the forces that meet there.
+const tolerance = 1e-9
+
+const max_steps = 40
+
+// Returns true if every rope reaches its far joint, and the forces cancel at every free joint.
+pub fn is_steady(net: Net, pose: Pose) -> Bool {
+  var left_over = copy net.loads, total = net.loads.map(load => load.length())
+  for index, span in net.spans {
+    pull = pose.pulls[index]
+    end = span.far_end(net.flow, pull)
+    miss = (end.at - span.chord(pose.places)).length()
+    if not (miss <= tolerance * span.length) { return false }
+    left_over[span.from] += pull
+    left_over[span.to] -= end.pull
+    total[span.from] += pull.length()
+    total[span.to] += end.pull.length()
+  }
+
+  for joint, fixed_at in net.fixed_at {
+    is_held = match fixed_at {
+      some(place) => pose.places[joint] == place
+      none => left_over[joint].length() <= tolerance * total[joint]
+    }
+
+    if not is_held { return false }
+  }
+
+  true
+}
+
+// Returns none if no steady pose was found.
+pub fn settle(net: Net) -> Pose? {
+  claim if result is some(pose) { is_steady(net, pose) }
+
+  // A short estimate is nearly always close enough.
+  for rounds in [30, 300, 3000] {
+    if settle_from(net, try estimate(net, rounds)) is some(pose) { return pose }
+  }
+
+  none
+}
+
+// This is much quicker than `settle`, but needs a start that's close.
+pub fn settle_from(net: Net, start: Pose) -> Pose? {
+  claim if result is some(pose) { is_steady(net, pose) }
+
+  var pose = start
+  for _ in 0..max_steps {
+    pose = try step(net, pose)
+    if is_steady(net, pose) { return pose }
+  }
+
+  none
+}
+
+fn step(net: Net, pose: Pose) -> Pose? {
+  springs =
+    List.filled_by(net.spans.size, at => linearized(net.spans[at], net.flow, pose.pulls[at]))
+  var next = try net.balance(springs)
+
+  // No pull changes by more than half its size in one step. One that passed through zero would turn
+  // its rope into a strut.
+  for index, edit pull in next.pulls {
+    before = pose.pulls[index]
+    share = 0.5 * before.length() / (pull - before).length()
+    if share < 1.0 { pull = before.mix(pull, share) }
+  }
+
+  next
+}
+
+// Returns springs that act like the rope for as long as its pull stays close to this one.
+fn linearized(span: Span, flow: Flow, pull: Vector) -> Springs {
+  // Nudge the pull along two directions, and see how the far end answers.
+  nudges = [pull.scale(1e-5), pull.perpendicular().scale(1e-5)]
+  var moves = [vec2(0.0, 0.0); 2], end_changes = [vec2(0.0, 0.0); 2]
+  for index, nudge in nudges {
+    more = span.far_end(flow, pull + nudge.scale(0.5))
+    less = span.far_end(flow, pull - nudge.scale(0.5))
+    moves[index] = more.at - less.at
+    end_changes[index] = more.pull - less.pull
+  }
+
+  end = span.far_end(flow, pull)
+  Springs {
+    start: spring_through(end.at, pull, moves, nudges),
+    end: spring_through(end.at, end.pull, moves, end_changes),
+  }
+}
+
+// The spring that gives `force` at `chord`, and adds `changes[i]` if that moves by `moves[i]`.
+fn spring_through(
+  chord: Vector,
+  force: Vector,
+  moves: [Vector; 2],
+  changes: [Vector; 2],
+) -> Spring {
+  inverse_area = 1.0 / moves[0].cross(moves[1])
+  per_x = (changes[0].scale(moves[1].y) - changes[1].scale(moves[0].y)).scale(inverse_area)
+  per_y = (changes[1].scale(moves[0].x) - changes[0].scale(moves[1].x)).scale(inverse_area)
+  Spring { base: force - per_x.scale(chord.x) - per_y.scale(chord.y), per_x, per_y }
+}

@@ -1,0 +1,71 @@
+import ./cable { Cable }
+import ./rig { Rig }
+import ./samples
+
+fn settled(rig: Rig) -> Pose {
+  settle(Net.of(rig, rig.lengths(), rig.survey.speed)) else panic("no steady pose")
+}
+
+test "a load on two threads hangs where a hand calculation puts it" {
+  thread = Cable {
+    diameter: 1e-9,
+    normal_drag: 1.0,
+    skin_drag: 0.01,
+    stiffness: 1e4,
+    min_tension: 1.0,
+    working_load: 1e4,
+  }
+
+  // At 2,500 N each thread stretches from 40 m to 50 m, which makes a 3-4-5 triangle.
+  net = Net {
+    flow: Flow.of(4.0, 0.0),
+    fixed_at: [vec2(0.0, -30.0), vec2(0.0, 30.0), none],
+    loads: [vec2(0.0, 0.0), vec2(0.0, 0.0), vec2(4000.0, 0.0)],
+    spans: [
+      Span { from: 0, to: 2, cable: thread, length: 40.0 },
+      Span { from: 2, to: 1, cable: thread, length: 40.0 },
+    ],
+  }
+
+  pose = settle(net) else panic("no steady pose")
+  expect (pose.places[2] - vec2(40.0, 0.0)).length() < 1e-4
+  expect (pose.pulls[0] - vec2(2000.0, 1500.0)).length() < 0.01
+  expect (pose.pulls[1] - vec2(-2000.0, 1500.0)).length() < 0.01
+}
+
+test "reversing the current mirrors a symmetric rig" {
+  var mirrored = samples.example()
+  mirrored.survey.cross_current = -0.3
+  (pose, image) = (settled(samples.example()), settled(mirrored))
+  for (joint, twin) in [(4, 5), (5, 4), (6, 9), (7, 8), (8, 7), (9, 6)] {
+    expect (pose.places[joint] - image.places[twin].times(vec2(1.0, -1.0))).length() < 1e-4
+  }
+}
+
+test "it doesn't matter which end of a rope is named first" {
+  var rig = samples.example()
+  for edit rope in rig.ropes { swap(edit rope.from, edit rope.to) }
+  (pose, reversed) = (settled(samples.example()), settled(rig))
+  for joint, place in pose.places { expect (place - reversed.places[joint]).length() < 1e-3 }
+}
+
+test "a pose that's slightly off isn't steady" {
+  rig = samples.example()
+  var net = Net.of(rig, rig.lengths(), 4.5), pose = settled(rig)
+  expect is_steady(net, pose)
+  match each(0..4) {
+    0 => pose.places[7].x += 0.001
+    1 => net.loads[7].y += 1.0
+    2 => for edit place in pose.places { place.x += 1.0 }
+    else => pose.pulls[0].x = F64.nan()
+  }
+
+  expect not is_steady(net, pose)
+}
+
+type LengthError = Int where -100 <= it <= 100
+
+test "a rig settles even if its lengths are far out" (errors: [LengthError; 10]) {
+  rig = samples.wide_rig(4, place => errors[place])
+  expect settle(Net.of(rig, rig.lengths(), 4.5)) is not none
+}
