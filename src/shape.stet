@@ -1,0 +1,87 @@
+// The curves and tensions of a steady rig.
+import vectors { vec2 }
+import ./cable { Cable, Flow, Station, Vector }
+import ./net { Net, Pose, Span }
+import ./rig { Rig, Streamer }
+import ./statics
+
+// A rope or a streamer, as it lies.
+pub data Line { path: List<Vector>, least_tension: F64, most_tension: F64 }
+
+pub data Shape {
+  places: List<Vector>,  // These four lists are in the rig's own order.
+  ropes: List<Line>,
+  streamers: List<Line>,
+
+  // How far each streamer is to starboard, measured square to the flow. Streamers are parallel, so
+  // two are as far apart as their offsets all along their length.
+  offsets: List<F64>,
+  towing_force: Vector,  // The pull of all the gear on the ship.
+}
+
+// Returns none if no steady shape was found.
+pub fn solve(rig: Rig, speed: F64) -> Shape? {
+  net = Net.of(rig, rig.lengths(), speed)
+  Shape.of(rig, net, try statics.settle(net))
+}
+
+pub fn Shape.of(rig: Rig, net: Net, pose: Pose) -> Shape {
+  // No shape is ever made from a pose that's out of balance.
+  proved require statics.is_steady(net, pose)
+
+  var ropes = List<Line>(), towing_force = vec2(0.0, 0.0)
+  for index, span in net.spans {
+    pull = pose.pulls[index]
+    ropes.push(rope_line(span, net.flow, pose.places, pull))
+    if net.fixed_at[span.from] is not none { towing_force += pull }
+    if net.fixed_at[span.to] is not none { towing_force -= span.far_end(net.flow, pull).pull }
+  }
+
+  Shape {
+    places: pose.places,
+    ropes,
+    streamers: rig.streamers.map(each => streamer_line(each, net.flow, pose.places[each.head])),
+    offsets: rig.streamers.map(each => pose.places[each.head].dot(net.flow.across())),
+    towing_force,
+  }
+}
+
+fn rope_line(span: Span, flow: Flow, places: [Vector], pull: Vector) -> Line {
+  start = Station { at: places[span.from], pull }
+  var line = Line { path: [start.at], least_tension: pull.length(), most_tension: pull.length() }
+  _ = span.cable.follow(flow, span.length, start, station => {
+    line.path.push(station.at)
+    line.least_tension = min(line.least_tension, station.pull.length())
+    line.most_tension = max(line.most_tension, station.pull.length())
+  })
+
+  // Lines that share a joint have to end at exactly the same point.
+  line.path[line.path.size - 1] = places[span.to]
+  line
+}
+
+fn streamer_line(streamer: Streamer, flow: Flow, head: Vector) -> Line {
+  least_tension = net.tail_tension(streamer, flow)
+  most_tension = net.head_tension(streamer, flow)
+  length = streamer.cable.stretched(streamer.length, (least_tension + most_tension) / 2.0)
+  Line { path: [head, head + flow.direction.scale(length)], least_tension, most_tension }
+}
+
+// The distance between a line's ends, as a share of the distance along it. It's 1 if it's straight.
+pub fn Line.straightness(self) -> F64 {
+  var length = 0.0
+  for at in 1..@path.size { length += (@path[at] - @path[at - 1]).length() }
+  (@path[@path.size - 1] - @path[0]).length() / length
+}
+
+// The distance from each streamer to the next.
+pub fn Shape.gaps(self) -> List<F64> {
+  List.filled_by(@offsets.size - 1, at => @offsets[at + 1] - @offsets[at])
+}
+
+// The most by which a gap differs from `spacing`.
+pub fn Shape.spacing_error(self, spacing: F64) -> F64 {
+  var worst = 0.0
+  for gap in @gaps() { worst = max(worst, (gap - spacing).abs()) }
+  worst
+}

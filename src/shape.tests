@@ -1,0 +1,127 @@
+import math { pi }
+import ./samples
+
+// The drag on one metre of cable that points along `tangent`, as textbooks give it.
+fn plain_drag(cable: Cable, water: Vector, tangent: Vector) -> Vector {
+  along = tangent.scale(water.dot(tangent))
+  across = water - along
+  across.scale(0.5 * 1025.0 * cable.normal_drag * cable.diameter * across.length())
+    + along.scale(0.5 * 1025.0 * cable.skin_drag * pi * cable.diameter * along.length())
+}
+
+// A plain model, which shares no code with the solver. It makes each rope a chain of beads and
+// springs, lets go of the rig and waits until it's still. The beads start on straight lines between
+// `start`. A stiff rope would need tiny time steps, so it only suits soft ones.
+fn let_go(rig: Rig, start: [Vector]) -> (List<Vector>, List<F64>, Vector) {
+  links = 24
+  water = vec2(rig.survey.speed, rig.survey.cross_current).scale(0.514444)
+  var beads = copy start, chains = List<List<Size>>(), loads = List<Vector>()
+  for joint in rig.joints {
+    areas = water.scale(joint.drag_area) + vec2(-water.y, water.x).scale(joint.lift_area)
+    loads.push(areas.scale(0.5 * 1025.0 * water.length()))
+  }
+
+  for streamer in rig.streamers {
+    drag = plain_drag(streamer.cable, water, water.scale(1.0 / water.length()))
+    loads[streamer.head] += drag.scale(streamer.length)
+      + water.scale(0.5 * 1025.0 * water.length() * streamer.tail_drag_area)
+  }
+
+  for rope in rig.ropes {
+    var chain: List<Size> = [rope.from]
+    for link in 1..links {
+      chain.push(beads.size)
+      beads.push(start[rope.from].mix(start[rope.to], F64(link) / F64(links)))
+      loads.push(vec2(0.0, 0.0))
+    }
+
+    chains.push(chain + [rope.to])
+  }
+
+  var velocities = beads.map(_ => vec2(0.0, 0.0)), on_ship = vec2(0.0, 0.0)
+  var most_tensions = List<F64>()
+  for _ in 0..20_000 {
+    var forces = copy loads
+    most_tensions.clear()
+    for index, rope in rig.ropes {
+      rest = F64(rope.length().units) / 1000.0 / F64(links)
+      most_tensions.push(0.0)
+      for link in 0..links {
+        (a, b) = (chains[index][link], chains[index][link + 1])
+        length = (beads[b] - beads[a]).length()
+        tangent = (beads[b] - beads[a]).scale(1.0 / length)
+        tension = max(0.0, rope.cable.stiffness * (length / rest - 1.0))
+        half_drag = plain_drag(rope.cable, water, tangent).scale(rest / 2.0)
+        forces[a] += half_drag + tangent.scale(tension)
+        forces[b] += half_drag - tangent.scale(tension)
+        most_tensions[index] = max(most_tensions[index], tension)
+      }
+    }
+
+    on_ship = vec2(0.0, 0.0)
+    for bead, force in forces {
+      if bead < rig.joints.size and rig.joints[bead].fixed_at is not none {
+        on_ship += force
+      } else {
+        velocities[bead] = velocities[bead].scale(0.998) + force.scale(1e-6)
+        beads[bead] += velocities[bead]
+      }
+    }
+  }
+
+  (copy beads[..rig.joints.size], most_tensions, on_ship)
+}
+
+test "agrees with a chain of beads that's let go and comes to rest" {
+  var rig = samples.example()
+  rig.survey.cross_current = each(0.0, 0.3, -1.0)
+  for edit rope in rig.ropes { rope.cable.stiffness = 1e6 }
+  swap(edit rig.ropes[1].from, edit rig.ropes[1].to)  // One rope leads to the ship.
+
+  start = rig.joints[..4].filter_map(joint => joint.fixed_at)
+    + [-210.0, 210.0, -150.0, -50.0, 50.0, 150.0].map(y => vec2(410.0, y))
+  (places, most_tensions, on_ship) = let_go(rig, start)
+  shape = solve(rig, 4.5) else panic("no steady shape")
+  for joint, place in places { expect (place - shape.places[joint]).length() < 0.05 }
+  for index, tension in most_tensions {
+    expect shape.ropes[index].most_tension.is_near(tension, 0.005 * tension)
+  }
+
+  expect (shape.towing_force - on_ship).length() < 20.0
+}
+
+test "streamers trail with the flow, and their gaps are measured square to it" {
+  var rig = samples.example()
+  rig.survey.cross_current = 3.0
+  shape = solve(rig, 4.0) else panic("no steady shape")
+  for line in shape.streamers {
+    expect line.least_tension.is_near(1695.4, 0.1)  // 0.5 square metres at 3,390.9 N each.
+    expect line.most_tension.is_near(17_035.4, 0.1)
+    expect (line.path[1] - line.path[0] - vec2(0.8, 0.6).scale(4012.49)).length() < 0.01
+  }
+
+  tail_to_tail = shape.streamers[1].path[1] - shape.streamers[0].path[1]
+  expect shape.gaps()[0].is_near(tail_to_tail.dot(vec2(-0.6, 0.8)), 1e-6)
+}
+
+test "a rope's least tension may be partway along it" {
+  rig = samples.example_with("spreader 1-2", 300)
+  shape = solve(rig, 4.5) else panic("no steady shape")
+  net = Net.of(rig, rig.lengths(), 4.5)
+  pose = statics.settle(net) else panic("no steady pose")
+  ends = [pose.pulls[7], net.spans[7].far_end(net.flow, pose.pulls[7]).pull]
+  for pull in ends { expect shape.ropes[7].least_tension < pull.length() - 1.0 }
+}
+
+test "the spacing error is the worst gap's, whether that's wide or narrow" {
+  shape = Shape {
+    places: [],
+    ropes: [],
+    streamers: [],
+    offsets: [-100.0, -3.0, 99.0],
+    towing_force: vec2(0.0, 0.0),
+  }
+
+  expect shape.gaps() == [97.0, 102.0]
+  expect shape.spacing_error(100.0) == 3.0 and shape.spacing_error(98.0) == 4.0
+}
