@@ -105,6 +105,8 @@ fn is_joined(first: Trace, second: Trace, a: Segment, b: Segment) -> Bool {
 }
 
 pub spec fn are_clear(first: Trace, second: Trace) -> Bool {
+  opaque
+
   every a in first.segments {
     every b in second.segments {
       if segments_touch(a, b) { is_joined(first, second, a, b) }

@@ -1,0 +1,148 @@
+// The rules that a rig has to meet at a speed.
+import ./crossing { Trace }
+import ./rig { Rig }
+import ./shape { Line, Shape }
+
+// A rope whose ends are closer than this share of its length hangs in a bight.
+pub const min_straightness = 0.9
+
+// Lines are numbered with the ropes first, and the streamers after them.
+pub type Fault =
+  | out_of_order(streamer: Size)  // It isn't to port of the next one.
+  | crossing(first: Size, second: Size)
+  | out_of_reach(line: Size)  // It's too far from the ship to be tested for crossings.
+  | slack(rope: Size)
+  | bight(rope: Size)
+  | rope_overloaded(rope: Size)
+  | streamer_overloaded(streamer: Size)
+
+pub type Verdict =
+  | unsolved
+  // The lines are tangled, so the shape isn't one that gear can take.
+  | rejected(Shape, List<Fault>)
+  | strained(Shape, List<Fault>)  // Something is slack or overloaded.
+  | approved(Shape)
+
+pub spec fn is_in_order(shape: Shape) -> Bool {
+  every at in 1..shape.offsets.size { shape.offsets[at - 1] < shape.offsets[at] }
+}
+
+pub spec fn has_no_crossing(lines: [Line]) -> Bool {
+  every i in 0..lines.size {
+    Trace.of(lines[i].path) is some(first) and every j in 0..i {
+      Trace.of(lines[j].path) is some(second) and crossing.are_clear(second, first)
+    }
+  }
+}
+
+// A streamer's tail is free, so a streamer can be overloaded but can't be slack.
+pub spec fn is_within_limits(rig: Rig, shape: Shape) -> Bool {
+  shape.ropes.size == rig.ropes.size
+    and shape.streamers.size == rig.streamers.size
+    and every at, rope in rig.ropes {
+      shape.ropes[at].least_tension >= rope.cable.min_tension
+        and shape.ropes[at].straightness() >= 0.9
+        and shape.ropes[at].most_tension <= rope.cable.working_load
+    }
+    and every at, streamer in rig.streamers {
+      shape.streamers[at].most_tension <= streamer.cable.working_load
+    }
+}
+
+pub spec fn is_untangled(shape: Shape) -> Bool {
+  is_in_order(shape) and has_no_crossing(shape.ropes + shape.streamers)
+}
+
+pub fn assess(rig: Rig, speed: F64) -> Verdict {
+  // A speed is approved if, and only if, its shape breaks no rule.
+  claim (result is :approved(_))
+    == (shape.solve(rig, speed) is some(solved)
+      and is_untangled(solved)
+      and is_within_limits(rig, solved))
+
+  // A tangled shape is always rejected, whatever else is wrong with it.
+  claim (result is :rejected(_, _))
+    == (shape.solve(rig, speed) is some(solved) and not is_untangled(solved))
+  claim if result is :approved(approved) { identical(shape.solve(rig, speed), some(approved)) }
+
+  solved = shape.solve(rig, speed) else return :unsolved
+  tangles = find_tangles(solved)
+  if not tangles.is_empty() { return :rejected(solved, tangles) }
+  strains = find_strains(rig, solved)
+  if not strains.is_empty() { return :strained(solved, strains) }
+  :approved(solved)
+}
+
+pub fn find_tangles(shape: Shape) -> List<Fault> {
+  claim result.is_empty() == is_untangled(shape)
+
+  find_swaps(shape) + find_crossings(shape.ropes + shape.streamers)
+}
+
+// Here and below, each test is written so that a NaN is a fault.
+fn find_swaps(shape: Shape) -> List<Fault> {
+  claim result.is_empty() == is_in_order(shape)
+
+  var faults = List<Fault>()
+  for at in 1..shape.offsets.size {
+    if not (shape.offsets[at - 1] < shape.offsets[at]) { faults.push(:out_of_order(at - 1)) }
+  }
+
+  faults
+}
+
+spec fn are_all_clear(traces: [Trace]) -> Bool {
+  every i in 0..traces.size {
+    every j in 0..i { crossing.are_clear(traces[j], traces[i]) }
+  }
+}
+
+fn find_crossings(lines: [Line]) -> List<Fault> {
+  claim result.is_empty() == has_no_crossing(lines)
+
+  var faults = List<Fault>(), traces = List<Trace>()
+  for index, line in lines {
+    invariant traces.size == index
+    invariant every at in 0..index { Trace.of(lines[at].path) == some(traces[at]) }
+    invariant faults.is_empty() == are_all_clear(traces)
+
+    trace = Trace.of(line.path) else return [:out_of_reach(index)]
+    for earlier, other in traces {
+      invariant faults.is_empty()
+        == (are_all_clear(traces)
+          and every at in 0..earlier { crossing.are_clear(traces[at], trace) })
+
+      if crossing.lines_cross(other, trace) { faults.push(:crossing(earlier, index)) }
+    }
+
+    traces.push(trace)
+  }
+
+  faults
+}
+
+fn find_strains(rig: Rig, shape: Shape) -> List<Fault> {
+  require shape.ropes.size == rig.ropes.size, shape.streamers.size == rig.streamers.size
+
+  claim result.is_empty() == is_within_limits(rig, shape)
+
+  var faults = List<Fault>()
+  for at, rope in rig.ropes {
+    line = shape.ropes[at]
+    if not (line.least_tension >= rope.cable.min_tension) {
+      faults.push(:slack(at))
+    } else if not (line.straightness() >= min_straightness) {
+      faults.push(:bight(at))
+    }
+
+    if not (line.most_tension <= rope.cable.working_load) { faults.push(:rope_overloaded(at)) }
+  }
+
+  for at, streamer in rig.streamers {
+    if not (shape.streamers[at].most_tension <= streamer.cable.working_load) {
+      faults.push(:streamer_overloaded(at))
+    }
+  }
+
+  faults
+}
