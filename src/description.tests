@@ -69,6 +69,8 @@ test "a bad figure is reported with its place" {
   expect complaint("480", "-2") == `"ropes[0].length_m": must be more than 0`
   expect complaint("480", "480.0001")
     == `"ropes[0].length_m": must have at most 3 digits after the point`
+  expect complaint("port tow", each(" ", `port\ntow`, `port\u001b`))
+    == `"ropes[0].name": has to be one line of text, and not blank`
   expect complaint("spacing_m", "spacing")
     == "line 4: spacing isn't allowed here. Did you mean spacing_m?"
 }

@@ -2,7 +2,7 @@
 import vectors { vec2 }
 import ./cable { Cable, Flow, Station, Vector }
 import ./net { Net, Pose, Span }
-import ./rig { Rig, Streamer }
+import ./rig { Rig, Streamer, Survey }
 import ./statics
 
 // A rope or a streamer, as it lies.
@@ -84,4 +84,8 @@ pub fn Shape.spacing_error(self, spacing: F64) -> F64 {
   var worst = 0.0
   for gap in @gaps() { worst = max(worst, (gap - spacing).abs()) }
   worst
+}
+
+pub fn Shape.is_even(self, survey: Survey) -> Bool {
+  @spacing_error(survey.spacing) <= survey.spacing_tolerance
 }

@@ -1,0 +1,146 @@
+// The text that the engineer reads.
+import unicode
+import ./approval { Fault, Verdict }
+import ./rig { Rig, Rope }
+import ./shape { Line, Shape }
+
+// One line that sums up the verdict, followed by one for each fault.
+pub fn summary(rig: Rig, verdict: Verdict) -> List<Text> {
+  speed = "{rig.survey.speed} knots {current_words(rig.survey.cross_current)}"
+  match verdict {
+    :approved(_) => ["Approved at {speed}."]
+    :unsolved => ["NOT APPROVED at {speed}: no steady shape was found."]
+    :strained(shape, faults) => ["NOT APPROVED at {speed}:"] + fault_lines(rig, shape, faults)
+    :rejected(shape, faults) => ["REJECTED at {speed}:"] + fault_lines(rig, shape, faults)
+  }
+}
+
+fn current_words(knots: F64) -> Text {
+  if knots == 0.0 { return "with no cross current" }
+  "with a cross current of {knots.abs()} to {side_word(knots)}"
+}
+
+fn side_word(to_starboard: F64) -> Str {
+  if to_starboard < 0.0 { "port" } else { "starboard" }
+}
+
+fn fault_lines(rig: Rig, shape: Shape, faults: [Fault]) -> List<Text> {
+  faults.map(fault => "- {fault_words(rig, shape, fault)}")
+}
+
+fn fault_words(rig: Rig, shape: Shape, fault: Fault) -> Text {
+  names = rig.ropes.map(rope => rope.name) + rig.streamers.map(streamer => streamer.name)
+  match fault {
+    :out_of_order(at) => "{rig.streamers[at].name} isn't to port of {rig.streamers[at + 1].name}"
+    :crossing(first, second) => "{names[first]} crosses {names[second]}"
+    :out_of_reach(line) => "{names[line]} reaches over 1,000 km, too far to test for crossings"
+    :slack(at) => {
+      minimum = kilonewtons(rig.ropes[at].cable.min_tension)
+      "{names[at]} is slack: {kilonewtons(shape.ropes[at].least_tension)} kN, under its minimum of {minimum}"
+    }
+    :bight(at) => "{names[at]} is slack: it hangs in a bight"
+    :rope_overloaded(at) => {
+      overload_words(names[at], shape.ropes[at], rig.ropes[at].cable.working_load)
+    }
+    :streamer_overloaded(at) => {
+      streamer = rig.streamers[at]
+      overload_words(streamer.name, shape.streamers[at], streamer.cable.working_load)
+    }
+  }
+}
+
+fn overload_words(name: Str, line: Line, working_load: F64) -> Text {
+  tension = kilonewtons(line.most_tension)
+  "{name} is overloaded: {tension} kN, over its working load of {kilonewtons(working_load)}"
+}
+
+// The figures for a shape. A rejected shape has none, since no gear would lie that way.
+pub fn figures(rig: Rig, verdict: Verdict) -> List<Text> {
+  match verdict {
+    :unsolved | :rejected(_, _) => []
+    :strained(shape, _) | :approved(shape) => [
+      rope_table(rig, shape),
+      position_table(rig, shape),
+      spacing_line(rig, shape) + towing_line(shape),
+    ]
+  }
+}
+
+fn rope_table(rig: Rig, shape: Shape) -> Text {
+  var rows: List<List<Text>> = [["Rope", "Marks", "Length m", "Least kN", "Most kN", "Load"]]
+  for at, rope in rig.ropes {
+    line = shape.ropes[at]
+    rows.push([
+      rope.name,
+      marks_cell(rope),
+      rope.length().text().without_trailing_zeros(),
+      kilonewtons(line.least_tension),
+      kilonewtons(line.most_tension),
+      load_cell(line, rope.cable.working_load),
+    ])
+  }
+
+  table_text(rows)
+}
+
+fn marks_cell(rope: Rope) -> Text {
+  match rope.payout {
+    :fixed(_) => "fixed"
+    :winched(winch) => "{winch.marks()}"
+  }
+}
+
+fn position_table(rig: Rig, shape: Shape) -> Text {
+  var rows: List<List<Text>> = [["Position", "Aft m", "Starboard m", "Gap m", "Most kN", "Load"]]
+  for at, streamer in rig.streamers {
+    rows.push(
+      position_cells(rig, shape, streamer.head) + [
+        if at == 0 { "" } else { rounded(shape.gaps()[at - 1], 2) },
+        kilonewtons(shape.streamers[at].most_tension),
+        load_cell(shape.streamers[at], streamer.cable.working_load),
+      ]
+    )
+  }
+
+  for at, joint in rig.joints {
+    is_head = rig.streamers.any(streamer => streamer.head == at)
+    if joint.fixed_at is none and not is_head { rows.push(position_cells(rig, shape, at)) }
+  }
+
+  table_text(rows)
+}
+
+fn position_cells(rig: Rig, shape: Shape, joint: Size) -> List<Text> {
+  [rig.joints[joint].name, rounded(shape.places[joint].x, 1), rounded(shape.places[joint].y, 1)]
+}
+
+fn spacing_line(rig: Rig, shape: Shape) -> Text {
+  word = if shape.is_even(rig.survey) { "even" } else { "UNEVEN" }
+  error = rounded(shape.spacing_error(rig.survey.spacing), 2)
+  "Spacing: {word}, up to {error} m from {rig.survey.spacing} m, where {rig.survey.spacing_tolerance} m is allowed\n"
+}
+
+fn towing_line(shape: Shape) -> Text {
+  force = shape.towing_force
+  sideways = kilonewtons(force.y.abs())
+  if sideways == "0.0" { return "Towing force: {kilonewtons(force.x)} kN aft\n" }
+  "Towing force: {kilonewtons(force.x)} kN aft, and {sideways} kN to {side_word(force.y)}\n"
+}
+
+fn table_text(rows: [List<Text>]) -> Text {
+  unicode.format_table(rows, [:left, :right, :right, :right, :right, :right])
+}
+
+fn load_cell(line: Line, working_load: F64) -> Text {
+  "{rounded(100.0 * line.most_tension / working_load, 0)}%"
+}
+
+fn kilonewtons(newtons: F64) -> Text { rounded(newtons / 1000.0, 1) }
+
+// Adding zero turns -0.0 into 0.0.
+fn rounded(value: F64, places: u8) -> Text { (value.round_to(places) + 0.0).to_fixed(places) }
+
+pub fn report(rig: Rig, verdict: Verdict) -> Text {
+  heading = summary(rig, verdict).map(line => line + "\n").join("")
+  ([heading] + figures(rig, verdict)).join("\n")
+}
