@@ -3,7 +3,7 @@ import graph
 import json { Json }
 import vectors { vec2 }
 import ./cable { Cable }
-import ./rig { Joint, Payout, Rig, Rope, Streamer, Survey }
+import ./rig { Joint, Payout, Rig, Rope, Streamer, Survey, TopSpeed }
 import ./winch { Length, Winch }
 
 pub type Positive = F64 where it > 0.0, "must be more than 0"
@@ -13,9 +13,6 @@ type Name = Text where is_name(it), "has to be one line of text, and not blank"
 fn is_name(text: Str) -> Bool {
   not text.is_blank() and not text.chars.any(char => char.is_unsafe_to_print())
 }
-
-// Every tenth of a knot up to the top speed is solved, so it needs some limit.
-type TopSpeed = F64 where 0.1 <= it <= 100.0, "must be from 0.1 to 100"
 
 pub data Description {
   speed_knots: Positive,

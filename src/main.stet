@@ -5,6 +5,7 @@ import system
 import ./approval
 import ./description { Description, Positive }
 import ./report
+import ./speeds
 
 // Solves the steady shape of a towed spread of streamers.
 data Options {
@@ -34,7 +35,7 @@ fn read_description(options: Options) -> Description {
 fn run(options: Options) -> Exit {
   rig = read_description(options).rig()
   verdict = approval.assess(rig, rig.survey.speed)
-  io.with_stdout(add => add(report.report(rig, verdict))) catch e {
+  io.with_stdout(add => add(report.report(rig, verdict, speeds.sweep(rig)))) catch e {
     return complain(:output_lost, "the output is incomplete: {e}")
   }
 

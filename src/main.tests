@@ -33,6 +33,10 @@ test "reports the tensions, the spacing and the towing force" with scenarios {
       Spacing: UNEVEN, up to 119.80 m from 100 m, where 1 m is allowed
       Towing force: 132.4 kN aft, and 8.8 kN to starboard
 
+      Speeds tried: each 0.1 up to 10.0 knots
+      Approved speeds: 2.4 to 7.0 knots
+      With even spacing too: none
+
       """
   with_tool(() => {
     expect run_command("rig.json") == CommandResult { exit_code: 1, stdout: expected }
@@ -69,6 +73,10 @@ test "a shape in which lines cross gets no figures" with scenarios {
     expect result.stdout.lines() == [
       "REJECTED at 2 knots with a cross current of 0.3 to starboard:",
       "- lead-in 4 crosses starboard tow",
+      "",
+      "Speeds tried: each 0.1 up to 10.0 knots",
+      "Approved speeds: 2.4 to 7.0 knots",
+      "With even spacing too: none",
     ]
   })
 }

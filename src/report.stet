@@ -3,6 +3,7 @@ import unicode
 import ./approval { Fault, Verdict }
 import ./rig { Rig, Rope }
 import ./shape { Line, Shape }
+import ./speeds { Band, Speeds }
 
 // One line that sums up the verdict, followed by one for each fault.
 pub fn summary(rig: Rig, verdict: Verdict) -> List<Text> {
@@ -140,7 +141,29 @@ fn kilonewtons(newtons: F64) -> Text { rounded(newtons / 1000.0, 1) }
 // Adding zero turns -0.0 into 0.0.
 fn rounded(value: F64, places: u8) -> Text { (value.round_to(places) + 0.0).to_fixed(places) }
 
-pub fn report(rig: Rig, verdict: Verdict) -> Text {
+fn speed_lines(rig: Rig, found: Speeds) -> Text {
+  """
+    Speeds tried: each 0.1 up to {rig.survey.top_speed} knots
+    Approved speeds: {band_words(found.approved)}
+    With even spacing too: {band_words(found.even)}
+
+    """
+}
+
+fn band_words(bands: [Band]) -> Text {
+  if bands.is_empty() { return "none" }
+  words = bands.map(band => {
+    (low, high) = (speeds.knots(band.low).to_fixed(1), speeds.knots(band.high).to_fixed(1))
+    if band.low == band.high { low } else { "{low} to {high}" }
+  })
+
+  "{words.join(", ")} knots"
+}
+
+expect band_words([Band { low: 3, high: 10 }, Band { low: 42, high: 42 }])
+  == "0.3 to 1.0, 4.2 knots"
+
+pub fn report(rig: Rig, verdict: Verdict, found: Speeds) -> Text {
   heading = summary(rig, verdict).map(line => line + "\n").join("")
-  ([heading] + figures(rig, verdict)).join("\n")
+  ([heading] + figures(rig, verdict) + [speed_lines(rig, found)]).join("\n")
 }

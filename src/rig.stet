@@ -25,11 +25,14 @@ pub fn Rope.length(self) -> Length {
 
 pub data Streamer { name: Text, head: Size, cable: Cable, length: F64, tail_drag_area: F64 }
 
+// Every tenth of a knot up to the top speed is solved, so it needs some limit.
+pub type TopSpeed = Decimal(1) where 0.1 <= it <= 100, "must be from 0.1 to 100"
+
 // Speeds are in knots.
 pub data Survey {
   speed: F64,
   cross_current: F64,
-  top_speed: F64,
+  top_speed: TopSpeed,
   spacing: F64,
   spacing_tolerance: F64,
 }

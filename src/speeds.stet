@@ -1,0 +1,58 @@
+// The speeds at which a rig works, found by solving it at each tenth of a knot.
+import ./approval { assess }
+import ./rig { Rig }
+
+// The speeds from `low` to `high` inclusive, in tenths of a knot.
+pub data Band { low: Int, high: Int }
+
+pub data Speeds {
+  approved: List<Band>,
+  even: List<Band>,  // The approved speeds at which the spacing is also within its tolerance.
+}
+
+pub fn knots(tenths: Int) -> F64 { F64(tenths) / 10.0 }
+
+pub spec fn covers(bands: [Band], tenths: Int) -> Bool {
+  any band in bands { band.low <= tenths <= band.high }
+}
+
+pub fn sweep(rig: Rig) -> Speeds {
+  // The bands hold every approved speed up to the ship's top speed, and no other.
+  claim every tenths: Int {
+    covers(result.approved, tenths)
+      == (1 <= tenths <= rig.survey.top_speed.units and assess(rig, knots(tenths)) is :approved(_))
+  }
+
+  claim every tenths: Int {
+    if covers(result.even, tenths) { covers(result.approved, tenths) }
+  }
+
+  var approved = List<Band>(), even = List<Band>()
+  for tenths in 1..rig.survey.top_speed.units + 1 {
+    invariant every done: Int {
+      covers(approved, done) == (1 <= done < tenths and assess(rig, knots(done)) is :approved(_))
+    }
+
+    invariant every done: Int {
+      if covers(even, done) { covers(approved, done) }
+    }
+
+    :approved(shape) = assess(rig, knots(tenths)) else continue
+    include(edit approved, tenths)
+    if shape.is_even(rig.survey) { include(edit even, tenths) }
+  }
+
+  Speeds { approved, even }
+}
+
+fn include(edit bands: List<Band>, tenths: Int) {
+  claim every other: Int {
+    covers(bands, other) == (other == tenths or covers(old bands, other))
+  }
+
+  if edit bands.last() is some(band) and band.low <= band.high and band.high == tenths - 1 {
+    band.high = tenths
+  } else {
+    bands.push(Band { low: tenths, high: tenths })
+  }
+}
