@@ -4,18 +4,22 @@ import io
 import system
 import ./approval
 import ./description { Description, Positive }
+import ./plan
 import ./report
 import ./speeds
 
 // Solves the steady shape of a towed spread of streamers.
 data Options {
-  rig: cli.FileOrDash,  // the rig's description, in JSON
-  speed: Positive?,     // the ship's speed, in place of the file's
-  current: F64?,        // the cross current to starboard, in place of the file's
+  rig: cli.FileOrDash,      // the rig's description, in JSON
+  speed: Positive?,         // the ship's speed, in place of the file's
+  current: F64?,            // the cross current to starboard, in place of the file's
+  print: Output = :report,  // what to print
 }
 
+type Output = report | plan
+
 Options is cli.Cli {
-  rig as "RIG", speed as "--speed KNOTS", current as "--current KNOTS"
+  rig as "RIG", speed as "--speed KNOTS", current as "--current KNOTS", print as "--print"
 }
 
 table Exit      | code: u8 {
@@ -35,7 +39,12 @@ fn read_description(options: Options) -> Description {
 fn run(options: Options) -> Exit {
   rig = read_description(options).rig()
   verdict = approval.assess(rig, rig.survey.speed)
-  io.with_stdout(add => add(report.report(rig, verdict, speeds.sweep(rig)))) catch e {
+  output = match options.print {
+    :report => report.report(rig, verdict, speeds.sweep(rig))
+    :plan => plan.draw(rig, verdict)
+  }
+
+  io.with_stdout(add => add(output)) catch e {
     return complain(:output_lost, "the output is incomplete: {e}")
   }
 

@@ -81,6 +81,13 @@ test "a shape in which lines cross gets no figures" with scenarios {
   })
 }
 
+test "prints a plan in place of the report" with scenarios {
+  with_tool(() => {
+    drawing = run_command("rig.json --print plan").stdout
+    expect drawing.starts_with("<svg") and drawing.ends_with("</svg>\n")
+  })
+}
+
 test "bad input ends with 2" with scenarios {
   with_tool(() => {
     expect run_command("x")

@@ -30,18 +30,18 @@ fn fault_lines(rig: Rig, shape: Shape, faults: [Fault]) -> List<Text> {
 }
 
 fn fault_words(rig: Rig, shape: Shape, fault: Fault) -> Text {
-  names = rig.ropes.map(rope => rope.name) + rig.streamers.map(streamer => streamer.name)
   match fault {
     :out_of_order(at) => "{rig.streamers[at].name} isn't to port of {rig.streamers[at + 1].name}"
-    :crossing(first, second) => "{names[first]} crosses {names[second]}"
-    :out_of_reach(line) => "{names[line]} reaches over 1,000 km, too far to test for crossings"
+    :crossing(first, second) => "{rig.line_name(first)} crosses {rig.line_name(second)}"
+    :out_of_reach(line) =>
+      "{rig.line_name(line)} reaches over 1,000 km, too far to test for crossings"
     :slack(at) => {
       minimum = kilonewtons(rig.ropes[at].cable.min_tension)
-      "{names[at]} is slack: {kilonewtons(shape.ropes[at].least_tension)} kN, under its minimum of {minimum}"
+      "{rig.line_name(at)} is slack: {kilonewtons(shape.ropes[at].least_tension)} kN, under its minimum of {minimum}"
     }
-    :bight(at) => "{names[at]} is slack: it hangs in a bight"
+    :bight(at) => "{rig.line_name(at)} is slack: it hangs in a bight"
     :rope_overloaded(at) => {
-      overload_words(names[at], shape.ropes[at], rig.ropes[at].cable.working_load)
+      overload_words(rig.line_name(at), shape.ropes[at], rig.ropes[at].cable.working_load)
     }
     :streamer_overloaded(at) => {
       streamer = rig.streamers[at]

@@ -47,3 +47,8 @@ pub data Rig {
 pub fn Rig.flow_at(self, speed: F64) -> Flow { Flow.of(speed, @survey.cross_current) }
 
 pub fn Rig.lengths(self) -> List<F64> { @ropes.map(rope => winch.to_float(rope.length())) }
+
+// Lines are numbered with the ropes first, and the streamers after them.
+pub fn Rig.line_name(self, line: Size) -> Str {
+  if line < @ropes.size { @ropes[line].name } else { @streamers[line - @ropes.size].name }
+}

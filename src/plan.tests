@@ -1,0 +1,31 @@
+import ./samples
+
+fn drawing(rig: Rig) -> Text { draw(rig, approval.assess(rig, rig.survey.speed)) }
+
+test "draws every line, and marks those at fault" {
+  var rig = samples.example()
+  expect drawing(rig).count("<polyline") == 14 and drawing(rig).count("#d62828") == 0
+  expect drawing(rig).contains(">219.8</text>")
+
+  rig.survey.speed = 2.0
+  expect drawing(rig).contains("REJECTED")
+  marked = drawing(rig).lines().filter(line => line.contains("#d62828"))
+  expect marked.size == 2
+    and marked[0].contains("lead-in 4")
+    and marked[1].contains("starboard tow")
+}
+
+test "the ship is at the top, and starboard is on the right" {
+  solved = shape.solve(samples.example(), 4.5) else panic("no steady shape")
+  view = View.fitting(solved, 0.0)
+  (ship, port, starboard) =
+    (view.pixel(vec2(0.0, 0.0)), view.pixel(solved.places[4]), view.pixel(solved.places[5]))
+  expect 0.0 < port.x < ship.x < starboard.x < width
+  expect 0.0 < ship.y < port.y < view.height
+}
+
+test "a name can't add markup" {
+  var rig = samples.example()
+  rig.streamers[0].name = "<b>&"
+  expect not drawing(rig).contains("<b>") and drawing(rig).contains("&lt;b&gt;&amp;")
+}
