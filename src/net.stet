@@ -79,21 +79,26 @@ pub fn Net.balance(self, springs: [Springs]) -> Pose? {
     }
   }
 
+  // What the tow points contribute goes on the right. In the matrix, their rows would be mixed with
+  // ones a million times larger, and the rounding would show as forces that never cancel.
+  known_places = @fixed_at.map(fixed_at => fixed_at else vec2(0.0, 0.0))
   for index, span in @spans {
     ends = [(span.from, springs[index].start, 1.0), (span.to, springs[index].end, -1.0)]
     for (joint, spring, sign) in ends {
       if @fixed_at[joint] is not none { continue }
-      add_block(edit matrix, joint, span.to, spring.per_x.scale(sign), spring.per_y.scale(sign))
-      add_block(edit matrix, joint, span.from, spring.per_x.scale(-sign), spring.per_y.scale(-sign))
-      right[2 * joint] -= sign * spring.base.x
-      right[2 * joint + 1] -= sign * spring.base.y
+      for (other, factor) in [(span.to, sign), (span.from, -sign)] {
+        if @fixed_at[other] is not none { continue }
+        add_block(edit matrix, joint, other, spring.per_x.scale(factor), spring.per_y.scale(factor))
+      }
+
+      known = spring.force(span.chord(known_places))
+      right[2 * joint] -= sign * known.x
+      right[2 * joint + 1] -= sign * known.y
     }
   }
 
   answer = try matrix.solve(right)
-  places = List.filled_by(@loads.size, joint => {
-    @fixed_at[joint] else vec2(answer[2 * joint], answer[2 * joint + 1])
-  })
+  places = List.filled_by(@loads.size, joint => { vec2(answer[2 * joint], answer[2 * joint + 1]) })
 
   pulls = List.filled_by(@spans.size, at => springs[at].start.force(@spans[at].chord(places)))
   Pose { places, pulls }

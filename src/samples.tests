@@ -22,7 +22,7 @@ pub fn example_with(name: Str, length: Length) -> Rig {
 
 // A rig of the example's gear with more streamers, whose lengths are a rough guess. `error` gives
 // the number of metres to add to the guess for each drum.
-pub fn wide_rig(pairs: Int, error: fn(Int) -> Int) -> Rig {
+pub fn wide_rig(pairs: Int, error: fn(Int) -> Int, has_centre_rope: Bool = false) -> Rig {
   model = example()
   var rig = Rig { survey: model.survey, joints: copy model.joints[..4], ropes: [], streamers: [] }
   setback = 300.0 + 50.0 * F64(pairs)
@@ -63,7 +63,7 @@ pub fn wide_rig(pairs: Int, error: fn(Int) -> Int) -> Rig {
       payout: :winched(payout),
     })
 
-    if place == 0 or place == pairs + 1 { continue }
+    if place == 0 or (place == pairs + 1 and not has_centre_rope) { continue }
     rig.ropes.push(Rope {
       name: "spreader {place}",
       from: joint - 1,

@@ -69,3 +69,15 @@ test "a rig settles even if its lengths are far out" (errors: [LengthError; 10])
   rig = samples.wide_rig(4, place => errors[place])
   expect settle(Net.of(rig, rig.lengths(), 4.5)) is not none
 }
+
+// Rounding in the linear solver once kept such nets from ever coming within the tolerance.
+test "a net of stiff, taut ropes settles" {
+  var rig = samples.wide_rig(each(2, 6, 12), _ => 0, has_centre_rope: true)
+  stiffer = each(1.0, 100.0, 1000.0)
+  for edit rope in rig.ropes { rope.cable.stiffness *= stiffer }
+  for tenths in 30..60 {
+    net = Net.of(rig, rig.lengths(), F64(tenths) / 10.0)
+    pose = settle(net) else panic("no steady pose")
+    expect settle_from(net, pose) is not none
+  }
+}
