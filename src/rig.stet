@@ -52,3 +52,18 @@ pub fn Rig.lengths(self) -> List<F64> { @ropes.map(rope => winch.to_float(rope.l
 pub fn Rig.line_name(self, line: Size) -> Str {
   if line < @ropes.size { @ropes[line].name } else { @streamers[line - @ropes.size].name }
 }
+
+// The positions of the ropes that are on winches.
+pub fn Rig.winched_ropes(self) -> List<Size> {
+  var found = List<Size>()
+  for at, rope in @ropes {
+    if rope.payout is :winched(_) { found.push(at) }
+  }
+
+  found
+}
+
+pub fn Rig.winch(self, rope: Size) -> Winch {
+  :winched(winch) = @ropes[rope].payout else panic("only a rope on a winch has marks")
+  winch
+}

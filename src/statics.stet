@@ -52,7 +52,7 @@ pub fn settle(net: Net) -> Pose? {
 pub fn settle_from(net: Net, start: Pose) -> Pose? {
   claim if result is some(pose) { is_steady(net, pose) }
 
-  var pose = start
+  var pose = copy start
   for _ in 0..max_steps {
     pose = try step(net, pose)
     if is_steady(net, pose) { return pose }

@@ -1,0 +1,118 @@
+// Looks for rope lengths that give even spacing, by damped least squares (Levenberg-Marquardt).
+// Lengths here needn't be on marks, and what's found is only a proposal.
+//
+// There are usually more winches than gaps, so many settings would do. The damping favours short
+// steps, which leads to one that's near the start.
+import ./approval { min_straightness }
+import ./fan
+import ./levers { Lever, best_changes, cost_of, predict }
+import ./net { Net, Pose }
+import ./rig { Rig }
+import ./shape { Shape }
+import ./statics
+import ./winch { to_float }
+
+pub data Aim {
+  leeway: F64,  // The share of the spacing's tolerance that may be used for free.
+  margin: F64,  // The share by which tensions should stay inside their limits.
+}
+
+// A set of lengths, and how it turned out. Each miss is positive by as much as one aim is missed.
+pub data Trial { aim: Aim, lengths: List<F64>, pose: Pose, shape: Shape, misses: List<F64> }
+
+pub fn Trial.cost(self) -> F64 { cost_of(@misses) }
+
+pub fn Trial.first(rig: Rig, aim: Aim, lengths: [F64]) -> Trial? {
+  Trial.near(rig, aim, lengths, try statics.settle(Net.of(rig, lengths, rig.survey.speed)))
+}
+
+// This is quicker, but needs a pose that's close to the one that these lengths give.
+pub fn Trial.near(rig: Rig, aim: Aim, lengths: [F64], start: Pose) -> Trial? {
+  net = Net.of(rig, lengths, rig.survey.speed)
+  pose = try statics.settle_from(net, start)
+  shape = Shape.of(rig, net, pose)
+  Trial { aim, lengths, pose, shape, misses: find_misses(rig, aim, lengths, shape) }
+}
+
+// The weights make the limits stiff beside the spacing, so that if the two conflict, it's the
+// spacing that gives way.
+fn find_misses(rig: Rig, aim: Aim, lengths: [F64], shape: Shape) -> List<F64> {
+  survey = rig.survey
+  var misses = List<F64>()
+  for gap in shape.gaps() {
+    for error in [gap - survey.spacing, survey.spacing - gap] {
+      misses.push((error - aim.leeway * survey.spacing_tolerance) / survey.spacing)
+    }
+  }
+
+  for at, rope in rig.ropes {
+    line = shape.ropes[at]
+    misses.push(3.0 * ((line.most_tension / rope.cable.working_load).ln() + aim.margin))
+    misses.push(3.0 * ((rope.cable.min_tension / line.least_tension).ln() + aim.margin))
+    misses.push(30.0 * (min_straightness + aim.margin / 10.0 - line.straightness()))
+    if rope.payout is :winched(winch) {
+      misses.push(lengths[at] - to_float(winch.mark * winch.max_marks()))
+      misses.push(to_float(winch.mark) - lengths[at])
+    }
+  }
+
+  for angle in fan.clearances(rig, shape) { misses.push(10.0 * (aim.margin / 10.0 - angle)) }
+  misses
+}
+
+// Changes the lengths of `ropes` for at most `rounds` rounds, and returns the best trial.
+pub fn improve(rig: Rig, ropes: [Size], start: Trial, rounds: Int) -> Trial {
+  var best = start, damping = 1e-5
+  good_enough = (0.01 * rig.survey.spacing_tolerance / rig.survey.spacing).powi(2)
+  for _ in 0..rounds {
+    before = best.cost()
+    if before <= good_enough { break }
+    levers = find_levers(rig, ropes, best)
+    loop {
+      if damping > 1e3 { return best }
+      if stepped(rig, levers, best, damping) is some(next) and next.cost() < before {
+        best = next
+        break
+      }
+
+      damping *= 4.0
+    }
+
+    // A small gain from a lightly damped step means that there's little more to be had.
+    if damping < 1e-7 and best.cost() > 0.999 * before { break }
+    damping /= 4.0
+  }
+
+  best
+}
+
+// A rope that can't be moved without losing the steady shape gets no lever.
+pub fn find_levers(rig: Rig, ropes: [Size], trial: Trial) -> List<Lever> {
+  ropes.filter_map(rope => {
+    var lengths = trial.lengths
+    nudge = 1e-6 * lengths[rope]
+    lengths[rope] += nudge
+    nudged = try Trial.near(rig, trial.aim, lengths, trial.pose)
+    slopes = List.filled_by(trial.misses.size, at => (nudged.misses[at] - trial.misses[at]) / nudge)
+    Lever { rope, slopes }
+  })
+}
+
+// Tensions depend so sharply on lengths that a long step lands well off its prediction. So the step
+// is aimed again, allowing for that difference, for as long as that helps.
+fn stepped(rig: Rig, levers: [Lever], trial: Trial, damping: F64) -> Trial? {
+  var misses = trial.misses, best: Trial? = none
+  for _ in 0..6 {
+    changes = best_changes(levers, misses, damping) else break
+    var lengths = trial.lengths
+    for at, lever in levers { lengths[lever.rope] += changes[at] }
+    if lengths.any(length => length <= 0.0) { break }
+    near = if best is some(last) { last.pose } else { trial.pose }
+    next = Trial.near(rig, trial.aim, lengths, near) else break
+    if best is some(last) and last.cost() <= next.cost() { break }
+    misses = predict(next.misses, levers, changes.map(change => -change))
+    best = next
+  }
+
+  best
+}

@@ -1,0 +1,89 @@
+import ./samples
+import ./winch { Length, Winch }
+
+// The example, with spreaders that are long enough to allow for their sag.
+fn workable() -> Rig {
+  var rig = samples.example()
+  for spreader in [7, 8] { rig.ropes[spreader].payout = :fixed(108) }
+  rig
+}
+
+fn is_even(rig: Rig) -> Bool {
+  assess(rig, rig.survey.speed) is :approved(shape)
+    and shape.gaps().all(gap => (gap - rig.survey.spacing).abs() <= rig.survey.spacing_tolerance)
+}
+
+fn set_marks(edit rig: Rig, rope: Size, marks: Int) {
+  rig.ropes[rope].payout = :winched(rig.winch(rope).at_mark(marks) else panic("no such mark"))
+}
+
+test "evens out the spacing, whichever way the current sets" {
+  var rig = workable()
+  rig.survey.cross_current = each(-0.8, 0.0, 0.3)
+  expect not is_even(rig) and is_even(trim(rig))
+}
+
+test "a rig that already works is left alone" {
+  trimmed = trim(workable())
+  expect trim(trimmed) == trimmed
+}
+
+type Marks = Int where 1 <= it <= 400
+
+test "finds a setting from any marks at all" (start: [Marks; 6]) {
+  var rig = workable()
+  for rope, marks in start { set_marks(edit rig, rope, marks) }
+  expect is_even(trim(rig))
+}
+
+test "evens out twelve streamers from lengths that are far out" {
+  errors = [40, -60, 10, 55, -35, 0, 70, -20, -75, 30, 65, -10, -45, 25]
+  rig = samples.wide_rig(6, place => errors[place], has_centre_rope: true)
+  expect assess(rig, 4.5) is not :approved(_) and is_even(trim(rig))
+}
+
+test "a short drum is made up for by the others" {
+  var rig = workable()
+  wanted = trim(rig).ropes[2].length()
+  capacity = Length(wanted - 10.5)
+  rig.ropes[2].payout = :winched(Winch.new(1, capacity, 200))
+  trimmed = trim(rig)
+  expect is_even(trimmed) and trimmed.ropes[2].length() <= capacity
+}
+
+test "coarse marks give even spacing where rounding each winch by itself doesn't" {
+  var rig = workable()
+  rig.survey.spacing_tolerance = 0.3
+  for rope in 0..6 {
+    rig.ropes[rope].payout = :winched(Winch.new(10, 800, rig.ropes[rope].length()))
+  }
+
+  start = Trial.first(rig, aims[0], rig.lengths()) else panic("no steady shape")
+  exact = fit.improve(rig, rig.winched_ropes(), start, 40)
+  expect exact.shape.spacing_error(100.0) < 0.02
+  expect not is_even(with_lengths(rig, exact.lengths)) and is_even(trim(rig))
+}
+
+test "steers clear of a working load that the usual setting would exceed" {
+  var rig = workable()
+  :approved(shape) = assess(trim(rig), 4.5) else panic("not approved")
+  rig.ropes[1].cable.working_load = 0.8 * shape.ropes[1].most_tension
+  expect assess(trim(rig), 4.5) is :approved(_)
+}
+
+// Spreaders of 102 m sag too far to span 100. The gaps start out as much as 120 m wrong.
+test "if the spacing can't be met, it's brought closer without tangling anything" {
+  expect approved_error(trim(samples.example())) is some(error) and error.is_near(4.08, 0.01)
+}
+
+test "if no setting is approved, the lengths stay as they were" {
+  var rig = workable()
+  rig.survey.speed = 9.0  // The streamers' own drag is too much for them.
+  expect trim(rig) == rig
+}
+
+test "a rig with no winches stays as it is" {
+  var rig = workable()
+  for edit rope in rig.ropes { rope.payout = :fixed(rope.length()) }
+  expect trim(rig) == rig
+}
