@@ -7,19 +7,24 @@ import ./description { Description, Positive }
 import ./plan
 import ./report
 import ./speeds
+import ./trim
 
-// Solves the steady shape of a towed spread of streamers.
+// Solves the shape of a towed spread, and sets rope lengths that space its streamers evenly.
 data Options {
   rig: cli.FileOrDash,      // the rig's description, in JSON
   speed: Positive?,         // the ship's speed, in place of the file's
   current: F64?,            // the cross current to starboard, in place of the file's
+  keep_lengths: Bool,       // solve the rig as it's given, and adjust nothing
   print: Output = :report,  // what to print
 }
 
 type Output = report | plan
 
 Options is cli.Cli {
-  rig as "RIG", speed as "--speed KNOTS", current as "--current KNOTS", print as "--print"
+  rig as "RIG"
+  speed as "--speed KNOTS"
+  current as "--current KNOTS"
+  print as "--print"
 }
 
 table Exit      | code: u8 {
@@ -37,10 +42,15 @@ fn read_description(options: Options) -> Description {
 }
 
 fn run(options: Options) -> Exit {
-  rig = read_description(options).rig()
+  given = read_description(options).rig()
+  rig = if options.keep_lengths { copy given } else { trim.trim(given) }
   verdict = approval.assess(rig, rig.survey.speed)
+  works = verdict is :approved(shape) and shape.is_even(rig.survey)
   output = match options.print {
-    :report => report.report(rig, verdict, speeds.sweep(rig))
+    :report => {
+      changes = if options.keep_lengths { "" } else { report.adjustment(given, rig, works) + "\n" }
+      changes + report.report(rig, verdict, speeds.sweep(rig))
+    }
     :plan => plan.draw(rig, verdict)
   }
 
@@ -48,7 +58,7 @@ fn run(options: Options) -> Exit {
     return complain(:output_lost, "the output is incomplete: {e}")
   }
 
-  if verdict is :approved(shape) and shape.is_even(rig.survey) { :works } else { :does_not_work }
+  if works { :works } else { :does_not_work }
 }
 
 fn complain(exit: Exit, message: Str) -> Exit {

@@ -2,8 +2,11 @@
 import server/scenarios { CommandResult, run_command }
 import ./samples { example_text }
 
+const six_streamers: Str = embed "../examples/six-streamers.json"
+
 fn with_tool(scene: fn()) {
-  scenarios.run(main, autostart: false, files: [("rig.json", example_text)], scene)
+  files = [("rig.json", example_text), ("six.json", six_streamers)]
+  scenarios.run(main, autostart: false, files: files.map(x => (x.0, x.1.bytes)), scene)
 }
 
 test "reports the tensions, the spacing and the towing force" with scenarios {
@@ -39,27 +42,29 @@ test "reports the tensions, the spacing and the towing force" with scenarios {
 
       """
   with_tool(() => {
-    expect run_command("rig.json") == CommandResult { exit_code: 1, stdout: expected }
-    expect run_command("-", input: example_text).stdout == expected
+    expect run_command("rig.json --keep-lengths")
+      == CommandResult { exit_code: 1, stdout: expected }
+    expect run_command("- --keep-lengths", input: example_text).stdout == expected
   })
 }
 
 test "the exit code is 0 only if the speed is approved and the spacing is even" with scenarios {
   lenient = example_text.replace(`"spacing_tolerance_m": 1`, `"spacing_tolerance_m": 125`)
   with_tool(() => {
-    expect run_command("-", input: lenient).exit_code == 0
-    expect run_command("- --speed 8", input: lenient).exit_code == 1
+    expect run_command("- --keep-lengths", input: lenient).exit_code == 0
+    expect run_command("- --keep-lengths --speed 8", input: lenient).exit_code == 1
   })
 }
 
 test "says which ropes are slack or overloaded" with scenarios {
   with_tool(() => {
-    expect run_command("rig.json --speed 7.5 --current -0.1").stdout.lines()[..3] == [
-      "NOT APPROVED at 7.5 knots with a cross current of 0.1 to port:",
-      "- port spur is overloaded: 56.8 kN, over its working load of 50.0",
-      "- starboard spur is overloaded: 56.7 kN, over its working load of 50.0",
-    ]
-    expect run_command("rig.json --speed 2 --current 0").stdout.lines()[..2] == [
+    expect run_command("rig.json --keep-lengths --speed 7.5 --current -0.1").stdout.lines()[..3]
+      == [
+        "NOT APPROVED at 7.5 knots with a cross current of 0.1 to port:",
+        "- port spur is overloaded: 56.8 kN, over its working load of 50.0",
+        "- starboard spur is overloaded: 56.7 kN, over its working load of 50.0",
+      ]
+    expect run_command("rig.json --keep-lengths --speed 2 --current 0").stdout.lines()[..2] == [
       "NOT APPROVED at 2 knots with no cross current:",
       "- spreader 1-2 is slack: 1.1 kN, under its minimum of 1.5",
     ]
@@ -68,7 +73,7 @@ test "says which ropes are slack or overloaded" with scenarios {
 
 test "a shape in which lines cross gets no figures" with scenarios {
   with_tool(() => {
-    result = run_command("rig.json --speed 2")
+    result = run_command("rig.json --keep-lengths --speed 2")
     expect result.exit_code == 1
     expect result.stdout.lines() == [
       "REJECTED at 2 knots with a cross current of 0.3 to starboard:",
@@ -81,9 +86,43 @@ test "a shape in which lines cross gets no figures" with scenarios {
   })
 }
 
+test "adjusts the lengths, and reports on the rig as adjusted" with scenarios {
+  with_tool(() => {
+    result = run_command("six.json")
+    expect result.exit_code == 0
+    lines = result.stdout.lines()
+    expect lines[..5] == [
+      "As given, a gap is 3.14 m out. The rest of this report is for these new lengths.",
+      "",
+      "Winch          From mark  To mark  Pay out m",
+      "port tow             240      245         10",
+      "lead-in 1            460      449        -11",
+    ]
+    expect lines[15] == "port tow          245       490      26.3     27.8   19%"
+    expect lines.last_items(6) == [
+      "Spacing: even, up to 0.82 m from 100 m, where 1 m is allowed",
+      "Towing force: 231.8 kN aft, and 15.4 kN to starboard",
+      "",
+      "Speeds tried: each 0.1 up to 10.0 knots",
+      "Approved speeds: 2.9 to 5.9 knots",
+      "With even spacing too: 2.9 to 5.9 knots",
+    ]
+  })
+}
+
+test "says why it left the lengths alone" with scenarios {
+  lenient = six_streamers.replace(`"spacing_tolerance_m": 1`, `"spacing_tolerance_m": 5`)
+  with_tool(() => {
+    expect run_command("-", input: lenient).stdout.starts_with("The lengths needn't change.\n")
+    too_fast = run_command("six.json --speed 8")
+    expect too_fast.exit_code == 1
+    expect too_fast.stdout.starts_with("No better lengths were found.\n\nNOT APPROVED at 8 knots")
+  })
+}
+
 test "prints a plan in place of the report" with scenarios {
   with_tool(() => {
-    drawing = run_command("rig.json --print plan").stdout
+    drawing = run_command("rig.json --keep-lengths --print plan").stdout
     expect drawing.starts_with("<svg") and drawing.ends_with("</svg>\n")
   })
 }
@@ -98,7 +137,7 @@ test "bad input ends with 2" with scenarios {
     }
 
     for option in ["--speed 0", "--speed inf", "--current nan"] {
-      expect run_command("rig.json {option}").exit_code == 2
+      expect run_command("rig.json --keep-lengths {option}").exit_code == 2
     }
   })
 }

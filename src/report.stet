@@ -163,6 +163,32 @@ fn band_words(bands: [Band]) -> Text {
 expect band_words([Band { low: 3, high: 10 }, Band { low: 42, high: 42 }])
   == "0.3 to 1.0, 4.2 knots"
 
+// What adjusting did. `works` says whether the adjusted rig is approved and even.
+pub fn adjustment(given: Rig, adjusted: Rig, works: Bool) -> Text {
+  if adjusted == given {
+    return if works { "The lengths needn't change.\n" } else { "No better lengths were found.\n" }
+  }
+
+  var rows: List<List<Text>> = [["Winch", "From mark", "To mark", "Pay out m"]]
+  for rope in given.winched_ropes() {
+    (before, after) = (given.winch(rope), adjusted.winch(rope))
+    change = (after.paid_out - before.paid_out).text().without_trailing_zeros()
+    rows.push([given.ropes[rope].name, "{before.marks()}", "{after.marks()}", change])
+  }
+
+  "As given, {state_words(given)}. The rest of this report is for these new lengths.\n\n"
+    + table_text(rows)
+}
+
+fn state_words(rig: Rig) -> Text {
+  match approval.assess(rig, rig.survey.speed) {
+    :unsolved => "no steady shape was found"
+    :rejected(_, _) => "the lines are tangled"
+    :strained(_, _) => "a line is slack or overloaded"
+    :approved(shape) => "a gap is {rounded(shape.spacing_error(rig.survey.spacing), 2)} m out"
+  }
+}
+
 pub fn report(rig: Rig, verdict: Verdict, found: Speeds) -> Text {
   heading = summary(rig, verdict).map(line => line + "\n").join("")
   ([heading] + figures(rig, verdict) + [speed_lines(rig, found)]).join("\n")

@@ -18,10 +18,13 @@ expect_text() {
   grep -qF -- "$2" "$1" || { echo "expected '$2' in $1, but got: $(cat "$1")"; exit 1; }
 }
 
-example=$(dirname "$0")/../examples/four-streamers.json
+examples=$(dirname "$0")/../examples
 
-expect_exit 1 "$PROGRAM" "$example"
+expect_exit 1 "$PROGRAM" "$examples/four-streamers.json" --keep-lengths
 expect_text out 'Towing force: 132.4 kN aft'
+
+expect_exit 0 "$PROGRAM" "$examples/six-streamers.json"
+expect_text out 'Spacing: even'
 
 expect_exit 2 "$PROGRAM" missing
 expect_text err 'no such file or folder'
