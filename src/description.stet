@@ -72,6 +72,15 @@ pub fn Description.read(source: [u8]) -> Description {
   json.decode_strict<Description>(source, accepts_non_finite: false) catch e { fail mistake("{e}") }
 }
 
+// The same description as JSON, but with the lengths that the ropes have in `rig`.
+pub fn Description.written_with_lengths(self, rig: Rig) -> Text {
+  require rig.ropes.size == @ropes.size
+
+  ropes =
+    List.filled_by(@ropes.size, at => RopeEntry { ..@ropes[at], length_m: rig.ropes[at].length() })
+  json.pretty(json.encode(Description { ..self, ropes })) + "\n"
+}
+
 pub fn Description.rig(self) -> Rig {
   if @streamers.size < 2 { fail mistake("a spread needs at least two streamers") }
   joints = @joints()

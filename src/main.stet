@@ -18,7 +18,7 @@ data Options {
   print: Output = :report,  // what to print
 }
 
-type Output = report | plan
+type Output = report | plan | rig
 
 Options is cli.Cli {
   rig as "RIG"
@@ -42,7 +42,8 @@ fn read_description(options: Options) -> Description {
 }
 
 fn run(options: Options) -> Exit {
-  given = read_description(options).rig()
+  described = read_description(options)
+  given = described.rig()
   rig = if options.keep_lengths { copy given } else { trim.trim(given) }
   verdict = approval.assess(rig, rig.survey.speed)
   works = verdict is :approved(shape) and shape.is_even(rig.survey)
@@ -52,13 +53,16 @@ fn run(options: Options) -> Exit {
       changes + report.report(rig, verdict, speeds.sweep(rig))
     }
     :plan => plan.draw(rig, verdict)
+    :rig => described.written_with_lengths(rig)
   }
 
   io.with_stdout(add => add(output)) catch e {
     return complain(:output_lost, "the output is incomplete: {e}")
   }
 
-  if works { :works } else { :does_not_work }
+  if works { return :works }
+  if options.print is :report { return :does_not_work }
+  complain(:does_not_work, "this rig isn't approved with even spacing, and the report says why")
 }
 
 fn complain(exit: Exit, message: Str) -> Exit {

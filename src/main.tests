@@ -120,6 +120,27 @@ test "says why it left the lengths alone" with scenarios {
   })
 }
 
+test "prints the adjusted rig, which then gives the same report as it stands" with scenarios {
+  with_tool(() => {
+    adjusted = run_command("six.json --current -0.5 --print rig")
+    expect adjusted.exit_code == 0 and adjusted.stderr == ""
+    again = run_command("- --keep-lengths", input: adjusted.stdout)
+    expect again.exit_code == 0
+    expect again.stdout.starts_with("Approved at 4.5 knots with a cross current of 0.5 to port.")
+    expect run_command("six.json --current -0.5").stdout.ends_with(again.stdout)
+  })
+}
+
+test "printing a rig that doesn't work comes with a warning" with scenarios {
+  with_tool(() => {
+    result = run_command("rig.json --keep-lengths --print rig")
+    expect result.exit_code == 1
+    expect result.stderr
+      == "spread: this rig isn't approved with even spacing, and the report says why\n"
+    expect Description.read(result.stdout) == Description.read(example_text)
+  })
+}
+
 test "prints a plan in place of the report" with scenarios {
   with_tool(() => {
     drawing = run_command("rig.json --keep-lengths --print plan").stdout
