@@ -1,0 +1,82 @@
+#!/usr/bin/env python3
+# Adjusts a spread of 24 streamers, about the most that any ship tows, and checks the answer.
+import json
+import math
+import os
+import subprocess
+import sys
+
+
+def make_rig(count):
+    pairs = count // 2
+    setback = 300 + 50 * pairs
+    strong = pairs * pairs / 4 + 1
+
+    def cable(diameter, normal, skin, stiffness, load):
+        return dict(diameter_mm=diameter, normal_drag=normal, skin_drag=skin,
+                    stiffness_kn=stiffness, working_load_kn=load, min_tension_kn=1)
+
+    row = ["port"] + [f"S{n}" for n in range(1, count + 1)] + ["starboard"]
+    ropes = []
+    for place, name in enumerate(row):
+        side = "port" if place <= pairs else "starboard"
+        is_deflector = name == side
+        offset = abs(place - pairs - 0.5) * 100 - (58 if is_deflector else 6)
+        error = place * 37 % 41 - 20
+        ropes.append({
+            "name": f"line to {name}", "from": side + (" quarter" if is_deflector else " stern"),
+            "to": name, "cable": "tow rope" if is_deflector else "lead-in",
+            "length_m": round(math.hypot(offset, setback)) + error,
+            "drum": {"mark_m": 1, "capacity_m": 2 * setback + 100 * pairs},
+        })
+        if place > 0:
+            ropes.append({
+                "name": f"spreader to {name}", "from": row[place - 1], "to": name,
+                "cable": "spreader", "length_m": 60 if place in (1, count + 1) else 102,
+            })
+
+    return {
+        "speed_knots": 4.5, "cross_current_knots": 0.3, "spacing_m": 100, "spacing_tolerance_m": 1,
+        "cables": {
+            "tow rope": cable(32, 1.2, 0.02, 40000 * strong, 120 * strong),
+            "lead-in": cable(40, 0.6, 0.015, 50000, 120),
+            "spreader": cable(18, 1.2, 0.02, 12000 * strong, 50 * strong),
+            "streamer": cable(60, 1.2, 0.006, 3000, 40),
+        },
+        "tow_points": [
+            {"name": f"{side} {name}", "starboard_m": sign * metres}
+            for side, sign in (("port", -1), ("starboard", 1))
+            for name, metres in (("quarter", 18), ("stern", 6))
+        ],
+        "deflectors": [
+            dict(name=side, side=side, area_m2=1.4 * pairs * pairs + 4, lift=1.5, drag=0.375)
+            for side in ("port", "starboard")
+        ],
+        "streamers": [dict(name=name, cable="streamer", length_m=4000) for name in row[1:-1]],
+        "ropes": ropes,
+    }
+
+
+def run(rig_text, *options):
+    done = subprocess.run([os.environ["PROGRAM"], "-", *options], input=rig_text,
+                          capture_output=True, text=True)
+    assert done.returncode == 0, done.stdout + done.stderr
+    return done.stdout
+
+
+count = int(sys.argv[1]) if len(sys.argv) > 1 else 24
+given = make_rig(count)
+adjusted = run(json.dumps(given), "--print", "rig")
+for before, after in zip(given["ropes"], json.loads(adjusted)["ropes"]):
+    if "drum" in before:
+        assert after["length_m"] % 1 == 0 and 0 < after["length_m"] <= before["drum"]["capacity_m"]
+    else:
+        assert after["length_m"] == before["length_m"]
+
+report = run(adjusted, "--keep-lengths")
+streamers = {streamer["name"] for streamer in given["streamers"]}
+rows = [line.split() for line in report.splitlines() if line.split(" ")[0] in streamers]
+assert len(rows) == count and all(abs(float(row[3]) - 100) <= 1 for row in rows[1:]), report
+assert "Approved speeds: none" not in report, report
+assert run(adjusted, "--print", "plan").count("<polyline") == len(given["ropes"]) + count
+print("\n".join(report.splitlines()[-6:]))
