@@ -17,18 +17,27 @@ pub fn estimate(net: Net, rounds: Int) -> Pose? {
   })
 
   for _ in 0..rounds {
-    pose = try net.balance(guesses.map(guess => guess.springs()))
+    pose = try balance(net, guesses)
     for index, span in net.spans {
       guesses[index] = guesses[index].improved(span, net.flow, span.chord(pose.places))
     }
   }
 
-  net.balance(guesses.map(guess => guess.springs()))
+  balance(net, guesses)
 }
 
-fn Guess.springs(self) -> Springs {
-  spring = Spring { base: @drag.scale(0.5), per_x: vec2(@density, 0.0), per_y: vec2(0.0, @density) }
-  Springs { start: spring, end: Spring { ..spring, base: @drag.scale(-0.5) } }
+fn balance(net: Net, guesses: [Guess]) -> Pose? {
+  places = net.fixed_at.map(fixed_at => fixed_at else vec2(0.0, 0.0))
+  springs = List.filled_by(guesses.size, at => guesses[at].springs(net.spans[at].chord(places)))
+  net.balance(springs, places)
+}
+
+fn Guess.springs(self, chord: Vector) -> Springs {
+  (per_x, per_y) = (vec2(@density, 0.0), vec2(0.0, @density))
+  Springs {
+    start: Spring { base: chord.scale(@density) + @drag.scale(0.5), per_x, per_y },
+    end: Spring { base: chord.scale(@density) - @drag.scale(0.5), per_x, per_y },
+  }
 }
 
 fn Guess.improved(self, span: Span, flow: Flow, chord: Vector) -> Guess {

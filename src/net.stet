@@ -54,34 +54,35 @@ pub fn Span.far_end(self, flow: Flow, pull: Vector) -> Station {
   @cable.follow(flow, @length, Station { at: vec2(0.0, 0.0), pull }, _ => {})
 }
 
-// A force that depends linearly on a rope's chord.
+// A force that depends linearly on a change in a rope's chord.
 pub data Spring { base: Vector, per_x: Vector, per_y: Vector }
 
-pub fn Spring.force(self, chord: Vector) -> Vector {
-  @base + @per_x.scale(chord.x) + @per_y.scale(chord.y)
+pub fn Spring.force(self, change: Vector) -> Vector {
+  @base + @per_x.scale(change.x) + @per_y.scale(change.y)
 }
 
 // Stands in for a rope, by giving the pull at each of its ends.
 pub data Springs { start: Spring, end: Spring }
 
-// Returns the pose in which the net would balance if its ropes were these springs.
-pub fn Net.balance(self, springs: [Springs]) -> Pose? {
-  require springs.size == @spans.size
+// Returns the pose in which the net would balance if its ropes were these springs, whose changes
+// are measured from `places`.
+//
+// This solves for how far the joints move, and not for where they end up. A stiff rope would turn
+// the rounding in a whole position into forces that never cancel.
+pub fn Net.balance(self, springs: [Springs], places: [Vector]) -> Pose? {
+  require springs.size == @spans.size, places.size == @loads.size
 
-  // Joint j has the rows and columns 2j and 2j + 1.
-  var matrix = Matrix.zero(2 * @loads.size), right = List<F64>()
+  // Joint j has the rows and columns 2j and 2j + 1. A tow point's rows only say that it stays put.
+  var matrix = Matrix.zero(2 * places.size), right = List<F64>()
   for joint, fixed_at in @fixed_at {
-    if fixed_at is some(place) {
-      add_block(edit matrix, joint, joint, vec2(1.0, 0.0), vec2(0.0, 1.0))
-      right.extend([place.x, place.y])
-    } else {
+    if fixed_at is none {
       right.extend([-@loads[joint].x, -@loads[joint].y])
+    } else {
+      add_block(edit matrix, joint, joint, vec2(1.0, 0.0), vec2(0.0, 1.0))
+      right.extend([0.0, 0.0])
     }
   }
 
-  // What the tow points contribute goes on the right. In the matrix, their rows would be mixed with
-  // ones a million times larger, and the rounding would show as forces that never cancel.
-  known_places = @fixed_at.map(fixed_at => fixed_at else vec2(0.0, 0.0))
   for index, span in @spans {
     ends = [(span.from, springs[index].start, 1.0), (span.to, springs[index].end, -1.0)]
     for (joint, spring, sign) in ends {
@@ -91,17 +92,17 @@ pub fn Net.balance(self, springs: [Springs]) -> Pose? {
         add_block(edit matrix, joint, other, spring.per_x.scale(factor), spring.per_y.scale(factor))
       }
 
-      known = spring.force(span.chord(known_places))
-      right[2 * joint] -= sign * known.x
-      right[2 * joint + 1] -= sign * known.y
+      right[2 * joint] -= sign * spring.base.x
+      right[2 * joint + 1] -= sign * spring.base.y
     }
   }
 
   answer = try matrix.solve(right)
-  places = List.filled_by(@loads.size, joint => { vec2(answer[2 * joint], answer[2 * joint + 1]) })
-
-  pulls = List.filled_by(@spans.size, at => springs[at].start.force(@spans[at].chord(places)))
-  Pose { places, pulls }
+  moves = List.filled_by(places.size, joint => vec2(answer[2 * joint], answer[2 * joint + 1]))
+  Pose {
+    places: List.filled_by(places.size, joint => places[joint] + moves[joint]),
+    pulls: List.filled_by(@spans.size, at => springs[at].start.force(@spans[at].chord(moves))),
+  }
 }
 
 fn add_block(edit matrix: Matrix, row: Size, column: Size, per_x: Vector, per_y: Vector) {

@@ -62,9 +62,11 @@ pub fn settle_from(net: Net, start: Pose) -> Pose? {
 }
 
 fn step(net: Net, pose: Pose) -> Pose? {
-  springs =
-    List.filled_by(net.spans.size, at => linearized(net.spans[at], net.flow, pose.pulls[at]))
-  var next = try net.balance(springs)
+  springs = List.filled_by(net.spans.size, at => {
+    linearized(net.spans[at], net.flow, pose.pulls[at], net.spans[at].chord(pose.places))
+  })
+
+  var next = try net.balance(springs, pose.places)
 
   // No pull changes by more than half its size in one step. One that passed through zero would turn
   // its rope into a strut.
@@ -78,7 +80,7 @@ fn step(net: Net, pose: Pose) -> Pose? {
 }
 
 // Returns springs that act like the rope for as long as its pull stays close to this one.
-fn linearized(span: Span, flow: Flow, pull: Vector) -> Springs {
+fn linearized(span: Span, flow: Flow, pull: Vector, chord: Vector) -> Springs {
   // Nudge the pull along two directions, and see how the far end answers.
   nudges = [pull.scale(1e-5), pull.perpendicular().scale(1e-5)]
   var moves = [vec2(0.0, 0.0); 2], end_changes = [vec2(0.0, 0.0); 2]
@@ -91,20 +93,16 @@ fn linearized(span: Span, flow: Flow, pull: Vector) -> Springs {
 
   end = span.far_end(flow, pull)
   Springs {
-    start: spring_through(end.at, pull, moves, nudges),
-    end: spring_through(end.at, end.pull, moves, end_changes),
+    start: spring_through(end.at - chord, pull, moves, nudges),
+    end: spring_through(end.at - chord, end.pull, moves, end_changes),
   }
 }
 
-// The spring that gives `force` at `chord`, and adds `changes[i]` if that moves by `moves[i]`.
-fn spring_through(
-  chord: Vector,
-  force: Vector,
-  moves: [Vector; 2],
-  changes: [Vector; 2],
-) -> Spring {
+// The spring that gives `force` once the chord has changed by `miss`, and adds `changes[i]` if it
+// changes by `moves[i]` more.
+fn spring_through(miss: Vector, force: Vector, moves: [Vector; 2], changes: [Vector; 2]) -> Spring {
   inverse_area = 1.0 / moves[0].cross(moves[1])
   per_x = (changes[0].scale(moves[1].y) - changes[1].scale(moves[0].y)).scale(inverse_area)
   per_y = (changes[1].scale(moves[0].x) - changes[0].scale(moves[1].x)).scale(inverse_area)
-  Spring { base: force - per_x.scale(chord.x) - per_y.scale(chord.y), per_x, per_y }
+  Spring { base: force - per_x.scale(miss.x) - per_y.scale(miss.y), per_x, per_y }
 }

@@ -1,5 +1,5 @@
 import ./cable { Cable }
-import ./rig { Rig }
+import ./rig { Joint, Rig, Rope }
 import ./samples
 
 fn settled(rig: Rig) -> Pose {
@@ -79,5 +79,23 @@ test "a net of stiff, taut ropes settles" {
     net = Net.of(rig, rig.lengths(), F64(tenths) / 10.0)
     pose = settle(net) else panic("no steady pose")
     expect settle_from(net, pose) is not none
+  }
+}
+
+test "a short, nearly rigid strop far from the ship settles" {
+  var rig = samples.example()
+  steel = Cable { ..rig.ropes[0].cable, stiffness: each(1e9, 1e10, 1e12) }
+  rig.ropes.push(Rope {
+    name: "strop",
+    from: rig.joints.size,
+    to: 4,
+    cable: steel,
+    payout: :fixed(0.2),
+  })
+
+  rig.ropes[0].to = rig.joints.size
+  rig.joints.push(Joint { name: "ring" })
+  for tenths in 30..60 {
+    expect settle(Net.of(rig, rig.lengths(), F64(tenths) / 10.0)) is not none
   }
 }
