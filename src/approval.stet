@@ -65,12 +65,38 @@ pub fn assess(rig: Rig, speed: F64) -> Verdict {
     == (shape.solve(rig, speed) is some(solved) and not is_untangled(solved))
   claim if result is :approved(approved) { identical(shape.solve(rig, speed), some(approved)) }
 
+  // The harm that must never be approved: a rope that parts or goes limp, or any two streamers
+  // that have changed places, whether or not they're neighbours.
+  claim if result is :approved(approved) {
+    every at, rope in rig.ropes {
+      rope.cable.min_tension <= approved.ropes[at].least_tension
+        and approved.ropes[at].most_tension <= rope.cable.working_load
+    }
+  }
+
+  claim if result is :approved(approved) { has_no_swap(approved.offsets) }
+
   solved = shape.solve(rig, speed) else return :unsolved
   tangles = find_tangles(solved)
   if not tangles.is_empty() { return :rejected(solved, tangles) }
   strains = find_strains(rig, solved)
   if not strains.is_empty() { return :strained(solved, strains) }
+  proof order_carries_over(solved.offsets)
   :approved(solved)
+}
+
+spec fn has_no_swap(offsets: [F64]) -> Bool {
+  every starboard in 0..offsets.size {
+    every port in 0..starboard { offsets[port] < offsets[starboard] }
+  }
+}
+
+proof fn order_carries_over(offsets: [F64]) {
+  require every at in 1..offsets.size { offsets[at - 1] < offsets[at] }
+
+  claim has_no_swap(offsets)
+
+  if offsets.size > 1 { order_carries_over(offsets[..offsets.size - 1]) }
 }
 
 pub fn find_tangles(shape: Shape) -> List<Fault> {

@@ -1,5 +1,7 @@
 import vectors
+import ./net { Net }
 import ./samples
+import ./statics
 
 fn faults_at(rig: Rig, speed: F64) -> List<Fault> {
   match assess(rig, speed) {
@@ -70,4 +72,30 @@ test "a rig that's too large to test for crossings isn't approved" {
       most_tension: 0.0,
     },
   ]) == [:out_of_reach(0)]
+}
+
+type LengthError = Int where -25 <= it <= 25
+type Current = Int where -10 <= it <= 10
+
+// Each speed is solved from nothing. That mustn't miss a good shape, or find a different one.
+test "a shape that's reached by slowing down gently gets the same verdict" (
+  errors: [LengthError; 8],
+  current: Current,
+  has_centre_rope: Bool,
+) {
+  var rig = samples.wide_rig(3, place => errors[place], has_centre_rope)
+  rig.survey.cross_current = F64(current) / 10.0
+  var pose = statics.settle(Net.of(rig, rig.lengths(), 6.0)) else panic("no steady pose")
+  for halves in reverse 1..12 {
+    speed = F64(halves) / 2.0
+    net = Net.of(rig, rig.lengths(), speed)
+    pose = statics.settle_from(net, pose) else return
+    followed = Shape.of(rig, net, pose)
+    if find_tangles(followed).is_empty() and find_strains(rig, followed).is_empty() {
+      expect assess(rig, speed) is :approved(fresh)
+        and (fresh.towing_force - followed.towing_force).length() < 0.01
+    } else {
+      expect assess(rig, speed) is not :approved(_)
+    }
+  }
 }
