@@ -15,3 +15,16 @@ SPEC.md is a brief, so these were decided here. The owner may want another answe
 4. Every length that I'm told to pay out is a whole number of winch marks, and fits on its drum.
 5. No speed is approved at which a rope goes slack or exceeds its working load.
 6. Adjusting changes nothing but the lengths on the drums, and never leaves a working rig worse than it was.
+
+## Other rules
+- A streamer is held to its working load too. It can't be slack, since its tail is free.
+- Lines that only touch count as crossing, unless it's at an end that they share. So two ropes that lie on top of each other are rejected, and a doubled rope has to be described as one.
+- A rejected shape gets no figures in the report. The plan still draws it, with the lines at fault in red.
+- A rig that's already approved and even isn't adjusted. To get closer spacing, lower the tolerance.
+- If no even setting is found, the most even one that was found and approved is given. If none was approved, the lengths stay as they were.
+- Lengths are adjusted for the ship's speed alone, and not to widen the range of speeds. That range is for those lengths and the same cross current.
+- The search first tries to keep about 10% inside each limit on tension, and settles for less only if the spacing needs it.
+- A length has at most three decimal places. One on a drum is at least one mark, and a given length that's between marks or over the capacity is refused, not rounded.
+- Names are unique across the ropes and all that they join, and every part has to be joined to the ship.
+- A line that reaches more than 1,000 km from the ship can't be tested for crossings, so its shape is rejected.
+- `--print rig` includes any `--speed` and `--current`, and writes out the defaults.
