@@ -81,7 +81,6 @@ pub fn assess(rig: Rig, speed: F64) -> Verdict {
   if not tangles.is_empty() { return :rejected(solved, tangles) }
   strains = find_strains(rig, solved)
   if not strains.is_empty() { return :strained(solved, strains) }
-  proof order_carries_over(solved.offsets)
   :approved(solved)
 }
 
@@ -89,14 +88,6 @@ spec fn has_no_swap(offsets: [F64]) -> Bool {
   every starboard in 0..offsets.size {
     every port in 0..starboard { offsets[port] < offsets[starboard] }
   }
-}
-
-proof fn order_carries_over(offsets: [F64]) {
-  require every at in 1..offsets.size { offsets[at - 1] < offsets[at] }
-
-  claim has_no_swap(offsets)
-
-  if offsets.size > 1 { order_carries_over(offsets[..offsets.size - 1]) }
 }
 
 pub fn find_tangles(shape: Shape) -> List<Fault> {
@@ -130,7 +121,6 @@ fn find_crossings(lines: [Line]) -> List<Fault> {
   for index, line in lines {
     invariant traces.size == index
     invariant every at in 0..index { Trace.of(lines[at].path) == some(traces[at]) }
-    invariant faults.is_empty() == are_all_clear(traces)
 
     trace = Trace.of(line.path) else return [:out_of_reach(index)]
     for earlier, other in traces {

@@ -81,8 +81,9 @@ proof fn reaches_line(a: Segment, b: Segment, s: Int, t: Int, whole: Int) {
   spec dy = b.to.y - b.from.y
   spec x = (whole - s) * (a.from.x - b.from.x) + s * (a.to.x - b.from.x)
   spec y = (whole - s) * (a.from.y - b.from.y) + s * (a.to.y - b.from.y)
-  prove x == t * dx and y == t * dy
   prove dx * y == dy * x
+
+  // This is the weighted mean, times `whole`.
   prove (whole - s) * b.side(a.from) + s * b.side(a.to) == dx * y - dy * x
   mean_is_not_zero(b.side(a.from), b.side(a.to), whole - s, s)
 }

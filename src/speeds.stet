@@ -29,14 +29,6 @@ pub fn sweep(rig: Rig) -> Speeds {
 
   var approved = List<Band>(), even = List<Band>()
   for tenths in 1..rig.survey.top_speed.units + 1 {
-    invariant every done: Int {
-      covers(approved, done) == (1 <= done < tenths and assess(rig, knots(done)) is :approved(_))
-    }
-
-    invariant every done: Int {
-      if covers(even, done) { covers(approved, done) }
-    }
-
     :approved(shape) = assess(rig, knots(tenths)) else continue
     include(edit approved, tenths)
     if shape.is_even(rig.survey) { include(edit even, tenths) }

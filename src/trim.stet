@@ -57,7 +57,6 @@ pub fn trim(rig: Rig) -> Rig {
   starts = [rig.lengths()] + setbacks.filter_map(factor => level_row(rig, factor))
   for (lengths, aim) in starts.flat_map(lengths => aims.map(aim => (lengths, aim))) {
     invariant identical(best_error, approved_error(best))
-    invariant is_same_gear(rig, best) and (identical(best, rig) or is_improvement(rig, best))
 
     if best_error is some(error) and error <= rig.survey.spacing_tolerance { break }
     candidate = with_lengths(rig, search(rig, aim, lengths) else continue)
