@@ -23,7 +23,7 @@ SPEC.md is a brief, so these were decided here. The owner may want another answe
 - A rig that's already approved and even isn't adjusted. To get closer spacing, lower the tolerance.
 - If no even setting is found, the most even one that was found and approved is given. If none was approved, the lengths stay as they were.
 - Lengths are adjusted for the ship's speed alone, and not to widen the range of speeds. That range is for those lengths and the same cross current.
-- The search first tries to keep about 10% inside each limit on tension, and settles for less only if the spacing needs it.
+- The search first tries to keep about 10% inside each limit on tension, and settles for less if that gives no even setting.
 - A length has at most three decimal places. One on a drum is at least one mark, and a given length that's between marks or over the capacity is refused, not rounded.
 - Names are unique across the ropes and all that they join, and every part has to be joined to the ship.
 - A line that reaches more than 1,000 km from the ship can't be tested for crossings, so its shape is rejected.
