@@ -1,4 +1,5 @@
 // These tests run the real main on a simulated machine.
+import json
 import server/scenarios { CommandResult, run_command }
 import ./samples { example_text }
 
@@ -7,6 +8,10 @@ const six_streamers: Str = embed "../examples/six-streamers.json"
 fn with_tool(scene: fn()) {
   files = [("rig.json", example_text), ("six.json", six_streamers)]
   scenarios.run(main, autostart: false, files: files.map(x => (x.0, x.1.bytes)), scene)
+}
+
+fn run_as_given(described: Description) -> CommandResult {
+  run_command("- --keep-lengths", input: json.encode(described))
 }
 
 test "reports the tensions, the spacing and the towing force" with scenarios {
@@ -83,6 +88,67 @@ test "a shape in which lines cross gets no figures" with scenarios {
       "Approved speeds: 2.4 to 7.0 knots",
       "With even spacing too: none",
     ]
+  })
+}
+
+test "a lead-in that crosses a spreader close to the head that they share is rejected"
+    with scenarios {
+  (lengths, current, words) = each(
+    ([410, 370, 397, 360, 370, 410], 0.0, "no cross current"),
+    ([360, 335, 356, 310, 335, 360], 0.5, "a cross current of 0.5 to starboard"),
+  )
+  expected = """
+      REJECTED at 4.5 knots with {words}:
+      - lead-in 2 crosses spreader 2-3
+
+      Speeds tried: each 0.1 up to 6.0 knots
+      Approved speeds: none
+      With even spacing too: none
+
+      """
+  with_tool(() => {
+    expect run_as_given(samples.closed_spread(lengths, current))
+      == CommandResult { exit_code: 1, stdout: expected }
+  })
+}
+
+test "a lead-in that comes in close to a spreader, and doesn't cross it, is approved"
+    with scenarios {
+  expected = """
+      Approved at 4.5 knots with no cross current.
+
+      Rope            Marks  Length m  Least kN  Most kN  Load
+      port tow          205       410      13.2     14.9   12%
+      lead-in 1         370       370      46.2     47.9   53%
+      lead-in 2         380       380       4.2      6.1    7%
+      lead-in 3         360       360      21.3     23.1   26%
+      lead-in 4         370       370      40.7     42.3   47%
+      starboard tow     205       410      13.4     15.1   13%
+      port spur       fixed        60      51.5     51.5   64%
+      spreader 1-2    fixed       102      31.4     31.4   39%
+      spreader 2-3    fixed       102      29.4     29.4   37%
+      spreader 3-4    fixed       102      31.1     31.1   39%
+      starboard spur  fixed        60      51.2     51.3   64%
+
+      Position             Aft m  Starboard m   Gap m  Most kN  Load
+      S1                   341.8       -147.6             13.8   34%
+      S2                   376.9        -51.7   95.92     13.8   34%
+      S3                   357.6         48.5  100.24     13.8   34%
+      S4                   340.9        149.3  100.74     13.8   34%
+      port deflector       355.0       -206.4
+      starboard deflector  354.1        208.1
+
+      Spacing: UNEVEN, up to 4.08 m from 100 m, where 2 m is allowed
+      Towing force: 143.5 kN aft, and 0.1 kN to starboard
+
+      Speeds tried: each 0.1 up to 6.0 knots
+      Approved speeds: 2.3 to 5.6 knots
+      With even spacing too: none
+
+      """
+  with_tool(() => {
+    expect run_as_given(samples.closed_spread([410, 370, 380, 360, 370, 410]))
+      == CommandResult { exit_code: 1, stdout: expected }
   })
 }
 

@@ -20,6 +20,17 @@ pub fn example_with(name: Str, length: Length) -> Rig {
   rig
 }
 
+const closed_spread_text: Str = embed "../test/closed-spread.json"
+
+// Four streamers with a spreader between each two, so that a lead-in can be eased until it carries
+// little but its own drag. `lengths` are for the six drums, from port to starboard.
+pub fn closed_spread(lengths: [Int; 6], cross_current: F64 = 0.0) -> Description {
+  var described = Description.read(closed_spread_text)
+  described.cross_current_knots = cross_current
+  for at, metres in lengths { described.ropes[at].length_m = Metres.units(metres * 1000) }
+  described
+}
+
 // A rig of the example's gear with more streamers, whose lengths are a rough guess. `error` gives
 // the number of metres to add to the guess for each drum.
 pub fn wide_rig(pairs: Int, error: fn(Int) -> Int, has_centre_rope: Bool = false) -> Rig {
