@@ -1,5 +1,7 @@
 import vectors
+import ./cable { Vector }
 import ./net { Net }
+import ./plain
 import ./samples
 import ./statics
 
@@ -97,5 +99,63 @@ test "a shape that's reached by slowing down gently gets the same verdict" (
     } else {
       expect assess(rig, speed) is not :approved(_)
     }
+  }
+}
+
+// Each rope's curve by the plain model, between the joints that the solver found.
+fn plain_curves(rig: Rig, water: Vector) -> List<List<Vector>> {
+  net = Net.of(rig, rig.lengths(), rig.survey.speed)
+  pose = statics.settle(net) else panic("no steady pose")
+  List.filled_by(net.spans.size, at => {
+    (span, pull) = (net.spans[at], pose.pulls[at])
+    (from, to) = (pose.places[span.from], pose.places[span.to])
+    if from.x > to.x {
+      return plain.curve(span.cable, water, span.length, from, to, pull)
+    }
+
+    plain.curve(span.cable, water, span.length, to, from, -span.far_end(net.flow, pull).pull)
+  })
+}
+
+// Ropes that cross are reported, but for less than 5 cm beside a shared end. Ropes that are
+// reported cross, or come within a centimetre of each other away from any shared end.
+fn check_crossings(rig: Rig, solved: Shape) {
+  water = vectors.vec2(rig.survey.speed, rig.survey.cross_current).scale(1852.0 / 3600.0)
+  curves = plain_curves(rig, water)
+  faults = find_tangles(solved)
+  for j, second in rig.ropes {
+    for i, first in rig.ropes[..j] {
+      joints = [first.from, first.to].filter(joint => joint == second.from or joint == second.to)
+      found = plain.separations(curves[i], curves[j], water)
+      if faults.has(:crossing(i, j)) {
+        expect plain.overlap(found) > 0.0 or found.any(near => {
+          near.astern.abs() < 0.01
+            and joints.all(joint => (near.at - solved.places[joint]).length() > 5.0)
+        })
+      } else if joints.is_empty() {
+        expect plain.overlap(found) == 0.0
+      } else {
+        expect plain.overlap(found) < 0.05
+      }
+    }
+  }
+}
+
+type Drum = Int where 0 <= it <= 5
+type Trim = Int where -4 <= it <= 4  // This is in marks of the coarsest drum, which are 2 m.
+
+test "as a rope is paid out, it's reported to cross just the ropes that a plain model has it cross" (
+  eased: Drum,
+  trims: [Trim; 6],
+  current: Current,
+) {
+  set_time_limit(120s)
+  var lengths = [410, 370, 360, 360, 370, 410]
+  for at, trim in trims { lengths[at] += 2 * trim }
+  for _ in 0..12 {
+    lengths[eased] += 4
+    rig = samples.closed_spread(lengths, F64(current) / 20.0).rig()
+    solved = shape.solve(rig, 4.5) else continue
+    check_crossings(rig, solved)
   }
 }

@@ -1,13 +1,5 @@
-import math { pi }
+import ./plain
 import ./samples
-
-// The drag on one metre of cable that points along `tangent`, as textbooks give it.
-fn plain_drag(cable: Cable, water: Vector, tangent: Vector) -> Vector {
-  along = tangent.scale(water.dot(tangent))
-  across = water - along
-  across.scale(0.5 * 1025.0 * cable.normal_drag * cable.diameter * across.length())
-    + along.scale(0.5 * 1025.0 * cable.skin_drag * pi * cable.diameter * along.length())
-}
 
 // A plain model, which shares no code with the solver. It makes each rope a chain of beads and
 // springs, lets go of the rig and waits until it's still. The beads start on straight lines between
@@ -22,7 +14,7 @@ fn let_go(rig: Rig, start: [Vector]) -> (List<Vector>, List<F64>, Vector) {
   }
 
   for streamer in rig.streamers {
-    drag = plain_drag(streamer.cable, water, water.scale(1.0 / water.length()))
+    drag = plain.drag(streamer.cable, water, water.scale(1.0 / water.length()))
     loads[streamer.head] += drag.scale(streamer.length)
       + water.scale(0.5 * 1025.0 * water.length() * streamer.tail_drag_area)
   }
@@ -51,7 +43,7 @@ fn let_go(rig: Rig, start: [Vector]) -> (List<Vector>, List<F64>, Vector) {
         length = (beads[b] - beads[a]).length()
         tangent = (beads[b] - beads[a]).scale(1.0 / length)
         tension = max(0.0, rope.cable.stiffness * (length / rest - 1.0))
-        half_drag = plain_drag(rope.cable, water, tangent).scale(rest / 2.0)
+        half_drag = plain.drag(rope.cable, water, tangent).scale(rest / 2.0)
         forces[a] += half_drag + tangent.scale(tension)
         forces[b] += half_drag - tangent.scale(tension)
         most_tensions[index] = max(most_tensions[index], tension)
