@@ -9,8 +9,14 @@ pub type Vector = Vec2<F64>
 const water_density = 1025.0
 const knot = 1852.0 / 3600.0
 
-// A curve is worked out in this many equal steps, so it has one more point than that.
-const step_count = 32
+// A curve is worked out in this many equal stages. A taut cable takes one step for each.
+const stage_count = 32
+
+// The drag on one step may be at most this share of the tension, so a sharp bend gets short steps.
+const max_change = 0.1
+
+// A cable that doubles back has no tension at the fold, and would never get there without this.
+const max_steps_per_stage = 1024.0
 
 // The water, as the ship sees it go by.
 pub data Flow {
@@ -56,24 +62,34 @@ pub data Station { at: Vector, pull: Vector }
 //
 // Drag along a cable changes only its tension, and drag across it changes only its direction. Each
 // step applies half of the first, all of the second and then the other half. The turn is exact, as
-// it's an arc of a catenary, so a step stays sound even where a loose rope bends sharply.
+// it's an arc of a catenary.
 pub fn Cable.follow(self, flow: Flow, length: F64, start: Station, visit: fn(Station)) -> Station {
-  step = length / F64(step_count)
-  half_friction = @trailing_drag(flow) * step / 2.0
-  broadside = @broadside_drag(flow) * step
+  stage = length / F64(stage_count)
+  shortest = stage / max_steps_per_stage
+  (friction, broadside) = (@trailing_drag(flow), @broadside_drag(flow))
   var at = start.at, tangent = unit(start.pull), tension = start.pull.length()
-  for _ in 0..step_count {
-    tension -= half_friction * signed_square(tangent.dot(flow.direction))
-    turn = flow.direction.scale(broadside / tension * tangent.cross(flow.direction).abs())
-    middle = unit(tangent - turn.scale(0.5))
-    last = unit(tangent - turn)
+  for _ in 0..stage_count {
+    var left = stage
+    while left > 0.0 {
+      turning = broadside * tangent.cross(flow.direction).abs()
 
-    // This is Simpson's rule. A tension below zero means that the cable has doubled back.
-    mean_tangent = (tangent + middle.scale(4.0) + last).scale(tension.sign() / 6.0)
-    at += mean_tangent.scale(@stretched(step, tension.abs()))
-    tangent = last
-    tension -= half_friction * signed_square(tangent.dot(flow.direction))
-    visit(Station { at, pull: tangent.scale(tension) })
+      // With equal steps, the far end would jump whenever a stage needed one more of them.
+      longest = max_change * tension.abs() / (friction + turning)
+      step = if longest < left { min(max(longest, shortest), left) } else { left }
+      left -= step
+
+      tension -= friction * step / 2.0 * signed_square(tangent.dot(flow.direction))
+      turn = flow.direction.scale(turning * step / tension)
+      middle = unit(tangent - turn.scale(0.5))
+      last = unit(tangent - turn)
+
+      // This is Simpson's rule. A tension below zero means that the cable has doubled back.
+      mean_tangent = (tangent + middle.scale(4.0) + last).scale(tension.sign() / 6.0)
+      at += mean_tangent.scale(@stretched(step, tension.abs()))
+      tangent = last
+      tension -= friction * step / 2.0 * signed_square(tangent.dot(flow.direction))
+      visit(Station { at, pull: tangent.scale(tension) })
+    }
   }
 
   Station { at, pull: tangent.scale(tension) }

@@ -1,3 +1,5 @@
+import ./plain
+
 const rope = Cable {
   diameter: 0.04,
   normal_drag: 1.2,
@@ -57,7 +59,14 @@ test "agrees with tiny plain steps, whichever way the cable leads" {
   angle = F64(each(0..12)) * pi / 6.0 + 0.1
   pull = vec2(angle.cos(), angle.sin()).scale(each(15_000.0, 150_000.0))
   end = far_end(rope, flow, 200.0, pull)
-  plain = plain_far_end(flow, 200, pull)
-  expect (end.at - plain.at).length() < 0.02
-  expect (end.pull - plain.pull).length() < 2.0
+  expected = plain_far_end(flow, 200, pull)
+  expect (end.at - expected.at).length() < 0.02
+  expect (end.pull - expected.pull).length() < 2.0
+}
+
+// The rope starts near the tip of a loop that's a few metres across, and leads towards the ship.
+test "agrees with a plain model where a loose rope bends sharply" {
+  pull = vec2(each(-0.5, 0.0, 2.0), 1.0).scale(each(1000.0, 250.0))
+  points = plain.walk(rope, vec2(4.5 * knot, 0.0), 400.0, pull)
+  expect (far_end(rope, Flow.of(4.5, 0.0), 400.0, pull).at - points[1000]).length() < 0.005
 }

@@ -14,7 +14,7 @@ pub fn drag(cable: Cable, water: Vector, tangent: Vector) -> Vector {
 
 // The points of a rope that starts at the origin with `first_pull`, by the midpoint rule. The steps
 // are shortest at the start.
-fn walk(cable: Cable, water: Vector, length: F64, first_pull: Vector) -> List<Vector> {
+pub fn walk(cable: Cable, water: Vector, length: F64, first_pull: Vector) -> List<Vector> {
   var at = vec2(0.0, 0.0), pull = first_pull, points: List<Vector> = [at]
   for index in 0..1000 {
     step = length * F64(2 * index + 1) / 1e6
