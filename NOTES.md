@@ -11,14 +11,14 @@ SPEC.md is a brief, so these were decided here. The owner may want another answe
 ## Rules that must always hold
 1. The shape and the tensions that I'm shown are steady: the forces balance at every joint, and every rope reaches both of its ends.
 2. My streamers keep their order from port to starboard.
-3. A solution in which two lines cross is rejected.
+3. A solution in which two lines cross is rejected, near a shared end or anywhere else. Beside a shared end, an overlap of less than 5 cm may pass as that end.
 4. Every length that I'm told to pay out is a whole number of winch marks, and fits on its drum.
 5. No speed is approved at which a rope goes slack or exceeds its working load.
 6. Adjusting changes nothing but the lengths on the drums, and never leaves a working rig worse than it was.
 
 ## Other rules
 - A streamer is held to its working load too. It can't be slack, since its tail is free.
-- Lines that only touch count as crossing, unless it's at an end that they share. So two ropes that lie on top of each other are rejected, and a doubled rope has to be described as one.
+- Lines that only touch count as crossing, unless it's beside an end that they share. A line that lies on top of another for its whole length is rejected, so a doubled rope has to be described as one, and no rope can be as short as 5 mm.
 - A rejected shape gets no figures in the report. The plan still draws it, with the lines at fault in red.
 - A rig that's already approved and even isn't adjusted. To get closer spacing, lower the tolerance.
 - If no even setting is found, the most even one that was found and approved is given. If none was approved, the lengths stay as they were.

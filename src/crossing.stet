@@ -5,12 +5,36 @@ import ./cable { Vector }
 // Within 1,000 km of the ship, every product below fits in an Int.
 const reach = 1_000_000_000
 
+// A line's segments may be half this far from its true curve, once they've been rounded. So two
+// lines whose segments come this close may really cross, and count as if they did.
+const margin = 5
+
+// Lines that leave a shared end haven't parted until they're further apart than this. That's under
+// 3 cm on a diagonal, so an overlap of 5 cm is never taken for the end.
+const parting = 20
+
+// A trace keeps a box around each run of this many segments, so that a search can skip the run.
+const run_size = 16
+
 pub type Coordinate = Int where -reach <= it <= reach
 pub data Point { x: Coordinate, y: Coordinate }
 pub data Segment { from: Point, to: Point }
 
-// A line, drawn as straight segments.
-pub data Trace { start: Point, end: Point, segments: List<Segment> }
+// How far apart two points may be, along each axis.
+pub type Gap = Int where 0 <= it <= parting
+
+// A line, drawn as straight segments. Each box is given by its diagonal.
+pub type Trace {
+  pub readonly start: Point,
+  pub readonly end: Point,
+  pub readonly segments: List<Segment>,
+  boxes: List<Segment>,
+  bounds: Segment,
+}
+  claim @boxes.size == (@segments.size + run_size - 1) / run_size
+  claim every at, segment in @segments {
+    encloses(@boxes[at / run_size], segment) and encloses(@bounds, segment)
+  }
 
 fn Point.nearest(place: Vector) -> Point? {
   x = try (place.x * 1000.0).round().to_int(-reach, reach)
@@ -30,7 +54,32 @@ pub fn Trace.of(path: [Vector]) -> Trace? {
     end = next
   }
 
-  Trace { start, end, segments }
+  boxes = List.filled_by((segments.size + run_size - 1) / run_size, run => {
+    box_around(segments[run * run_size..min((run + 1) * run_size, segments.size)])
+  })
+
+  Trace { start, end, segments, boxes, bounds: box_around(boxes) }
+}
+
+spec fn encloses(box: Segment, segment: Segment) -> Bool {
+  box.from.x <= min(segment.from.x, segment.to.x)
+    and box.from.y <= min(segment.from.y, segment.to.y)
+    and box.to.x >= max(segment.from.x, segment.to.x)
+    and box.to.y >= max(segment.from.y, segment.to.y)
+}
+
+fn box_around(segments: [Segment]) -> Segment {
+  claim every segment in segments { encloses(result, segment) }
+
+  var low = Point { x: reach, y: reach }, high = Point { x: -reach, y: -reach }
+  for segment in segments {
+    for point in [segment.from, segment.to] {
+      low = Point { x: min(low.x, point.x), y: min(low.y, point.y) }
+      high = Point { x: max(high.x, point.x), y: max(high.y, point.y) }
+    }
+  }
+
+  Segment { from: low, to: high }
 }
 
 // This is positive on one side of the segment's line, negative on the other, and zero on it.
@@ -38,88 +87,184 @@ fn Segment.side(self, point: Point) -> Int {
   (@to.x - @from.x) * (point.y - @from.y) - (@to.y - @from.y) * (point.x - @from.x)
 }
 
-fn Segment.is_wholly_beside(self, other: Segment) -> Bool {
+fn Segment.is_wholly_beside(self, other: Segment, gap: Gap) -> Bool {
+  // Moving a point by the gap along each axis changes its side by at most this much.
+  room = gap * ((other.to.x - other.from.x).abs() + (other.to.y - other.from.y).abs())
   (first, second) = (other.side(@from), other.side(@to))
-  (first > 0 and second > 0) or (first < 0 and second < 0)
+  (first > room and second > room) or (first < -room and second < -room)
 }
 
-fn Segment.is_wholly_before(self, other: Segment) -> Bool {
-  max(@from.x, @to.x) < min(other.from.x, other.to.x)
-    or max(@from.y, @to.y) < min(other.from.y, other.to.y)
+fn Segment.is_wholly_before(self, other: Segment, gap: Gap) -> Bool {
+  max(@from.x, @to.x) + gap < min(other.from.x, other.to.x)
+    or max(@from.y, @to.y) + gap < min(other.from.y, other.to.y)
 }
 
-pub fn segments_touch(a: Segment, b: Segment) -> Bool {
-  not (a.is_wholly_before(b)
-    or b.is_wholly_before(a)
-    or a.is_wholly_beside(b)
-    or b.is_wholly_beside(a))
+fn boxes_touch(a: Segment, b: Segment, gap: Gap) -> Bool {
+  not (a.is_wholly_before(b, gap) or b.is_wholly_before(a, gap))
 }
 
-// No contact is missed. If the point that's `s / whole` of the way along one segment is also
-// `t / whole` of the way along the other, they're found to touch.
-pub proof fn finds_every_contact(a: Segment, b: Segment, s: Int, t: Int, whole: Int) {
-  require whole > 0, 0 <= s <= whole, 0 <= t <= whole
-  require (whole - s) * a.from.x + s * a.to.x == (whole - t) * b.from.x + t * b.to.x
-  require (whole - s) * a.from.y + s * a.to.y == (whole - t) * b.from.y + t * b.to.y
-
-  claim segments_touch(a, b)
-
-  reaches_line(a, b, s, t, whole)
-  reaches_line(b, a, t, s, whole)
+// Returns true if some point of one segment is within `gap` of some point of the other.
+pub fn segments_touch(a: Segment, b: Segment, gap: Gap) -> Bool {
+  boxes_touch(a, b, gap) and not (a.is_wholly_beside(b, gap) or b.is_wholly_beside(a, gap))
 }
 
-// The common point is on b's line, and its side is a weighted mean of the sides of a's ends. So
-// those can't both be positive, or both negative.
-proof fn reaches_line(a: Segment, b: Segment, s: Int, t: Int, whole: Int) {
-  require whole > 0, 0 <= s <= whole
-  require (whole - s) * a.from.x + s * a.to.x == (whole - t) * b.from.x + t * b.to.x
-  require (whole - s) * a.from.y + s * a.to.y == (whole - t) * b.from.y + t * b.to.y
+// No contact is missed. If the point that's `s / whole` of the way along one segment is within the
+// gap of the point that's `t / whole` of the way along the other, they're found to touch.
+pub proof fn finds_every_contact(a: Segment, b: Segment, gap: Gap, s: Int, t: Int, whole: Int) {
+  require are_within(a, b, gap, s, t, whole)
 
-  claim not a.is_wholly_beside(b)
+  claim segments_touch(a, b, gap)
+
+  reaches_line(a, b, gap, s, t, whole)
+  reaches_line(b, a, gap, t, s, whole)
+  reaches_box(a, b, gap, s, t, whole)
+  reaches_box(b, a, gap, t, s, whole)
+}
+
+pub spec fn are_within(a: Segment, b: Segment, gap: Int, s: Int, t: Int, whole: Int) -> Bool {
+  x = (whole - s) * a.from.x + s * a.to.x - ((whole - t) * b.from.x + t * b.to.x)
+  y = (whole - s) * a.from.y + s * a.to.y - ((whole - t) * b.from.y + t * b.to.y)
+  whole > 0
+    and 0 <= s <= whole
+    and 0 <= t <= whole
+    and -gap * whole <= x <= gap * whole
+    and -gap * whole <= y <= gap * whole
+}
+
+// The point on a is close to b's line, and its side is a weighted mean of the sides of a's ends. So
+// those can't both be far to one side.
+proof fn reaches_line(a: Segment, b: Segment, gap: Gap, s: Int, t: Int, whole: Int) {
+  require are_within(a, b, gap, s, t, whole)
+
+  claim not a.is_wholly_beside(b, gap)
 
   spec dx = b.to.x - b.from.x
   spec dy = b.to.y - b.from.y
-  spec x = (whole - s) * (a.from.x - b.from.x) + s * (a.to.x - b.from.x)
-  spec y = (whole - s) * (a.from.y - b.from.y) + s * (a.to.y - b.from.y)
-  prove dx * y == dy * x
+  spec x = (whole - s) * a.from.x + s * a.to.x - ((whole - t) * b.from.x + t * b.to.x)
+  spec y = (whole - s) * a.from.y + s * a.to.y - ((whole - t) * b.from.y + t * b.to.y)
 
   // This is the weighted mean, times `whole`.
   prove (whole - s) * b.side(a.from) + s * b.side(a.to) == dx * y - dy * x
-  mean_is_not_zero(b.side(a.from), b.side(a.to), whole - s, s)
+  product_is_bounded(dx, y, gap * whole)
+  product_is_bounded(dy, x, gap * whole)
+  spec room = gap * (dx.abs() + dy.abs())
+  prove -room * whole <= dx * y - dy * x <= room * whole
+  mean_is_beyond(b.side(a.from), b.side(a.to), s, whole, room)
 }
 
-proof fn mean_is_not_zero(first: Int, second: Int, first_weight: Int, second_weight: Int) {
-  require first_weight >= 0, second_weight >= 0, first_weight + second_weight > 0
+proof fn reaches_box(a: Segment, b: Segment, gap: Gap, s: Int, t: Int, whole: Int) {
+  require are_within(a, b, gap, s, t, whole)
 
-  claim if (first > 0 and second > 0) or (first < 0 and second < 0) {
-    first_weight * first + second_weight * second != 0
+  claim not a.is_wholly_before(b, gap)
+
+  mean_is_between(a.from.x, a.to.x, s, whole)
+  mean_is_between(a.from.y, a.to.y, s, whole)
+  mean_is_between(b.from.x, b.to.x, t, whole)
+  mean_is_between(b.from.y, b.to.y, t, whole)
+}
+
+proof fn mean_is_between(first: Int, second: Int, part: Int, whole: Int) {
+  require 0 <= part <= whole
+
+  spec total = (whole - part) * first + part * second
+  claim min(first, second) * whole <= total <= max(first, second) * whole
+}
+
+proof fn mean_is_beyond(first: Int, second: Int, part: Int, whole: Int, room: Int) {
+  require whole > 0, 0 <= part <= whole
+
+  spec total = (whole - part) * first + part * second
+  claim if first > room and second > room { total > room * whole }
+  claim if first < -room and second < -room { total < -room * whole }
+}
+
+proof fn product_is_bounded(factor: Int, value: Int, limit: Int) {
+  require -limit <= value <= limit
+
+  claim -factor.abs() * limit <= factor * value <= factor.abs() * limit
+}
+
+// The positions of the segments that come within `gap` of `other`.
+fn Trace.touching(self, other: Segment, gap: Gap) -> List<Size> {
+  claim every at in result {
+    at < @segments.size and segments_touch(other, @segments[at], gap)
   }
+
+  claim every at, segment in @segments {
+    if segments_touch(other, segment, gap) { result.has(at) }
+  }
+
+  var found = List<Size>()
+  if not boxes_touch(other, @bounds, gap) { return found }
+  for run, box in @boxes {
+    invariant every earlier, segment in @segments {
+      if earlier < run * run_size and segments_touch(other, segment, gap) { found.has(earlier) }
+    }
+
+    if not boxes_touch(other, box, gap) { continue }
+    for at in run * run_size..min((run + 1) * run_size, @segments.size) {
+      invariant every earlier, segment in @segments {
+        if earlier < at and segments_touch(other, segment, gap) { found.has(earlier) }
+      }
+
+      if segments_touch(other, @segments[at], gap) { found.push(at) }
+    }
+  }
+
+  found
 }
 
-fn Segment.ends_at(self, point: Point) -> Bool { @from == point or @to == point }
-
-// Two lines that end at the same joint may touch there.
-fn is_joined(first: Trace, second: Trace, a: Segment, b: Segment) -> Bool {
-  [first.start, first.end].any(joint => {
-    (joint == second.start or joint == second.end) and a.ends_at(joint) and b.ends_at(joint)
+// Returns true if both ends of each of these segments are within `gap` of the line.
+fn Trace.stays_by(self, segments: [Segment], gap: Gap) -> Bool {
+  segments.all(segment => {
+    [segment.from, segment.to].all(point => {
+      not @touching(Segment { from: point, to: point }, gap).is_empty()
+    })
   })
+}
+
+// Returns true if the line has an end at `joint`, and doesn't part from `other` between there and
+// its segment `at`.
+fn Trace.has_not_parted(self, other: Trace, joint: Point, at: Size) -> Bool {
+  require at < @segments.size
+
+  (joint == @start and other.stays_by(@segments[..at], parting))
+    or (joint == @end and other.stays_by(@segments[at + 1..], parting))
+}
+
+// Two lines that end at the same joint may touch there, and for as long as they haven't parted.
+fn is_joined(first: Trace, second: Trace, i: Size, j: Size) -> Bool {
+  require i < first.segments.size, j < second.segments.size
+
+  [first.start, first.end].any(joint => {
+    first.has_not_parted(second, joint, i) and second.has_not_parted(first, joint, j)
+  })
+}
+
+// Returns true if one line lies on top of the other for its whole length.
+fn are_doubled(first: Trace, second: Trace) -> Bool {
+  first.stays_by(second.segments, margin) or second.stays_by(first.segments, margin)
 }
 
 pub spec fn are_clear(first: Trace, second: Trace) -> Bool {
   opaque
 
-  every a in first.segments {
-    every b in second.segments {
-      if segments_touch(a, b) { is_joined(first, second, a, b) }
+  not are_doubled(first, second) and every i, a in first.segments {
+    every j, b in second.segments {
+      if segments_touch(a, b, margin) { is_joined(first, second, i, j) }
     }
   }
 }
 
-// Returns true if the lines touch anywhere but at an end that they share.
+// Returns true if the lines touch anywhere but beside an end that they share.
 pub fn lines_cross(first: Trace, second: Trace) -> Bool {
   claim result == not are_clear(first, second)
 
-  first.segments.any(a => {
-    second.segments.any(b => segments_touch(a, b) and not is_joined(first, second, a, b))
-  })
+  if are_doubled(first, second) { return true }
+  if not boxes_touch(first.bounds, second.bounds, margin) { return false }
+  for i, segment in first.segments {
+    if second.touching(segment, margin).any(j => not is_joined(first, second, i, j)) { return true }
+  }
+
+  false
 }

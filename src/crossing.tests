@@ -9,7 +9,8 @@ test "lines cross if they pass through each other, or only touch" {
   expect lines_cross(straight, trace([(5.0, -1.0), (5.0, 1.0)]))
   expect lines_cross(straight, trace([(5.0, 0.0), (5.0, 1.0)]))
   expect lines_cross(straight, trace([(8.0, 0.0), (12.0, 0.0)]))
-  expect not lines_cross(straight, trace([(5.0, 0.001), (5.0, 1.0)]))
+  expect lines_cross(straight, trace([(5.0, 0.005), (5.0, 1.0)]))
+  expect not lines_cross(straight, trace([(5.0, 0.006), (5.0, 1.0)]))
   expect not lines_cross(straight, trace([(11.0, 0.0), (12.0, 0.0)]))
 }
 
@@ -18,8 +19,28 @@ test "lines may share a joint, but may not cross further on" {
   expect not lines_cross(straight, trace([(0.0, 0.0), (5.0, 1.0), (10.0, 1.0)]))
   expect not lines_cross(straight, trace([(10.0, 0.0), (5.0, 1.0), (0.0, 0.0)]))
   expect lines_cross(straight, trace([(0.0, 0.0), (4.0, 1.0), (10.0, -1.0)]))
-  expect lines_cross(straight, trace([(0.0, 0.0), (5.0, 0.0), (10.0, 1.0)]))
-  expect lines_cross(straight, straight)
+  expect lines_cross(straight, trace([(0.0, 0.0), (2.0, 1.0), (5.0, 0.0), (10.0, 1.0)]))
+}
+
+test "lines may leave a shared end side by side, but may not overlap by 5 cm" {
+  var straight: List<(F64, F64)> = [(0.0, 0.0), (5.0, 0.0), (10.0, 0.0)]
+  (offset, crosses) = each((0.001, false), (0.0, false), (-0.01, false), (-0.05, true))
+  var other: List<(F64, F64)> = [(0.0, 0.0), (0.2, offset), (5.0, offset), (10.0, 1.0)]
+  if each(false, true) { straight.reverse() }
+  if each(false, true) { other.reverse() }
+  expect lines_cross(trace(straight), trace(other)) == crosses
+  expect lines_cross(trace(other), trace(straight)) == crosses
+}
+
+test "lines that share no end may not overlap at all" {
+  straight = trace([(0.0, 0.0), (10.0, 0.0)])
+  expect lines_cross(straight, trace([(0.0, -0.01), (5.0, 0.01), (10.0, 1.0)]))
+}
+
+test "a line may not lie on top of another all the way" {
+  straight = trace([(0.0, 0.0), (5.0, 0.0), (10.0, 0.0)])
+  other = trace([(0.0, 0.0), (each(4.0, 10.0, 20.0), 0.0)])
+  expect lines_cross(straight, straight) and lines_cross(straight, other)
 }
 
 test "a path has to be within reach" {
@@ -46,7 +67,7 @@ test "on a small grid, segments touch just when they have a point in common" {
   segments = points.flat_map(from => points.map(to => Segment { from, to }))
   for a in segments {
     for b in segments {
-      expect segments_touch(a, b) == points_along(a).has_any(points_along(b))
+      expect segments_touch(a, b, 0) == points_along(a).has_any(points_along(b))
     }
   }
 }
