@@ -29,8 +29,8 @@ pub spec fn is_in_order(shape: Shape) -> Bool {
 
 pub spec fn has_no_crossing(lines: [Line]) -> Bool {
   every i in 0..lines.size {
-    Trace.of(lines[i].path) is some(first) and every j in 0..i {
-      Trace.of(lines[j].path) is some(second) and crossing.are_clear(second, first)
+    lines[i].trace() is some(first) and every j in 0..i {
+      lines[j].trace() is some(second) and crossing.are_clear(second, first)
     }
   }
 }
@@ -120,9 +120,9 @@ fn find_crossings(lines: [Line]) -> List<Fault> {
   var faults = List<Fault>(), traces = List<Trace>()
   for index, line in lines {
     invariant traces.size == index
-    invariant every at in 0..index { Trace.of(lines[at].path) == some(traces[at]) }
+    invariant every at in 0..index { lines[at].trace() == some(traces[at]) }
 
-    trace = Trace.of(line.path) else return [:out_of_reach(index)]
+    trace = line.trace() else return [:out_of_reach(index)]
     for earlier, other in traces {
       invariant faults.is_empty()
         == (are_all_clear(traces)

@@ -70,6 +70,7 @@ test "a rig that's too large to test for crossings isn't approved" {
   expect find_crossings([
     Line {
       path: [vectors.vec2(0.0, 0.0), vectors.vec2(2e6, 0.0)],
+      headings: [vectors.vec2(1.0, 0.0); 2],
       least_tension: 0.0,
       most_tension: 0.0,
     },
@@ -102,8 +103,13 @@ test "a shape that's reached by slowing down gently gets the same verdict" (
   }
 }
 
+fn water_of(rig: Rig) -> Vector {
+  vectors.vec2(rig.survey.speed, rig.survey.cross_current).scale(1852.0 / 3600.0)
+}
+
 // Each rope's curve by the plain model, between the joints that the solver found.
-fn plain_curves(rig: Rig, water: Vector) -> List<List<Vector>> {
+fn plain_curves(rig: Rig) -> List<List<Vector>> {
+  water = water_of(rig)
   net = Net.of(rig, rig.lengths(), rig.survey.speed)
   pose = statics.settle(net) else panic("no steady pose")
   List.filled_by(net.spans.size, at => {
@@ -120,13 +126,12 @@ fn plain_curves(rig: Rig, water: Vector) -> List<List<Vector>> {
 // Ropes that cross are reported, but for less than 5 cm beside a shared end. Ropes that are
 // reported cross, or come within a centimetre of each other away from any shared end.
 fn check_crossings(rig: Rig, solved: Shape) {
-  water = vectors.vec2(rig.survey.speed, rig.survey.cross_current).scale(1852.0 / 3600.0)
-  curves = plain_curves(rig, water)
+  curves = plain_curves(rig)
   faults = find_tangles(solved)
   for j, second in rig.ropes {
     for i, first in rig.ropes[..j] {
       joints = [first.from, first.to].filter(joint => joint == second.from or joint == second.to)
-      found = plain.separations(curves[i], curves[j], water)
+      found = plain.separations(curves[i], curves[j], water_of(rig))
       if faults.has(:crossing(i, j)) {
         expect plain.overlap(found) > 0.0 or found.any(near => {
           near.astern.abs() < 0.01
@@ -158,4 +163,28 @@ test "as a rope is paid out, it's reported to cross just the ropes that a plain 
     solved = shape.solve(rig, 4.5) else continue
     check_crossings(rig, solved)
   }
+}
+
+// Lines count as touching within 5 mm, which relies on this.
+test "a rope's trace is within 2.5 mm of its curve, whether it's taut or loose" {
+  rig = samples.closed_spread([410, 370, each(360, 380, 397, 420), 360, 370, 410], each(0.0, 0.5))
+    .rig()
+  solved = shape.solve(rig, 4.5) else panic("no steady shape")
+  for at, curve in plain_curves(rig) {
+    trace = solved.ropes[at].trace() else panic("it's within reach")
+    middles = trace.segments.map(segment => {
+      vectors.vec2(F64(segment.from.x + segment.to.x), F64(segment.from.y + segment.to.y))
+        .scale(0.0005)
+    })
+
+    found = plain.separations_from(middles, curve, water_of(rig))
+    expect found.size == middles.size
+    for separation in found { expect separation.astern.abs() < 0.0025 }
+  }
+}
+
+// Straight pieces 12 m long once hid this one.
+test "ropes that share no end are rejected for an overlap of 6 cm" {
+  rig = samples.closed_spread([410, 370, 360, 362, 378, 440], 0.5).rig()
+  check_crossings(rig, shape.solve(rig, 4.5) else panic("no steady shape"))
 }

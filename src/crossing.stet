@@ -42,6 +42,8 @@ fn Point.nearest(place: Vector) -> Point? {
   Point { x, y }
 }
 
+pub fn is_in_reach(place: Vector) -> Bool { Point.nearest(place) is not none }
+
 // Returns none if the path is empty, or leaves the area that a Point can describe.
 pub fn Trace.of(path: [Vector]) -> Trace? {
   claim if result is some(trace) { trace.segments.size == path.size - 1 }

@@ -54,7 +54,7 @@ pub data Separation { at: Vector, astern: F64 }
 
 // Drag never turns a rope back across the flow, so a line along the flow meets it only once. This
 // compares each point of `first` with the piece of `second` that's on the same such line.
-fn separations_from(first: [Vector], second: [Vector], water: Vector) -> List<Separation> {
+pub fn separations_from(first: [Vector], second: [Vector], water: Vector) -> List<Separation> {
   other = second.sorted_by(point => water.cross(point))
   first.filter_map(at => {
     next = other.partition_point(point => water.cross(point) < water.cross(at))

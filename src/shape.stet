@@ -1,12 +1,22 @@
 // The curves and tensions of a steady rig.
 import vectors { vec2 }
 import ./cable { Cable, Flow, Station, Vector }
+import ./crossing { Trace }
 import ./net { Net, Pose, Span }
 import ./rig { Rig, Streamer, Survey }
 import ./statics
 
-// A rope or a streamer, as it lies.
-pub data Line { path: List<Vector>, least_tension: F64, most_tension: F64 }
+// How far the straight segments of a trace may be from the curve that they stand for, in metres.
+const max_stray = 0.0005
+
+// A rope or a streamer, as it lies. It curves between the points of its path, which may be tens of
+// metres apart.
+pub data Line {
+  path: List<Vector>,
+  headings: List<Vector>,  // A unit vector along the line, for each point of the path.
+  least_tension: F64,
+  most_tension: F64,
+}
 
 pub data Shape {
   places: List<Vector>,  // These four lists are in the rig's own order.
@@ -48,9 +58,16 @@ pub fn Shape.of(rig: Rig, net: Net, pose: Pose) -> Shape {
 
 fn rope_line(span: Span, flow: Flow, places: [Vector], pull: Vector) -> Line {
   start = Station { at: places[span.from], pull }
-  var line = Line { path: [start.at], least_tension: pull.length(), most_tension: pull.length() }
+  var line = Line {
+    path: [start.at],
+    headings: [pull.normalize_or_zero()],
+    least_tension: pull.length(),
+    most_tension: pull.length(),
+  }
+
   _ = span.cable.follow(flow, span.length, start, station => {
     line.path.push(station.at)
+    line.headings.push(station.pull.normalize_or_zero())
     line.least_tension = min(line.least_tension, station.pull.length())
     line.most_tension = max(line.most_tension, station.pull.length())
   })
@@ -64,7 +81,49 @@ fn streamer_line(streamer: Streamer, flow: Flow, head: Vector) -> Line {
   least_tension = net.tail_tension(streamer, flow)
   most_tension = net.head_tension(streamer, flow)
   length = streamer.cable.stretched(streamer.length, (least_tension + most_tension) / 2.0)
-  Line { path: [head, head + flow.direction.scale(length)], least_tension, most_tension }
+  path: List<Vector> = [head, head + flow.direction.scale(length)]
+  Line { path, headings: [flow.direction, flow.direction], least_tension, most_tension }
+}
+
+// The line, drawn closely enough to test it for crossings. Returns none if it's out of reach.
+pub fn Line.trace(self) -> Trace? {
+  // This comes first, since the number of points grows with the size of the line.
+  if not @path.all(crossing.is_in_reach) { return none }
+
+  var points: List<Vector> = [@path[0]]
+  for at in 1..@path.size {
+    add_curve(edit points, @path[at - 1], @headings[at - 1], @path[at], @headings[at])
+  }
+
+  Trace.of(points)
+}
+
+// Adds the points after `from` on the cubic that has these ends and headings, as many as it takes
+// for straight segments to follow it.
+fn add_curve(
+  edit points: List<Vector>,
+  from: Vector,
+  leaving: Vector,
+  to: Vector,
+  arriving: Vector,
+) {
+  chord = to - from
+  first_bow = leaving.scale(chord.length()) - chord
+  last_bow = chord - arriving.scale(chord.length())
+
+  // The cubic's second derivative is largest at an end. A segment strays by at most an eighth of
+  // that, over the square of the number of segments.
+  at_start = (first_bow.scale(4.0) - last_bow.scale(2.0)).length()
+  at_end = (last_bow.scale(4.0) - first_bow.scale(2.0)).length()
+  needed = (max(at_start, at_end) / 8.0 / max_stray).sqrt()
+  count = needed.ceil().to_int() else panic("the ends are within reach")
+  for part in 1..count {
+    share = F64(part) / F64(count)
+    bow = first_bow.mix(last_bow, share).scale(share * (1.0 - share))
+    points.push(from.mix(to, share) + bow)
+  }
+
+  points.push(to)
 }
 
 // The distance between a line's ends, as a share of the distance along it. It's 1 if it's straight.
