@@ -152,6 +152,89 @@ test "a lead-in that comes in close to a spreader, and doesn't cross it, is appr
   })
 }
 
+test "a loose lead-in leaves no holes in the speeds, whichever end is `from`" with scenarios {
+  var described = samples.closed_spread([360, 335, 342, 305, 335, 360])
+  if each(false, true) {
+    for edit rope in described.ropes { swap(edit rope.from, edit rope.to) }
+  }
+
+  expected = """
+      Approved at 4.5 knots with no cross current.
+
+      Rope            Marks  Length m  Least kN  Most kN  Load
+      port tow          180       360      25.8     27.2   23%
+      lead-in 1         335       335      33.9     35.4   39%
+      lead-in 2         342       342       2.1      3.8    4%
+      lead-in 3         305       305      29.6     31.2   35%
+      lead-in 4         335       335      25.3     26.7   30%
+      starboard tow     180       360      25.7     27.1   23%
+      port spur       fixed        60      43.3     43.3   54%
+      spreader 1-2    fixed       102      27.5     27.6   34%
+      spreader 2-3    fixed       102      26.5     26.5   33%
+      spreader 3-4    fixed       102      28.3     28.3   35%
+      starboard spur  fixed        60      43.1     43.1   54%
+
+      Position             Aft m  Starboard m   Gap m  Most kN  Load
+      S1                   303.7       -146.3             13.8   34%
+      S2                   337.7        -50.0   96.24     13.8   34%
+      S3                   302.6         45.8   95.82     13.8   34%
+      S4                   302.2        147.8  102.05     13.8   34%
+      port deflector       304.2       -206.5
+      starboard deflector  303.1        208.0
+
+      Spacing: UNEVEN, up to 4.18 m from 100 m, where 2 m is allowed
+      Towing force: 143.7 kN aft, and 0.1 kN to starboard
+
+      Speeds tried: each 0.1 up to 6.0 knots
+      Approved speeds: 3.2 to 6.0 knots
+      With even spacing too: none
+
+      """
+  with_tool(() => {
+    expect run_as_given(described) == CommandResult { exit_code: 1, stdout: expected }
+  })
+}
+
+test "a loose lead-in leaves no holes in the speeds in a cross current" with scenarios {
+  var described = samples.closed_spread([360, 320, 350, 310, 320, 360], 0.5)
+  for edit deflector in described.deflectors { deflector.area_m2 = 12.0 }
+  expected = """
+      Approved at 4.5 knots with a cross current of 0.5 to starboard.
+
+      Rope            Marks  Length m  Least kN  Most kN  Load
+      port tow          180       360      14.3     15.7   13%
+      lead-in 1         320       320      42.6     44.0   49%
+      lead-in 2         350       350       2.8      4.6    5%
+      lead-in 3         310       310      23.4     25.0   28%
+      lead-in 4         320       320      37.1     38.4   43%
+      starboard tow     180       360      14.0     15.4   13%
+      port spur       fixed        60      38.4     38.4   48%
+      spreader 1-2    fixed       102      20.2     20.3   25%
+      spreader 2-3    fixed       102      17.5     17.5   22%
+      spreader 3-4    fixed       102      18.3     18.3   23%
+      starboard spur  fixed        60      38.4     38.4   48%
+
+      Position             Aft m  Starboard m  Gap m  Most kN  Load
+      S1                   304.1       -105.3            14.0   35%
+      S2                   348.9        -13.8  86.06     14.0   35%
+      S3                   302.0         76.5  94.92     14.0   35%
+      S4                   272.1        173.8  99.93     14.0   35%
+      port deflector       322.4       -162.6
+      starboard deflector  278.7        233.6
+
+      Spacing: UNEVEN, up to 13.94 m from 100 m, where 2 m is allowed
+      Towing force: 135.7 kN aft, and 15.5 kN to starboard
+
+      Speeds tried: each 0.1 up to 6.0 knots
+      Approved speeds: 2.7 to 6.0 knots
+      With even spacing too: none
+
+      """
+  with_tool(() => {
+    expect run_as_given(described) == CommandResult { exit_code: 1, stdout: expected }
+  })
+}
+
 test "adjusts the lengths, and reports on the rig as adjusted" with scenarios {
   with_tool(() => {
     result = run_command("six.json")
