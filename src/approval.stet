@@ -84,6 +84,15 @@ pub fn assess(rig: Rig, speed: F64) -> Verdict {
   :approved(solved)
 }
 
+// The same speeds are approved, whichever end of each rope is `from`.
+pub proof fn either_end_may_be_from(given: Rig, exchanged: Rig, speed: F64) {
+  require given.is_same_but_for_ends(exchanged)
+
+  claim if assess(given, speed) returns first and assess(exchanged, speed) returns second {
+    (first is :approved(_)) == (second is :approved(_))
+  }
+}
+
 spec fn has_no_swap(offsets: [F64]) -> Bool {
   every starboard in 0..offsets.size {
     every port in 0..starboard { offsets[port] < offsets[starboard] }

@@ -1,9 +1,11 @@
 import vectors
 import ./cable { Vector }
-import ./net { Net }
+import ./net { Net, Pose }
 import ./plain
+import ./rig { Joint, Rope }
 import ./samples
 import ./statics
+import ./winch { Metres }
 
 fn faults_at(rig: Rig, speed: F64) -> List<Fault> {
   match assess(rig, speed) {
@@ -187,4 +189,59 @@ test "a rope's trace is within 2.5 mm of its curve, whether it's taut or loose" 
 test "ropes that share no end are rejected for an overlap of 6 cm" {
   rig = samples.closed_spread([410, 370, 360, 362, 378, 440], 0.5).rig()
   check_crossings(rig, shape.solve(rig, 4.5) else panic("no steady shape"))
+}
+
+// A rope may be shackled to a short strop at each end, and those rings listed in either order.
+type Rings = no_rings | ship_first | ship_last
+
+fn add_rings(edit rig: Rig, at: Size, rings: Rings) {
+  (near, far) = match rings {
+    :no_rings => return
+    :ship_first => (rig.joints.size, rig.joints.size + 1)
+    :ship_last => (rig.joints.size + 1, rig.joints.size)
+  }
+
+  rope = rig.ropes[at]
+  rig.joints.extend([Joint { name: "ring 1" }, Joint { name: "ring 2" }])
+  rig.ropes.push(Rope { ..rope, name: "strop 1", to: near, payout: :fixed(5) })
+  rig.ropes.push(Rope { ..rope, name: "strop 2", from: far, payout: :fixed(5) })
+  rig.ropes[at] = Rope { ..rope, from: near, to: far }
+}
+
+type Tenths = Int where 25 <= it <= 60
+
+// Paying out a little at a time keeps hold of the steady shape, so here it's known to exist.
+test "a good shape that's reached by paying out gently is approved, whichever ends are `from`" (
+  eased: Drum,
+  trims: [Trim; 6],
+  current: Current,
+  tenths: Tenths,
+  rings: Rings,
+  has_centre_rope: Bool,
+  is_exchanged: [Bool; 13],
+) {
+  set_time_limit(120s)
+  var metres = [360, 336, 310, 310, 336, 360]
+  for at, trim in trims { metres[at] += 2 * trim }
+  var rig = samples.closed_spread(metres, F64(current) / 20.0).rig()
+  if not has_centre_rope { rig.ropes.remove(8) }
+  add_rings(edit rig, eased, rings)
+  for at, edit rope in rig.ropes {
+    rope.cable.min_tension = 300.0
+    if is_exchanged[at] { swap(edit rope.from, edit rope.to) }
+  }
+
+  speed = F64(tenths) / 10.0
+  var pose: Pose? = none
+  for quarters in 4 * metres[eased] - 80..4 * metres[eased] + 240 {
+    rig.ropes[eased].payout = :fixed(Metres.units(250 * quarters))
+    net = Net.of(rig, rig.lengths(), speed)
+    pose = if pose is some(last) { statics.settle_from(net, last) } else { statics.settle(net) }
+    followed = Shape.of(rig, net, pose else continue)
+    if quarters % 8 != 0 { continue }
+    if find_tangles(followed).is_empty() and find_strains(rig, followed).is_empty() {
+      expect assess(rig, speed) is :approved(fresh)
+        and (fresh.towing_force - followed.towing_force).length() < 0.01
+    }
+  }
 }

@@ -44,6 +44,16 @@ pub data Rig {
   streamers: List<Streamer>,  // These are in order from port to starboard.
 }
 
+// The rigs are the same, except that any of the ropes may have `from` and `to` exchanged.
+pub spec fn Rig.is_same_but_for_ends(self, other: Rig) -> Bool {
+  identical(other, Rig { ..self, ropes: other.ropes })
+    and other.ropes.size == @ropes.size
+    and every at, rope in @ropes {
+      identical(other.ropes[at], rope)
+        or identical(other.ropes[at], Rope { ..rope, from: rope.to, to: rope.from })
+    }
+}
+
 pub fn Rig.flow_at(self, speed: F64) -> Flow { Flow.of(speed, @survey.cross_current) }
 
 pub fn Rig.lengths(self) -> List<F64> { @ropes.map(rope => winch.to_float(rope.length())) }
