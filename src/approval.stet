@@ -91,6 +91,8 @@ pub proof fn either_end_may_be_from(given: Rig, exchanged: Rig, speed: F64) {
   claim if assess(given, speed) returns first and assess(exchanged, speed) returns second {
     (first is :approved(_)) == (second is :approved(_))
   }
+
+  shape.either_end_gives_same_shape(given, exchanged, speed)
 }
 
 spec fn has_no_swap(offsets: [F64]) -> Bool {

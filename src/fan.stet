@@ -33,11 +33,10 @@ pub fn clearances(rig: Rig, shape: Shape) -> List<F64> {
 fn find_rays(rig: Rig, shape: Shape) -> List<Ray> {
   var rays = List<Ray>()
   for at, rope in rig.ropes {
-    path = shape.ropes[at].path
     if rig.joints[rope.from].fixed_at is not none {
-      rays.push(Ray { path, far_joint: rope.to })
+      rays.push(Ray { path: shape.path_from(rope.from, at), far_joint: rope.to })
     } else if rig.joints[rope.to].fixed_at is not none {
-      rays.push(Ray { path: path.reversed(), far_joint: rope.from })
+      rays.push(Ray { path: shape.path_from(rope.to, at), far_joint: rope.from })
     }
   }
 

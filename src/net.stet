@@ -2,9 +2,10 @@
 import vectors { vec2 }
 import ./cable { Cable, Flow, Station, Vector }
 import ./linear { Matrix }
-import ./rig { Rig, Streamer }
+import ./rig { Rig, Rope, Streamer }
 
-// A rope, whose length needn't be a whole number of marks.
+// A rope, whose length needn't be a whole number of marks. It's followed from `from`, which needn't
+// be the end that the engineer calls that.
 pub data Span { from: Size, to: Size, cable: Cable, length: F64 }
 
 pub data Net {
@@ -30,6 +31,13 @@ pub fn Net.of(rig: Rig, lengths: [F64], speed: F64) -> Net {
   require lengths.size == rig.ropes.size
 
   flow = rig.flow_at(speed)
+  spans = List.filled_by(rig.ropes.size, at => Span.of(rig.ropes[at], lengths[at]))
+  Net { flow, fixed_at: fixed_places(rig), loads: joint_loads(rig, flow), spans }
+}
+
+fn fixed_places(rig: Rig) -> List<Vector?> { rig.joints.map(joint => joint.fixed_at) }
+
+fn joint_loads(rig: Rig, flow: Flow) -> List<Vector> {
   var loads = rig.joints.map(joint => {
     areas = flow.direction.scale(joint.drag_area) + flow.across().scale(joint.lift_area)
     areas.scale(flow.pressure)
@@ -39,12 +47,23 @@ pub fn Net.of(rig: Rig, lengths: [F64], speed: F64) -> Net {
     loads[streamer.head] += flow.direction.scale(head_tension(streamer, flow))
   }
 
-  var spans = List<Span>()
-  for index, rope in rig.ropes {
-    spans.push(Span { from: rope.from, to: rope.to, cable: rope.cable, length: lengths[index] })
-  }
+  loads
+}
 
-  Net { flow, fixed_at: rig.joints.map(joint => joint.fixed_at), loads, spans }
+pub proof fn either_end_gives_same_net(given: Rig, exchanged: Rig, lengths: [F64], speed: F64) {
+  require given.is_same_but_for_ends(exchanged), lengths.size == given.ropes.size
+
+  claim if Net.of(given, lengths, speed) returns first
+      and Net.of(exchanged, lengths, speed) returns second {
+    identical(first, second)
+  }
+}
+
+// A loose rope leaves the ship almost along the flow, and bends near its after end. Followed from
+// the ship, where it ends up is far too sensitive to its first pull. Tow points are the first
+// joints and streamers' heads are the last, so the later joint is usually the better start.
+fn Span.of(rope: Rope, length: F64) -> Span {
+  Span { from: max(rope.from, rope.to), to: min(rope.from, rope.to), cable: rope.cable, length }
 }
 
 pub fn Span.chord(self, places: [Vector]) -> Vector { places[@to] - places[@from] }

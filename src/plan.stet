@@ -5,7 +5,7 @@ import ./approval { Fault, Verdict }
 import ./cable { Vector }
 import ./report
 import ./rig { Rig }
-import ./shape { Line, Shape }
+import ./shape { Shape }
 
 const width = 1000.0
 const margin = 90.0
@@ -61,10 +61,11 @@ fn add_gear(edit parts: List<Html>, rig: Rig, shape: Shape, faults: [Fault], top
   view = View.fitting(shape, top)
   parts.push(hull(rig, view))
   at_fault = faults.flat_map(fault => lines_of(fault, rig.ropes.size))
-  for at, line in shape.ropes + shape.streamers {
+  rope_paths = List.filled_by(rig.ropes.size, at => shape.path_from(rig.ropes[at].from, at))
+  for at, path in rope_paths + shape.streamers.map(line => line.path) {
     usual_color = if at < rig.ropes.size { "#33505f" } else { "#d98e04" }
     color = if at_fault.has(at) { "#d62828" } else { usual_color }
-    parts.push(polyline(view, line, rig.line_name(at), color))
+    parts.push(polyline(view, path, rig.line_name(at), color))
   }
 
   for at, joint in rig.joints {
@@ -117,8 +118,8 @@ fn hull(rig: Rig, view: View) -> Html {
   "<path d='{outline}' fill='#8ea6b4'/>\n"
 }
 
-fn polyline(view: View, line: Line, name: Str, color: Str) -> Html {
-  pairs = line.path.map(place => coordinates(view.pixel(place)))
+fn polyline(view: View, path: [Vector], name: Str, color: Str) -> Html {
+  pairs = path.map(place => coordinates(view.pixel(place)))
   points = pairs.map(((x, y)) => "{x},{y}").join(" ")
   "<polyline points='{points}' fill='none' stroke='{color}' stroke-width='1.6'><title>{name}</title></polyline>\n"
 }

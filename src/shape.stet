@@ -35,6 +35,18 @@ pub fn solve(rig: Rig, speed: F64) -> Shape? {
   Shape.of(rig, net, try statics.settle(net))
 }
 
+pub proof fn either_end_gives_same_shape(given: Rig, exchanged: Rig, speed: F64) {
+  require given.is_same_but_for_ends(exchanged)
+
+  claim if solve(given, speed) returns first and solve(exchanged, speed) returns second {
+    identical(first, second)
+  }
+
+  prove identical(given.lengths(), exchanged.lengths())
+
+  net.either_end_gives_same_net(given, exchanged, given.lengths(), speed)
+}
+
 pub fn Shape.of(rig: Rig, net: Net, pose: Pose) -> Shape {
   // No shape is ever made from a pose that's out of balance.
   proved require statics.is_steady(net, pose)
@@ -131,6 +143,12 @@ pub fn Line.straightness(self) -> F64 {
   var length = 0.0
   for at in 1..@path.size { length += (@path[at] - @path[at - 1]).length() }
   (@path[@path.size - 1] - @path[0]).length() / length
+}
+
+// A rope's path may run either way. This is the way that leads from `joint`, which is at one end.
+pub fn Shape.path_from(self, joint: Size, rope: Size) -> List<Vector> {
+  path = @ropes[rope].path
+  if path[0] == @places[joint] { path } else { path.reversed() }
 }
 
 // The distance from each streamer to the next.
