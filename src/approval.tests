@@ -245,3 +245,11 @@ test "a good shape that's reached by paying out gently is approved, whichever en
     }
   }
 }
+
+// With its rings listed this way, the lead-in is followed from the ship.
+test "a loose lead-in between two rings is approved" {
+  var rig = samples.closed_spread([362, 338, 306, 334, 338, 354], 0.25).rig()
+  add_rings(edit rig, 3, :ship_last)
+  for edit rope in rig.ropes { rope.cable.min_tension = 300.0 }
+  expect assess(rig, 2.8) is :approved(_)
+}

@@ -8,10 +8,12 @@ import vectors { vec2 }
 import ./cable { Flow, Vector }
 import ./net { Net, Pose, Span, Spring, Springs }
 
+const rounds = 30
+
 type Guess { density: F64, drag: Vector }
 
-pub fn estimate(net: Net, rounds: Int) -> Pose? {
-  typical_load = net.loads.sum(load => load.length()) / F64(net.spans.size)
+pub fn estimate(net: Net) -> Pose? {
+  typical_load = net.typical_load()
   var guesses = net.spans.map(span => {
     Guess { density: typical_load / span.length, drag: vec2(0.0, 0.0) }
   })

@@ -59,6 +59,8 @@ pub proof fn either_end_gives_same_net(given: Rig, exchanged: Rig, lengths: [F64
   }
 }
 
+pub fn Net.typical_load(self) -> F64 { @loads.sum(load => load.length()) / F64(@spans.size) }
+
 // A loose rope leaves the ship almost along the flow, and bends near its after end. Followed from
 // the ship, where it ends up is far too sensitive to its first pull. Tow points are the first
 // joints and streamers' heads are the last, so the later joint is usually the better start.

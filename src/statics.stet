@@ -9,6 +9,7 @@ import ./net { Net, Pose, Span, Spring, Springs }
 const tolerance = 1e-9
 
 const max_steps = 40
+const max_strides = 200
 
 // Returns true if every rope reaches its far joint, and the forces cancel at every free joint.
 pub fn is_steady(net: Net, pose: Pose) -> Bool {
@@ -40,12 +41,48 @@ pub fn is_steady(net: Net, pose: Pose) -> Bool {
 pub fn settle(net: Net) -> Pose? {
   claim if result is some(pose) { is_steady(net, pose) }
 
-  // A short estimate is nearly always close enough.
-  for rounds in [30, 300, 3000] {
-    if settle_from(net, try estimate(net, rounds)) is some(pose) { return pose }
+  // The estimate takes each rope to be nearly straight, so it can be too far out for a loose one.
+  settle_from_estimate(net) else settle_gradually(net)
+}
+
+fn settle_from_estimate(net: Net) -> Pose? {
+  claim if result is some(pose) { is_steady(net, pose) }
+
+  settle_from(net, try estimate(net))
+}
+
+// Settles the net with short, elastic ropes, which are all taut. Then it follows that pose as they
+// turn into the real ropes, in strides that shorten wherever it would lose it.
+fn settle_gradually(net: Net) -> Pose? {
+  claim if result is some(pose) { is_steady(net, pose) }
+
+  var pose = try settle_from_estimate(elastic(net, 1.0)), left = 1.0, stride = 0.25
+  for _ in 0..max_strides {
+    if settle_from(elastic(net, left - stride), pose) is some(next) {
+      pose = next
+      left -= stride
+      if left == 0.0 { return settle_from(net, pose) }
+      stride = min(2.0 * stride, left)
+    } else {
+      stride /= 4.0
+      if stride < left / 1000.0 { break }
+    }
   }
 
   none
+}
+
+// At a `share` of 1, each rope is half its length, and a typical load stretches it back. At 0 it's
+// the real rope.
+fn elastic(net: Net, share: F64) -> Net {
+  give = share / net.typical_load()
+  var changed = copy net
+  for edit span in changed.spans {
+    span.length *= 1.0 - share / 2.0
+    span.cable.stiffness = 1.0 / (1.0 / span.cable.stiffness + give)
+  }
+
+  changed
 }
 
 // This is much quicker than `settle`, but needs a start that's close.

@@ -97,7 +97,7 @@ fn with_length(rope: Rope, length: F64) -> Rope {
 fn level_row(rig: Rig, setback_factor: F64) -> List<F64>? {
   var lengths = rig.lengths()
   net = Net.of(rig, lengths, rig.survey.speed)
-  places = (try estimate(net, 30)).places
+  places = (try estimate(net)).places
   heads = rig.streamers.map(streamer => places[streamer.head])
   setback = heads.sum(head => head.dot(net.flow.direction)) / F64(heads.size) * setback_factor
   moved = List.filled_by(places.size, joint => {
