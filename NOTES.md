@@ -18,7 +18,7 @@ SPEC.md is a brief, so these were decided here. The owner may want another answe
 
 ## Other rules
 - A streamer is held to its working load too. It can't be slack, since its tail is free.
-- Lines that only touch count as crossing, unless it's beside an end that they share. A line that lies on top of another for its whole length is rejected, so a doubled rope has to be described as one, and no rope can be as short as 5 mm.
+- Lines that only touch count as crossing, unless it's beside an end that they share. A line that lies on top of another for its whole length is rejected, so a doubled rope has to be described as one. Ends within 5 mm of each other count as shared.
 - A rejected shape gets no figures in the report. The plan still draws it, with the lines at fault in red.
 - A rig that's already approved and even isn't adjusted. To get closer spacing, lower the tolerance.
 - If no even setting is found, the most even one that was found and approved is given. If none was approved, the lengths stay as they were.

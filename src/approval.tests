@@ -65,6 +65,12 @@ test "a rope that sags over its neighbours and a streamer is rejected" {
     and faults == [:crossing(0, 1), :crossing(0, 2), :crossing(0, 7), :crossing(0, 10)]
 }
 
+test "a deflector may be joined to a streamer's head by a tiny link" {
+  var rig = samples.example_with("port tow", 430)
+  rig.ropes[6].payout = :fixed(Metres.units(each(1..12)))
+  expect faults_at(rig, 4.5) == []
+}
+
 test "a rig that's too large to test for crossings isn't approved" {
   var rig = samples.example()
   rig.streamers[0].length = 2e6

@@ -225,13 +225,18 @@ fn Trace.stays_by(self, segments: [Segment], gap: Gap) -> Bool {
   })
 }
 
+// Ends that are within the margin count as one, so that a tiny link can join two joints.
+fn Point.is_at(self, other: Point) -> Bool {
+  (@x - other.x).abs() <= margin and (@y - other.y).abs() <= margin
+}
+
 // Returns true if the line has an end at `joint`, and doesn't part from `other` between there and
 // its segment `at`.
 fn Trace.has_not_parted(self, other: Trace, joint: Point, at: Size) -> Bool {
   require at < @segments.size
 
-  (joint == @start and other.stays_by(@segments[..at], parting))
-    or (joint == @end and other.stays_by(@segments[at + 1..], parting))
+  (joint.is_at(@start) and other.stays_by(@segments[..at], parting))
+    or (joint.is_at(@end) and other.stays_by(@segments[at + 1..], parting))
 }
 
 // Two lines that end at the same joint may touch there, and for as long as they haven't parted.
@@ -243,15 +248,15 @@ fn is_joined(first: Trace, second: Trace, i: Size, j: Size) -> Bool {
   })
 }
 
-// Returns true if one line lies on top of the other for its whole length.
-fn are_doubled(first: Trace, second: Trace) -> Bool {
-  first.stays_by(second.segments, margin) or second.stays_by(first.segments, margin)
+// Returns true if the line lies on top of `other` for its whole length, and is more than a link.
+fn Trace.lies_on(self, other: Trace) -> Bool {
+  not @start.is_at(@end) and other.stays_by(@segments, margin)
 }
 
 pub spec fn are_clear(first: Trace, second: Trace) -> Bool {
   opaque
 
-  not are_doubled(first, second) and every i, a in first.segments {
+  not first.lies_on(second) and not second.lies_on(first) and every i, a in first.segments {
     every j, b in second.segments {
       if segments_touch(a, b, margin) { is_joined(first, second, i, j) }
     }
@@ -262,7 +267,7 @@ pub spec fn are_clear(first: Trace, second: Trace) -> Bool {
 pub fn lines_cross(first: Trace, second: Trace) -> Bool {
   claim result == not are_clear(first, second)
 
-  if are_doubled(first, second) { return true }
+  if first.lies_on(second) or second.lies_on(first) { return true }
   if not boxes_touch(first.bounds, second.bounds, margin) { return false }
   for i, segment in first.segments {
     if second.touching(segment, margin).any(j => not is_joined(first, second, i, j)) { return true }
