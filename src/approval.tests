@@ -5,6 +5,7 @@ import ./plain
 import ./rig { Joint, Rope }
 import ./samples
 import ./statics
+import ./trim
 import ./winch { Metres }
 
 fn faults_at(rig: Rig, speed: F64) -> List<Fault> {
@@ -164,7 +165,7 @@ test "as a rope is paid out, it's reported to cross just the ropes that a plain 
 ) {
   set_time_limit(120s)
   var lengths = [410, 370, 360, 360, 370, 410]
-  for at, trim in trims { lengths[at] += 2 * trim }
+  for at, marks in trims { lengths[at] += 2 * marks }
   for _ in 0..12 {
     lengths[eased] += 4
     rig = samples.closed_spread(lengths, F64(current) / 20.0).rig()
@@ -191,10 +192,18 @@ test "a rope's trace is within 2.5 mm of its curve, whether it's taut or loose" 
   }
 }
 
-// Straight pieces 12 m long once hid this one.
 test "ropes that share no end are rejected for an overlap of 6 cm" {
   rig = samples.closed_spread([410, 370, 360, 362, 378, 440], 0.5).rig()
   check_crossings(rig, shape.solve(rig, 4.5) else panic("no steady shape"))
+}
+
+// From these lengths, the first even setting that the search finds has a lead-in over a spreader.
+test "adjusting ends with even spacing and no crossing" {
+  lengths = each([400, 374, 424, 406, 424, 384], [340, 400, 354, 390, 358, 426])
+  rig = trim.trim(samples.closed_spread(lengths).rig())
+  :approved(solved) = assess(rig, 4.5) else panic("not approved")
+  expect solved.is_even(rig.survey)
+  check_crossings(rig, solved)
 }
 
 // A rope may be shackled to a short strop at each end, and those rings listed in either order.
@@ -228,7 +237,7 @@ test "a good shape that's reached by paying out gently is approved, whichever en
 ) {
   set_time_limit(120s)
   var metres = [360, 336, 310, 310, 336, 360]
-  for at, trim in trims { metres[at] += 2 * trim }
+  for at, marks in trims { metres[at] += 2 * marks }
   var rig = samples.closed_spread(metres, F64(current) / 20.0).rig()
   if not has_centre_rope { rig.ropes.remove(8) }
   add_rings(edit rig, eased, rings)
