@@ -1,22 +1,22 @@
 # Notes
 
 ## Open questions
-SPEC.md is a brief, so these were decided here. The owner may want another answer.
-
-- **When is a rope slack?** In moving water a loose rope still carries its own drag, so its tension is hardly ever zero. Here it's slack if its tension anywhere is below its cable's minimum, or if it hangs in a bight, with its ends closer than 90% of its length.
-- **Does the ship crab into the current?** Here it doesn't. It points along its track, and the cross current is square to that track and the same everywhere.
-- **Must the spacing hold for a speed to be approved?** Here it needn't, since the spec ties approval to slack and load. The speeds at which the spacing holds too are reported separately.
-- **Do lines cross if one could pass under the other?** Here they do. The rig is seen from above, and has no depth.
+- **How close may two lines come?** The ticket gives a limit beside a shared end, but none elsewhere. No calculation is exact, so here lines whose centres come within about 5 mm count as touching, and are rejected. A rope's own thickness isn't counted. The owner may want a real clearance.
 
 ## Rules that must always hold
 1. The shape and the tensions that I'm shown are steady: the forces balance at every joint, and every rope reaches both of its ends.
 2. My streamers keep their order from port to starboard.
-3. A solution in which two lines cross is rejected, near a shared end or anywhere else. Beside a shared end, an overlap of less than 5 cm may pass as that end.
+3. No shape is approved, as given or after adjusting, in which one line crosses another, near a shared end or anywhere else. Beside a shared end, an overlap of less than 5 cm may pass as that end.
 4. Every length that I'm told to pay out is a whole number of winch marks, and fits on its drum.
 5. No speed is approved at which a rope goes slack or exceeds its working load.
 6. Adjusting changes nothing but the lengths on the drums, and never leaves a working rig worse than it was.
+7. A speed at which my rig has a steady shape that breaks no rule is approved, whichever end of each rope I call `from`.
 
 ## Other rules
+- A rope is slack if its tension anywhere is below its cable's minimum, or if it hangs in a bight, with its ends closer than 90% of its length.
+- The ship doesn't crab. It points along its track, and the cross current is square to that track and the same everywhere.
+- Spacing isn't part of approval. The speeds at which it holds too are reported separately.
+- Any crossing seen from above counts, even if one line could pass under the other.
 - A streamer is held to its working load too. It can't be slack, since its tail is free.
 - Lines that only touch count as crossing, unless it's beside an end that they share. A line that lies on top of another for its whole length is rejected, so a doubled rope has to be described as one. Ends within 5 mm of each other count as shared.
 - A rejected shape gets no figures in the report. The plan still draws it, with the lines at fault in red.

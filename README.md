@@ -38,19 +38,24 @@ A rig is a JSON file, or `-` for standard input. Start from an example. A field 
 | `ropes` | `name`, `cable`, `length_m` with no tension on it, and `from` and `to`, which each name a tow point, a deflector, a junction or a streamer (its head). A rope may be adjusted only if it has a `drum`, with `mark_m` and `capacity_m`. |
 
 ## The model
-The rig is flat, in a uniform stream of sea water at 1,025 kg/m³. Ropes stretch, and curve under drag that goes by the square of the flow across and along them. A deflector's lift is square to the flow, with fixed coefficients. Streamers trail straight along the flow, and gaps are measured square to them. There's no depth, weight, wake, turning or swell. NOTES.md has the decisions that the spec left open.
+The rig is flat, in a uniform stream of sea water at 1,025 kg/m³. Ropes stretch, and curve under drag that goes by the square of the flow across and along them. A deflector's lift is square to the flow, with fixed coefficients. Streamers trail straight along the flow, and gaps are measured square to them. There's no depth, weight, wake, turning or swell. NOTES.md has the rules that the spec doesn't give.
+
+Two lines that share an end may meet there, and may not cross anywhere else. **Beside a shared end, an overlap of less than 5 cm may pass as that end.** Lines that leave it close together, and don't cross, are approved. Anywhere else, lines that come within about 5 mm count as crossing.
 
 ## What's proved, and what isn't
 **Proved**
 - What a winch pays out is always a whole number of marks, and fits on its drum.
 - A speed is approved if and only if a shape was found, and in that shape the streamers are in order, no lines cross, no rope is slack and nothing exceeds its working load. A shape that's out of order or crossed is always rejected. This is about the positions and tensions that were worked out, whose accuracy is only tested.
-- If two straight pieces of line have a point in common, they're found to touch. Drawing each rope as 32 such pieces, to the millimetre, and letting lines meet at a shared end, are only tested.
+- If two straight pieces of line come within 5 mm, they're found to touch, and no pair of pieces is skipped. That the pieces follow each rope's curve, and that only an overlap under 5 cm is let off beside a shared end, are only tested.
+- The same shape is found, and the same speeds are approved, whichever end of each rope is `from`. This is for the lengths as given, and doesn't cover the search for new ones.
 - The approved range holds every tenth of a knot that's approved, up to the top speed, and no other. Speeds between the tenths aren't tried.
 - Adjusting changes nothing but what the winches pay out. New lengths are always approved at the ship's speed, and if the old ones were too, the new ones have a smaller spacing error. Measuring that error is only tested.
 
-**Checked on every solve:** each rope reaches its joints and the forces cancel, to one part in a billion. Otherwise there's no shape, and the speed isn't approved. That mostly happens when a rope that lies along the flow is far too long.
+**Checked on every solve:** each rope reaches its joints and the forces cancel, to one part in a billion. Otherwise there's no shape, and the speed isn't approved. That mostly happens when a rope that lies along the flow is so long that it folds back on itself, with no tension at the fold.
 
 **Only tested**
 - The physics, against a catenary, a hand calculation and a separate model made of beads and springs. It hasn't been compared with measurements at sea.
-- That a shape is found, and that an even setting is found if there is one. The search is local, so it may miss one. It adjusts 24 streamers in about a second.
+- That the ropes which are reported to cross are just those that do, against a separate model that takes 1,000 steps along each.
+- That a good shape is found if there is one, against shapes that are reached by paying out or slowing down gently.
+- That an even setting is found if there is one. The search is local, so it may miss one. It adjusts 24 streamers in about a second.
 - Reading the description, and writing the report, the plan and the adjusted rig.
