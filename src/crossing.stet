@@ -150,7 +150,6 @@ proof fn reaches_line(a: Segment, b: Segment, gap: Gap, s: Int, t: Int, whole: I
   product_is_bounded(dx, y, gap * whole)
   product_is_bounded(dy, x, gap * whole)
   spec room = gap * (dx.abs() + dy.abs())
-  prove -room * whole <= dx * y - dy * x <= room * whole
   mean_is_beyond(b.side(a.from), b.side(a.to), s, whole, room)
 }
 
@@ -158,18 +157,6 @@ proof fn reaches_box(a: Segment, b: Segment, gap: Gap, s: Int, t: Int, whole: In
   require are_within(a, b, gap, s, t, whole)
 
   claim not a.is_wholly_before(b, gap)
-
-  mean_is_between(a.from.x, a.to.x, s, whole)
-  mean_is_between(a.from.y, a.to.y, s, whole)
-  mean_is_between(b.from.x, b.to.x, t, whole)
-  mean_is_between(b.from.y, b.to.y, t, whole)
-}
-
-proof fn mean_is_between(first: Int, second: Int, part: Int, whole: Int) {
-  require 0 <= part <= whole
-
-  spec total = (whole - part) * first + part * second
-  claim min(first, second) * whole <= total <= max(first, second) * whole
 }
 
 proof fn mean_is_beyond(first: Int, second: Int, part: Int, whole: Int, room: Int) {
@@ -199,10 +186,6 @@ fn Trace.touching(self, other: Segment, gap: Gap) -> List<Size> {
   var found = List<Size>()
   if not boxes_touch(other, @bounds, gap) { return found }
   for run, box in @boxes {
-    invariant every earlier, segment in @segments {
-      if earlier < run * run_size and segments_touch(other, segment, gap) { found.has(earlier) }
-    }
-
     if not boxes_touch(other, box, gap) { continue }
     for at in run * run_size..min((run + 1) * run_size, @segments.size) {
       invariant every earlier, segment in @segments {

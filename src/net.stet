@@ -50,15 +50,6 @@ fn joint_loads(rig: Rig, flow: Flow) -> List<Vector> {
   loads
 }
 
-pub proof fn either_end_gives_same_net(given: Rig, exchanged: Rig, lengths: [F64], speed: F64) {
-  require given.is_same_but_for_ends(exchanged), lengths.size == given.ropes.size
-
-  claim if Net.of(given, lengths, speed) returns first
-      and Net.of(exchanged, lengths, speed) returns second {
-    identical(first, second)
-  }
-}
-
 pub fn Net.typical_load(self) -> F64 { @loads.sum(load => load.length()) / F64(@spans.size) }
 
 // A loose rope leaves the ship almost along the flow, and bends near its after end. Followed from

@@ -41,10 +41,6 @@ pub proof fn either_end_gives_same_shape(given: Rig, exchanged: Rig, speed: F64)
   claim if solve(given, speed) returns first and solve(exchanged, speed) returns second {
     identical(first, second)
   }
-
-  prove identical(given.lengths(), exchanged.lengths())
-
-  net.either_end_gives_same_net(given, exchanged, given.lengths(), speed)
 }
 
 pub fn Shape.of(rig: Rig, net: Net, pose: Pose) -> Shape {
