@@ -149,16 +149,49 @@ pub fn Shape.path_from(self, joint: Size, rope: Size) -> List<Vector> {
 
 // The distance from each streamer to the next.
 pub fn Shape.gaps(self) -> List<F64> {
+  claim result.size == @offsets.size - 1
+  claim every at, gap in result { identical(gap, @offsets[at + 1] - @offsets[at]) }
+
   List.filled_by(@offsets.size - 1, at => @offsets[at + 1] - @offsets[at])
+}
+
+// How far the gap to port of a streamer is from `spacing`, whether it's too wide or too narrow.
+pub spec fn Shape.gap_error(self, streamer: Int, spacing: F64) -> F64 {
+  (@offsets[streamer] - @offsets[streamer - 1] - spacing).abs()
+}
+
+pub spec fn Shape.has_even_gaps(self, survey: Survey) -> Bool {
+  every at in 1..@offsets.size { @gap_error(at, survey.spacing) <= survey.spacing_tolerance }
 }
 
 // The most by which a gap differs from `spacing`.
 pub fn Shape.spacing_error(self, spacing: F64) -> F64 {
+  // It's the error of one of the gaps, and no other gap's is larger. A NaN is never hidden.
+  claim result.is_nan() == any at in 1..@offsets.size { @gap_error(at, spacing).is_nan() }
+  claim if @offsets.size >= 2 and not result.is_nan() {
+    (any at in 1..@offsets.size { @gap_error(at, spacing) == result })
+      and every at in 1..@offsets.size { @gap_error(at, spacing) <= result }
+  }
+
   var worst = 0.0
-  for gap in @gaps() { worst = max(worst, (gap - spacing).abs()) }
+  for done, gap in @gaps() {
+    invariant worst.is_nan() == any at in 1..done + 1 { @gap_error(at, spacing).is_nan() }
+    invariant if done == 0 {
+      worst == 0.0
+    } else if not worst.is_nan() {
+      (any at in 1..done + 1 { @gap_error(at, spacing) == worst })
+        and every at in 1..done + 1 { @gap_error(at, spacing) <= worst }
+    }
+
+    prove identical(@gap_error(done + 1, spacing), (gap - spacing).abs())
+    worst = max(worst, (gap - spacing).abs())
+  }
+
   worst
 }
 
 pub fn Shape.is_even(self, survey: Survey) -> Bool {
+  claim if @offsets.size >= 2 { result == @has_even_gaps(survey) }
+
   @spacing_error(survey.spacing) <= survey.spacing_tolerance
 }

@@ -105,15 +105,26 @@ test "a rope's least tension may be partway along it" {
   for pull in ends { expect shape.ropes[7].least_tension < pull.length() - 1.0 }
 }
 
-test "the spacing error is the worst gap's, whether that's wide or narrow" {
-  shape = Shape {
-    places: [],
-    ropes: [],
-    streamers: [],
-    offsets: [-100.0, -3.0, 99.0],
-    towing_force: vec2(0.0, 0.0),
-  }
+fn with_offsets(offsets: [F64]) -> Shape {
+  Shape { places: [], ropes: [], streamers: [], offsets, towing_force: vec2(0.0, 0.0) }
+}
 
+test "the spacing error is the worst gap's, whether that's wide or narrow" {
+  shape = with_offsets([-100.0, -3.0, 99.0])
   expect shape.gaps() == [97.0, 102.0]
   expect shape.spacing_error(100.0) == 3.0 and shape.spacing_error(98.0) == 4.0
+}
+
+test "a gap may be out by exactly the tolerance, either way, and no further" {
+  survey = samples.example().survey  // It wants 100 m, give or take 1.
+  (last, is_even) = each(
+    (99.0, true),
+    (101.0, true),
+    (98.999, false),
+    (101.001, false),
+    (-100.0, false),
+    (F64.nan(), false),
+  )
+  expect with_offsets([-100.0, 0.0, last]).is_even(survey) == is_even
+  expect with_offsets([-last, 0.0, 100.0]).is_even(survey) == is_even
 }
