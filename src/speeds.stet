@@ -10,7 +10,11 @@ pub data Speeds {
   even: List<Band>,  // The approved speeds at which the spacing is also within its tolerance.
 }
 
-pub fn knots(tenths: Int) -> F64 { F64(tenths) / 10.0 }
+pub fn knots(tenths: Int) -> F64 {
+  claim if 0 <= tenths <= 1000 { (result * 10.0 - F64(tenths)).abs() <= 1e-12 }
+
+  F64(tenths) / 10.0
+}
 
 pub spec fn covers(bands: [Band], tenths: Int) -> Bool {
   any band in bands { band.low <= tenths <= band.high }
@@ -23,8 +27,18 @@ pub fn sweep(rig: Rig) -> Speeds {
       == (1 <= tenths <= rig.survey.top_speed.units and assess(rig, knots(tenths)) is :approved(_))
   }
 
+  // The even bands hold just those of them at which every gap is within its tolerance.
   claim every tenths: Int {
     if covers(result.even, tenths) { covers(result.approved, tenths) }
+  }
+
+  claim if rig.streamers.size >= 2 {
+    every tenths: Int {
+      covers(result.even, tenths)
+        == (1 <= tenths <= rig.survey.top_speed.units
+          and assess(rig, knots(tenths)) is :approved(shape)
+          and shape.has_even_gaps(rig.survey))
+    }
   }
 
   var approved = List<Band>(), even = List<Band>()

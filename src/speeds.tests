@@ -25,3 +25,10 @@ test "no speed is approved if the gear is overloaded before it's taut" {
   rig.ropes[6].cable.working_load = 4000.0
   expect sweep(rig) == Speeds { approved: [], even: [] }
 }
+
+// The worst gap is 1.99 m out at 4.1 knots and 2.01 m at 4.2, where 2 m is allowed.
+test "the even speeds may be only some of the approved ones" {
+  rig = samples.closed_spread([410, 370, 360, 360, 370, 410], 0.5).rig()
+  expect sweep(rig)
+    == Speeds { approved: [Band { low: 14, high: 56 }], even: [Band { low: 14, high: 41 }] }
+}
