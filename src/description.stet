@@ -82,6 +82,8 @@ pub fn Description.written_with_lengths(self, rig: Rig) -> Text {
 }
 
 pub fn Description.rig(self) -> Rig {
+  claim if succeeds { result.streamers.size >= 2 }
+
   if @streamers.size < 2 { fail mistake("a spread needs at least two streamers") }
   joints = @joints()
   check_unique(joints.map(joint => joint.name) + @ropes.map(rope => rope.name))

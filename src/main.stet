@@ -6,6 +6,7 @@ import ./approval
 import ./description { Description, Positive }
 import ./plan
 import ./report
+import ./rig { Rig }
 import ./speeds
 import ./trim
 
@@ -41,7 +42,40 @@ fn read_description(options: Options) -> Description {
   described
 }
 
+spec fn is_approved_and_even(rig: Rig) -> Bool {
+  approval.assess(rig, rig.survey.speed) is :approved(shape) and shape.has_even_gaps(rig.survey)
+}
+
+// This is the rig that was read, with its lengths adjusted unless they were to be kept.
+spec fn is_final_rig(options: Options, rig: Rig) -> Bool {
+  last read_description returned described
+    and described.rig() returns given
+    and identical(rig, if options.keep_lengths { given } else { trim.trim(given) })
+}
+
 fn run(options: Options) -> Exit {
+  // It works if, and only if, the final rig is approved at the ship's speed and has even spacing.
+  claim if succeeds and result is not :output_lost {
+    last read_description returned described and described.rig() returns given and {
+      rig = if options.keep_lengths { given } else { trim.trim(given) }
+      if is_approved_and_even(rig) { result is :works } else { result is :does_not_work }
+    }
+  }
+
+  // Whatever is printed is made from that same rig, with its own verdict and speeds.
+  claim before report.report(shown, verdict, found) {
+    is_final_rig(options, shown)
+      and identical(verdict, approval.assess(shown, shown.survey.speed))
+      and found == speeds.sweep(shown)
+  }
+
+  claim before plan.draw(shown, verdict) {
+    is_final_rig(options, shown) and identical(verdict, approval.assess(shown, shown.survey.speed))
+  }
+
+  claim before report.adjustment(_, shown, _) { is_final_rig(options, shown) }
+  claim before Description.written_with_lengths(_, shown) { is_final_rig(options, shown) }
+
   described = read_description(options)
   given = described.rig()
   rig = if options.keep_lengths { copy given } else { trim.trim(given) }
@@ -71,6 +105,10 @@ fn complain(exit: Exit, message: Str) -> Exit {
 }
 
 fn main() -> u8 {
+  // Apart from a request for help, 0 means that the rig works, and 1 that it doesn't.
+  claim if cli.read<Options> returned _ { (result == 0) == (run returned :works) }
+  claim if cli.read<Options> returned _ { (result == 1) == (run returned :does_not_work) }
+
   options = cli.read<Options>("spread") catch e { return cli.report(e) }
   exit = run(options) catch e {
     match e {

@@ -61,6 +61,16 @@ test "the exit code is 0 only if the speed is approved and the spacing is even" 
   })
 }
 
+test "the exit code is the same whatever is printed" with scenarios {
+  output = each("report", "plan", "rig")
+  (speed, exit_code) = each((4.1, 0), (4.2, 1), (1.3, 1))  // Even, uneven, and even but slack.
+  input = json.encode(samples.closed_spread([410, 370, 360, 360, 370, 410], 0.5))
+  with_tool(() => {
+    result = run_command("- --keep-lengths --speed {speed} --print {output}", input: input)
+    expect result.exit_code == exit_code
+  })
+}
+
 test "says which ropes are slack or overloaded" with scenarios {
   with_tool(() => {
     expect run_command("rig.json --keep-lengths --speed 7.5 --current -0.1").stdout.lines()[..3]
