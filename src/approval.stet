@@ -1,7 +1,9 @@
 // The rules that a rig has to meet at a speed.
 import ./crossing { Trace }
+import ./net { Net }
 import ./rig { Rig }
 import ./shape { Line, Shape }
+import ./statics
 
 // A rope whose ends are closer than this share of its length hangs in a bight.
 pub const min_straightness = 0.9
@@ -64,6 +66,7 @@ pub fn assess(rig: Rig, speed: F64) -> Verdict {
   claim (result is :rejected(_, _))
     == (shape.solve(rig, speed) is some(solved) and not is_untangled(solved))
   claim if result is :approved(approved) { identical(shape.solve(rig, speed), some(approved)) }
+  claim if result is :approved(approved) { approved.offsets.size == rig.streamers.size }
 
   // The harm that must never be approved: a rope that parts or goes limp, or any two streamers
   // that have changed places, whether or not they're neighbours.
@@ -82,6 +85,18 @@ pub fn assess(rig: Rig, speed: F64) -> Verdict {
   strains = find_strains(rig, solved)
   if not strains.is_empty() { return :strained(solved, strains) }
   :approved(solved)
+}
+
+// At an approved speed, no rope goes limp or is overloaded at any station along it.
+pub proof fn no_station_is_strained(rig: Rig, speed: F64) {
+  claim if assess(rig, speed) is :approved(_) {
+    net = Net.of(rig, rig.lengths(), speed)
+    statics.settle(net) is some(pose) and every at, rope in rig.ropes {
+      every station in net.stations(pose, at) {
+        rope.cable.min_tension <= station.pull.length() <= rope.cable.working_load
+      }
+    }
+  }
 }
 
 // The same speeds are approved, whichever end of each rope is `from`.

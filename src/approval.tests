@@ -1,10 +1,9 @@
 import vectors
 import ./cable { Vector }
-import ./net { Net, Pose }
+import ./net { Pose }
 import ./plain
 import ./rig { Joint, Rope }
 import ./samples
-import ./statics
 import ./trim
 import ./winch { Metres }
 

@@ -57,6 +57,8 @@ pub fn Cable.stretched(self, length: F64, tension: F64) -> F64 {
 // place, so it points along the cable, and its length is the tension.
 pub data Station { at: Vector, pull: Vector }
 
+pub fn Station.tension(self) -> F64 { @pull.length() }
+
 // Follows `length` metres of unstretched cable from `start`, and returns the station at its far
 // end. `visit` sees each station after the start.
 //

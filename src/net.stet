@@ -66,6 +66,19 @@ pub fn Span.far_end(self, flow: Flow, pull: Vector) -> Station {
   @cable.follow(flow, @length, Station { at: vec2(0.0, 0.0), pull }, _ => {})
 }
 
+// Every station that's worked out along a rope, from its start to its far end.
+pub fn Net.stations(self, pose: Pose, rope: Size) -> List<Station> {
+  claim result.size > 0
+    and identical(result[0].at, pose.places[@spans[rope].from])
+    and identical(result[0].pull, pose.pulls[rope])
+
+  span = @spans[rope]
+  start = Station { at: pose.places[span.from], pull: pose.pulls[rope] }
+  var stations: List<Station> = [start]
+  _ = span.cable.follow(@flow, span.length, start, station => stations.push(station))
+  stations
+}
+
 // A force that depends linearly on a change in a rope's chord.
 pub data Spring { base: Vector, per_x: Vector, per_y: Vector }
 

@@ -47,10 +47,13 @@ pub fn Shape.of(rig: Rig, net: Net, pose: Pose) -> Shape {
   // No shape is ever made from a pose that's out of balance.
   proved require statics.is_steady(net, pose)
 
+  claim result.ropes.size == net.spans.size and result.offsets.size == rig.streamers.size
+  claim every at, line in result.ropes { line.has_extremes_of(net.stations(pose, at)) }
+
   var ropes = List<Line>(), towing_force = vec2(0.0, 0.0)
   for index, span in net.spans {
     pull = pose.pulls[index]
-    ropes.push(rope_line(span, net.flow, pose.places, pull))
+    ropes.push(rope_line(net.stations(pose, index), pose.places[span.to]))
     if net.fixed_at[span.from] is not none { towing_force += pull }
     if net.fixed_at[span.to] is not none { towing_force -= span.far_end(net.flow, pull).pull }
   }
@@ -64,25 +67,33 @@ pub fn Shape.of(rig: Rig, net: Net, pose: Pose) -> Shape {
   }
 }
 
-fn rope_line(span: Span, flow: Flow, places: [Vector], pull: Vector) -> Line {
-  start = Station { at: places[span.from], pull }
-  var line = Line {
-    path: [start.at],
-    headings: [pull.normalize_or_zero()],
-    least_tension: pull.length(),
-    most_tension: pull.length(),
+// The line's least and most tension are each that of a station, and no station's is beyond them.
+// If any station's is a NaN, so are both.
+pub spec fn Line.has_extremes_of(self, stations: [Station]) -> Bool {
+  if any station in stations { station.tension().is_nan() } {
+    return @least_tension.is_nan() and @most_tension.is_nan()
   }
 
-  _ = span.cable.follow(flow, span.length, start, station => {
-    line.path.push(station.at)
-    line.headings.push(station.pull.normalize_or_zero())
-    line.least_tension = min(line.least_tension, station.pull.length())
-    line.most_tension = max(line.most_tension, station.pull.length())
-  })
+  (every station in stations { @least_tension <= station.tension() <= @most_tension })
+    and (any station in stations { station.tension() == @least_tension })
+    and any station in stations { station.tension() == @most_tension }
+}
+
+fn rope_line(stations: [Station], end: Vector) -> Line {
+  require stations.size > 0
+
+  claim result.has_extremes_of(stations)
 
   // Lines that share a joint have to end at exactly the same point.
-  line.path[line.path.size - 1] = places[span.to]
-  line
+  var path = stations.map(station => station.at)
+  path[path.size - 1] = end
+  tensions = stations.map(station => station.tension())
+  Line {
+    path,
+    headings: stations.map(station => station.pull.normalize_or_zero()),
+    least_tension: tensions.min() else panic("there are stations"),
+    most_tension: tensions.max() else panic("there are stations"),
+  }
 }
 
 fn streamer_line(streamer: Streamer, flow: Flow, head: Vector) -> Line {

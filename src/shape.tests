@@ -1,3 +1,4 @@
+import math { pi }
 import ./plain
 import ./samples
 
@@ -103,6 +104,38 @@ test "a rope's least tension may be partway along it" {
   pose = statics.settle(net) else panic("no steady pose")
   ends = [pose.pulls[7], net.spans[7].far_end(net.flow, pose.pulls[7]).pull]
   for pull in ends { expect shape.ropes[7].least_tension < pull.length() - 1.0 }
+}
+
+type Milliradians = Int where 1 <= it <= 3140
+type Newtons = Int where 50 <= it <= 100_000
+type Thousandths = Int where 5 <= it <= 100
+
+// The drag law gives a rope's tension from its angle to the flow alone. It falls until the rope is
+// square to the flow, and then rises. That place is seldom at a station, and may be in a tight
+// loop.
+test "a rope's least and most tension are those of its whole curve, to 0.1% and half a newton" (
+  milliradians: Milliradians,
+  newtons: Newtons,
+  skin_drag: Thousandths,
+) {
+  cable = Cable { ..samples.example().ropes[0].cable, skin_drag: F64(skin_drag) / 1000.0 }
+  span = Span { from: 0, to: 1, cable, length: 400.0 }
+  net = Net { flow: Flow.of(4.5, 0.0), fixed_at: [], loads: [], spans: [span] }
+  (angle, tension) = (F64(milliradians) / 1000.0, F64(newtons))
+  pull = vec2(angle.cos(), angle.sin()).scale(tension)
+  end = span.far_end(net.flow, pull)
+  line = rope_line(net.stations(Pose { places: [vec2(0.0, 0.0)], pulls: [pull] }, 0), end.at)
+
+  drag_ratio = pi * cable.skin_drag / cable.normal_drag
+  least = if pull.x > 0.0 and end.pull.x < 0.0 {
+    tension * (-drag_ratio * (1.0 / angle.tan() + angle - pi / 2.0)).exp()
+  } else {
+    min(tension, end.tension())
+  }
+
+  most = max(tension, end.tension())
+  expect line.least_tension.is_near(least, 0.001 * least + 0.5)
+  expect line.most_tension.is_near(most, 0.001 * most + 0.5)
 }
 
 fn with_offsets(offsets: [F64]) -> Shape {
