@@ -31,12 +31,29 @@ pub type Trace {
   boxes: List<Segment>,
   bounds: Segment,
 }
+  // The segments lead from the start to the end with no break.
+  claim every at, segment in @segments {
+    segment.from == if at == 0 { @start } else { @segments[at - 1].to }
+  }
+  claim @end == if @segments.last() is some(last) { last.to } else { @start }
   claim @boxes.size == (@segments.size + run_size - 1) / run_size
   claim every at, segment in @segments {
     encloses(@boxes[at / run_size], segment) and encloses(@bounds, segment)
   }
 
+// The point is the place, to the nearest millimetre.
+pub spec fn Point.stands_for(self, place: Vector) -> Bool {
+  opaque
+
+  (F64(@x) - place.x * 1000.0).abs() <= 0.501 and (F64(@y) - place.y * 1000.0).abs() <= 0.501
+}
+
+spec fn is_within_1000_km(place: Vector) -> Bool { place.x.abs() <= 1e6 and place.y.abs() <= 1e6 }
+
 fn Point.nearest(place: Vector) -> Point? {
+  claim if result is some(point) { point.stands_for(place) }
+  claim if is_within_1000_km(place) { result is not none }
+
   x = try (place.x * 1000.0).round().to_int(-reach, reach)
   y = try (place.y * 1000.0).round().to_int(-reach, reach)
   Point { x, y }
@@ -46,7 +63,17 @@ pub fn is_in_reach(place: Vector) -> Bool { Point.nearest(place) is not none }
 
 // Returns none if the path is empty, or leaves the area that a Point can describe.
 pub fn Trace.of(path: [Vector]) -> Trace? {
-  claim if result is some(trace) { trace.segments.size == path.size - 1 }
+  claim if path.size > 0 and every place in path { is_within_1000_km(place) } { result is not none }
+
+  // One segment joins each place to the next.
+  claim if result is some(trace) {
+    trace.segments.size == path.size - 1
+      and trace.start.stands_for(path[0])
+      and trace.end.stands_for(path[path.size - 1])
+      and every at, segment in trace.segments {
+        segment.from.stands_for(path[at]) and segment.to.stands_for(path[at + 1])
+      }
+  }
 
   start = try Point.nearest(try path.first())
   var end = start, segments = List<Segment>()

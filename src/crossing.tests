@@ -71,3 +71,11 @@ test "on a small grid, segments touch just when they have a point in common" {
     }
   }
 }
+
+test "a trace joins its places in order, each to the nearest millimetre" {
+  drawn = trace([(0.0004, -0.0006), (1.2344, 5.0), (-1e6, 1e6)])
+  (start, middle) = (Point { x: 0, y: -1 }, Point { x: 1234, y: 5000 })
+  end = Point { x: -1_000_000_000, y: 1_000_000_000 }
+  expect drawn.start == start and drawn.end == end
+  expect drawn.segments == [Segment { from: start, to: middle }, Segment { from: middle, to: end }]
+}

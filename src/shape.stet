@@ -50,6 +50,17 @@ pub fn Shape.of(rig: Rig, net: Net, pose: Pose) -> Shape {
   claim result.ropes.size == net.spans.size and result.offsets.size == rig.streamers.size
   claim every at, line in result.ropes { line.has_extremes_of(net.stations(pose, at)) }
 
+  // Each rope runs between its own two joints, and each streamer trails from its own head.
+  claim identical(result.places, pose.places)
+  claim every at, span in net.spans {
+    result.ropes[at].runs_between(pose.places[span.from], pose.places[span.to])
+  }
+
+  claim result.streamers.size == rig.streamers.size and every at, streamer in rig.streamers {
+    identical(result.streamers[at].path[0], pose.places[streamer.head])
+      and identical(result.offsets[at], pose.places[streamer.head].dot(net.flow.across()))
+  }
+
   var ropes = List<Line>(), towing_force = vec2(0.0, 0.0)
   for index, span in net.spans {
     pull = pose.pulls[index]
@@ -79,6 +90,13 @@ pub spec fn Line.has_extremes_of(self, stations: [Station]) -> Bool {
     and any station in stations { station.tension() == @most_tension }
 }
 
+// Only a rope with no length has a path of one point.
+pub spec fn Line.runs_between(self, start: Vector, end: Vector) -> Bool {
+  @path.size > 0
+    and (@path.size == 1 or identical(@path[0], start))
+    and identical(@path[@path.size - 1], end)
+}
+
 fn rope_line(stations: [Station], end: Vector) -> Line {
   require stations.size > 0
 
@@ -106,15 +124,33 @@ fn streamer_line(streamer: Streamer, flow: Flow, head: Vector) -> Line {
 
 // The line, drawn closely enough to test it for crossings. Returns none if it's out of reach.
 pub fn Line.trace(self) -> Trace? {
+  // It has the line's own ends, and passes through every point of its path.
+  claim if result is some(trace) {
+    trace.start.stands_for(@path[0])
+      and trace.end.stands_for(@path[@path.size - 1])
+      and every at in 1..@path.size {
+        any segment in trace.segments { segment.to.stands_for(@path[at]) }
+      }
+  }
+
   // This comes first, since the number of points grows with the size of the line.
   if not @path.all(crossing.is_in_reach) { return none }
 
   var points: List<Vector> = [@path[0]]
   for at in 1..@path.size {
+    invariant points.size > 0
+      and identical(points[0], @path[0])
+      and identical(points[points.size - 1], @path[at - 1])
+    invariant every done in 1..at {
+      any index in 1..points.size { identical(points[index], @path[done]) }
+    }
+
     add_curve(edit points, @path[at - 1], @headings[at - 1], @path[at], @headings[at])
   }
 
-  Trace.of(points)
+  trace = try Trace.of(points)
+  prove every index in 1..points.size { trace.segments[index - 1].to.stands_for(points[index]) }
+  trace
 }
 
 // Adds the points after `from` on the cubic that has these ends and headings, as many as it takes
@@ -126,6 +162,9 @@ fn add_curve(
   to: Vector,
   arriving: Vector,
 ) {
+  claim points.size > old points.size and identical(points[points.size - 1], to)
+  claim every at, point in old points { identical(points[at], point) }
+
   chord = to - from
   first_bow = leaving.scale(chord.length()) - chord
   last_bow = chord - arriving.scale(chord.length())
