@@ -136,6 +136,8 @@ fn boxes_touch(a: Segment, b: Segment, gap: Gap) -> Bool {
 
 // Returns true if some point of one segment is within `gap` of some point of the other.
 pub fn segments_touch(a: Segment, b: Segment, gap: Gap) -> Bool {
+  claim result == come_within(a, b, gap) by { tests_are_exact(a, b, gap) }
+
   boxes_touch(a, b, gap) and not (a.is_wholly_beside(b, gap) or b.is_wholly_beside(a, gap))
 }
 
@@ -146,10 +148,16 @@ pub proof fn finds_every_contact(a: Segment, b: Segment, gap: Gap, s: Int, t: In
 
   claim segments_touch(a, b, gap)
 
-  reaches_line(a, b, gap, s, t, whole)
-  reaches_line(b, a, gap, t, s, whole)
-  reaches_box(a, b, gap, s, t, whole)
-  reaches_box(b, a, gap, t, s, whole)
+  is_contact(a, b, gap, s, t, whole)
+}
+
+// The point that's `s / whole` of the way along one segment, and `t / whole` along another.
+pub spec data Pair { s: Int, t: Int, whole: Int }
+
+pub spec fn come_within(a: Segment, b: Segment, gap: Int) -> Bool {
+  opaque
+
+  any pair: Pair { are_within(a, b, gap, pair.s, pair.t, pair.whole) }
 }
 
 pub spec fn are_within(a: Segment, b: Segment, gap: Int, s: Int, t: Int, whole: Int) -> Bool {
