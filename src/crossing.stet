@@ -1,6 +1,6 @@
 // Whether two lines cross. This works in whole millimetres, so that rounding can't make two of its
 // tests disagree.
-part proofs/crossing
+part clearance, proofs/crossing
 
 import ./cable { Vector }
 
@@ -198,6 +198,8 @@ fn Trace.touching(self, other: Segment, gap: Gap) -> List<Size> {
 
 // Returns true if both ends of each of these segments are within `gap` of the line.
 fn Trace.stays_by(self, segments: [Segment], gap: Gap) -> Bool {
+  claim result == every segment in segments { @passes_both_ends(segment, gap) }
+
   segments.all(segment => {
     [segment.from, segment.to].all(point => {
       not @touching(Segment { from: point, to: point }, gap).is_empty()
@@ -215,6 +217,8 @@ fn Point.is_at(self, other: Point) -> Bool {
 fn Trace.has_not_parted(self, other: Trace, joint: Point, at: Size) -> Bool {
   require at < @segments.size
 
+  claim result == @follows(other, joint, at)
+
   (joint.is_at(@start) and other.stays_by(@segments[..at], parting))
     or (joint.is_at(@end) and other.stays_by(@segments[at + 1..], parting))
 }
@@ -223,6 +227,8 @@ fn Trace.has_not_parted(self, other: Trace, joint: Point, at: Size) -> Bool {
 fn is_joined(first: Trace, second: Trace, i: Size, j: Size) -> Bool {
   require i < first.segments.size, j < second.segments.size
 
+  claim result == are_beside_shared_end(first, second, i, j)
+
   [first.start, first.end].any(joint => {
     first.has_not_parted(second, joint, i) and second.has_not_parted(first, joint, j)
   })
@@ -230,17 +236,9 @@ fn is_joined(first: Trace, second: Trace, i: Size, j: Size) -> Bool {
 
 // Returns true if the line lies on top of `other` for its whole length, and is more than a link.
 fn Trace.lies_on(self, other: Trace) -> Bool {
+  claim result == @doubles(other)
+
   not @start.is_at(@end) and other.stays_by(@segments, margin)
-}
-
-pub spec fn are_clear(first: Trace, second: Trace) -> Bool {
-  opaque
-
-  not first.lies_on(second) and not second.lies_on(first) and every i, a in first.segments {
-    every j, b in second.segments {
-      if segments_touch(a, b, margin) { is_joined(first, second, i, j) }
-    }
-  }
 }
 
 // Returns true if the lines touch anywhere but beside an end that they share.
@@ -248,7 +246,11 @@ pub fn lines_cross(first: Trace, second: Trace) -> Bool {
   claim result == not are_clear(first, second)
 
   if first.lies_on(second) or second.lies_on(first) { return true }
-  if not boxes_touch(first.bounds, second.bounds, margin) { return false }
+  if not boxes_touch(first.bounds, second.bounds, margin) {
+    proof bounds_keep_apart(first, second)
+    return false
+  }
+
   for i, segment in first.segments {
     if second.touching(segment, margin).any(j => not is_joined(first, second, i, j)) { return true }
   }

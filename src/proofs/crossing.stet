@@ -223,3 +223,17 @@ proof fn mean_is_between(first: Int, second: Int, part: Int, whole: Int) {
     <= (whole - part) * first + part * second
     <= max(first, second) * whole
 }
+
+proof fn bounds_keep_apart(first: Trace, second: Trace) {
+  require not boxes_touch(first.bounds, second.bounds, margin)
+
+  claim every a in first.segments {
+    every b in second.segments { not come_within(a, b, margin) }
+  }
+
+  prove every a in first.segments {
+    every b in second.segments { not come_within(a, b, margin) }
+  } by {
+    tests_are_exact(a, b, margin)
+  }
+}
