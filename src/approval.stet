@@ -87,6 +87,27 @@ pub fn assess(rig: Rig, speed: F64) -> Verdict {
   :approved(solved)
 }
 
+// At an approved speed, two lines only meet beside an end that they share, and overlap there by
+// less than 5 cm.
+pub proof fn no_overlap_reaches_5_cm(rig: Rig, speed: F64) {
+  claim if assess(rig, speed) is :approved(approved) {
+    lines = approved.ropes + approved.streamers
+    every i in 0..lines.size {
+      lines[i].trace() is some(later) and every j in 0..i {
+        lines[j].trace() is some(earlier) and crossing.overlap_by_under_5_cm(earlier, later)
+      }
+    }
+  }
+
+  prove every first: Trace {
+    every second: Trace {
+      if crossing.are_clear(first, second) { crossing.overlap_by_under_5_cm(first, second) }
+    }
+  } by {
+    crossing.lets_off_under_5_cm(first, second)
+  }
+}
+
 // At an approved speed, no rope goes limp or is overloaded at any station along it.
 pub proof fn no_station_is_strained(rig: Rig, speed: F64) {
   claim if assess(rig, speed) is :approved(_) {

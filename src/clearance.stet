@@ -42,3 +42,81 @@ pub spec fn are_clear(first: Trace, second: Trace) -> Bool {
     }
   }
 }
+
+// The rest of this file is the harm that the rule must never let through, in straight distances.
+
+// This is 5 cm, less the 2.5 mm by which each of two traces may miss its rope.
+const max_overlap = 45
+
+// The point is less than `limit` from the one that's `part / whole` of the way along the segment.
+spec fn is_near_part(point: Point, segment: Segment, limit: Int, part: Int, whole: Int) -> Bool {
+  x = whole * point.x - ((whole - part) * segment.from.x + part * segment.to.x)
+  y = whole * point.y - ((whole - part) * segment.from.y + part * segment.to.y)
+  whole > 0 and 0 <= part <= whole and x * x + y * y < (limit * whole) * (limit * whole)
+}
+
+spec data Share { part: Int, whole: Int }
+
+spec fn is_under_5_cm_from(point: Point, line: Trace) -> Bool {
+  opaque
+
+  any segment in line.segments {
+    any share: Share {
+      is_near_part(point, segment, max_overlap, share.part, share.whole)
+    }
+  }
+}
+
+spec fn is_under_1_cm_from(a: Point, b: Point) -> Bool {
+  (a.x - b.x) * (a.x - b.x) + (a.y - b.y) * (a.y - b.y) < 10 * 10
+}
+
+spec fn keep_within_5_cm(segments: [Segment], line: Trace) -> Bool {
+  every segment in segments {
+    is_under_5_cm_from(segment.from, line) and is_under_5_cm_from(segment.to, line)
+  }
+}
+
+// The line has an end at `joint`, and none of its corners from there to its segment `at` is as much
+// as 5 cm from `other`.
+spec fn Trace.hugs(self, other: Trace, joint: Point, at: Int) -> Bool {
+  0 <= at < @segments.size
+    and ((is_under_1_cm_from(joint, @start) and keep_within_5_cm(@segments[..at], other))
+      or (is_under_1_cm_from(joint, @end) and keep_within_5_cm(@segments[at + 1..], other)))
+}
+
+// Wherever the lines meet, both have come from one joint without getting 5 cm apart.
+pub spec fn overlap_by_under_5_cm(first: Trace, second: Trace) -> Bool {
+  opaque
+
+  every i, a in first.segments {
+    every j, b in second.segments {
+      if come_within(a, b, 5) {
+        any joint: Point {
+          first.hugs(second, joint, i) and second.hugs(first, joint, j)
+        }
+      }
+    }
+  }
+}
+
+pub proof fn lets_off_under_5_cm(first: Trace, second: Trace) {
+  require are_clear(first, second)
+
+  claim overlap_by_under_5_cm(first, second)
+
+  prove every i in 0..first.segments.size {
+    every j in 0..second.segments.size {
+      if are_beside_shared_end(first, second, i, j) {
+        any joint: Point {
+          first.hugs(second, joint, i) and second.hugs(first, joint, j)
+        }
+      }
+    }
+  } by {
+    following_is_hugging(first, second, first.start, i)
+    following_is_hugging(second, first, first.start, j)
+    following_is_hugging(first, second, first.end, i)
+    following_is_hugging(second, first, first.end, j)
+  }
+}

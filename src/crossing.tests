@@ -32,6 +32,48 @@ test "lines may leave a shared end side by side, but may not overlap by 5 cm" {
   expect lines_cross(trace(other), trace(straight)) == crosses
 }
 
+type Heights = List<Height> where 1 <= it.size <= 12
+type Height = Int where -40 <= it <= 40
+
+// A line that runs 10 m from the origin, with corners at these heights in millimetres.
+fn zigzag(heights: [Height]) -> List<(F64, F64)> {
+  corners = List.filled_by(heights.size, at => {
+    (10.0 * F64(at + 1) / F64(heights.size), F64(heights[at]) / 1000.0)
+  })
+
+  [(0.0, 0.0)] + corners
+}
+
+fn height_at(line: [(F64, F64)], x: F64) -> F64 {
+  next = line.find_where(corner => corner.0 > x) else return line[line.size - 1].1
+  (from, to) = (line[next - 1], line[next])
+  from.1 + (to.1 - from.1) * (x - from.0) / (to.0 - from.0)
+}
+
+// The proof only measures from corners, and this measures at each centimetre. Every slope is
+// gentle, so a difference in height is nearly the distance between the lines.
+test "lines from a shared end are found to cross if they get 3 cm apart and then change sides" (
+  first_heights: Heights,
+  second_heights: Heights,
+  is_reversed: [Bool; 2],
+) {
+  // They end 10 cm apart, since they could meet again at a second shared end.
+  var first = zigzag(first_heights) + [(11.0, 0.05)]
+  var second = zigzag(second_heights) + [(11.0, -0.05)]
+  var has_been_above = false, has_been_below = false, crosses = false
+  for centimetres in 0..=1100 {
+    x = F64(centimetres) / 100.0
+    above = height_at(first, x) - height_at(second, x)
+    if (has_been_above and above <= 0.0) or (has_been_below and above >= 0.0) { crosses = true }
+    if above >= 0.03 { has_been_above = true }
+    if above <= -0.03 { has_been_below = true }
+  }
+
+  if is_reversed[0] { first.reverse() }
+  if is_reversed[1] { second.reverse() }
+  if crosses { expect lines_cross(trace(first), trace(second)) }
+}
+
 test "lines that share no end may not overlap at all" {
   straight = trace([(0.0, 0.0), (10.0, 0.0)])
   expect lines_cross(straight, trace([(0.0, -0.01), (5.0, 0.01), (10.0, 1.0)]))

@@ -237,3 +237,68 @@ proof fn bounds_keep_apart(first: Trace, second: Trace) {
     tests_are_exact(a, b, margin)
   }
 }
+
+proof fn following_is_hugging(line: Trace, other: Trace, joint: Point, at: Int) {
+  require 0 <= at < line.segments.size
+
+  claim if line.follows(other, joint, at) { line.hugs(other, joint, at) }
+
+  prove every segment in line.segments {
+    if other.passes_both_ends(segment, parting) {
+      is_under_5_cm_from(segment.from, other) and is_under_5_cm_from(segment.to, other)
+    }
+  } by {
+    passing_is_near(other, segment.from)
+    passing_is_near(other, segment.to)
+  }
+}
+
+proof fn passing_is_near(line: Trace, point: Point) {
+  require line.passes(point, parting)
+
+  claim is_under_5_cm_from(point, line)
+
+  prove every segment in line.segments {
+    every pair: Pair {
+      if are_within(
+        Segment { from: point, to: point },
+        segment,
+        parting,
+        pair.s,
+        pair.t,
+        pair.whole,
+      ) {
+        any share: Share {
+          is_near_part(point, segment, max_overlap, share.part, share.whole)
+        }
+      }
+    }
+  } by {
+    square_is_in_circle(point, segment, pair.s, Share { part: pair.t, whole: pair.whole })
+  }
+}
+
+proof fn square_is_in_circle(point: Point, segment: Segment, s: Int, share: Share) {
+  require are_within(
+    Segment { from: point, to: point },
+    segment,
+    parting,
+    s,
+    share.part,
+    share.whole,
+  )
+
+  claim is_near_part(point, segment, max_overlap, share.part, share.whole)
+
+  spec (part, whole) = (share.part, share.whole)
+  spec x = whole * point.x - ((whole - part) * segment.from.x + part * segment.to.x)
+  spec y = whole * point.y - ((whole - part) * segment.from.y + part * segment.to.y)
+  square_is_bounded(x, parting * whole)
+  square_is_bounded(y, parting * whole)
+}
+
+proof fn square_is_bounded(value: Int, limit: Int) {
+  require -limit <= value <= limit
+
+  claim value * value <= limit * limit
+}
