@@ -1,5 +1,6 @@
 import math { pi }
 import ./plain
+import ./rig { Rope }
 import ./samples
 
 // A plain model, which shares no code with the solver. It makes each rope a chain of beads and
@@ -81,6 +82,48 @@ test "agrees with a chain of beads that's let go and comes to rest" {
   }
 
   expect (shape.towing_force - on_ship).length() < 20.0
+}
+
+type Trim = Int where -5 <= it <= 5  // This is in marks of the coarsest drum, which are 2 m.
+type Current = Int where -10 <= it <= 10
+type Tenths = Int where 20 <= it <= 70
+
+// Each rope hands its ends the drag on its whole curve, so this needs none of the solver's pulls.
+test "the towing force is the sum of the drag and lift on all the gear" (
+  trims: [Trim; 6],
+  current: Current,
+  tenths: Tenths,
+) {
+  var lengths = [410, 370, 360, 360, 370, 410]
+  for at, marks in trims { lengths[at] += 2 * marks }
+  var rig = samples.closed_spread(lengths, F64(current) / 10.0).rig()
+  rig.ropes.push(Rope { ..rig.ropes[7], name: "stern line", from: 1, to: 2, payout: :fixed(13) })
+  shape = solve(rig, F64(tenths) / 10.0) else panic("no steady shape")
+
+  water = vec2(F64(tenths), F64(current)).scale(0.0514444)
+  per_square_metre = water.scale(0.5 * 1025.0 * water.length())
+  var total = vec2(0.0, 0.0)
+  for joint in rig.joints {
+    total += per_square_metre.scale(joint.drag_area)
+      + vec2(-per_square_metre.y, per_square_metre.x).scale(joint.lift_area)
+  }
+
+  for streamer in rig.streamers {
+    total += plain.drag(streamer.cable, water, water.normalize_or_zero()).scale(streamer.length)
+      + per_square_metre.scale(streamer.tail_drag_area)
+  }
+
+  for at, rope in rig.ropes {
+    path = shape.ropes[at].path
+    pieces = List.filled_by(path.size - 1, index => path[index + 1] - path[index])
+    unstretched = F64(rope.length().units) / 1000.0 / pieces.sum(piece => piece.length())
+    for piece in pieces {
+      drag = plain.drag(rope.cable, water, piece.normalize_or_zero())
+      total += drag.scale(piece.length() * unstretched)
+    }
+  }
+
+  expect (shape.towing_force - total).length() < 0.0002 * total.length()
 }
 
 test "streamers trail with the flow, and their gaps are measured square to it" {

@@ -11,10 +11,58 @@ const tolerance = 1e-9
 const max_steps = 40
 const max_strides = 200
 
+spec fn reaches_far_joint(net: Net, pose: Pose, rope: Int) -> Bool {
+  span = net.spans[rope]
+  chord = pose.places[span.to] - pose.places[span.from]
+  (span.far_end(net.flow, pose.pulls[rope]).at - chord).length() <= 1e-9 * span.length
+}
+
+// How a rope pulls on its joints. It draws `from` on by `near`, and holds `to` back by `far`.
+data Tie { from: Size, to: Size, near: Vector, far: Vector }
+
+// Only claims call this.
+fn find_ties(net: Net, pose: Pose) -> List<Tie> {
+  List.filled_by(net.spans.size, at => {
+    (span, near) = (net.spans[at], pose.pulls[at])
+    Tie { from: span.from, to: span.to, near, far: span.far_end(net.flow, near).pull }
+  })
+}
+
+// The sum of the forces on a joint, from its own load and these ropes, and the sum of their sizes.
+spec fn forces_on(joint: Int, load: Vector, ties: [Tie]) -> (Vector, F64) {
+  tie = ties.last() else return (load, load.length())
+  var (sum, size) = forces_on(joint, load, ties[..ties.size - 1])
+  if tie.from == joint { (sum, size) = (sum + tie.near, size + tie.near.length()) }
+  if tie.to == joint { (sum, size) = (sum - tie.far, size + tie.far.length()) }
+  (sum, size)
+}
+
 // Returns true if every rope reaches its far joint, and the forces cancel at every free joint.
 pub fn is_steady(net: Net, pose: Pose) -> Bool {
+  claim if result {
+    every rope in 0..net.spans.size { reaches_far_joint(net, pose, rope) }
+  }
+
+  claim if result and find_ties(net, pose) returns ties {
+    every joint, fixed_at in net.fixed_at {
+      if fixed_at is some(place) {
+        pose.places[joint] == place
+      } else {
+        (sum, size) = forces_on(joint, net.loads[joint], ties)
+        sum.length() <= 1e-9 * size
+      }
+    }
+  }
+
   var left_over = copy net.loads, total = net.loads.map(load => load.length())
   for index, span in net.spans {
+    invariant left_over.size == net.loads.size and total.size == net.loads.size
+    invariant if find_ties(net, pose) returns ties {
+      every joint, load in net.loads {
+        identical((left_over[joint], total[joint]), forces_on(joint, load, ties[..index]))
+      }
+    }
+
     pull = pose.pulls[index]
     end = span.far_end(net.flow, pull)
     miss = (end.at - span.chord(pose.places)).length()
