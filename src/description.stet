@@ -81,8 +81,60 @@ pub fn Description.written_with_lengths(self, rig: Rig) -> Text {
   json.pretty(json.encode(Description { ..self, ropes })) + "\n"
 }
 
+// The cable has the limits that the file gives under this name, in newtons.
+spec fn Description.sets_limits(self, name: Text, cable: Cable) -> Bool {
+  @cables.get(name) is some(entry)
+    and identical(cable.working_load, entry.working_load_kn * 1000.0)
+    and identical(cable.min_tension, match entry.min_tension_kn {
+      some(given) => given * 1000.0
+      none => entry.working_load_kn / 100.0 * 1000.0
+    })
+}
+
+spec fn RopeEntry.sets_payout(self, payout: Payout) -> Bool {
+  match payout {
+    :fixed(length) => @drum is none and length == @length_m
+    :winched(winch) => @drum is some(drum)
+      and winch.mark == drum.mark_m
+      and winch.capacity == drum.capacity_m
+      and winch.paid_out == @length_m
+  }
+}
+
+spec fn is_named(joints: [Joint], at: Int, name: Text) -> Bool {
+  0 <= at < joints.size and joints[at].name == name
+}
+
 pub fn Description.rig(self) -> Rig {
   claim if succeeds { result.streamers.size >= 2 }
+
+  // The rules are applied to the gear that was described: each rope has its own ends, limits and
+  // drum, and the streamers are in the order in which they were listed.
+  claim if succeeds {
+    result.ropes.size == @ropes.size and every at, rope in result.ropes {
+      rope.name == @ropes[at].name
+        and is_named(result.joints, rope.from, @ropes[at].from)
+        and is_named(result.joints, rope.to, @ropes[at].to)
+        and @sets_limits(@ropes[at].cable, rope.cable)
+        and @ropes[at].sets_payout(rope.payout)
+    }
+  }
+
+  claim if succeeds {
+    result.streamers.size == @streamers.size and every at, streamer in result.streamers {
+      streamer.name == @streamers[at].name
+        and is_named(result.joints, streamer.head, @streamers[at].name)
+        and @sets_limits(@streamers[at].cable, streamer.cable)
+    }
+  }
+
+  claim if succeeds {
+    identical(result.survey.speed, @speed_knots)
+      and identical(result.survey.cross_current, @cross_current_knots)
+      and result.survey.top_speed == @top_speed_knots
+      and identical(result.survey.spacing, @spacing_m)
+      and identical(result.survey.spacing_tolerance, @spacing_tolerance_m)
+  }
 
   if @streamers.size < 2 { fail mistake("a spread needs at least two streamers") }
   joints = @joints()

@@ -53,6 +53,11 @@ pub fn trim(rig: Rig) -> Rig {
   // New lengths are always approved. If the old ones were too, the new ones are more even.
   claim identical(result, rig) or is_improvement(rig, result)
 
+  // A rig that already works is left alone.
+  claim if assess(rig, rig.survey.speed) is :approved(shape) and shape.is_even(rig.survey) {
+    identical(result, rig)
+  }
+
   var best = rig, best_error = approved_error(rig)
   starts = [rig.lengths()] + setbacks.filter_map(factor => level_row(rig, factor))
   for (lengths, aim) in starts.flat_map(lengths => aims.map(aim => (lengths, aim))) {
