@@ -1,5 +1,5 @@
 import vectors
-import ./cable { Vector }
+import ./cable { Cable, Vector }
 import ./net { Pose }
 import ./plain
 import ./rig { Joint, Rope }
@@ -45,6 +45,21 @@ test "a rope in a bight is slack, even if its own drag keeps its tension up" {
   var rig = samples.example_with("spreader 1-2", 200)
   rig.ropes[7].cable.min_tension = 1.0
   expect assess(rig, 4.5) is :strained(_, faults) and faults == [:bight(7)]
+}
+
+// Its ends are 12 m apart, which is 90% of 13.33 m.
+test "a rope is in a bight once its ends are closer than 90% of its length" {
+  var rig = samples.example()
+  (millimetres, is_bight) = each((13_320, false), (13_350, true))
+  rig.ropes.push(Rope {
+    name: "stern line",
+    from: 1,
+    to: 2,
+    cable: Cable { ..rig.ropes[7].cable, min_tension: 1.0 },
+    payout: :fixed(Metres.units(millimetres)),
+  })
+
+  expect faults_at(rig, 4.5) == if is_bight { [:bight(10)] } else { [] }
 }
 
 test "streamers that aren't in their listed order are rejected" {

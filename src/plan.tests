@@ -15,6 +15,28 @@ test "draws every line, and marks those at fault" {
     and marked[1].contains("starboard tow")
 }
 
+test "marks both streamers that have changed places, and any line that's slack or overloaded" {
+  var rig = samples.example()
+  names: List<Text> = match each(0..3) {
+    0 => {
+      rig.streamers.swap(1, 2)
+      ["S3", "S2"]
+    }
+    1 => {
+      rig.ropes[2].cable.min_tension = 50_000.0
+      ["lead-in 2"]
+    }
+    else => {
+      rig.streamers[3].cable.working_load = 13_000.0
+      ["S4"]
+    }
+  }
+
+  marked = drawing(rig).lines().filter(line => line.contains("#d62828"))
+  expect marked.size == names.size
+  for at, name in names { expect marked[at].contains("<title>{name}</title>") }
+}
+
 test "the ship is at the top, and starboard is on the right" {
   solved = shape.solve(samples.example(), 4.5) else panic("no steady shape")
   view = View.fitting(solved, 0.0)
