@@ -1,7 +1,9 @@
 // These tests run the real main on a simulated machine.
 import json
 import server/scenarios { CommandResult, run_command }
+import ./description { Drum }
 import ./samples { example_text }
+import ./winch { Metres }
 
 const six_streamers: Str = embed "../examples/six-streamers.json"
 
@@ -287,6 +289,55 @@ test "prints the adjusted rig, which then gives the same report as it stands" wi
     expect again.exit_code == 0
     expect again.stdout.starts_with("Approved at 4.5 knots with a cross current of 0.5 to port.")
     expect run_command("six.json --current -0.5").stdout.ends_with(again.stdout)
+  })
+}
+
+type MarkSize = Int where 100 <= it <= 3000  // These two are in millimetres.
+type Spare = Int where 0 <= it <= 40_000
+
+// The words after a rope's name, in each row of the report that has it.
+fn rows_for(name: Str, stdout: Str) -> List<List<Text>> {
+  stdout.lines()
+    .filter_map(line => (try line.strip_prefix("{name}  ")).words().map(word => "{word}"))
+}
+
+fn read_metres(word: Str) -> Metres {
+  json.decode<Metres>(word) catch _ { panic("not a length") }
+}
+
+test "the marks to pay out fit each drum, and are all that changes in the printed rig" (
+  marks: [MarkSize; 6],
+  spare: [Spare; 6],
+) with scenarios {
+  set_time_limit(120s)
+  lengths = [410, 370, 380, 360, 370, 410]
+  var given = samples.closed_spread(lengths)
+  given.top_speed_knots = 0.1
+  for at, metres in lengths {
+    length = metres * 1000 / marks[at] * marks[at]
+    given.ropes[at].length_m = Metres.units(length)
+    given.ropes[at].drum = Drum {
+      mark_m: Metres.units(marks[at]),
+      capacity_m: Metres.units(length + spare[at]),
+    }
+  }
+
+  with_tool(() => {
+    stdout = run_command("-", input: json.encode(given)).stdout
+    var expected = copy given
+    for at, edit rope in expected.ropes[..6] {
+      drum = rope.drum else panic("it has a drum")
+      [winch_row, rope_row] = rows_for(rope.name, stdout) else panic("nothing was adjusted")
+      (from, to) = (winch_row[0].to_int() else -1, winch_row[1].to_int() else -1)
+      expect drum.mark_m * from == rope.length_m
+      expect to >= 1 and drum.mark_m * to <= drum.capacity_m
+      expect read_metres(winch_row[2]) == drum.mark_m * (to - from)
+      expect rope_row[0] == "{to}" and read_metres(rope_row[1]) == drum.mark_m * to
+      rope.length_m = drum.mark_m * to
+    }
+
+    printed = run_command("- --print rig", input: json.encode(given)).stdout
+    expect Description.read(printed) == expected
   })
 }
 

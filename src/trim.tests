@@ -28,6 +28,15 @@ test "a rig that already works is left alone" {
   expect trim(trimmed) == trimmed
 }
 
+test "the same lengths are found whichever end of each rope is `from`" (is_exchanged: [Bool; 10]) {
+  var rig = workable()
+  for at, edit rope in rig.ropes {
+    if is_exchanged[at] { swap(edit rope.from, edit rope.to) }
+  }
+
+  expect trim(rig).lengths() == trim(workable()).lengths()
+}
+
 type Marks = Int where 1 <= it <= 400
 
 test "finds a setting from any marks at all" (start: [Marks; 6]) {
