@@ -46,39 +46,43 @@ spec fn is_approved_and_even(rig: Rig) -> Bool {
   approval.assess(rig, rig.survey.speed) is :approved(shape) and shape.has_even_gaps(rig.survey)
 }
 
-// This is the rig that was read, with its lengths adjusted unless they were to be kept.
-spec fn is_final_rig(options: Options, rig: Rig) -> Bool {
-  last read_description returned described
-    and described.rig() returns given
-    and identical(rig, if options.keep_lengths { given } else { trim.trim(given) })
-}
-
 fn run(options: Options) -> Exit {
-  // It works if, and only if, the final rig is approved at the ship's speed and has even spacing.
-  claim if succeeds and result is not :output_lost {
-    last read_description returned described and described.rig() returns given and {
-      rig = if options.keep_lengths { given } else { trim.trim(given) }
-      if is_approved_and_even(rig) { result is :works } else { result is :does_not_work }
-    }
+  // It answers for the rig that was read, with its lengths adjusted unless they were to be kept.
+  claim if succeeds { last answer returned exit and result == exit }
+  claim before answer(_, _, _, final) {
+    last read_description returned described
+      and described.rig() returns given
+      and identical(final, if options.keep_lengths { given } else { trim.trim(given) })
   }
-
-  // Whatever is printed is made from that same rig, with its own verdict and speeds.
-  claim before report.report(shown, verdict, found) {
-    is_final_rig(options, shown)
-      and identical(verdict, approval.assess(shown, shown.survey.speed))
-      and found == speeds.sweep(shown)
-  }
-
-  claim before plan.draw(shown, verdict) {
-    is_final_rig(options, shown) and identical(verdict, approval.assess(shown, shown.survey.speed))
-  }
-
-  claim before report.adjustment(_, shown, _) { is_final_rig(options, shown) }
-  claim before Description.written_with_lengths(_, shown) { is_final_rig(options, shown) }
 
   described = read_description(options)
   given = described.rig()
   rig = if options.keep_lengths { copy given } else { trim.trim(given) }
+  answer(options, described, given, rig)
+}
+
+// Judges `rig`, and prints what was asked for. `given` is the rig before it was adjusted.
+fn answer(options: Options, described: Description, given: Rig, rig: Rig) -> Exit {
+  proved require rig.streamers.size >= 2
+
+  // It works if, and only if, the rig is approved at the ship's speed and has even spacing.
+  claim result is :output_lost
+    or result == if is_approved_and_even(rig) { Exit.works } else { Exit.does_not_work }
+
+  // Whatever is printed is made from that same rig, with its own verdict and speeds.
+  claim before report.report(shown, verdict, found) {
+    identical(shown, rig)
+      and identical(verdict, approval.assess(rig, rig.survey.speed))
+      and found == speeds.sweep(rig)
+  }
+
+  claim before plan.draw(shown, verdict) {
+    identical(shown, rig) and identical(verdict, approval.assess(rig, rig.survey.speed))
+  }
+
+  claim before report.adjustment(_, shown, _) { identical(shown, rig) }
+  claim before Description.written_with_lengths(_, shown) { identical(shown, rig) }
+
   verdict = approval.assess(rig, rig.survey.speed)
   works = verdict is :approved(shape) and shape.is_even(rig.survey)
   output = match options.print {
