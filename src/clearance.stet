@@ -114,6 +114,7 @@ pub proof fn lets_off_under_5_cm(first: Trace, second: Trace) {
       }
     }
   } by {
+    // The joint is at one end of `first` or the other, and each line has to hug the other from it.
     following_is_hugging(first, second, first.start, i)
     following_is_hugging(second, first, first.start, j)
     following_is_hugging(first, second, first.end, i)

@@ -147,8 +147,6 @@ pub proof fn finds_every_contact(a: Segment, b: Segment, gap: Gap, s: Int, t: In
   require are_within(a, b, gap, s, t, whole)
 
   claim segments_touch(a, b, gap)
-
-  is_contact(a, b, gap, s, t, whole)
 }
 
 // The point that's `s / whole` of the way along one segment, and `t / whole` along another.

@@ -148,9 +148,7 @@ pub fn Line.trace(self) -> Trace? {
     add_curve(edit points, @path[at - 1], @headings[at - 1], @path[at], @headings[at])
   }
 
-  trace = try Trace.of(points)
-  prove every index in 1..points.size { trace.segments[index - 1].to.stands_for(points[index]) }
-  trace
+  Trace.of(points)
 }
 
 // Adds the points after `from` on the cubic that has these ends and headings, as many as it takes
@@ -225,7 +223,6 @@ pub fn Shape.spacing_error(self, spacing: F64) -> F64 {
 
   var worst = 0.0
   for done, gap in @gaps() {
-    invariant worst.is_nan() == any at in 1..done + 1 { @gap_error(at, spacing).is_nan() }
     invariant if done == 0 {
       worst == 0.0
     } else if not worst.is_nan() {

@@ -13,8 +13,6 @@ proof fn tests_are_exact(a: Segment, b: Segment, gap: Gap) {
   } by {
     reaches_line(a, b, gap, pair.s, pair.t, pair.whole)
     reaches_line(b, a, gap, pair.t, pair.s, pair.whole)
-    reaches_box(a, b, gap, pair.s, pair.t, pair.whole)
-    reaches_box(b, a, gap, pair.t, pair.s, pair.whole)
   }
 
   if pass_every_test(a, b, gap) { has_contact(a, b, gap) }
@@ -24,9 +22,6 @@ proof fn is_contact(a: Segment, b: Segment, gap: Int, s: Int, t: Int, whole: Int
   require are_within(a, b, gap, s, t, whole)
 
   claim come_within(a, b, gap)
-
-  spec pair = Pair { s, t, whole }
-  prove are_within(a, b, gap, pair.s, pair.t, pair.whole)
 }
 
 // The point on a is close to b's line, and its side is a weighted mean of the sides of a's ends. So
@@ -54,14 +49,10 @@ proof fn mean_side_is_small(a: Segment, b: Segment, gap: Gap, s: Int, t: Int, wh
 
   // This is the weighted mean, times `whole`.
   prove (whole - s) * b.side(a.from) + s * b.side(a.to) == dx * y - dy * x
+
+  // Both of its terms are small.
   product_is_bounded(dx, y, gap * whole)
   product_is_bounded(dy, x, gap * whole)
-}
-
-proof fn reaches_box(a: Segment, b: Segment, gap: Gap, s: Int, t: Int, whole: Int) {
-  require are_within(a, b, gap, s, t, whole)
-
-  claim not a.is_wholly_before(b, gap)
 }
 
 proof fn mean_is_beyond(first: Int, second: Int, part: Int, whole: Int, room: Int) {
@@ -92,8 +83,10 @@ proof fn has_contact(a: Segment, b: Segment, gap: Gap) {
 
   spec pair = nearest_on_line(a, b, gap)
   if 0 <= pair.s <= pair.whole {
+    // The point is on a itself.
     is_contact(a, b, gap, pair.s, pair.t, pair.whole)
   } else {
+    // It's beyond an end, so that end takes its place.
     end_is_close(a, b, gap, pair.s, pair.t, pair.whole)
     end_has_contact(a, b, gap, if pair.s < 0 { a.from } else { a.to })
   }
@@ -170,6 +163,8 @@ proof fn end_is_close(a: Segment, b: Segment, gap: Gap, s: Int, t: Int, whole: I
     min(b.from.x, b.to.x) - gap,
     max(b.from.x, b.to.x) + gap,
   )
+
+  // The same holds across as along.
   mean_is_between(b.from.y, b.to.y, t, whole)
   end_is_in_range(
     a.from.y,
@@ -248,6 +243,7 @@ proof fn following_is_hugging(line: Trace, other: Trace, joint: Point, at: Int) 
       is_under_5_cm_from(segment.from, other) and is_under_5_cm_from(segment.to, other)
     }
   } by {
+    // Both of its ends are corners.
     passing_is_near(other, segment.from)
     passing_is_near(other, segment.to)
   }
