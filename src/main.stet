@@ -66,8 +66,14 @@ fn answer(options: Options, described: Description, given: Rig, rig: Rig) -> Exi
   proved require rig.streamers.size >= 2
 
   // It works if, and only if, the rig is approved at the ship's speed and has even spacing.
-  claim result is :output_lost
-    or result == if is_approved_and_even(rig) { Exit.works } else { Exit.does_not_work }
+  claim result
+    == if io.with_stdout failed _ {
+      Exit.output_lost
+    } else if is_approved_and_even(rig) {
+      Exit.works
+    } else {
+      Exit.does_not_work
+    }
 
   // Whatever is printed is made from that same rig, with its own verdict and speeds.
   claim before report.report(shown, verdict, found) {
@@ -109,6 +115,9 @@ fn complain(exit: Exit, message: Str) -> Exit {
 }
 
 fn main() -> u8 {
+  claim cli.read<Options> called
+  claim after cli.read<Options>(_, _, _, _, _) returned _ { run called }
+
   // Apart from a request for help, 0 means that the rig works, and 1 that it doesn't.
   claim if cli.read<Options> returned _ { (result == 0) == (run returned :works) }
   claim if cli.read<Options> returned _ { (result == 1) == (run returned :does_not_work) }

@@ -30,6 +30,15 @@ pub fn tail_tension(streamer: Streamer, flow: Flow) -> F64 {
 pub fn Net.of(rig: Rig, lengths: [F64], speed: F64) -> Net {
   require lengths.size == rig.ropes.size
 
+  // Each span is its own rope, between that rope's two joints.
+  claim result.spans.size == rig.ropes.size and every at, span in result.spans {
+    rope = rig.ropes[at]
+    identical(span.cable, rope.cable)
+      and identical(span.length, lengths[at])
+      and ((span.from, span.to) == (rope.from, rope.to)
+        or (span.from, span.to) == (rope.to, rope.from))
+  }
+
   flow = rig.flow_at(speed)
   spans = List.filled_by(rig.ropes.size, at => Span.of(rig.ropes[at], lengths[at]))
   Net { flow, fixed_at: fixed_places(rig), loads: joint_loads(rig, flow), spans }

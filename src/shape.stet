@@ -49,6 +49,7 @@ pub fn Shape.of(rig: Rig, net: Net, pose: Pose) -> Shape {
 
   claim result.ropes.size == net.spans.size and result.offsets.size == rig.streamers.size
   claim every at, line in result.ropes { line.has_extremes_of(net.stations(pose, at)) }
+  claim every at, line in result.ropes { line.runs_through(net.stations(pose, at)) }
 
   // Each rope runs between its own two joints, and each streamer trails from its own head.
   claim identical(result.places, pose.places)
@@ -90,6 +91,12 @@ pub spec fn Line.has_extremes_of(self, stations: [Station]) -> Bool {
     and any station in stations { station.tension() == @most_tension }
 }
 
+// The last station is only very close to the far joint, which takes its place.
+pub spec fn Line.runs_through(self, stations: [Station]) -> Bool {
+  @path.size == stations.size
+    and every at in 0..@path.size - 1 { identical(@path[at], stations[at].at) }
+}
+
 // Only a rope with no length has a path of one point.
 pub spec fn Line.runs_between(self, start: Vector, end: Vector) -> Bool {
   @path.size > 0
@@ -100,7 +107,7 @@ pub spec fn Line.runs_between(self, start: Vector, end: Vector) -> Bool {
 fn rope_line(stations: [Station], end: Vector) -> Line {
   require stations.size > 0
 
-  claim result.has_extremes_of(stations)
+  claim result.has_extremes_of(stations) and result.runs_through(stations)
 
   // Lines that share a joint have to end at exactly the same point.
   var path = stations.map(station => station.at)
