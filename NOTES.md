@@ -2,6 +2,7 @@
 
 ## Open questions
 - **How close may two lines come?** The ticket gives a limit beside a shared end, but none elsewhere. No calculation is exact, so here lines whose centres come within about 5 mm count as touching, and are rejected. A rope's own thickness isn't counted. The owner may want a real clearance.
+- **Should a minimum tension have a floor?** Any figure above 0 is accepted, but a rope's least tension may be out by a fraction of a newton. So with a minimum that small, a rope that has no tension at a fold could be approved. The default, 1% of the working load, is far above that.
 
 ## Rules that must always hold
 1. The shape and the tensions that I'm shown are steady: the forces balance at every joint, and every rope reaches both of its ends.

@@ -43,19 +43,26 @@ The rig is flat, in a uniform stream of sea water at 1,025 kg/m³. Ropes stretch
 Two lines that share an end may meet there, and may not cross anywhere else. **Beside a shared end, an overlap of less than 5 cm may pass as that end.** Lines that leave it close together, and don't cross, are approved. Anywhere else, lines that come within about 5 mm count as crossing.
 
 ## What's proved, and what isn't
-**Proved**
-- What a winch pays out is always a whole number of marks, and fits on its drum.
-- A speed is approved if and only if a shape was found, and in that shape the streamers are in order, no lines cross, no rope is slack and nothing exceeds its working load. A shape that's out of order or crossed is always rejected. This is about the positions and tensions that were worked out, whose accuracy is only tested.
-- If two straight pieces of line come within 5 mm, they're found to touch, and no pair of pieces is skipped. That the pieces follow each rope's curve, and that only an overlap under 5 cm is let off beside a shared end, are only tested.
-- The same shape is found, and the same speeds are approved, whichever end of each rope is `from`. This is for the lengths as given, and doesn't cover the search for new ones.
-- The approved range holds every tenth of a knot that's approved, up to the top speed, and no other. Speeds between the tenths aren't tried.
-- Adjusting changes nothing but what the winches pay out. New lengths are always approved at the ship's speed, and if the old ones were too, the new ones have a smaller spacing error. Measuring that error is only tested.
+The proofs are about the positions and tensions that were worked out, in floating point. How close those are to the real ones is only tested. No proof says that the program finishes, or never panics.
 
-**Checked on every solve:** each rope reaches its joints and the forces cancel, to one part in a billion. Otherwise there's no shape, and the speed isn't approved. That mostly happens when a rope that lies along the flow is so long that it folds back on itself, with no tension at the fold.
+**Proved**
+- **The gear.** Once the file has been read, each rope gets the ends, length, drum and limits that it was given, and the streamers keep their listed order.
+- **Marks.** What a winch pays out is always a whole number of marks, and fits on its drum.
+- **Approval.** A speed is approved if and only if a shape was found, and in that shape the streamers are in order, no lines cross, no rope is slack and nothing exceeds its working load. A shape that's out of order or crossed is always rejected. Measuring a bight is only tested.
+- **Tension.** A rope is worked out at a row of stations, and its least and most tension are the extremes of those. At an approved speed, no station is under the rope's minimum or over its working load. What happens between stations is only tested.
+- **Crossings.** Each line is drawn as an unbroken chain of straight pieces, from its own joint and through its stations, to the nearest millimetre. Two chains are reported if and only if one lies on the other, or they come within 5 mm (both aft and abeam) anywhere but beside a shared end. Wherever two approved chains do meet, both come from one joint, and every corner on the way from there is under 4.5 cm from the other chain. That leaves 5 mm of the 5 cm for error in drawing them. That error, the distance between corners, and that only a line beyond 1,000 km is rejected as too far to draw, are only tested.
+- **Spacing.** The spacing error is that of the worst gap between neighbours, whether wide or narrow. The spacing is even if and only if every gap is within the tolerance.
+- **Speeds.** The approved range holds every tenth of a knot that's approved, up to the top speed, and no other. "With even spacing too" holds just those of them at which the spacing is even. Speeds between the tenths aren't tried.
+- **Either end.** The same shape is found, and the same speeds are approved, whichever end of each rope is `from`. This is for the lengths as given. For the search for new ones, it's only tested.
+- **Adjusting** changes nothing but what the winches pay out, and leaves a rig alone if it's approved and even. New lengths are always approved at the ship's speed, and if the old ones were too, the new ones have a smaller spacing error. That it ever finds new lengths is only tested.
+- **The exit code.** If the input is good and no output is lost, it's 0 when the final rig is approved and even, and 1 when it isn't. `--help` exits with 0 too. The report, the plan and the printed rig are made from that same rig.
+
+**Checked on every solve:** each rope reaches its joints and the forces cancel, to one part in a billion. It's proved that the check means this, and that every approved shape has passed it. If it fails there's no shape, and the speed isn't approved. That mostly happens when a rope that lies along the flow is so long that it folds back on itself, with no tension at the fold.
 
 **Only tested**
-- The physics, against a catenary, a hand calculation and a separate model made of beads and springs. It hasn't been compared with measurements at sea.
-- That the ropes which are reported to cross are just those that do, against a separate model that takes 1,000 steps along each.
+- The physics, against a catenary, a hand calculation and a separate model made of beads and springs, and the towing force against the drag on all the gear. It hasn't been compared with measurements at sea.
+- That a rope's least and most tension are those of its whole curve, to 0.1% and half a newton, against a formula, for a 400 m rope. A minimum tension of a newton or less is too fine to rely on.
+- That a chain is within 2.5 mm of its rope's curve, and that the ropes which are reported to cross are just those that do, against a separate model that takes 1,000 steps along each.
 - That a good shape is found if there is one, against shapes that are reached by paying out or slowing down gently.
 - That an even setting is found if there is one. The search is local, so it may miss one. It adjusts 24 streamers in about a second.
-- Reading the description, and writing the report, the plan and the adjusted rig.
+- Reading the command line and the JSON, converting the drag and lift figures, and the text of the report, the plan and the adjusted rig.
