@@ -282,3 +282,29 @@ test "a loose lead-in between two rings is approved" {
   for edit rope in rig.ropes { rope.cable.min_tension = 300.0 }
   expect assess(rig, 2.8) is :approved(_)
 }
+
+// Puts a ring into a rope, this far from its `from` end, which leaves its curve as it was. Returns
+// the ring's position in the joints.
+fn cut_at_ring(edit rig: Rig, at: Size, millimetres: Int) -> Size {
+  (rope, ring) = (rig.ropes[at], rig.joints.size)
+  first_part = Metres.units(millimetres)
+  rig.joints.push(Joint { name: "ring {ring}" })
+  rig.ropes.push(Rope { ..rope, name: "strop {ring}", to: ring, payout: :fixed(first_part) })
+  rig.ropes[at] = Rope { ..rope, from: ring, payout: :fixed(rope.length() - first_part) }
+  ring
+}
+
+// Its inner lead-ins come from the wrong sides of the stern, and cross on the centre line.
+fn crossed_rig() -> Rig {
+  var rig = samples.example()
+  rig.survey.cross_current = 0.0
+  (rig.ropes[2].from, rig.ropes[3].from) = (2, 1)
+  rig
+}
+
+test "lead-ins that cross just where each has a ring are rejected" {
+  var rig = crossed_rig()
+  for at in [2, 3] { _ = cut_at_ring(edit rig, at, 26_720) }
+  expect assess(rig, 4.5) is :rejected(_, faults)
+    and faults == [:crossing(2, 3), :crossing(3, 10), :crossing(2, 11), :crossing(10, 11)]
+}
