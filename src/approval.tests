@@ -94,6 +94,7 @@ test "a rig that's too large to test for crossings isn't approved" {
     Line {
       path: [vectors.vec2(0.0, 0.0), vectors.vec2(2e6, 0.0)],
       headings: [vectors.vec2(1.0, 0.0); 2],
+      knots: (:joint(0), :tail(0)),
       least_tension: 0.0,
       most_tension: 0.0,
     },

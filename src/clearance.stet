@@ -67,8 +67,10 @@ spec fn is_under_5_cm_from(point: Point, line: Trace) -> Bool {
   }
 }
 
-spec fn is_under_1_cm_from(a: Point, b: Point) -> Bool {
-  (a.x - b.x) * (a.x - b.x) + (a.y - b.y) * (a.y - b.y) < 10 * 10
+// The ends are made fast to each other, and are less than 1 cm apart.
+spec fn are_tied(a: End, b: End) -> Bool {
+  (x, y) = (a.at.x - b.at.x, a.at.y - b.at.y)
+  a.knot == b.knot and x * x + y * y < 10 * 10
 }
 
 spec fn keep_within_5_cm(segments: [Segment], line: Trace) -> Bool {
@@ -79,10 +81,10 @@ spec fn keep_within_5_cm(segments: [Segment], line: Trace) -> Bool {
 
 // The line has an end at `joint`, and none of its corners from there to its segment `at` is as much
 // as 5 cm from `other`.
-spec fn Trace.hugs(self, other: Trace, joint: Point, at: Int) -> Bool {
+spec fn Trace.hugs(self, other: Trace, joint: End, at: Int) -> Bool {
   0 <= at < @segments.size
-    and ((is_under_1_cm_from(joint, @start) and keep_within_5_cm(@segments[..at], other))
-      or (is_under_1_cm_from(joint, @end) and keep_within_5_cm(@segments[at + 1..], other)))
+    and ((are_tied(joint, @first_end()) and keep_within_5_cm(@segments[..at], other))
+      or (are_tied(joint, @last_end()) and keep_within_5_cm(@segments[at + 1..], other)))
 }
 
 // Wherever the lines meet, both have come from one joint without getting 5 cm apart.
@@ -92,7 +94,7 @@ pub spec fn overlap_by_under_5_cm(first: Trace, second: Trace) -> Bool {
   every i, a in first.segments {
     every j, b in second.segments {
       if come_within(a, b, 5) {
-        any joint: Point {
+        any joint: End {
           first.hugs(second, joint, i) and second.hugs(first, joint, j)
         }
       }
@@ -108,16 +110,16 @@ pub proof fn lets_off_under_5_cm(first: Trace, second: Trace) {
   prove every i in 0..first.segments.size {
     every j in 0..second.segments.size {
       if are_beside_shared_end(first, second, i, j) {
-        any joint: Point {
+        any joint: End {
           first.hugs(second, joint, i) and second.hugs(first, joint, j)
         }
       }
     }
   } by {
     // The joint is at one end of `first` or the other, and each line has to hug the other from it.
-    following_is_hugging(first, second, first.start, i)
-    following_is_hugging(second, first, first.start, j)
-    following_is_hugging(first, second, first.end, i)
-    following_is_hugging(second, first, first.end, j)
+    following_is_hugging(first, second, first.first_end(), i)
+    following_is_hugging(second, first, first.first_end(), j)
+    following_is_hugging(first, second, first.last_end(), i)
+    following_is_hugging(second, first, first.last_end(), j)
   }
 }

@@ -25,10 +25,17 @@ pub data Segment { from: Point, to: Point }
 // How far apart two points may be, along each axis.
 pub type Gap = Int where 0 <= it <= parting
 
+// What a line's end is made fast to. Joints that are tied together have the same number, and a
+// streamer's tail has the number of its head's joint.
+pub type Knot = joint(Size) | tail(Size)
+
+data End { at: Point, knot: Knot }
+
 // A line, drawn as straight segments. Each box is given by its diagonal.
 pub type Trace {
   pub readonly start: Point,
   pub readonly end: Point,
+  pub readonly knots: (Knot, Knot),  // These are at its start and its end.
   pub readonly segments: List<Segment>,
   boxes: List<Segment>,
   bounds: Segment,
@@ -42,6 +49,10 @@ pub type Trace {
   claim every at, segment in @segments {
     encloses(@boxes[at / run_size], segment) and encloses(@bounds, segment)
   }
+
+fn Trace.first_end(self) -> End { End { at: @start, knot: @knots.0 } }
+
+fn Trace.last_end(self) -> End { End { at: @end, knot: @knots.1 } }
 
 // The point is the place, to the nearest millimetre.
 pub spec fn Point.stands_for(self, place: Vector) -> Bool {
@@ -64,8 +75,9 @@ fn Point.nearest(place: Vector) -> Point? {
 pub fn is_in_reach(place: Vector) -> Bool { Point.nearest(place) is not none }
 
 // Returns none if the path is empty, or leaves the area that a Point can describe.
-pub fn Trace.of(path: [Vector]) -> Trace? {
+pub fn Trace.of(path: [Vector], knots: (Knot, Knot)) -> Trace? {
   claim if path.size > 0 and every place in path { is_within_1000_km(place) } { result is not none }
+  claim if result is some(trace) { trace.knots == knots }
 
   // One segment joins each place to the next.
   claim if result is some(trace) {
@@ -89,7 +101,7 @@ pub fn Trace.of(path: [Vector]) -> Trace? {
     box_around(segments[run * run_size..min((run + 1) * run_size, segments.size)])
   })
 
-  Trace { start, end, segments, boxes, bounds: box_around(boxes) }
+  Trace { start, end, knots, segments, boxes, bounds: box_around(boxes) }
 }
 
 spec fn encloses(box: Segment, segment: Segment) -> Bool {

@@ -1,7 +1,10 @@
 import vectors { vec2 }
 
-fn trace(points: [(F64, F64)]) -> Trace {
-  Trace.of(points.map(((x, y)) => vec2(x, y))) else panic("it's within reach")
+// Unless a test says otherwise, any ends that are in one place are tied together.
+const one_knot = (Knot.joint(0), Knot.joint(0))
+
+fn trace(points: [(F64, F64)], knots: (Knot, Knot) = one_knot) -> Trace {
+  Trace.of(points.map(((x, y)) => vec2(x, y)), knots) else panic("it's within reach")
 }
 
 test "lines cross if they pass through each other, or only touch" {
@@ -86,7 +89,7 @@ test "a line may not lie on top of another all the way" {
 }
 
 test "a path has to be within reach" {
-  expect Trace.of([vec2(0.0, 0.0), vec2(each(1_000_001.0, F64.nan()), 0.0)]) is none
+  expect Trace.of([vec2(0.0, 0.0), vec2(each(1_000_001.0, F64.nan()), 0.0)], one_knot) is none
   expect lines_cross(trace([(-1e6, -1e6), (1e6, 1e6)]), trace([(-1e6, 1e6), (1e6, -1e6)]))
 }
 

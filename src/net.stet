@@ -1,8 +1,12 @@
 // A rig at one speed, reduced to what its balance depends on.
+import graph
 import vectors { vec2 }
 import ./cable { Cable, Flow, Station, Vector }
 import ./linear { Matrix }
 import ./rig { Rig, Rope, Streamer }
+
+// A rope that's no longer than this, in metres, only links two joints that are really one.
+const max_link = 0.01
 
 // A rope, whose length needn't be a whole number of marks. It's followed from `from`, which needn't
 // be the end that the engineer calls that.
@@ -57,6 +61,22 @@ fn joint_loads(rig: Rig, flow: Flow) -> List<Vector> {
   }
 
   loads
+}
+
+// A number for each joint. Two joints have the same one just if they're tied together, by being
+// part of the ship or by links.
+pub fn Net.knots(self) -> List<Size> {
+  var groups = graph.UnionFind.new()
+  ship = @fixed_at.size
+  for joint, fixed_at in @fixed_at {
+    if fixed_at is not none { _ = groups.union(joint, ship) }
+  }
+
+  for span in @spans {
+    if span.length <= max_link { _ = groups.union(span.from, span.to) }
+  }
+
+  List.filled_by(@fixed_at.size, joint => groups.find(joint))
 }
 
 pub fn Net.typical_load(self) -> F64 { @loads.sum(load => load.length()) / F64(@spans.size) }

@@ -1,7 +1,7 @@
 // The curves and tensions of a steady rig.
 import vectors { vec2 }
 import ./cable { Cable, Flow, Station, Vector }
-import ./crossing { Trace }
+import ./crossing { Knot, Trace }
 import ./net { Net, Pose, Span }
 import ./rig { Rig, Streamer, Survey }
 import ./statics
@@ -14,6 +14,7 @@ const max_stray = 0.0005
 pub data Line {
   path: List<Vector>,
   headings: List<Vector>,  // A unit vector along the line, for each point of the path.
+  knots: (Knot, Knot),     // What the path's first and last points are made fast to.
   least_tension: F64,
   most_tension: F64,
 }
@@ -62,10 +63,22 @@ pub fn Shape.of(rig: Rig, net: Net, pose: Pose) -> Shape {
       and identical(result.offsets[at], pose.places[streamer.head].dot(net.flow.across()))
   }
 
+  // Each end has the knot of its own joint.
+  claim if net.knots() returns knots {
+    (every at, span in net.spans {
+      result.ropes[at].knots == (Knot.joint(knots[span.from]), Knot.joint(knots[span.to]))
+    })
+      and every at, streamer in rig.streamers {
+        result.streamers[at].knots == (Knot.joint(knots[streamer.head]), Knot.tail(streamer.head))
+      }
+  }
+
+  knots = net.knots()
   var ropes = List<Line>(), towing_force = vec2(0.0, 0.0)
   for index, span in net.spans {
     pull = pose.pulls[index]
-    ropes.push(rope_line(net.stations(pose, index), pose.places[span.to]))
+    tied_to = (Knot.joint(knots[span.from]), Knot.joint(knots[span.to]))
+    ropes.push(rope_line(net.stations(pose, index), pose.places[span.to], tied_to))
     if net.fixed_at[span.from] is not none { towing_force += pull }
     if net.fixed_at[span.to] is not none { towing_force -= span.far_end(net.flow, pull).pull }
   }
@@ -73,7 +86,9 @@ pub fn Shape.of(rig: Rig, net: Net, pose: Pose) -> Shape {
   Shape {
     places: pose.places,
     ropes,
-    streamers: rig.streamers.map(each => streamer_line(each, net.flow, pose.places[each.head])),
+    streamers: rig.streamers.map(each => {
+      streamer_line(each, net.flow, pose.places[each.head], :joint(knots[each.head]))
+    }),
     offsets: rig.streamers.map(each => pose.places[each.head].dot(net.flow.across())),
     towing_force,
   }
@@ -104,7 +119,7 @@ pub spec fn Line.runs_between(self, start: Vector, end: Vector) -> Bool {
     and identical(@path[@path.size - 1], end)
 }
 
-fn rope_line(stations: [Station], end: Vector) -> Line {
+fn rope_line(stations: [Station], end: Vector, knots: (Knot, Knot)) -> Line {
   require stations.size > 0
 
   claim result.has_extremes_of(stations) and result.runs_through(stations)
@@ -116,24 +131,27 @@ fn rope_line(stations: [Station], end: Vector) -> Line {
   Line {
     path,
     headings: stations.map(station => station.pull.normalize_or_zero()),
+    knots,
     least_tension: tensions.min() else panic("there are stations"),
     most_tension: tensions.max() else panic("there are stations"),
   }
 }
 
-fn streamer_line(streamer: Streamer, flow: Flow, head: Vector) -> Line {
+fn streamer_line(streamer: Streamer, flow: Flow, head: Vector, knot: Knot) -> Line {
   least_tension = net.tail_tension(streamer, flow)
   most_tension = net.head_tension(streamer, flow)
   length = streamer.cable.stretched(streamer.length, (least_tension + most_tension) / 2.0)
   path: List<Vector> = [head, head + flow.direction.scale(length)]
-  Line { path, headings: [flow.direction, flow.direction], least_tension, most_tension }
+  knots = (knot, Knot.tail(streamer.head))
+  Line { path, headings: [flow.direction, flow.direction], knots, least_tension, most_tension }
 }
 
 // The line, drawn closely enough to test it for crossings. Returns none if it's out of reach.
 pub fn Line.trace(self) -> Trace? {
   // It has the line's own ends, and passes through every point of its path.
   claim if result is some(trace) {
-    trace.start.stands_for(@path[0])
+    trace.knots == @knots
+      and trace.start.stands_for(@path[0])
       and trace.end.stands_for(@path[@path.size - 1])
       and every at in 1..@path.size {
         any segment in trace.segments { segment.to.stands_for(@path[at]) }
@@ -155,7 +173,7 @@ pub fn Line.trace(self) -> Trace? {
     add_curve(edit points, @path[at - 1], @headings[at - 1], @path[at], @headings[at])
   }
 
-  Trace.of(points)
+  Trace.of(points, @knots)
 }
 
 // Adds the points after `from` on the cubic that has these ends and headings, as many as it takes

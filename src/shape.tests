@@ -167,7 +167,8 @@ test "a rope's least and most tension are those of its whole curve, to 0.1% and 
   (angle, tension) = (F64(milliradians) / 1000.0, F64(newtons))
   pull = vec2(angle.cos(), angle.sin()).scale(tension)
   end = span.far_end(net.flow, pull)
-  line = rope_line(net.stations(Pose { places: [vec2(0.0, 0.0)], pulls: [pull] }, 0), end.at)
+  stations = net.stations(Pose { places: [vec2(0.0, 0.0)], pulls: [pull] }, 0)
+  line = rope_line(stations, end.at, (:joint(0), :joint(1)))
 
   drag_ratio = pi * cable.skin_drag / cable.normal_drag
   least = if pull.x > 0.0 and end.pull.x < 0.0 {
