@@ -19,7 +19,7 @@
 - Spacing isn't part of approval. The speeds at which it holds too are reported separately.
 - Any crossing seen from above counts, even if one line could pass under the other.
 - A streamer is held to its working load too. It can't be slack, since its tail is free.
-- Lines that only touch count as crossing, unless it's beside an end that they share. A line that lies on top of another for its whole length is rejected, so a doubled rope has to be described as one. Ends within 5 mm of each other count as shared.
+- Lines that only touch count as crossing, unless it's beside an end that they share. A line that lies on top of another for its whole length is rejected, so a doubled rope has to be described as one. Ends within 5 mm of each other count as shared only if they're tied together: on one joint, both on the ship, or joined by ropes of up to 1 cm.
 - A rejected shape gets no figures in the report. The plan still draws it, with the lines at fault in red.
 - A rig that's already approved and even isn't adjusted. To get closer spacing, lower the tolerance.
 - If no even setting is found, the most even one that was found and approved is given. If none was approved, the lengths stay as they were.

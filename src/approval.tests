@@ -86,6 +86,21 @@ test "a deflector may be joined to a streamer's head by a tiny link" {
   expect faults_at(rig, 4.5) == []
 }
 
+// Every ring is within 5 mm of the head. One that's further may count as touching the next line.
+test "several tiny links may meet at one head, or follow each other" {
+  var rig = samples.example()
+  millimetres = each(1, 2)
+  for at in [6, 7, 7] { _ = cut_at_ring(edit rig, at, millimetres) }
+  expect faults_at(rig, 4.5) == []
+}
+
+test "two tow points in one place are one shared end" {
+  var rig = samples.example()
+  rig.ropes[1].from = rig.joints.size
+  rig.joints.push(Joint { ..rig.joints[1], name: "second block" })
+  expect faults_at(rig, 4.5) == []
+}
+
 test "a rig that's too large to test for crossings isn't approved" {
   var rig = samples.example()
   rig.streamers[0].length = 2e6

@@ -12,24 +12,27 @@ spec fn Trace.passes_both_ends(self, segment: Segment, gap: Int) -> Bool {
   @passes(segment.from, gap) and @passes(segment.to, gap)
 }
 
-spec fn are_one_end(a: Point, b: Point) -> Bool { -5 <= a.x - b.x <= 5 and -5 <= a.y - b.y <= 5 }
+spec fn are_one_end(a: End, b: End) -> Bool {
+  a.knot == b.knot and -5 <= a.at.x - b.at.x <= 5 and -5 <= a.at.y - b.at.y <= 5
+}
 
 // The line has an end at `joint`, and keeps close to `other` from there to its segment `at`.
-spec fn Trace.follows(self, other: Trace, joint: Point, at: Int) -> Bool {
-  (are_one_end(joint, @start) and every k in 0..at { other.passes_both_ends(@segments[k], 20) })
-    or (are_one_end(joint, @end)
+spec fn Trace.follows(self, other: Trace, joint: End, at: Int) -> Bool {
+  (are_one_end(joint, @first_end())
+      and every k in 0..at { other.passes_both_ends(@segments[k], 20) })
+    or (are_one_end(joint, @last_end())
       and every k in at + 1..@segments.size { other.passes_both_ends(@segments[k], 20) })
 }
 
 spec fn are_beside_shared_end(first: Trace, second: Trace, i: Int, j: Int) -> Bool {
   opaque
 
-  (first.follows(second, first.start, i) and second.follows(first, first.start, j))
-    or (first.follows(second, first.end, i) and second.follows(first, first.end, j))
+  (first.follows(second, first.first_end(), i) and second.follows(first, first.first_end(), j))
+    or (first.follows(second, first.last_end(), i) and second.follows(first, first.last_end(), j))
 }
 
 spec fn Trace.doubles(self, other: Trace) -> Bool {
-  not are_one_end(@start, @end)
+  not are_one_end(@first_end(), @last_end())
     and every segment in @segments { other.passes_both_ends(segment, 5) }
 }
 

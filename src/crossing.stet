@@ -217,20 +217,23 @@ fn Trace.stays_by(self, segments: [Segment], gap: Gap) -> Bool {
   })
 }
 
-// Ends that are within the margin count as one, so that a tiny link can join two joints.
-fn Point.is_at(self, other: Point) -> Bool {
-  (@x - other.x).abs() <= margin and (@y - other.y).abs() <= margin
+// Ends that are tied together count as one if they're within the margin, so that a tiny link can
+// join two joints. Any others only happen to be in the same place, and there their lines touch.
+fn End.is_at(self, other: End) -> Bool {
+  @knot == other.knot
+    and (@at.x - other.at.x).abs() <= margin
+    and (@at.y - other.at.y).abs() <= margin
 }
 
 // Returns true if the line has an end at `joint`, and doesn't part from `other` between there and
 // its segment `at`.
-fn Trace.has_not_parted(self, other: Trace, joint: Point, at: Size) -> Bool {
+fn Trace.has_not_parted(self, other: Trace, joint: End, at: Size) -> Bool {
   require at < @segments.size
 
   claim result == @follows(other, joint, at)
 
-  (joint.is_at(@start) and other.stays_by(@segments[..at], parting))
-    or (joint.is_at(@end) and other.stays_by(@segments[at + 1..], parting))
+  (joint.is_at(@first_end()) and other.stays_by(@segments[..at], parting))
+    or (joint.is_at(@last_end()) and other.stays_by(@segments[at + 1..], parting))
 }
 
 // Two lines that end at the same joint may touch there, and for as long as they haven't parted.
@@ -239,7 +242,7 @@ fn is_joined(first: Trace, second: Trace, i: Size, j: Size) -> Bool {
 
   claim result == are_beside_shared_end(first, second, i, j)
 
-  [first.start, first.end].any(joint => {
+  [first.first_end(), first.last_end()].any(joint => {
     first.has_not_parted(second, joint, i) and second.has_not_parted(first, joint, j)
   })
 }
@@ -248,7 +251,7 @@ fn is_joined(first: Trace, second: Trace, i: Size, j: Size) -> Bool {
 fn Trace.lies_on(self, other: Trace) -> Bool {
   claim result == @doubles(other)
 
-  not @start.is_at(@end) and other.stays_by(@segments, margin)
+  not @first_end().is_at(@last_end()) and other.stays_by(@segments, margin)
 }
 
 // Returns true if the lines touch anywhere but beside an end that they share.

@@ -25,6 +25,13 @@ test "lines may share a joint, but may not cross further on" {
   expect lines_cross(straight, trace([(0.0, 0.0), (2.0, 1.0), (5.0, 0.0), (10.0, 1.0)]))
 }
 
+test "ends that are in one place are only shared if they're tied together" {
+  straight = trace([(0.0, 0.0), (10.0, 0.0)], (:joint(1), :joint(2)))
+  (knot, crosses) = each((Knot.joint(2), false), (Knot.joint(3), true), (Knot.tail(2), true))
+  other = trace([(10.0, each(0.0, 0.005)), (10.0, 5.0)], (knot, :joint(4)))
+  expect lines_cross(straight, other) == crosses and lines_cross(other, straight) == crosses
+}
+
 test "lines may leave a shared end side by side, but may not overlap by 5 cm" {
   var straight: List<(F64, F64)> = [(0.0, 0.0), (5.0, 0.0), (10.0, 0.0)]
   (offset, crosses) = each((0.001, false), (0.0, false), (-0.01, false), (-0.05, true))

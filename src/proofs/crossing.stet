@@ -236,7 +236,7 @@ proof fn bounds_keep_apart(first: Trace, second: Trace) {
 proof fn following_is_hugging(line: Trace, other: Trace, joint: End, at: Int) {
   require 0 <= at < line.segments.size
 
-  claim if line.follows(other, joint.at, at) { line.hugs(other, joint, at) }
+  claim if line.follows(other, joint, at) { line.hugs(other, joint, at) }
 
   prove every segment in line.segments {
     if other.passes_both_ends(segment, parting) {
