@@ -1,3 +1,4 @@
+import vectors { vec2 }
 import ./samples
 import ./winch { Length, Winch }
 
@@ -95,4 +96,15 @@ test "a rig with no winches stays as it is" {
   var rig = workable()
   for edit rope in rig.ropes { rope.payout = :fixed(rope.length()) }
   expect trim(rig) == rig
+}
+
+test "evens out the spacing if the deflectors are towed from amidships" {
+  var rig = workable()
+  for rope in [0, 5] {
+    rig.joints[rig.ropes[rope].from].fixed_at = vec2(-40.0, 0.0)
+    set_marks(edit rig, rope, 260)
+  }
+
+  expect assess(rig, 4.5) is :approved(_) and not is_even(rig)
+  expect is_even(trim(rig))
 }
