@@ -1,6 +1,7 @@
 import vectors { vec2 }
+import ./rig { Payout }
 import ./samples
-import ./winch { Length, Winch }
+import ./winch { Length, Metres, Winch }
 
 // The example, with spreaders that are long enough to allow for their sag.
 fn workable() -> Rig {
@@ -107,4 +108,30 @@ test "evens out the spacing if the deflectors are towed from amidships" {
 
   expect assess(rig, 4.5) is :approved(_) and not is_even(rig)
   expect is_even(trim(rig))
+}
+
+type Ahead = Int where 0 <= it <= 80  // These two are in metres.
+type Outboard = Int where 0 <= it <= 20
+type TowPoint = Int where 0 <= it <= 3
+
+// A stay between two tow points pulls on nothing but the ship, so it can only be in the way.
+test "evens out a rig that's approved, wherever on the ship its ropes are made fast" (
+  quarters: [(Ahead, Outboard); 2],
+  stay: (TowPoint, TowPoint)?,
+) {
+  set_time_limit(120s)
+  var rig = workable()
+  for (rope, side, (ahead, outboard)) in [(0, -1, quarters[0]), (5, 1, quarters[1])] {
+    rig.joints[rig.ropes[rope].from].fixed_at = vec2(F64(-ahead), F64(side * outboard))
+    set_marks(edit rig, rope, 240 + ahead * 2 / 5)
+  }
+
+  places = rig.joints.filter_map(joint => joint.fixed_at)
+  if stay is some((from, to)) and places[from] != places[to] {
+    millimetres = (999.0 * (places[to] - places[from]).length()).to_int() else panic("it's small")
+    payout = Payout.fixed(Metres.units(millimetres))
+    rig.ropes.push(Rope { ..rig.ropes[1], name: "stay", from, to, payout })
+  }
+
+  if assess(rig, 4.5) is :approved(_) { expect is_even(trim(rig)) }
 }
