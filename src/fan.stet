@@ -1,5 +1,6 @@
 // How much room there is between the ropes that fan out from the ship. Unlike the test for
 // crossings, this changes smoothly with their lengths, so a search can steer by it.
+import math { pi }
 import ./cable { Vector }
 import ./rig { Rig }
 import ./shape { Shape }
@@ -12,35 +13,66 @@ type Ray { path: List<Vector>, far_joint: Size }
 // For each two neighbours, at several distances from the ship, the angle in radians by which the
 // starboard one is to starboard of the other. It's negative where they've changed sides.
 pub fn clearances(rig: Rig, shape: Shape) -> List<F64> {
-  rays = find_rays(rig, shape).sorted_by(ray => (ray.start().y, bearing(ray.end() - ray.start())))
+  var rays = find_rays(rig, shape)
+  stern = rays.map(ray => ray.start().x).max() else panic("the gear is joined to the ship")
+  rays.sort_by(ray => (ray.offset_at(stern), bearing(ray.end() - ray.start())))
   var angles = List<F64>()
-  for at in 1..rays.size {
-    (port, starboard) = (rays[at - 1], rays[at])
-    origin = port.start().mix(starboard.start(), 0.5)
-    reach = min((port.end() - origin).length(), (starboard.end() - origin).length())
-
-    // The two legs of a bridle meet at their far ends, so they're only compared nearer the ship.
-    extent = if port.far_joint == starboard.far_joint { reach / 2.0 } else { reach }
-    for sample in 1..=samples_per_pair {
-      distance = extent * F64(sample) / F64(samples_per_pair)
-      angles.push(starboard.bearing_at(origin, distance) - port.bearing_at(origin, distance))
-    }
-  }
-
+  for at in 1..rays.size { angles.extend(rays[at - 1].clearances_to(rays[at])) }
   angles
 }
 
+// A rope between two tow points doesn't lead away from the ship, and is left out.
 fn find_rays(rig: Rig, shape: Shape) -> List<Ray> {
   var rays = List<Ray>()
   for at, rope in rig.ropes {
-    if rig.joints[rope.from].fixed_at is not none {
-      rays.push(Ray { path: shape.path_from(rope.from, at), far_joint: rope.to })
-    } else if rig.joints[rope.to].fixed_at is not none {
-      rays.push(Ray { path: shape.path_from(rope.to, at), far_joint: rope.from })
+    (near, far_joint) = match (rig.joints[rope.from].fixed_at, rig.joints[rope.to].fixed_at) {
+      (some(_), none) => (rope.from, rope.to)
+      (none, some(_)) => (rope.to, rope.from)
+      else => continue
     }
+
+    rays.push(Ray { path: shape.path_from(near, at), far_joint })
   }
 
   rays
+}
+
+// How far to starboard the rope would be at `aft` if it were straight, or where it ends before
+// that.
+fn Ray.offset_at(self, aft: F64) -> F64 {
+  if @start().x >= aft { return @start().y }
+  if @end().x <= aft { return @end().y }
+  place_at(aft, @start(), @end()).y
+}
+
+// `next` is taken to be the neighbour to starboard.
+fn Ray.clearances_to(self, next: Ray) -> List<F64> {
+  // They can't meet ahead of the after one's tow point.
+  aft = max(@start().x, next.start().x)
+  (some(port), some(starboard)) =
+    (@part_from(aft), next.part_from(aft)) else return List.filled(samples_per_pair, pi)
+
+  origin = port.start().mix(starboard.start(), 0.5)
+  reach = min((port.end() - origin).length(), (starboard.end() - origin).length())
+
+  // The two legs of a bridle meet at their far ends, so they're only compared nearer the ship.
+  extent = if port.far_joint == starboard.far_joint { reach / 2.0 } else { reach }
+  List.filled_by(samples_per_pair, sample => {
+    distance = extent * F64(sample + 1) / F64(samples_per_pair)
+    starboard.bearing_at(origin, distance) - port.bearing_at(origin, distance)
+  })
+}
+
+// The rest of the rope, from where it first gets as far aft as this. It's none if it never does.
+fn Ray.part_from(self, aft: F64) -> Ray? {
+  at = try @path.find_where(place => place.x >= aft)
+  if at == 0 { return self }
+  Ray { ..self, path: [place_at(aft, @path[at - 1], @path[at])] + @path[at..] }
+}
+
+// The place that's this far aft, on the straight line through two others.
+fn place_at(aft: F64, from: Vector, to: Vector) -> Vector {
+  from.mix(to, (aft - from.x) / (to.x - from.x))
 }
 
 fn Ray.start(self) -> Vector { @path[0] }

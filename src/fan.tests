@@ -1,3 +1,4 @@
+import vectors { vec2 }
 import ./samples
 import ./winch
 
@@ -12,6 +13,13 @@ test "the clearance shrinks as a rope sags toward its neighbour, and goes on bel
   })
 
   expect angles[0] >= angles[1] > 0.0 > angles[2] > angles[3]
+}
+
+test "a rope from amidships is compared with the outer lead-in, which it passes or crosses" {
+  (metres, crosses) = each((510, false), (570, true))
+  var rig = samples.example_with("port tow", winch.Metres.units(metres * 1000))
+  rig.joints[0].fixed_at = vec2(-40.0, 0.0)
+  expect (least_clearance(rig) < 0.0) == crosses
 }
 
 test "it doesn't matter which end of a rope is named first" {
