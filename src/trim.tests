@@ -135,3 +135,13 @@ test "evens out a rig that's approved, wherever on the ship its ropes are made f
 
   if assess(rig, 4.5) is :approved(_) { expect is_even(trim(rig)) }
 }
+
+test "evens out the spacing where the nearest even setting has a tow rope over its own spur" {
+  var rig = workable()
+  for (rope, place, marks) in [(0, vec2(-16.0, -10.0), 246), (5, vec2(-79.0, 20.0), 271)] {
+    rig.joints[rig.ropes[rope].from].fixed_at = place
+    set_marks(edit rig, rope, marks)
+  }
+
+  expect is_even(trim(rig))
+}
