@@ -1,4 +1,5 @@
 import vectors { vec2 }
+import ./approval
 import ./samples
 import ./winch
 
@@ -26,4 +27,24 @@ test "it doesn't matter which end of a rope is named first" {
   var rig = samples.example()
   for edit rope in rig.ropes { swap(edit rope.from, edit rope.to) }
   expect least_clearance(rig).is_near(least_clearance(samples.example()), 1e-5)
+}
+
+type Drum = Int where 0 <= it <= 5
+type Trim = Int where -4 <= it <= 4  // This is in marks of the coarsest drum, which are 2 m.
+type Current = Int where -10 <= it <= 10
+
+// The search keeps every clearance above 0.002, and can't avoid a crossing that none of them shows.
+test "as a rope is paid out, the clearance is gone by the time that anything crosses" (
+  eased: Drum,
+  trims: [Trim; 6],
+  current: Current,
+) {
+  var lengths = [410, 370, 360, 360, 370, 410]
+  for at, marks in trims { lengths[at] += 2 * marks }
+  for _ in 0..20 {
+    lengths[eased] += 4
+    rig = samples.closed_spread(lengths, F64(current) / 20.0).rig()
+    solved = shape.solve(rig, 4.5) else continue
+    if not approval.find_tangles(solved).is_empty() { expect least_clearance(rig) < 0.002 }
+  }
 }
