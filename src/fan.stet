@@ -1,23 +1,24 @@
-// How much room there is between the ropes that fan out from the ship. Unlike the test for
+// How much room there is around the ropes that fan out from the ship. Unlike the test for
 // crossings, this changes smoothly with their lengths, so a search can steer by it.
 import math { pi }
-import ./cable { Vector }
+import ./cable { Flow, Vector }
 import ./rig { Rig }
 import ./shape { Shape }
 
 const samples_per_pair = 12
 
 // A rope from the ship, with its path leading away from the ship.
-type Ray { path: List<Vector>, far_joint: Size }
+type Ray { rope: Size, path: List<Vector>, far_joint: Size }
 
-// For each two neighbours, at several distances from the ship, the angle in radians by which the
-// starboard one is to starboard of the other. It's negative where they've changed sides.
+// Angles in radians, between each two neighbours and then at each rope's far joint. One is negative
+// where two ropes have changed sides.
 pub fn clearances(rig: Rig, shape: Shape) -> List<F64> {
   var rays = find_rays(rig, shape)
   stern = rays.map(ray => ray.start().x).max() else panic("the gear is joined to the ship")
   rays.sort_by(ray => (ray.offset_at(stern), bearing(ray.end() - ray.start())))
   var angles = List<F64>()
   for at in 1..rays.size { angles.extend(rays[at - 1].clearances_to(rays[at])) }
+  for ray in rays { angles.extend(ray.leads(rig, shape)) }
   angles
 }
 
@@ -31,21 +32,20 @@ fn find_rays(rig: Rig, shape: Shape) -> List<Ray> {
       else => continue
     }
 
-    rays.push(Ray { path: shape.path_from(near, at), far_joint })
+    rays.push(Ray { rope: at, path: shape.path_from(near, at), far_joint })
   }
 
   rays
 }
 
-// How far to starboard the rope would be at `aft` if it were straight, or where it ends before
-// that.
+// How far to starboard the rope's chord is at `aft`, or at its nearer end if it doesn't get there.
 fn Ray.offset_at(self, aft: F64) -> F64 {
   if @start().x >= aft { return @start().y }
   if @end().x <= aft { return @end().y }
   place_at(aft, @start(), @end()).y
 }
 
-// `next` is taken to be the neighbour to starboard.
+// At several distances from the ship, the angle by which `next` is to starboard of this rope.
 fn Ray.clearances_to(self, next: Ray) -> List<F64> {
   // They can't meet ahead of the after one's tow point.
   aft = max(@start().x, next.start().x)
@@ -73,6 +73,28 @@ fn Ray.part_from(self, aft: F64) -> Ray? {
 // The place that's this far aft, on the straight line through two others.
 fn place_at(aft: F64, from: Vector, to: Vector) -> Vector {
   from.mix(to, (aft - from.x) / (to.x - from.x))
+}
+
+// A rope has to pass ahead of a streamer's head, so at its far joint it has to lie ahead of any
+// rope that leads from there to a head. These are the angles by which it does.
+fn Ray.leads(self, rig: Rig, shape: Shape) -> List<F64> {
+  flow = rig.flow_at(rig.survey.speed)
+  own = off_upstream(flow, shape.heading_from(@far_joint, @rope))
+  var angles = List<F64>()
+  for at, rope in rig.ropes {
+    if rope.from != @far_joint and rope.to != @far_joint { continue }
+    beyond = if rope.from == @far_joint { rope.to } else { rope.from }
+    if not rig.streamers.any(streamer => streamer.head == beyond) { continue }
+    other = off_upstream(flow, shape.heading_from(@far_joint, at))
+    angles.push(other.sign() * (other - own))
+  }
+
+  angles
+}
+
+// This is 0 for straight into the flow, and positive to starboard.
+fn off_upstream(flow: Flow, heading: Vector) -> F64 {
+  heading.dot(flow.across()).atan2(-heading.dot(flow.direction))
 }
 
 fn Ray.start(self) -> Vector { @path[0] }

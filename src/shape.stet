@@ -220,6 +220,12 @@ pub fn Shape.path_from(self, joint: Size, rope: Size) -> List<Vector> {
   if path[0] == @places[joint] { path } else { path.reversed() }
 }
 
+// The direction in which a rope leaves `joint`, which is at one end.
+pub fn Shape.heading_from(self, joint: Size, rope: Size) -> Vector {
+  line = @ropes[rope]
+  if line.path[0] == @places[joint] { line.headings[0] } else { -line.headings[line.path.size - 1] }
+}
+
 // The distance from each streamer to the next.
 pub fn Shape.gaps(self) -> List<F64> {
   claim result.size == @offsets.size - 1
