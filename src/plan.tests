@@ -1,3 +1,4 @@
+import ./description
 import ./samples
 
 fn drawing(rig: Rig) -> Text { draw(rig, approval.assess(rig, rig.survey.speed)) }
@@ -50,4 +51,9 @@ test "a name can't add markup" {
   var rig = samples.example()
   rig.streamers[0].name = "<b>&"
   expect not drawing(rig).contains("<b>") and drawing(rig).contains("&lt;b&gt;&amp;")
+}
+
+test "a name that XML can't hold is refused, and isn't drawn" {
+  source = samples.example_text.replace("port spur", `port spur\uffff`)
+  expect description.Description.read(source) fails description.Mistake { .. }
 }
