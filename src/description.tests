@@ -81,3 +81,13 @@ test "a damaged file is read or refused, and never panics" (position: u16, new_b
   if new_byte is some(byte) { source[index] = byte } else { source.truncate(index) }
   _ = Description.read(source).rig() catch e { expect not e.message.is_empty() }
 }
+
+// A name goes into the plan as it is. These ranges are from the XML standard.
+test "every character that a name may have is one that XML allows" {
+  for code in u32(0)..=0x10FFFF {
+    char = Char.of(code) else continue
+    if is_name("S{char}") {
+      expect code is 0x20..=0xD7FF | 0xE000..=0xFFFD | 0x10000..=0x10FFFF
+    }
+  }
+}
