@@ -10,8 +10,10 @@ pub type Positive = F64 where it > 0.0, "must be more than 0"
 type NotNegative = F64 where it >= 0.0, "can't be negative"
 type Name = Text where is_name(it), "has to be one line of text, and not blank"
 
+// A name is printed in the report and in the plan, and XML has no way to write U+FFFE or U+FFFF.
 fn is_name(text: Str) -> Bool {
-  not text.is_blank() and not text.chars.any(char => char.is_unsafe_to_print())
+  not text.is_blank()
+    and not text.chars.any(char => char.is_unsafe_to_print() or Int(char) is 0xFFFE | 0xFFFF)
 }
 
 pub data Description {
