@@ -43,6 +43,11 @@ pub fn Net.of(rig: Rig, lengths: [F64], speed: F64) -> Net {
         or (span.from, span.to) == (rope.to, rope.from))
   }
 
+  // It's at the speed that was asked about, in the rig's own current, and from its own tow points.
+  claim identical(result.flow, Flow.of(speed, rig.survey.cross_current))
+  claim result.fixed_at.size == rig.joints.size
+    and every at, joint in rig.joints { identical(result.fixed_at[at], joint.fixed_at) }
+
   flow = rig.flow_at(speed)
   spans = List.filled_by(rig.ropes.size, at => Span.of(rig.ropes[at], lengths[at]))
   Net { flow, fixed_at: fixed_places(rig), loads: joint_loads(rig, flow), spans }
