@@ -2,7 +2,9 @@
 
 ## Open questions
 - **How close may two lines come?** The ticket gives a limit beside a shared end, but none elsewhere. No calculation is exact, so here lines whose centres come within about 5 mm count as touching, and are rejected. A rope's own thickness isn't counted. The owner may want a real clearance.
-- **Should a minimum tension have a floor?** Any figure above 0 is accepted, but a rope's least tension may be out by a fraction of a newton. So with a minimum that small, a rope that has no tension at a fold could be approved. The default, 1% of the working load, is far above that.
+- **Should a minimum tension have a floor?** Any figure above 0 is accepted, but a rope's least tension may be out by a fraction of a newton. So a minimum that small approves a rope that's folded into a hairpin, with as little as 0.02 N at its tip. The default, 1% of the working load, is far above that. A floor would refuse such a minimum.
+- **How far may a rope be hauled in?** The spec only limits a length by its drum, so here it may go down to one mark. Adjusting can leave a deflector or a towed float a few metres from the stern. The alternative is a least length for each drum. For now, a rope that mustn't move has to be described with no drum.
+- **Does a range vouch for the speeds between its tenths?** Only the tenths and the ship's own speed are tried. On a rig that's on the edge of a crossing, a speed inside an approved range can be rejected. The alternatives are finer steps, or a margin for the range.
 
 ## Rules that must always hold
 1. The shape and the tensions that I'm shown are steady: the forces balance at every joint, and every rope reaches both of its ends.
@@ -28,4 +30,5 @@
 - A length has at most three decimal places. One on a drum is at least one mark, and a given length that's between marks or over the capacity is refused, not rounded.
 - Names are unique across the ropes and all that they join, and every part has to be joined to the ship.
 - A line that reaches more than 1,000 km from the ship can't be tested for crossings, so its shape is rejected.
-- `--print rig` includes any `--speed` and `--current`, and writes out the defaults.
+- `--print rig` includes any `--speed` and `--current`, and writes out the defaults, apart from a minimum tension, which goes on following the working load.
+- Figures are judged before they're rounded for the report, so a rope may be slack at "1.5 kN, under its minimum of 1.5".
