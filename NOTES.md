@@ -1,19 +1,17 @@
 # Notes
 
 ## Open questions
-- **How close may two lines come?** The ticket gives a limit beside a shared end, but none elsewhere. No calculation is exact, so here lines whose centres come within about 5 mm count as touching, and are rejected. A rope's own thickness isn't counted. The owner may want a real clearance.
-- **Should a minimum tension have a floor?** Any figure above 0 is accepted, but a rope's least tension may be out by a fraction of a newton. So a minimum that small approves a rope that's folded into a hairpin, with as little as 0.02 N at its tip. The default, 1% of the working load, is far above that. A floor would refuse such a minimum.
-- **How far may a rope be hauled in?** The spec only limits a length by its drum, so here it may go down to one mark. Adjusting can leave a deflector or a towed float a few metres from the stern. The alternative is a least length for each drum. For now, a rope that mustn't move has to be described with no drum.
-- **Does a range vouch for the speeds between its tenths?** Only the tenths and the ship's own speed are tried. On a rig that's on the edge of a crossing, a speed inside an approved range can be rejected. The alternatives are finer steps, or a margin for the range.
+None.
 
 ## Rules that must always hold
 1. The shape and the tensions that I'm shown are steady: the forces balance at every joint, and every rope reaches both of its ends.
 2. My streamers keep their order from port to starboard.
 3. No shape is approved, as given or after adjusting, in which one line crosses another, near a shared end or anywhere else. Beside a shared end, an overlap of less than 5 cm may pass as that end.
-4. Every length that I'm told to pay out is a whole number of winch marks, and fits on its drum.
+4. Every length that I'm told to pay out is a whole number of marks, no less than its drum's `least_m` and no more than its capacity.
 5. No speed is approved at which a rope goes slack or exceeds its working load.
 6. Adjusting changes nothing but the lengths on the drums, and never leaves a working rig worse than it was.
 7. A speed at which my rig has a steady shape that breaks no rule is approved, whichever end of each rope I call `from`.
+8. Every streamer and junction is worked out with the figures that I gave for it.
 
 ## Other rules
 - A rope is slack if its tension anywhere is below its cable's minimum, or if it hangs in a bight, with its ends closer than 90% of its length.
@@ -21,14 +19,18 @@
 - Spacing isn't part of approval. The speeds at which it holds too are reported separately.
 - Any crossing seen from above counts, even if one line could pass under the other.
 - A streamer is held to its working load too. It can't be slack, since its tail is free.
+- Away from a shared end, lines whose centres come within about 5 mm count as crossing. A rope's own thickness isn't counted.
 - Lines that only touch count as crossing, unless it's beside an end that they share. A line that lies on top of another for its whole length is rejected, so a doubled rope has to be described as one. Ends within 5 mm of each other count as shared only if they're tied together: on one joint, both on the ship, or joined by ropes of up to 1 cm.
 - A rejected shape gets no figures in the report. The plan still draws it, with the lines at fault in red.
 - A rig that's already approved and even isn't adjusted. To get closer spacing, lower the tolerance.
 - If no even setting is found, the most even one that was found and approved is given. If none was approved, the lengths stay as they were.
 - Lengths are adjusted for the ship's speed alone, and not to widen the range of speeds. That range is for those lengths and the same cross current.
+- A range vouches only for its tenths of a knot. On a rig that's on the edge of a crossing, a speed between two approved tenths can be rejected.
 - The search first tries to keep about 10% inside each limit on tension, and settles for less if that gives no even setting.
-- A length has at most three decimal places. One on a drum is at least one mark, and a given length that's between marks or over the capacity is refused, not rounded.
+- A length has at most three decimal places. A given length that's between marks, under its drum's `least_m` or over the capacity is refused, not rounded.
+- Adjusting uses only the marks at or above a drum's `least_m`, and the other winches make up for one that has reached it. With no `least_m`, a rope may be hauled in to one mark, which can leave a deflector close to the stern.
+- A cable is refused if its minimum tension, given or by default, is under 0.01 kN, or its working load is over 1,000,000 kN.
 - Names are unique across the ropes and all that they join, and every part has to be joined to the ship.
 - A line that reaches more than 1,000 km from the ship can't be tested for crossings, so its shape is rejected.
-- `--print rig` includes any `--speed` and `--current`, and writes out the defaults, apart from a minimum tension, which goes on following the working load.
+- `--print rig` includes any `--speed` and `--current`, and writes out the defaults, apart from a minimum tension, which goes on following the working load, and a `least_m`, which is only written if it was given.
 - Figures are judged before they're rounded for the report, so a rope may be slack at "1.5 kN, under its minimum of 1.5".
