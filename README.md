@@ -35,7 +35,7 @@ A rig is a JSON file, or `-` for standard input. Start from an example. A field 
 | `deflectors` | `name`, `side` (`port` or `starboard`), `area_m2`, and the coefficients `lift` and `drag`. |
 | `junctions` [none] | Other places where ropes meet: `name` and `drag_m2` [0], which is an area times its coefficient. |
 | `streamers` | At least two, **from port to starboard**: `name`, `cable`, `length_m`, `head_drag_m2` [0] and `tail_drag_m2` [0]. |
-| `ropes` | `name`, `cable`, `length_m` with no tension on it, and `from` and `to`, which each name a tow point, a deflector, a junction or a streamer (its head). A rope may be adjusted only if it has a `drum`, with `mark_m` and `capacity_m`. |
+| `ropes` | `name`, `cable`, `length_m` with no tension on it, and `from` and `to`, which each name a tow point, a deflector, a junction or a streamer (its head). A rope may be adjusted only if it has a `drum`, with `mark_m`, `capacity_m` and `least_m` [one mark]. That's the shortest length that it may leave out, and needn't fall on a mark. |
 
 ## The model
 The rig is flat, in a uniform stream of sea water at 1,025 kg/m³. Ropes stretch, and curve under drag that goes by the square of the flow across and along them. A deflector's lift is square to the flow, with fixed coefficients. Streamers trail straight along the flow, and gaps are measured square to them. There's no depth, weight, wake, turning or swell. NOTES.md has the rules that the spec doesn't give.

@@ -63,7 +63,7 @@ pub data RopeEntry {
   drum: Drum? = none,
 }
 
-pub data Drum { mark_m: Length, capacity_m: Length }
+pub data Drum { mark_m: Length, capacity_m: Length, least_m: Length? = none }
 
 // A description that can't be read, or doesn't make a rig.
 pub data Mistake { message: Text }
@@ -98,6 +98,7 @@ spec fn RopeEntry.sets_payout(self, payout: Payout) -> Bool {
     :fixed(length) => @drum is none and length == @length_m
     :winched(winch) => @drum is some(drum)
       and winch.mark == drum.mark_m
+      and winch.least == (drum.least_m else drum.mark_m)
       and winch.capacity == drum.capacity_m
       and winch.paid_out == @length_m
   }
@@ -200,9 +201,10 @@ fn Deflector.joint(self) -> Joint {
 
 fn RopeEntry.payout(self) -> Payout {
   drum = @drum else return :fixed(@length_m)
-  :winched(Winch.new(drum.mark_m, drum.capacity_m, @length_m) catch refusal {
+  :winched(Winch.new(drum.mark_m, drum.capacity_m, @length_m, drum.least_m) catch refusal {
     fail mistake(match refusal {
       :between_marks => "the length of {@name} isn't a whole number of marks"
+      :under_least => "the length of {@name} is less than its drum's least_m"
       :over_capacity => "the length of {@name} is more than its drum holds"
     })
   })

@@ -46,6 +46,14 @@ test "a length has to suit its drum" {
   expect complaint("480", "800") == "nothing"
 }
 
+test "a length may equal its drum's least, and can't be under it" {
+  drum = `"capacity_m": 800`
+  expect complaint(drum, `"least_m": ` + each("0.001", "479.999", "480") + ", " + drum) == "nothing"
+  expect complaint(drum, `"least_m": ` + each("480.001", "801", "9e15") + ", " + drum)
+    == "the length of port tow is less than its drum's least_m"
+  expect complaint(drum, `"least_m": 0, ` + drum) == `"ropes[0].drum.least_m": must be more than 0`
+}
+
 test "the parts have to make one rig" {
   expect complaint(`"name": "lead-in 2"`, `"name": "S1"`) == "the name S1 is used twice"
   expect complaint(`"to": "S3"`, `"to": "S9"`)

@@ -292,6 +292,65 @@ test "prints the adjusted rig, which then gives the same report as it stands" wi
   })
 }
 
+test "a winch stops at the first mark above its least length, and the spacing stays uneven"
+    with scenarios {
+  expected = """
+      As given, a gap is 23.28 m out. The rest of this report is for these new lengths.
+
+      Winch      From mark  To mark  Pay out m
+      lead-in 1         70       63        -35
+
+      Approved at 4.5 knots with a cross current of 0.3 to starboard.
+
+      Rope            Marks  Length m  Least kN  Most kN  Load
+      port tow        fixed       320      11.7     13.1   11%
+      lead-in 1          63       315      15.9     17.3   19%
+      lead-in 2       fixed       300      17.6     19.0   21%
+      starboard tow   fixed       320      10.1     11.5   10%
+      port spur       fixed        60       6.2      6.2   12%
+      starboard spur  fixed        60       6.6      6.6   13%
+
+      Position             Aft m  Starboard m   Gap m  Most kN  Load
+      S1                   304.4        -86.5             13.9   35%
+      S2                   278.5        117.4  205.18     13.9   35%
+      port deflector       289.2       -143.9
+      starboard deflector  271.9        176.3
+
+      Spacing: UNEVEN, up to 5.18 m from 200 m, where 1 m is allowed
+      Towing force: 58.7 kN aft, and 3.6 kN to starboard
+
+      Speeds tried: each 0.1 up to 6.0 knots
+      Approved speeds: 2.3 to 6.0 knots
+      With even spacing too: none
+
+      """
+  with_tool(() => {
+    expect run_command("-", input: json.encode(samples.two_streamers()))
+      == CommandResult { exit_code: 1, stdout: expected }
+  })
+}
+
+test "a length under its drum's least is refused, whether or not it's to be kept" with scenarios {
+  var described = samples.two_streamers()
+  described.ropes[1].length_m = 310
+  with_tool(() => {
+    expect run_command(each("-", "- --keep-lengths"), input: json.encode(described))
+      == CommandResult {
+        exit_code: 2,
+        stderr: "spread: the length of lead-in 1 is less than its drum's least_m\n",
+      }
+  })
+}
+
+test "the printed rig has a least length only where one was given" with scenarios {
+  var described = samples.two_streamers()
+  described.ropes[2].drum = Drum { mark_m: 4, capacity_m: 400 }
+  with_tool(() => {
+    printed = run_command("- --print rig", input: json.encode(described)).stdout
+    expect printed.count("least_m") == 1 and printed.contains(`"least_m": 312.000`)
+  })
+}
+
 type MarkSize = Int where 100 <= it <= 3000  // These two are in millimetres.
 type Spare = Int where 0 <= it <= 40_000
 

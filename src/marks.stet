@@ -16,7 +16,7 @@ pub fn snap(rig: Rig, start: Trial) -> Trial? {
 }
 
 pub fn nearest_mark(winch: Winch, length: F64) -> Int {
-  (length / to_float(winch.mark)).round().to_int_clamped(1, winch.max_marks())
+  (length / to_float(winch.mark)).round().to_int_clamped(winch.min_marks(), winch.max_marks())
 }
 
 // One mark can shift a gap by metres, so rounding every winch at once would spoil the spacing. This

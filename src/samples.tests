@@ -31,6 +31,11 @@ pub fn closed_spread(lengths: [Int; 6], cross_current: F64 = 0.0) -> Description
   described
 }
 
+const two_streamers_text: Str = embed "../test/two-streamers.json"
+
+// Its only drum is on lead-in 1, the second rope. It has 5 m marks, and a least length of 312 m.
+pub fn two_streamers() -> Description { Description.read(two_streamers_text) }
+
 // A rig of the example's gear with more streamers, whose lengths are a rough guess. `error` gives
 // the number of metres to add to the guess for each drum.
 pub fn wide_rig(pairs: Int, error: fn(Int) -> Int, has_centre_rope: Bool = false) -> Rig {

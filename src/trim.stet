@@ -20,6 +20,7 @@ spec fn is_same_rope(before: Rope, after: Rope) -> Bool {
     :fixed(_) => after.payout == before.payout
     :winched(winch) => after.payout is :winched(moved)
       and moved.mark == winch.mark
+      and moved.least == winch.least
       and moved.capacity == winch.capacity
   }
 }
