@@ -52,7 +52,7 @@ fn find_misses(rig: Rig, aim: Aim, lengths: [F64], shape: Shape) -> List<F64> {
     misses.push(30.0 * (min_straightness + aim.margin / 10.0 - line.straightness()))
     if rope.payout is :winched(winch) {
       misses.push(lengths[at] - to_float(winch.mark * winch.max_marks()))
-      misses.push(to_float(winch.mark) - lengths[at])
+      misses.push(to_float(winch.mark * winch.min_marks()) - lengths[at])
     }
   }
 

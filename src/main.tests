@@ -3,7 +3,7 @@ import json
 import server/scenarios { CommandResult, run_command }
 import ./description { Drum }
 import ./samples { example_text }
-import ./winch { Metres }
+import ./winch { Length, Metres }
 
 const six_streamers: Str = embed "../examples/six-streamers.json"
 
@@ -330,6 +330,44 @@ test "a winch stops at the first mark above its least length, and the spacing st
   })
 }
 
+test "another winch makes up for one that has reached its least length" with scenarios {
+  expected = """
+      As given, a gap is 37.91 m out. The rest of this report is for these new lengths.
+
+      Winch      From mark  To mark  Pay out m
+      lead-in 1         70       64        -30
+      lead-in 2         87       76        -44
+
+      Approved at 4.5 knots with a cross current of 0.3 to starboard.
+
+      Rope            Marks  Length m  Least kN  Most kN  Load
+      port tow        fixed       320      12.1     13.5   11%
+      lead-in 1          64       320      15.3     16.8   19%
+      lead-in 2          76       304      17.2     18.6   21%
+      starboard tow   fixed       320      10.5     11.9   10%
+      port spur       fixed        60       6.2      6.2   12%
+      starboard spur  fixed        60       6.4      6.4   13%
+
+      Position             Aft m  Starboard m   Gap m  Most kN  Load
+      S1                   308.9        -89.0             13.9   35%
+      S2                   282.0        119.4  209.71     13.9   35%
+      port deflector       289.0       -145.0
+      starboard deflector  271.4        177.8
+
+      Spacing: even, up to 0.29 m from 210 m, where 0.5 m is allowed
+      Towing force: 58.5 kN aft, and 3.7 kN to starboard
+
+      Speeds tried: each 0.1 up to 6.0 knots
+      Approved speeds: 2.3 to 6.0 knots
+      With even spacing too: 2.3 to 6.0 knots
+
+      """
+  with_tool(() => {
+    expect run_command("-", input: json.encode(samples.two_winches()))
+      == CommandResult { exit_code: 0, stdout: expected }
+  })
+}
+
 test "a length under its drum's least is refused, whether or not it's to be kept" with scenarios {
   var described = samples.two_streamers()
   described.ropes[1].length_m = 310
@@ -367,6 +405,7 @@ fn read_metres(word: Str) -> Metres {
 test "the marks to pay out fit each drum, and are all that changes in the printed rig" (
   marks: [MarkSize; 6],
   spare: [Spare; 6],
+  room_to_haul: [Spare?; 6],
 ) with scenarios {
   set_time_limit(120s)
   lengths = [410, 370, 380, 360, 370, 410]
@@ -375,9 +414,11 @@ test "the marks to pay out fit each drum, and are all that changes in the printe
   for at, metres in lengths {
     length = metres * 1000 / marks[at] * marks[at]
     given.ropes[at].length_m = Metres.units(length)
+    needed = if at == 2 { 10_000 } else { 0 }  // Little can be gained without hauling in lead-in 2.
     given.ropes[at].drum = Drum {
       mark_m: Metres.units(marks[at]),
       capacity_m: Metres.units(length + spare[at]),
+      least_m: room_to_haul[at].map(room => Length(Metres.units(length - needed - room))),
     }
   }
 
@@ -390,6 +431,7 @@ test "the marks to pay out fit each drum, and are all that changes in the printe
       (from, to) = (winch_row[0].to_int() else -1, winch_row[1].to_int() else -1)
       expect drum.mark_m * from == rope.length_m
       expect to >= 1 and drum.mark_m * to <= drum.capacity_m
+      if drum.least_m is some(least) { expect drum.mark_m * to >= least }
       expect read_metres(winch_row[2]) == drum.mark_m * (to - from)
       expect rope_row[0] == "{to}" and read_metres(rope_row[1]) == drum.mark_m * to
       rope.length_m = drum.mark_m * to

@@ -1,6 +1,6 @@
 // Rigs for the tests of several modules.
 import ./cable { Cable }
-import ./description { Description }
+import ./description { Description, Drum }
 import ./rig { Joint, Rig, Rope, Streamer }
 import ./winch { Length, Metres, Winch }
 
@@ -35,6 +35,16 @@ const two_streamers_text: Str = embed "../test/two-streamers.json"
 
 // Its only drum is on lead-in 1, the second rope. It has 5 m marks, and a least length of 312 m.
 pub fn two_streamers() -> Description { Description.read(two_streamers_text) }
+
+// The same, with a drum on lead-in 2 as well. Within their limits, only 320 m and 304 m are even.
+pub fn two_winches() -> Description {
+  var described = two_streamers()
+  (described.spacing_m, described.spacing_tolerance_m) = (210.0, 0.5)
+  described.ropes[1].drum = Drum { mark_m: 5, capacity_m: 400, least_m: 320 }
+  described.ropes[2].drum = Drum { mark_m: 4, capacity_m: 400, least_m: 300 }
+  described.ropes[2].length_m = 348
+  described
+}
 
 // A rig of the example's gear with more streamers, whose lengths are a rough guess. `error` gives
 // the number of metres to add to the guess for each drum.

@@ -62,6 +62,55 @@ test "a short drum is made up for by the others" {
   expect is_even(trimmed) and trimmed.ropes[2].length() <= capacity
 }
 
+test "the one even setting within the drums' limits is found from any marks" {
+  var rig = samples.two_winches().rig()
+  for first in 64..=80 {
+    for second in 75..=100 {
+      set_marks(edit rig, 1, first)
+      set_marks(edit rig, 2, second)
+      expect is_even(rig) == ((first, second) == (64, 76))
+      expect trim(rig).lengths()[1..3] == [320.0, 304.0]
+    }
+  }
+}
+
+test "the other drums make up for a tow rope that can't be hauled in, as far as they can" {
+  var rig = workable()
+  expect trim(rig).ropes[0].length() == 330
+  (least, most_error) = each((Length(359), 1.0), (369, 1.06))  // The second is out of their reach.
+  rig.ropes[0].payout = :winched(Winch.new(2, 800, 480, least))
+  trimmed = trim(rig)
+  expect trimmed.ropes[0].length() == least + 1
+  expect approved_error(trimmed) is some(error) and error <= most_error
+}
+
+type Room = Int where 0 <= it <= 30_000  // This is in millimetres.
+type Extra = Int where 0 <= it <= 200    // This is in marks.
+
+test "an even setting is found however close the drums' least lengths are to it" (
+  drums: [(Room?, Extra); 6],
+) {
+  set_time_limit(120s)
+  var rig = trim(workable())
+  for rope, (room, extra) in drums {
+    winch = rig.winch(rope)
+    least = room.map(millimetres => Length(winch.paid_out - Metres.units(millimetres)))
+    rig.ropes[rope].payout = :winched(Winch.new(winch.mark, winch.capacity, winch.paid_out, least))
+    set_marks(edit rig, rope, rig.winch(rope).min_marks() + extra)
+  }
+
+  expect is_even(trim(rig))
+}
+
+// A search that ignored the least lengths, and was only held to them as it rounded, would miss it.
+test "the search steers by the least lengths" {
+  var rig = samples.two_winches().rig()
+  rig.survey.spacing = 222.7
+  rig.ropes[1].payout = :winched(Winch.new(5, 400, 335, 291.197))
+  rig.ropes[2].payout = :winched(Winch.new(2, 400, 330, 329.368))
+  expect is_even(trim(rig))
+}
+
 test "coarse marks give even spacing where rounding each winch by itself doesn't" {
   var rig = workable()
   rig.survey.spacing_tolerance = 0.3
@@ -90,6 +139,16 @@ test "if the spacing can't be met, it's brought closer without tangling anything
 test "if no setting is approved, the lengths stay as they were" {
   var rig = workable()
   rig.survey.speed = 9.0  // The streamers' own drag is too much for them.
+  expect trim(rig) == rig
+}
+
+test "a rig whose drums each allow just one mark stays as it is" {
+  var rig = workable()
+  for rope in 0..6 {
+    length = rig.ropes[rope].length()
+    rig.ropes[rope].payout = :winched(Winch.new(2, Length(length + 1), length, Length(length - 1)))
+  }
+
   expect trim(rig) == rig
 }
 
