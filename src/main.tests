@@ -1,7 +1,7 @@
 // These tests run the real main on a simulated machine.
 import json
 import server/scenarios { CommandResult, run_command }
-import ./description { Drum }
+import ./description { CableEntry, Drum, RopeEntry, TowPoint }
 import ./samples { example_text }
 import ./winch { Length, Metres }
 
@@ -456,6 +456,51 @@ test "prints a plan in place of the report" with scenarios {
   with_tool(() => {
     drawing = run_command("rig.json --keep-lengths --print plan").stdout
     expect drawing.starts_with("<svg") and drawing.ends_with("</svg>\n")
+  })
+}
+
+// The example, with a rope of 105 m between two places on the ship that are 100 m apart along the
+// flow, and 1 m across it. It folds back on itself, with less than 10 N at the tip.
+fn with_hairpin(min_tension_kn: Positive) -> Description {
+  var described = Description.read(example_text)
+  described.cross_current_knots = 0.0
+  described.cables["limp"] = CableEntry { ..described.cables["tow rope"], min_tension_kn }
+  described.tow_points.push(TowPoint { name: "bow", starboard_m: -18.0, aft_m: -200.0 })
+  described.tow_points.push(TowPoint { name: "waist", starboard_m: -19.0, aft_m: -100.0 })
+  described.ropes.push(RopeEntry {
+    name: "hairpin",
+    from: "bow",
+    to: "waist",
+    cable: "limp",
+    length_m: 105,
+  })
+
+  described
+}
+
+test "no minimum tension is small enough to approve a hairpin" with scenarios {
+  with_tool(() => {
+    expect run_as_given(with_hairpin(1e-6)).exit_code == 2
+    expect run_as_given(with_hairpin(0.01)).stdout.lines()[1].starts_with("- hairpin is slack")
+  })
+}
+
+test "a cable whose limits mean nothing is refused by name" with scenarios {
+  (before, after, message) = each(
+    (
+      `"min_tension_kn": 1.5`,
+      `"min_tension_kn": 0.009`,
+      "the minimum tension of spreader has to be at least 0.01 kN",
+    ),
+    (
+      `"working_load_kn": 90`,
+      `"working_load_kn": 1e308`,
+      "the working load of lead-in can't be over 1,000,000 kN",
+    ),
+  )
+  with_tool(() => {
+    expect run_command("- --keep-lengths", input: example_text.replace(before, after))
+      == CommandResult { exit_code: 2, stderr: "spread: {message}\n" }
   })
 }
 
