@@ -93,6 +93,10 @@ spec fn Description.sets_limits(self, name: Text, cable: Cable) -> Bool {
     })
 }
 
+spec fn has_real_limits(cable: Cable) -> Bool {
+  10.0 <= cable.min_tension <= cable.working_load <= 1e9
+}
+
 spec fn RopeEntry.sets_payout(self, payout: Payout) -> Bool {
   match payout {
     :fixed(length) => @drum is none and length == @length_m
@@ -129,6 +133,12 @@ pub fn Description.rig(self) -> Rig {
         and is_named(result.joints, streamer.head, @streamers[at].name)
         and @sets_limits(@streamers[at].cable, streamer.cable)
     }
+  }
+
+  // No line is judged by a minimum that's too fine for the solver, or a load that can't be printed.
+  claim if succeeds {
+    (every rope in result.ropes { has_real_limits(rope.cable) })
+      and every streamer in result.streamers { has_real_limits(streamer.cable) }
   }
 
   claim if succeeds {
