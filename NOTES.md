@@ -29,7 +29,7 @@ None.
 - The search first tries to keep about 10% inside each limit on tension, and settles for less if that gives no even setting.
 - A length has at most three decimal places. A given length that's between marks, under its drum's `least_m` or over the capacity is refused, not rounded.
 - Adjusting uses only the marks at or above a drum's `least_m`, and the other winches make up for one that has reached it. With no `least_m`, a rope may be hauled in to one mark, which can leave a deflector close to the stern.
-- A cable is refused if its minimum tension, given or by default, is under 0.01 kN, or its working load is over 1,000,000 kN.
+- A cable is refused if its minimum tension, given or by default, is under 0.01 kN, or its working load is over 1,000,000 kN. That holds even if nothing is made of it, or only streamers are.
 - Names are unique across the ropes and all that they join, and every part has to be joined to the ship.
 - A line that reaches more than 1,000 km from the ship can't be tested for crossings, so its shape is rejected.
 - `--print rig` includes any `--speed` and `--current`, and writes out the defaults, apart from a minimum tension, which goes on following the working load, and a `least_m`, which is only written if it was given.

@@ -30,7 +30,7 @@ A rig is a JSON file, or `-` for standard input. Start from an example. A field 
 | `cross_current_knots` [0] | The current square to the track, positive to starboard. |
 | `top_speed_knots` [10] | The highest speed to try, in whole tenths, up to 100. |
 | `spacing_m`, `spacing_tolerance_m` | The gap wanted between streamers, and how far each may be from it. |
-| `cables` | For each named kind of rope or streamer: `diameter_mm`, `normal_drag` (the coefficient across it, on its diameter), `skin_drag` (along it, on its circumference), `stiffness_kn` (EA), `working_load_kn` and `min_tension_kn` [1% of the working load]. |
+| `cables` | For each named kind of rope or streamer: `diameter_mm`, `normal_drag` (the coefficient across it, on its diameter), `skin_drag` (along it, on its circumference), `stiffness_kn` (EA), `working_load_kn` and `min_tension_kn` [1% of the working load]. The working load can't be over 1,000,000 kN, and the minimum, given or by default, can't be under 0.01 kN. |
 | `tow_points` | `name`, `starboard_m` (negative to port) and `aft_m` [0]. |
 | `deflectors` | `name`, `side` (`port` or `starboard`), `area_m2`, and the coefficients `lift` and `drag`. |
 | `junctions` [none] | Other places where ropes meet: `name` and `drag_m2` [0], which is an area times its coefficient. |
@@ -61,7 +61,7 @@ The proofs are about the positions and tensions that were worked out, in floatin
 
 **Only tested**
 - The physics, against a catenary, a hand calculation and a separate model made of beads and springs, and the towing force against the drag on all the gear. It hasn't been compared with measurements at sea.
-- That a rope's least and most tension are those of its whole curve, to 0.1% and half a newton, against a formula, for a 400 m rope. A minimum tension of a newton or less is too fine to rely on.
+- That a rope's least and most tension are those of its whole curve, to 0.1% and half a newton, against a formula, for a 400 m rope.
 - That a chain is within 2.5 mm of its rope's curve, and that the ropes which are reported to cross are just those that do, against a separate model that takes 1,000 steps along each.
 - That a good shape is found if there is one, against shapes that are reached by paying out or slowing down gently.
 - That an even setting is found if there is one, from any marks and wherever the tow points are. The search is local, so it may miss one. It adjusts 24 streamers in about a second.

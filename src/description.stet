@@ -6,6 +6,9 @@ import ./cable { Cable }
 import ./rig { Joint, Payout, Rig, Rope, Streamer, Survey, TopSpeed }
 import ./winch { Length, Winch }
 
+const least_min_tension_kn = 0.01
+const most_working_load_kn = 1e6
+
 pub type Positive = F64 where it > 0.0, "must be more than 0"
 type NotNegative = F64 where it >= 0.0, "can't be negative"
 type Name = Text where is_name(it), "has to be one line of text, and not blank"
@@ -150,6 +153,7 @@ pub fn Description.rig(self) -> Rig {
   }
 
   if @streamers.size < 2 { fail mistake("a spread needs at least two streamers") }
+  check_bounds(@cables)
   joints = @joints()
   check_unique(joints.map(joint => joint.name) + @ropes.map(rope => rope.name))
 
@@ -220,9 +224,33 @@ fn RopeEntry.payout(self) -> Payout {
   })
 }
 
+fn CableEntry.minimum_kn(self) -> F64 { @min_tension_kn else @working_load_kn / 100.0 }
+
+spec fn are_within_bounds(cables: Map<Text, CableEntry>) -> Bool {
+  every _, entry in cables { entry.minimum_kn() >= 0.01 and entry.working_load_kn <= 1e6 }
+}
+
+fn check_bounds(cables: Map<Text, CableEntry>) {
+  claim succeeds == are_within_bounds(cables)
+
+  for name, entry in cables {
+    if not (entry.working_load_kn <= most_working_load_kn) {
+      fail mistake("the working load of {name} can't be over 1,000,000 kN")
+    }
+
+    if not (entry.minimum_kn() >= least_min_tension_kn) {
+      fail mistake("the minimum tension of {name} has to be at least 0.01 kN")
+    }
+  }
+}
+
 fn Description.find_cable(self, name: Str, user: Str) -> Cable {
+  proved require are_within_bounds(@cables)
+
+  claim if succeeds { has_real_limits(result) }
+
   entry = @cables.get(name) else fail mistake("{user} is made of {name}, which isn't in cables")
-  min_tension_kn: F64 = entry.min_tension_kn else entry.working_load_kn / 100.0
+  min_tension_kn = entry.minimum_kn()
   if min_tension_kn >= entry.working_load_kn {
     fail mistake("the minimum tension of {name} has to be below its working load")
   }

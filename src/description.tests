@@ -71,6 +71,29 @@ test "the parts have to make one rig" {
   expect lonely.rig() fails Mistake { message: "a spread needs at least two streamers" }
 }
 
+test "a minimum tension may be 0.01 kN and no less, whether it's given or the default" {
+  expect complaint(`"min_tension_kn": 1.5`, `"min_tension_kn": 0.01`) == "nothing"
+  expect complaint(`"min_tension_kn": 1.5`, `"min_tension_kn": 0.009999999999999998`)
+    == "the minimum tension of spreader has to be at least 0.01 kN"
+  expect complaint(`"working_load_kn": 40`, `"working_load_kn": 1`) == "nothing"
+  expect complaint(`"working_load_kn": 40`, `"working_load_kn": 0.9999999999999999`)
+    == "the minimum tension of streamer has to be at least 0.01 kN"
+}
+
+test "a working load may be 1,000,000 kN and no more" {
+  expect complaint(`"working_load_kn": 90`, `"working_load_kn": 1000000`) == "nothing"
+  expect complaint(`"working_load_kn": 90`, `"working_load_kn": 1000000.0000000001`)
+    == "the working load of lead-in can't be over 1,000,000 kN"
+}
+
+test "a cable that nothing is made of is held to those limits too" {
+  var described = Description.read(example)
+  described.cables["spare"] = CableEntry { ..described.cables["lead-in"], working_load_kn: 2e6 }
+  expect described.rig() fails Mistake {
+    message: "the working load of spare can't be over 1,000,000 kN",
+  }
+}
+
 test "a bad figure is reported with its place" {
   expect complaint("4.5", "0") == `"speed_knots": must be more than 0`
   expect complaint("0.3", "1e999") == `"cross_current_knots": is out of range`
