@@ -86,9 +86,13 @@ pub fn Description.written_with_lengths(self, rig: Rig) -> Text {
   json.pretty(json.encode(Description { ..self, ropes })) + "\n"
 }
 
-// The cable has the limits that the file gives under this name, in newtons.
-spec fn Description.sets_limits(self, name: Text, cable: Cable) -> Bool {
+// The cable has the figures that the file gives under this name, in metres and newtons.
+spec fn Description.sets_cable(self, name: Text, cable: Cable) -> Bool {
   @cables.get(name) is some(entry)
+    and identical(cable.diameter, entry.diameter_mm / 1000.0)
+    and identical(cable.normal_drag, entry.normal_drag)
+    and identical(cable.skin_drag, entry.skin_drag)
+    and identical(cable.stiffness, entry.stiffness_kn * 1000.0)
     and identical(cable.working_load, entry.working_load_kn * 1000.0)
     and identical(cable.min_tension, match entry.min_tension_kn {
       some(given) => given * 1000.0
@@ -118,14 +122,14 @@ spec fn is_named(joints: [Joint], at: Int, name: Text) -> Bool {
 pub fn Description.rig(self) -> Rig {
   claim if succeeds { result.streamers.size >= 2 }
 
-  // The rules are applied to the gear that was described: each rope has its own ends, limits and
-  // drum, and the streamers are in the order in which they were listed.
+  // The rules are applied to the gear that was described: each rope has its own ends, cable and
+  // drum, and the streamers have their own figures, in the order in which they were listed.
   claim if succeeds {
     result.ropes.size == @ropes.size and every at, rope in result.ropes {
       rope.name == @ropes[at].name
         and is_named(result.joints, rope.from, @ropes[at].from)
         and is_named(result.joints, rope.to, @ropes[at].to)
-        and @sets_limits(@ropes[at].cable, rope.cable)
+        and @sets_cable(@ropes[at].cable, rope.cable)
         and @ropes[at].sets_payout(rope.payout)
     }
   }
@@ -134,7 +138,9 @@ pub fn Description.rig(self) -> Rig {
     result.streamers.size == @streamers.size and every at, streamer in result.streamers {
       streamer.name == @streamers[at].name
         and is_named(result.joints, streamer.head, @streamers[at].name)
-        and @sets_limits(@streamers[at].cable, streamer.cable)
+        and @sets_cable(@streamers[at].cable, streamer.cable)
+        and identical(streamer.length, F64(@streamers[at].length_m.units) / 1000.0)
+        and identical(streamer.tail_drag_area, @streamers[at].tail_drag_m2)
     }
   }
 

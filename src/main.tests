@@ -1,7 +1,7 @@
 // These tests run the real main on a simulated machine.
 import json
 import server/scenarios { CommandResult, run_command }
-import ./description { CableEntry, Drum, RopeEntry, TowPoint }
+import ./description { CableEntry, Drum, RopeEntry, StreamerEntry, TowPoint }
 import ./samples { example_text }
 import ./winch { Length, Metres }
 
@@ -439,6 +439,72 @@ test "the marks to pay out fit each drum, and are all that changes in the printe
 
     printed = run_command("- --print rig", input: json.encode(given)).stdout
     expect Description.read(printed) == expected
+  })
+}
+
+test "unlike streamers each get their own tension, and only the overloaded one is named"
+    with scenarios {
+  var described = Description.read(example_text)
+  described.cables["old streamer"] = CableEntry {
+    ..described.cables["streamer"],
+    diameter_mm: 70.0,
+    working_load_kn: 22.0,
+  }
+
+  described.streamers[1] = StreamerEntry {
+    ..described.streamers[1],
+    length_m: 5000,
+    tail_drag_m2: 0.8,
+  }
+
+  described.streamers[2] = StreamerEntry {
+    name: "S3",
+    cable: "old streamer",
+    length_m: 6000,
+    head_drag_m2: 0.7,
+    tail_drag_m2: 1.2,
+  }
+
+  described.streamers[3] = StreamerEntry {
+    ..described.streamers[3],
+    length_m: 3000,
+    tail_drag_m2: 0.2,
+  }
+
+  expected = """
+      NOT APPROVED at 4.5 knots with a cross current of 0.3 to starboard:
+      - S3 is overloaded: 25.2 kN, over its working load of 22.0
+
+      Rope            Marks  Length m  Least kN  Most kN  Load
+      port tow          240       480      18.7     20.6   17%
+      lead-in 1         440       440      27.4     29.2   32%
+      lead-in 2         420       420      21.6     23.7   26%
+      lead-in 3         420       420      29.8     31.8   35%
+      lead-in 4         440       440      24.1     25.9   29%
+      starboard tow     240       480      18.1     20.0   17%
+      port spur       fixed        60      20.9     20.9   42%
+      spreader 1-2    fixed       102       6.3      6.3   13%
+      spreader 3-4    fixed       102       7.9      7.9   16%
+      starboard spur  fixed        60      21.2     21.2   42%
+
+      Position             Aft m  Starboard m   Gap m  Most kN  Load
+      S1                   404.9       -176.8             13.9   35%
+      S2                   413.8        -78.6   97.36     17.8   45%
+      S3                   401.0        131.5  210.45     25.2  114%
+      S4                   378.5        228.7   98.54      9.9   25%
+      port deflector       416.7       -235.6
+      starboard deflector  383.7        288.5
+
+      Spacing: UNEVEN, up to 110.45 m from 100 m, where 1 m is allowed
+      Towing force: 144.1 kN aft, and 9.7 kN to starboard
+
+      Speeds tried: each 0.1 up to 10.0 knots
+      Approved speeds: 2.2 to 4.2 knots
+      With even spacing too: none
+
+      """
+  with_tool(() => {
+    expect run_as_given(described) == CommandResult { exit_code: 1, stdout: expected }
   })
 }
 

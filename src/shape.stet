@@ -2,7 +2,7 @@
 import vectors { vec2 }
 import ./cable { Cable, Flow, Station, Vector }
 import ./crossing { Knot, Trace }
-import ./net { Net, Pose, Span }
+import ./net { Net, Pose, Span, head_tension }
 import ./rig { Rig, Streamer, Survey }
 import ./statics
 
@@ -61,6 +61,11 @@ pub fn Shape.of(rig: Rig, net: Net, pose: Pose) -> Shape {
   claim result.streamers.size == rig.streamers.size and every at, streamer in rig.streamers {
     identical(result.streamers[at].path[0], pose.places[streamer.head])
       and identical(result.offsets[at], pose.places[streamer.head].dot(net.flow.across()))
+  }
+
+  // Each streamer's tension comes from its own figures.
+  claim every at, streamer in rig.streamers {
+    identical(result.streamers[at].most_tension, head_tension(streamer, net.flow))
   }
 
   // Each end has the knot of its own joint.
@@ -139,7 +144,7 @@ fn rope_line(stations: [Station], end: Vector, knots: (Knot, Knot)) -> Line {
 
 fn streamer_line(streamer: Streamer, flow: Flow, head: Vector, knot: Knot) -> Line {
   least_tension = net.tail_tension(streamer, flow)
-  most_tension = net.head_tension(streamer, flow)
+  most_tension = head_tension(streamer, flow)
   length = streamer.cable.stretched(streamer.length, (least_tension + most_tension) / 2.0)
   path: List<Vector> = [head, head + flow.direction.scale(length)]
   knots = (knot, Knot.tail(streamer.head))
