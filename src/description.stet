@@ -119,6 +119,11 @@ spec fn is_named(joints: [Joint], at: Int, name: Text) -> Bool {
   0 <= at < joints.size and joints[at].name == name
 }
 
+// If the joint has this name, it's free, and has this drag and no lift.
+spec fn sets_drag(joint: Joint, name: Text, drag_area: F64) -> Bool {
+  if joint.name == name { identical(joint, Joint { name, drag_area }) }
+}
+
 pub fn Description.rig(self) -> Rig {
   claim if succeeds { result.streamers.size >= 2 }
 
@@ -142,6 +147,19 @@ pub fn Description.rig(self) -> Rig {
         and identical(streamer.length, F64(@streamers[at].length_m.units) / 1000.0)
         and identical(streamer.tail_drag_area, @streamers[at].tail_drag_m2)
     }
+  }
+
+  // Each junction is among the joints, and it and each streamer's head have their own drag.
+  claim if succeeds {
+    (every junction in @junctions {
+      any joint in result.joints { joint.name == junction.name }
+    })
+      and every joint in result.joints {
+        (every junction in @junctions { sets_drag(joint, junction.name, junction.drag_m2) })
+          and every streamer in @streamers {
+            sets_drag(joint, streamer.name, streamer.head_drag_m2)
+          }
+      }
   }
 
   // No line is judged by a minimum that's too fine for the solver, or a load that can't be printed.
@@ -278,6 +296,12 @@ fn find_joint(joints: [Joint], name: Str, user: Str) -> Size {
 }
 
 fn check_unique(names: [Name]) {
+  claim if succeeds {
+    every i, name in names {
+      every j in 0..i { names[j] != name }
+    }
+  }
+
   var seen = Set<Text>()
   for name in names {
     if seen.has(name) { fail mistake("the name {name} is used twice") }

@@ -1,7 +1,7 @@
 // These tests run the real main on a simulated machine.
 import json
 import server/scenarios { CommandResult, run_command }
-import ./description { CableEntry, Drum, RopeEntry, StreamerEntry, TowPoint }
+import ./description { CableEntry, Drum, Junction, RopeEntry, StreamerEntry, TowPoint }
 import ./samples { example_text }
 import ./winch { Length, Metres }
 
@@ -500,6 +500,52 @@ test "unlike streamers each get their own tension, and only the overloaded one i
 
       Speeds tried: each 0.1 up to 10.0 knots
       Approved speeds: 2.2 to 4.2 knots
+      With even spacing too: none
+
+      """
+  with_tool(() => {
+    expect run_as_given(described) == CommandResult { exit_code: 1, stdout: expected }
+  })
+}
+
+test "a float on a spur adds its drag, and lowers the top approved speed" with scenarios {
+  var described = Description.read(example_text)
+  described.cables["spreader"].min_tension_kn = 0.01
+  described.ropes[1].drum = Drum { mark_m: 1, capacity_m: 600, least_m: 440 }
+  described.junctions.push(Junction { name: "float", drag_m2: 1.5 })
+  spur = described.ropes[6]
+  described.ropes[6] = RopeEntry { ..spur, to: "float", length_m: 35 }
+  described.ropes.insert(7, RopeEntry { ..spur, name: "port strop", from: "float", length_m: 25 })
+  expected = """
+      Approved at 4.5 knots with a cross current of 0.3 to starboard.
+
+      Rope            Marks  Length m  Least kN  Most kN  Load
+      port tow          240       480      19.1     21.0   18%
+      lead-in 1         440       440      30.3     32.1   36%
+      lead-in 2         420       420      17.7     19.8   22%
+      lead-in 3         420       420      17.7     19.7   22%
+      lead-in 4         440       440      27.7     29.5   33%
+      starboard tow     240       480      18.7     20.6   17%
+      port spur       fixed        35      20.9     20.9   42%
+      port strop      fixed        25      21.8     21.8   44%
+      spreader 1-2    fixed       102       5.3      5.3   11%
+      spreader 3-4    fixed       102       5.6      5.6   11%
+      starboard spur  fixed        60      20.7     20.7   41%
+
+      Position             Aft m  Starboard m   Gap m  Most kN  Load
+      S1                   406.5       -173.4             13.9   35%
+      S2                   414.1        -76.4   96.32     13.9   35%
+      S3                   399.2        136.7  213.60     13.9   35%
+      S4                   376.9        231.9   96.51     13.9   35%
+      port deflector       420.1       -231.4
+      starboard deflector  381.6        291.8
+      float                416.0       -196.6
+
+      Spacing: UNEVEN, up to 113.60 m from 100 m, where 1 m is allowed
+      Towing force: 135.3 kN aft, and 8.3 kN to starboard
+
+      Speeds tried: each 0.1 up to 10.0 knots
+      Approved speeds: 2.1 to 6.8 knots
       With even spacing too: none
 
       """

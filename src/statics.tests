@@ -1,4 +1,6 @@
 import ./cable { Cable }
+import ./description { Description, Junction, RopeEntry }
+import ./plain
 import ./rig { Joint, Rig, Rope }
 import ./samples
 
@@ -97,5 +99,52 @@ test "a short, nearly rigid strop far from the ship settles" {
   rig.joints.push(Joint { name: "ring" })
   for tenths in 30..60 {
     expect settle(Net.of(rig, rig.lengths(), F64(tenths) / 10.0)) is not none
+  }
+}
+
+type Tenths = Int where 0 <= it <= 20  // This is in square metres.
+
+// The drags are worked out here from what the file says, and not from the net's loads.
+test "the ropes at each junction and head hold just the drag that was given for it" (
+  floats: [Tenths; 2],
+  heads: [Tenths; 4],
+  tails: [Tenths; 4],
+) {
+  var described = Description.read(samples.example_text)
+  for side, at in [6, 9] {
+    (spur, name) = (described.ropes[at], "float {side}")
+    described.junctions.push(Junction { name, drag_m2: F64(floats[side]) / 10.0 })
+    described.ropes[at] = RopeEntry { ..spur, to: name, length_m: 30 }
+    described.ropes.push(RopeEntry { ..spur, name: "strop {side}", from: name, length_m: 30 })
+  }
+
+  for at, edit streamer in described.streamers {
+    streamer.head_drag_m2 = F64(heads[at]) / 10.0
+    streamer.tail_drag_m2 = F64(tails[at]) / 10.0
+  }
+
+  rig = described.rig()
+  water = vec2(4.5, 0.3).scale(1852.0 / 3600.0)
+  per_square_metre = water.scale(0.5 * 1025.0 * water.length())
+  skin = plain.drag(rig.streamers[0].cable, water, water.normalize_or_zero()).scale(4000.0)
+  drags = described.junctions.map(
+    junction => (junction.name, per_square_metre.scale(junction.drag_m2))
+  )
+    + described.streamers.map(
+      streamer => (
+        streamer.name,
+        skin + per_square_metre.scale(streamer.head_drag_m2 + streamer.tail_drag_m2),
+      )
+    )
+
+  ties = find_ties(Net.of(rig, rig.lengths(), 4.5), settled(rig))
+  for (name, drag) in drags {
+    var left_over = drag
+    for tie in ties {
+      if rig.joints[tie.from].name == name { left_over += tie.near }
+      if rig.joints[tie.to].name == name { left_over -= tie.far }
+    }
+
+    expect left_over.length() < 0.01
   }
 }
