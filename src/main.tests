@@ -124,6 +124,47 @@ test "a lead-in that crosses a spreader close to the head that they share is rej
   })
 }
 
+test "lead-ins that cross just where each has a ring, on a short strop, are rejected"
+    with scenarios {
+  var described = Description.read(example_text)
+  described.cross_current_knots = 0.0
+  (described.tow_points[1].starboard_m, described.tow_points[2].starboard_m) = (-3.0, 3.0)
+  for (at, stern) in [(2, "starboard stern"), (3, "port stern")] {
+    ring = "ring {at}"
+    described.junctions.push(Junction { name: ring })
+    described.ropes[at] = RopeEntry {
+      ..described.ropes[at],
+      from: ring,
+      length_m: 406.256,
+      drum: none,
+    }
+
+    described.ropes.push(RopeEntry {
+      name: "strop {at}",
+      from: stern,
+      to: ring,
+      cable: "lead-in",
+      length_m: 13.744,
+    })
+  }
+
+  expected = """
+      REJECTED at 4.5 knots with no cross current:
+      - lead-in 2 crosses lead-in 3
+      - lead-in 3 crosses strop 2
+      - lead-in 2 crosses strop 3
+      - strop 2 crosses strop 3
+
+      Speeds tried: each 0.1 up to 10.0 knots
+      Approved speeds: none
+      With even spacing too: none
+
+      """
+  with_tool(() => {
+    expect run_as_given(described) == CommandResult { exit_code: 1, stdout: expected }
+  })
+}
+
 test "a lead-in that comes in close to a spreader, and doesn't cross it, is approved"
     with scenarios {
   expected = """
