@@ -80,3 +80,12 @@ assert len(rows) == count and all(abs(float(row[3]) - 100) <= 1 for row in rows[
 assert "Approved speeds: none" not in report, report
 assert run(adjusted, "--print", "plan").count("<polyline") == len(given["ropes"]) + count
 print("\n".join(report.splitlines()[-6:]))
+
+# Every third drum is now stopped 2.5 m short of that answer, and the others have to make up for it.
+winched = [pair for pair in zip(given["ropes"], json.loads(adjusted)["ropes"]) if "drum" in pair[0]]
+for before, after in winched[::3]:
+    before["drum"]["least_m"] = after["length_m"] + 2.5
+    before["length_m"] = max(before["length_m"], after["length_m"] + 3)
+for rope in json.loads(run(json.dumps(given), "--print", "rig"))["ropes"]:
+    if "drum" in rope:
+        assert rope["drum"].get("least_m", 1) <= rope["length_m"] <= rope["drum"]["capacity_m"]
