@@ -1,7 +1,7 @@
 # Notes
 
 ## Open questions
-None.
+- **Should a cable that nothing is made of be held to the limits on tension?** The ticket says to refuse a cable that's outside them, so here every entry in `cables` is checked. The alternative is to check only those in use, as is done for a minimum that isn't below its working load.
 
 ## Rules that must always hold
 1. The shape and the tensions that I'm shown are steady: the forces balance at every joint, and every rope reaches both of its ends.
@@ -29,8 +29,8 @@ None.
 - The search first tries to keep about 10% inside each limit on tension, and settles for less if that gives no even setting.
 - A length has at most three decimal places. A given length that's between marks, under its drum's `least_m` or over the capacity is refused, not rounded.
 - Adjusting uses only the marks at or above a drum's `least_m`, and the other winches make up for one that has reached it. With no `least_m`, a rope may be hauled in to one mark, which can leave a deflector close to the stern.
-- A cable is refused if its minimum tension, given or by default, is under 0.01 kN, or its working load is over 1,000,000 kN. That holds even if nothing is made of it, or only streamers are.
+- A cable is refused if its minimum tension, given or by default, is under 0.01 kN, or its working load is over 1,000,000 kN. That holds for a streamer's cable too, though a streamer can't be slack.
 - Names are unique across the ropes and all that they join, and every part has to be joined to the ship.
 - A line that reaches more than 1,000 km from the ship can't be tested for crossings, so its shape is rejected.
 - `--print rig` includes any `--speed` and `--current`, and writes out the defaults, apart from a minimum tension, which goes on following the working load, and a `least_m`, which is only written if it was given.
-- Figures are judged before they're rounded for the report, so a rope may be slack at "1.5 kN, under its minimum of 1.5".
+- Figures are judged before they're rounded for the report, so a rope may be slack at "1.5 kN, under its minimum of 1.5", and a minimum of 0.01 kN is shown as 0.0.

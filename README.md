@@ -40,16 +40,16 @@ A rig is a JSON file, or `-` for standard input. Start from an example. A field 
 ## The model
 The rig is flat, in a uniform stream of sea water at 1,025 kg/m³. Ropes stretch, and curve under drag that goes by the square of the flow across and along them. A deflector's lift is square to the flow, with fixed coefficients. Streamers trail straight along the flow, and gaps are measured square to them. There's no depth, weight, wake, turning or swell. NOTES.md has the rules that the spec doesn't give.
 
-Two lines that share an end may meet there, and may not cross anywhere else. **Beside a shared end, an overlap of less than 5 cm may pass as that end.** Lines that leave it close together, and don't cross, are approved. Anywhere else, lines that come within about 5 mm count as crossing, even where each has a joint of its own.
+Two lines that share an end may meet there, and may not cross anywhere else. **Beside a shared end, an overlap of less than 5 cm may pass as that end.** Lines that leave it close together, and don't cross, are approved. Anywhere else, lines that come within about 5 mm count as crossing, even where each has a joint of its own. Only ropes of up to 1 cm tie two ends into one.
 
 ## What's proved, and what isn't
 The proofs are about the positions and tensions that were worked out, in floating point. How close those are to the real ones is only tested. No proof says that the program finishes, or never panics.
 
 **Proved**
-- **The gear.** Once the file has been read, each rope gets the ends, length, drum and limits that it was given, and the streamers keep their listed order. Each speed is solved at that speed, in the rig's current and from its tow points. Turning a length into metres for the solver is only tested.
-- **Marks.** What a winch pays out is always a whole number of marks, and fits on its drum.
+- **The gear.** Once the file has been read, each rope gets the ends, length, drum and cable that it was given, each streamer its own length, cable and drags, and each junction its own drag. The streamers keep their listed order. No line has a minimum tension under 0.01 kN, or a working load over 1,000,000 kN. Each speed is solved at that speed, in the rig's current and from its tow points. Turning a rope's length into metres for the solver, and the drag figures into forces on the joints, are only tested.
+- **Marks.** What a winch pays out is always a whole number of marks, no less than its drum's `least_m` and no more than its capacity.
 - **Approval.** A speed is approved if and only if a shape was found, and in that shape the streamers are in order, no lines cross, no rope is slack and nothing exceeds its working load. A shape that's out of order or crossed is always rejected. Measuring a bight is only tested.
-- **Tension.** A rope is worked out at a row of stations, and its least and most tension are the extremes of those. At an approved speed, no station is under the rope's minimum or over its working load. What happens between stations, and a streamer's tension, are only tested.
+- **Tension.** A rope is worked out at a row of stations, and its least and most tension are the extremes of those. At an approved speed, no station is under the rope's minimum or over its working load. A streamer's most tension is worked out from its own figures. The formula for that, and what happens between a rope's stations, are only tested.
 - **Crossings.** Each line is drawn as an unbroken chain of straight pieces, from its own joint and through its stations, to the nearest millimetre. Two chains count as crossing if and only if one lies on the other, or they come within 5 mm (both aft and abeam) anywhere but beside a shared end. Wherever two approved chains do meet, both come from ends that are tied together, and every corner on the way from there is under 4.5 cm from the other chain. That leaves 5 mm of the 5 cm for error in drawing them. That error, the distance between corners, which joints are tied together, which two lines a report names, and that only a line beyond 1,000 km is rejected as too far to draw, are only tested.
 - **Spacing.** The spacing error is that of the worst gap between neighbours, whether wide or narrow. The spacing is even if and only if every gap is within the tolerance.
 - **Speeds.** The approved range holds every tenth of a knot that's approved, up to the top speed, and no other. "With even spacing too" holds just those of them at which the spacing is even. Speeds between the tenths aren't tried.
@@ -64,5 +64,5 @@ The proofs are about the positions and tensions that were worked out, in floatin
 - That a rope's least and most tension are those of its whole curve, to 0.1% and half a newton, against a formula, for a 400 m rope.
 - That a chain is within 2.5 mm of its rope's curve, and that the ropes which are reported to cross are just those that do, against a separate model that takes 1,000 steps along each.
 - That a good shape is found if there is one, against shapes that are reached by paying out or slowing down gently.
-- That an even setting is found if there is one, from any marks and wherever the tow points are. The search is local, so it may miss one. It adjusts 24 streamers in about a second.
-- Reading the command line and the JSON, converting the drag and lift figures, and the text of the report, the plan and the adjusted rig.
+- That an even setting is found if there is one, from any marks, wherever the tow points are and however close the drums' least lengths are to it. The search is local, so it may miss one, most likely if the marks are coarse and few settings are even. It adjusts 24 streamers in about a second.
+- Reading the command line and the JSON, converting a deflector's figures, and the text of the report, the plan and the adjusted rig.
