@@ -1,7 +1,7 @@
 # Notes
 
 ## Open questions
-- **Should a cable that nothing is made of be held to the limits on tension?** The ticket says to refuse a cable that's outside them, so here every entry in `cables` is checked. The alternative is to check only those in use, as is done for a minimum that isn't below its working load.
+None.
 
 ## Rules that must always hold
 1. The shape and the tensions that I'm shown are steady: the forces balance at every joint, and every rope reaches both of its ends.
@@ -9,9 +9,11 @@
 3. No shape is approved, as given or after adjusting, in which one line crosses another, near a shared end or anywhere else. Beside a shared end, an overlap of less than 5 cm may pass as that end.
 4. Every length that I'm told to pay out is a whole number of marks, no less than its drum's `least_m` and no more than its capacity.
 5. No speed is approved at which a rope goes slack or exceeds its working load.
-6. Adjusting changes nothing but the lengths on the drums, and never leaves a working rig worse than it was.
+6. Adjusting changes nothing but the lengths on the drums, and never leaves my rig worse by this order: approved at the ship's own speed and current, then fewer of the envelope's points unapproved, then even at the ship's own, then a smaller worst spacing error over the approved points and the ship's own.
 7. A speed at which my rig has a steady shape that breaks no rule is approved, whichever end of each rope I call `from`.
 8. Every streamer and junction is worked out with the figures that I gave for it.
+9. An envelope is said to hold if and only if every one of its points is approved and even, for the lengths that I'm given.
+10. A rig with no envelope gets the same answers as it did before there were envelopes, as quickly.
 
 ## Other rules
 - A rope is slack if its tension anywhere is below its cable's minimum, or if it hangs in a bight, with its ends closer than 90% of its length.
@@ -22,15 +24,15 @@
 - Away from a shared end, lines whose centres come within about 5 mm count as crossing. A rope's own thickness isn't counted.
 - Lines that only touch count as crossing, unless it's beside an end that they share. A line that lies on top of another for its whole length is rejected, so a doubled rope has to be described as one. Ends within 5 mm of each other count as shared only if they're tied together: on one joint, both on the ship, or joined by ropes of up to 1 cm.
 - A rejected shape gets no figures in the report. The plan still draws it, with the lines at fault in red.
-- A rig that's already approved and even isn't adjusted. To get closer spacing, lower the tolerance.
-- If no even setting is found, the most even one that was found and approved is given. If none was approved, the lengths stay as they were.
-- Lengths are adjusted for the ship's speed alone, and not to widen the range of speeds. That range is for those lengths and the same cross current.
+- A rig works if it's approved and even at the ship's own speed and current, and no point of its envelope fails. One that works isn't adjusted. To get closer spacing, lower the tolerance.
+- If no setting that works is found, the best that was found is given, by the order in rule 6. If none was approved at the ship's own speed and current, or none was strictly better, the lengths stay as they were.
+- Lengths are adjusted for the ship's own speed and current and for the envelope's points, and not to widen the range of speeds. That range is for those lengths and the ship's own cross current.
 - A range vouches only for its tenths of a knot. On a rig that's on the edge of a crossing, a speed between two approved tenths can be rejected.
 - The search first tries to keep about 10% inside each limit on tension, and settles for less if that gives no even setting.
 - A length has at most three decimal places. A given length that's between marks, under its drum's `least_m` or over the capacity is refused, not rounded.
 - Adjusting uses only the marks at or above a drum's `least_m`, and the other winches make up for one that has reached it. With no `least_m`, a rope may be hauled in to one mark, which can leave a deflector close to the stern.
-- A cable is refused if its minimum tension, given or by default, is under 0.01 kN, or its working load is over 1,000,000 kN. That holds for a streamer's cable too, though a streamer can't be slack.
+- A cable is refused if its minimum tension, given or by default, is under 0.01 kN, or its working load is over 1,000,000 kN. That holds for a streamer's cable too, though a streamer can't be slack, and for a cable that nothing is made of.
 - Names are unique across the ropes and all that they join, and every part has to be joined to the ship.
 - A line that reaches more than 1,000 km from the ship can't be tested for crossings, so its shape is rejected.
-- `--print rig` includes any `--speed` and `--current`, and writes out the defaults, apart from a minimum tension, which goes on following the working load, and a `least_m`, which is only written if it was given.
+- `--print rig` includes any `--speed` and `--current`, and writes out the defaults, apart from a minimum tension, which goes on following the working load, and a `least_m` and the envelope's tolerance, which are only written if they were given.
 - Figures are judged before they're rounded for the report, so a rope may be slack at "1.5 kN, under its minimum of 1.5", and a minimum of 0.01 kN is shown as 0.0.
