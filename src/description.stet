@@ -3,11 +3,12 @@ import graph
 import json { Json }
 import vectors { vec2 }
 import ./cable { Cable }
-import ./rig { Joint, Payout, Rig, Rope, Streamer, Survey, TopSpeed }
+import ./rig { Envelope, Joint, Payout, Point, Rig, Rope, Streamer, Survey, TopSpeed }
 import ./winch { Length, Winch }
 
 const least_min_tension_kn = 0.01
 const most_working_load_kn = 1e6
+const most_points = 1000
 
 pub type Positive = F64 where it > 0.0, "must be more than 0"
 type NotNegative = F64 where it >= 0.0, "can't be negative"
@@ -25,6 +26,7 @@ pub data Description {
   top_speed_knots: TopSpeed = 10.0,
   spacing_m: Positive,
   spacing_tolerance_m: Positive,
+  envelope: EnvelopeEntry? = none,
   cables: Map<Text, CableEntry>,
   tow_points: List<TowPoint>,
   deflectors: List<Deflector>,
@@ -34,6 +36,15 @@ pub data Description {
 }
 
 pub Description is Json
+
+pub type Knots = Decimal(1)
+
+// Each pair is low and then high.
+pub data EnvelopeEntry {
+  speed_knots: (Knots, Knots),
+  cross_current_knots: (Knots, Knots),
+  spacing_tolerance_m: Positive? = none,
+}
 
 pub data CableEntry {
   diameter_mm: Positive,
@@ -115,6 +126,26 @@ spec fn RopeEntry.sets_payout(self, payout: Payout) -> Bool {
   }
 }
 
+spec fn Description.allows(self, entry: EnvelopeEntry) -> Bool {
+  (slowest, fastest) = (entry.speed_knots.0.units, entry.speed_knots.1.units)
+  (lowest, highest) = (entry.cross_current_knots.0.units, entry.cross_current_knots.1.units)
+  1 <= slowest <= fastest <= @top_speed_knots.units
+    and lowest <= highest
+    and (fastest - slowest + 1) * (highest - lowest + 1) <= 1000
+    and if entry.spacing_tolerance_m is some(given) { given >= @spacing_tolerance_m }
+}
+
+spec fn Description.sets_envelope(self, made: Envelope?) -> Bool {
+  entry = @envelope else return made is none
+  @allows(entry)
+    and made is some(envelope)
+    and envelope.low.speed == entry.speed_knots.0.units
+    and envelope.high.speed == entry.speed_knots.1.units
+    and envelope.low.current == entry.cross_current_knots.0.units
+    and envelope.high.current == entry.cross_current_knots.1.units
+    and identical(envelope.spacing_tolerance, entry.spacing_tolerance_m else @spacing_tolerance_m)
+}
+
 spec fn is_named(joints: [Joint], at: Int, name: Text) -> Bool {
   0 <= at < joints.size and joints[at].name == name
 }
@@ -176,6 +207,8 @@ pub fn Description.rig(self) -> Rig {
       and identical(result.survey.spacing_tolerance, @spacing_tolerance_m)
   }
 
+  claim if succeeds { @sets_envelope(result.survey.envelope) }
+
   if @streamers.size < 2 { fail mistake("a spread needs at least two streamers") }
   check_bounds(@cables)
   joints = @joints()
@@ -215,7 +248,36 @@ fn Description.survey(self) -> Survey {
     top_speed: @top_speed_knots,
     spacing: @spacing_m,
     spacing_tolerance: @spacing_tolerance_m,
+    envelope: @checked_envelope(),
   }
+}
+
+fn Description.checked_envelope(self) -> Envelope? {
+  claim succeeds == if @envelope is some(entry) { @allows(entry) }
+  claim if succeeds { @sets_envelope(result) }
+
+  entry = try @envelope
+  low = Point { speed: entry.speed_knots.0.units, current: entry.cross_current_knots.0.units }
+  high = Point { speed: entry.speed_knots.1.units, current: entry.cross_current_knots.1.units }
+  if low.speed > high.speed or low.current > high.current {
+    fail mistake("each of the envelope's pairs has to be low and then high")
+  }
+
+  if low.speed < 1 or high.speed > @top_speed_knots.units {
+    fail mistake("the envelope's speeds have to be from 0.1 knots to the top speed")
+  }
+
+  // Two currents can be too far apart for an Int.
+  current_count = i128(high.current) - i128(low.current) + 1
+  if current_count * i128(high.speed - low.speed + 1) > most_points {
+    fail mistake("the envelope can't have over 1,000 points")
+  }
+
+  if entry.spacing_tolerance_m is some(given) and not (given >= @spacing_tolerance_m) {
+    fail mistake("the envelope's spacing tolerance can't be under the rig's")
+  }
+
+  Envelope { low, high, spacing_tolerance: entry.spacing_tolerance_m else @spacing_tolerance_m }
 }
 
 fn Description.joints(self) -> List<Joint> {

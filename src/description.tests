@@ -122,3 +122,60 @@ test "every character that a name may have is one that XML allows" {
     }
   }
 }
+
+fn with_envelope(fields: Str) -> Text { `"envelope": {` + fields + `}, "cables"` }
+
+fn pairs(speeds: Str, currents: Str) -> Text {
+  `"speed_knots": ` + speeds + `, "cross_current_knots": ` + currents
+}
+
+fn envelope_complaint(fields: Str) -> Text { complaint(`"cables"`, with_envelope(fields)) }
+
+test "an envelope is read in tenths, and its tolerance defaults to the rig's" {
+  (field, spacing_tolerance) = each(("", 1.0), (`, "spacing_tolerance_m": 2.5`, 2.5))
+  source = example.replace(`"cables"`, with_envelope(pairs("[4.2, 5]", "[-0.5, 0.30]") + field))
+  expect Description.read(source).rig().survey.envelope == Envelope {
+    low: Point { speed: 42, current: -5 },
+    high: Point { speed: 50, current: 3 },
+    spacing_tolerance,
+  }
+}
+
+test "an envelope needs two pairs, each in tenths from low to high" {
+  bad = each("[4.3, 4.2]", "[4.25, 4.8]", "[4.2, 4.81]", "[4.2]", "[4, 5, 6]", "[]", "4", "null")
+  expect envelope_complaint(pairs(bad, "[0, 0]")).contains("envelope")
+  expect envelope_complaint(pairs("[4, 4]", bad)).contains("envelope")
+}
+
+test "a pair that's missing or misspelled is blamed on the envelope" {
+  fields = each(
+    "",
+    `"speed_knots": [4, 5]`,
+    `"cross_current_knots": [0, 1]`,
+    `"speed_knots": [4, 5], "cross_current": [0, 1]`,
+    `"speed_knot": [4, 5], "cross_current_knots": [0, 1]`,
+  )
+  expect envelope_complaint(fields).contains("envelope")
+}
+
+test "an envelope's speeds may run from 0.1 knots to the top speed, and no further" {
+  expect envelope_complaint(pairs("[0.1, 10]", "[0, 0]")) == "nothing"
+  expect envelope_complaint(pairs(each("[0, 5]", "[-9e17, 5]", "[5, 10.1]"), "[0, 0]"))
+    == "the envelope's speeds have to be from 0.1 knots to the top speed"
+}
+
+test "an envelope may have 1,000 points and no more" {
+  expect envelope_complaint(pairs("[0.1, 10]", "[-0.4, 0.5]")) == "nothing"
+  expect envelope_complaint(pairs("[4, 4]", "[-50, 49.9]")) == "nothing"
+  (speeds, currents) =
+    each(("[4, 4]", "[-50, 50]"), ("[0.1, 9.1]", "[0, 1]"), ("[0.1, 10]", "[-9e17, 9e17]"))
+  expect envelope_complaint(pairs(speeds, currents)) == "the envelope can't have over 1,000 points"
+}
+
+test "an envelope's tolerance may equal the rig's, and can't be under it" {
+  fields = pairs("[4, 5]", "[0, 1]") + `, "spacing_tolerance_m": `
+  expect envelope_complaint(fields + "1") == "nothing"
+  expect envelope_complaint(fields + "0.9999999999999999")
+    == "the envelope's spacing tolerance can't be under the rig's"
+  expect envelope_complaint(fields + each("0", "-1", "1e999")).contains("envelope")
+}

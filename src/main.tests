@@ -1,7 +1,9 @@
 // These tests run the real main on a simulated machine.
 import json
 import server/scenarios { CommandResult, run_command }
-import ./description { CableEntry, Drum, Junction, RopeEntry, StreamerEntry, TowPoint }
+import ./description {
+  CableEntry, Drum, EnvelopeEntry, Junction, RopeEntry, StreamerEntry, TowPoint,
+}
 import ./samples { example_text }
 import ./winch { Length, Metres }
 
@@ -669,5 +671,51 @@ test "bad input ends with 2" with scenarios {
     for option in ["--speed 0", "--speed inf", "--current nan"] {
       expect run_command("rig.json --keep-lengths {option}").exit_code == 2
     }
+  })
+}
+
+// The six streamers, on the marks that adjusting them gives.
+fn even_six(envelope: EnvelopeEntry) -> Description {
+  var described = Description.read(six_streamers)
+  described.top_speed_knots = 7
+  described.envelope = envelope
+  for at, metres in [Length(490), 449, 428, 394, 395, 429, 450, 490] {
+    described.ropes[at].length_m = metres
+  }
+
+  described
+}
+
+test "an envelope that's off the tenths, or has too many points, ends with 2" with scenarios {
+  wide = EnvelopeEntry { speed_knots: (1, 7), cross_current_knots: (-0.8, 0.8) }
+  usual = EnvelopeEntry { speed_knots: (4.2, 4.8), cross_current_knots: (-0.5, 0.5) }
+  off_tenths = json.encode(even_six(usual)).replace("[4.2,", "[4.25,")
+  with_tool(() => {
+    expect run_command("- --keep-lengths", input: off_tenths) == CommandResult {
+      exit_code: 2,
+      stderr: "spread: \"envelope.speed_knots[0]\": must have at most 1 digits after the point\n",
+    }
+
+    expect run_command("-", input: json.encode(even_six(wide))) == CommandResult {
+      exit_code: 2,
+      stderr: "spread: the envelope can't have over 1,000 points\n",
+    }
+  })
+}
+
+test "the printed rig keeps its envelope, with a tolerance only if one was given" with scenarios {
+  (spacing_tolerance_m, count) = each((none, 1), (some(Positive(2.0)), 2))
+  envelope = EnvelopeEntry {
+    speed_knots: (4.2, 4.8),
+    cross_current_knots: (-0.3, 0.3),
+    spacing_tolerance_m,
+  }
+
+  input = json.encode(even_six(envelope))
+  with_tool(() => {
+    printed = run_command("- --print rig --speed 5 --current 0.4", input: input).stdout
+    expect Description.read(printed)
+      == Description { ..even_six(envelope), speed_knots: 5.0, cross_current_knots: 0.4 }
+    expect printed.count("spacing_tolerance_m") == count
   })
 }

@@ -28,6 +28,12 @@ pub data Streamer { name: Text, head: Size, cable: Cable, length: F64, tail_drag
 // Every tenth of a knot up to the top speed is solved, so it needs some limit.
 pub type TopSpeed = Decimal(1) where 0.1 <= it <= 100, "must be from 0.1 to 100"
 
+// A speed and a cross current, in tenths of a knot.
+pub data Point { speed: Int, current: Int }
+
+// What a whole survey may meet: every point from `low` to `high` inclusive.
+pub data Envelope { low: Point, high: Point, spacing_tolerance: F64 }
+
 // Speeds are in knots.
 pub data Survey {
   speed: F64,
@@ -35,6 +41,7 @@ pub data Survey {
   top_speed: TopSpeed,
   spacing: F64,
   spacing_tolerance: F64,
+  envelope: Envelope? = none,
 }
 
 pub data Rig {
