@@ -4,6 +4,7 @@ import io
 import system
 import ./approval
 import ./description { Description, Positive }
+import ./envelope { holds_throughout, is_approved_and_even }
 import ./plan
 import ./report
 import ./rig { Rig }
@@ -42,10 +43,6 @@ fn read_description(options: Options) -> Description {
   described
 }
 
-spec fn is_approved_and_even(rig: Rig) -> Bool {
-  approval.assess(rig, rig.survey.speed) is :approved(shape) and shape.has_even_gaps(rig.survey)
-}
-
 fn run(options: Options) -> Exit {
   // It answers for the rig that was read, with its lengths adjusted unless they were to be kept.
   claim if succeeds { last answer returned exit and result == exit }
@@ -65,11 +62,12 @@ fn run(options: Options) -> Exit {
 fn answer(options: Options, described: Description, given: Rig, rig: Rig) -> Exit {
   proved require rig.streamers.size >= 2
 
-  // It works if, and only if, the rig is approved at the ship's speed and has even spacing.
+  // It works if, and only if, the rig is approved with even spacing at the ship's own speed and
+  // current, and at every point of any envelope.
   claim result
     == if io.with_stdout failed _ {
       Exit.output_lost
-    } else if is_approved_and_even(rig) {
+    } else if is_approved_and_even(rig) and holds_throughout(rig) {
       Exit.works
     } else {
       Exit.does_not_work
@@ -90,7 +88,9 @@ fn answer(options: Options, described: Description, given: Rig, rig: Rig) -> Exi
   claim before Description.written_with_lengths(_, shown) { identical(shown, rig) }
 
   verdict = approval.assess(rig, rig.survey.speed)
-  works = verdict is :approved(shape) and shape.is_even(rig.survey)
+  outcomes = envelope.judge(rig)
+  is_even = verdict is :approved(shape) and shape.is_even(rig.survey)
+  works = is_even and outcomes.all(outcome => outcome.holds())
   output = match options.print {
     :report => {
       changes = if options.keep_lengths { "" } else { report.adjustment(given, rig, works) + "\n" }
@@ -106,7 +106,11 @@ fn answer(options: Options, described: Description, given: Rig, rig: Rig) -> Exi
 
   if works { return :works }
   if options.print is :report { return :does_not_work }
-  complain(:does_not_work, "this rig isn't approved with even spacing, and the report says why")
+  place = if is_even { " throughout its envelope" } else { "" }
+  complain(
+    :does_not_work,
+    "this rig isn't approved with even spacing{place}, and the report says why",
+  )
 }
 
 fn complain(exit: Exit, message: Str) -> Exit {

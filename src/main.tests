@@ -2,7 +2,7 @@
 import json
 import server/scenarios { CommandResult, run_command }
 import ./description {
-  CableEntry, Drum, EnvelopeEntry, Junction, RopeEntry, StreamerEntry, TowPoint,
+  CableEntry, Drum, EnvelopeEntry, Junction, Knots, RopeEntry, StreamerEntry, TowPoint,
 }
 import ./samples { example_text }
 import ./winch { Length, Metres }
@@ -717,5 +717,26 @@ test "the printed rig keeps its envelope, with a tolerance only if one was given
     expect Description.read(printed)
       == Description { ..even_six(envelope), speed_knots: 5.0, cross_current_knots: 0.4 }
     expect printed.count("spacing_tolerance_m") == count
+  })
+}
+
+test "the exit code is 0 only if the envelope and the ship's own both hold, whatever is printed"
+    with scenarios {
+  output = each("report", "plan", "rig")
+  (lowest, own_current, exit_code, place) = each(
+    (Knots(-0.3), 0.3, 0, ""),
+    (-0.3, -1.2, 1, ""),                         // Lines cross at the ship's own.
+    (-0.4, 0.3, 1, " throughout its envelope"),  // One point is uneven,
+    (-0.6, 0.3, 1, " throughout its envelope"),  // and at one, lines cross.
+  )
+  var described =
+    even_six(EnvelopeEntry { speed_knots: (3.6, 3.6), cross_current_knots: (lowest, -0.3) })
+  (described.top_speed_knots, described.spacing_tolerance_m) = (3.6, 0.84)
+  warning = "spread: this rig isn't approved with even spacing{place}, and the report says why\n"
+  with_tool(() => {
+    command = "- --keep-lengths --current {own_current} --print {output}"
+    result = run_command(command, input: json.encode(described))
+    expect result.exit_code == exit_code
+    expect result.stderr == if exit_code == 0 or output == "report" { "" } else { warning }
   })
 }

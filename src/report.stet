@@ -77,7 +77,7 @@ fn rope_table(rig: Rig, shape: Shape) -> Text {
       rope.length().text().without_trailing_zeros(),
       kilonewtons(line.least_tension),
       kilonewtons(line.most_tension),
-      load_cell(line, rope.cable.working_load),
+      load_cell(line.load(rope.cable)),
     ])
   }
 
@@ -98,7 +98,7 @@ fn position_table(rig: Rig, shape: Shape) -> Text {
       position_cells(rig, shape, streamer.head) + [
         if at == 0 { "" } else { rounded(shape.gaps()[at - 1], 2) },
         kilonewtons(shape.streamers[at].most_tension),
-        load_cell(shape.streamers[at], streamer.cable.working_load),
+        load_cell(shape.streamers[at].load(streamer.cable)),
       ]
     )
   }
@@ -132,9 +132,7 @@ fn table_text(rows: [List<Text>]) -> Text {
   unicode.format_table(rows, [:left, :right, :right, :right, :right, :right])
 }
 
-fn load_cell(line: Line, working_load: F64) -> Text {
-  "{rounded(100.0 * line.most_tension / working_load, 0)}%"
-}
+fn load_cell(percentage: F64) -> Text { "{rounded(percentage, 0)}%" }
 
 fn kilonewtons(newtons: F64) -> Text { rounded(newtons / 1000.0, 1) }
 

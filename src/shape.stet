@@ -212,6 +212,9 @@ fn add_curve(
   points.push(to)
 }
 
+// The most tension on the line, as a percentage of its cable's working load.
+pub fn Line.load(self, cable: Cable) -> F64 { 100.0 * @most_tension / cable.working_load }
+
 // The distance between a line's ends, as a share of the distance along it. It's 1 if it's straight.
 pub fn Line.straightness(self) -> F64 {
   var length = 0.0
