@@ -73,11 +73,12 @@ fn answer(options: Options, described: Description, given: Rig, rig: Rig) -> Exi
       Exit.does_not_work
     }
 
-  // Whatever is printed is made from that same rig, with its own verdict and speeds.
-  claim before report.report(shown, verdict, found) {
+  // Whatever is printed is made from that same rig, with its own verdict, speeds and outcomes.
+  claim before report.report(shown, verdict, found, outcomes) {
     identical(shown, rig)
       and identical(verdict, approval.assess(rig, rig.survey.speed))
       and found == speeds.sweep(rig)
+      and identical(outcomes, envelope.judge(rig))
   }
 
   claim before plan.draw(shown, verdict) {
@@ -94,7 +95,7 @@ fn answer(options: Options, described: Description, given: Rig, rig: Rig) -> Exi
   output = match options.print {
     :report => {
       changes = if options.keep_lengths { "" } else { report.adjustment(given, rig, works) + "\n" }
-      changes + report.report(rig, verdict, speeds.sweep(rig))
+      changes + report.report(rig, verdict, speeds.sweep(rig), outcomes)
     }
     :plan => plan.draw(rig, verdict)
     :rig => described.written_with_lengths(rig)

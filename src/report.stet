@@ -1,6 +1,7 @@
 // The text that the engineer reads.
 import unicode
 import ./approval { Fault, Verdict }
+import ./envelope { Outcome }
 import ./rig { Rig, Rope }
 import ./shape { Line, Shape }
 import ./speeds { Band, Speeds }
@@ -161,7 +162,62 @@ fn band_words(bands: [Band]) -> Text {
 expect band_words([Band { low: 3, high: 10 }, Band { low: 42, high: 42 }])
   == "0.3 to 1.0, 4.2 knots"
 
-// What adjusting did. `works` says whether the adjusted rig is approved and even.
+fn envelope_table(tolerance: F64, outcomes: [Outcome]) -> Text {
+  var rows: List<List<Text>> = [["Current", "Approved", "Even too", "Gap out m", "Most load"]]
+  for row in outcomes.chunks_by(outcome => outcome.point.current) { rows.push(envelope_row(row)) }
+  "Envelope, where spacing may be {tolerance} m out:\n" + table_text(rows)
+}
+
+// `outcomes` are those for one current.
+fn envelope_row(outcomes: [Outcome]) -> List<Text> {
+  var approved = List<Band>(), even = List<Band>()
+  for outcome in outcomes {
+    if outcome.is_approved() { speeds.include(edit approved, outcome.point.speed) }
+    if outcome.holds() { speeds.include(edit even, outcome.point.speed) }
+  }
+
+  found = outcomes.filter_map(outcome => outcome.figures)
+  [
+    speeds.knots(outcomes[0].point.current).to_fixed(1),
+    band_words(approved),
+    band_words(even),
+    found.map(each => each.spacing_error).max().map(error => rounded(error, 2)) else "-",
+    found.map(each => each.most_load).max().map(load => load_cell(load)) else "-",
+  ]
+}
+
+fn envelope_verdict(outcomes: [Outcome]) -> Text {
+  claim result.starts_with("The envelope holds") == outcomes.all(outcome => outcome.holds())
+
+  count = outcomes.size
+  if outcomes.all(outcome => outcome.holds()) {
+    return "The envelope holds at {count} of {count} points."
+  }
+
+  failed = outcomes.count(outcome => not outcome.holds())
+  unapproved = outcomes.count(outcome => not outcome.is_approved())
+  "The envelope FAILS at {failed} of {count} points: {unapproved} not approved, and {failed - unapproved} uneven."
+}
+
+// The verdicts at the first and the last point that isn't approved.
+fn envelope_faults(rig: Rig, outcomes: [Outcome]) -> List<Text> {
+  var unapproved = outcomes.filter(outcome => not outcome.is_approved())
+  if unapproved.size > 2 { unapproved.remove_range(1, unapproved.size - 1) }
+  unapproved.flat_map(outcome => {
+    moved = envelope.rig_at(rig, outcome.point)
+    summary(moved, approval.assess(moved, moved.survey.speed))
+  })
+}
+
+fn envelope_parts(rig: Rig, outcomes: [Outcome]) -> List<Text> {
+  given = rig.survey.envelope else return []
+  [
+    envelope_table(given.spacing_tolerance, outcomes),
+    paragraph([envelope_verdict(outcomes)] + envelope_faults(rig, outcomes)),
+  ]
+}
+
+// What adjusting did. `works` says whether the adjusted rig does.
 pub fn adjustment(given: Rig, adjusted: Rig, works: Bool) -> Text {
   if adjusted == given {
     return if works { "The lengths needn't change.\n" } else { "No better lengths were found.\n" }
@@ -174,7 +230,7 @@ pub fn adjustment(given: Rig, adjusted: Rig, works: Bool) -> Text {
     rows.push([given.ropes[rope].name, "{before.marks()}", "{after.marks()}", change])
   }
 
-  "As given, {state_words(given)}. The rest of this report is for these new lengths.\n\n"
+  "As given, {state_words(given)}{failure_words(envelope.judge(given))}. The rest of this report is for these new lengths.\n\n"
     + table_text(rows)
 }
 
@@ -187,7 +243,18 @@ fn state_words(rig: Rig) -> Text {
   }
 }
 
-pub fn report(rig: Rig, verdict: Verdict, found: Speeds) -> Text {
-  heading = summary(rig, verdict).map(line => line + "\n").join("")
-  ([heading] + figures(rig, verdict) + [speed_lines(rig, found)]).join("\n")
+fn failure_words(outcomes: [Outcome]) -> Text {
+  failed = outcomes.count(outcome => not outcome.holds())
+  if failed == 0 {
+    ""
+  } else {
+    ", and the envelope fails at {failed} of {outcomes.size} points"
+  }
+}
+
+fn paragraph(lines: [Text]) -> Text { lines.map(line => line + "\n").join("") }
+
+pub fn report(rig: Rig, verdict: Verdict, found: Speeds, outcomes: [Outcome]) -> Text {
+  own = [paragraph(summary(rig, verdict))] + figures(rig, verdict) + [speed_lines(rig, found)]
+  (own + envelope_parts(rig, outcomes)).join("\n")
 }

@@ -51,7 +51,7 @@ pub fn sweep(rig: Rig) -> Speeds {
   Speeds { approved, even }
 }
 
-fn include(edit bands: List<Band>, tenths: Int) {
+pub fn include(edit bands: List<Band>, tenths: Int) {
   claim every other: Int {
     covers(bands, other) == (other == tenths or covers(old bands, other))
   }
