@@ -912,3 +912,58 @@ test "each point is judged as it would be if it were the ship's own" (
     expect run_as_given(described).stdout.contains("\nThe envelope {words} of 4 points")
   })
 }
+
+test "even spacing at the ship's own comes before a smaller error in the envelope" with scenarios {
+  expected = """
+      As given, a gap is 0.28 m out, and the envelope fails at 9 of 13 points. The rest of this report is for these new lengths.
+
+      Winch      From mark  To mark  Pay out m
+      lead-in 1        647      648        0.5
+
+      Approved at 4.5 knots with a cross current of 0.6 to starboard.
+
+      Rope            Marks  Length m  Least kN  Most kN  Load
+      port tow        fixed       320      12.6     14.0   12%
+      lead-in 1         648       324      14.9     16.5   18%
+      lead-in 2       fixed       300      17.9     19.4   22%
+      starboard tow   fixed       320      10.2     11.6   10%
+      port spur       fixed        60       6.3      6.3   13%
+      starboard spur  fixed        60       6.7      6.7   13%
+
+      Position             Aft m  Starboard m   Gap m  Most kN  Load
+      S1                   317.3        -70.4             14.0   35%
+      S2                   270.7        135.2  209.99     14.0   35%
+      port deflector       296.7       -126.2
+      starboard deflector  260.9        193.7
+
+      Spacing: even, up to 0.01 m from 210 m, where 0.25 m is allowed
+      Towing force: 58.7 kN aft, and 7.5 kN to starboard
+
+      Speeds tried: each 0.1 up to 6.0 knots
+      Approved speeds: 2.2 to 6.0 knots
+      With even spacing too: 2.8 to 6.0 knots
+
+      Envelope, where spacing may be 0.25 m out:
+      Current   Approved   Even too  Gap out m  Most load
+      -0.6     4.5 knots       none       0.32        35%
+      -0.5     4.5 knots  4.5 knots       0.24        35%
+      -0.4     4.5 knots  4.5 knots       0.17        35%
+      -0.3     4.5 knots  4.5 knots       0.11        35%
+      -0.2     4.5 knots  4.5 knots       0.06        35%
+      -0.1     4.5 knots  4.5 knots       0.02        35%
+      0.0      4.5 knots  4.5 knots       0.01        34%
+      0.1      4.5 knots  4.5 knots       0.04        35%
+      0.2      4.5 knots  4.5 knots       0.05        35%
+      0.3      4.5 knots  4.5 knots       0.05        35%
+      0.4      4.5 knots  4.5 knots       0.04        35%
+      0.5      4.5 knots  4.5 knots       0.02        35%
+      0.6      4.5 knots  4.5 knots       0.01        35%
+
+      The envelope FAILS at 1 of 13 points: 0 not approved, and 1 uneven.
+
+      """
+  with_tool(() => {
+    expect run_command("-", input: json.encode(samples.uneven_when_reversed()))
+      == CommandResult { exit_code: 1, stdout: expected }
+  })
+}

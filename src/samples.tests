@@ -1,6 +1,6 @@
 // Rigs for the tests of several modules.
 import ./cable { Cable }
-import ./description { Description, Drum }
+import ./description { Description, Drum, EnvelopeEntry }
 import ./rig { Joint, Rig, Rope, Streamer }
 import ./winch { Length, Metres, Winch }
 
@@ -43,6 +43,32 @@ pub fn two_winches() -> Description {
   described.ropes[1].drum = Drum { mark_m: 5, capacity_m: 400, least_m: 320 }
   described.ropes[2].drum = Drum { mark_m: 4, capacity_m: 400, least_m: 300 }
   described.ropes[2].length_m = 348
+  described
+}
+
+// Two winches with 6 m marks. It's even as given, but lead-in 1 is overloaded at the envelope's top
+// speed.
+pub fn overloaded_when_fast() -> Description {
+  var described = two_streamers()
+  (described.spacing_m, described.spacing_tolerance_m) = (209.5, 0.5)
+  described.envelope = EnvelopeEntry { speed_knots: (4.3, 4.7), cross_current_knots: (-0.3, 0.3) }
+  described.cables["lead-in"].working_load_kn = 19.9
+  for (rope, metres) in [(1, Length(306)), (2, 318)] {
+    described.ropes[rope].length_m = metres
+    described.ropes[rope].drum = Drum { mark_m: 6, capacity_m: 360, least_m: 280 }
+  }
+
+  described
+}
+
+// One winch with fine marks. No setting is even in every current of its envelope.
+pub fn uneven_when_reversed() -> Description {
+  var described = two_streamers()
+  (described.spacing_m, described.spacing_tolerance_m) = (210.0, 0.25)
+  described.cross_current_knots = 0.6
+  described.envelope = EnvelopeEntry { speed_knots: (4.5, 4.5), cross_current_knots: (-0.6, 0.6) }
+  described.ropes[1].length_m = 323.5
+  described.ropes[1].drum = Drum { mark_m: 0.5, capacity_m: 340, least_m: 300 }
   described
 }
 

@@ -1,11 +1,12 @@
 // Adjusts the lengths on the winches. The search only proposes settings. Each is put on the marks,
 // solved afresh and judged by the same rules as the engineer's own.
-import ./approval { Verdict, assess }
+import ./envelope { holds_throughout, is_approved_and_even }
 import ./estimate { estimate }
 import ./fit { Aim, Trial }
 import ./marks
 import ./net { Net }
 import ./rig { Rig, Rope }
+import ./standing { Standing, is_improvement }
 
 // The search first tries for exact spacing with room to spare, and then for what's just enough.
 const aims = [Aim { leeway: 0.0, margin: 0.1 }, Aim { leeway: 0.8, margin: 0.02 }]
@@ -31,48 +32,42 @@ pub spec fn is_same_gear(before: Rig, after: Rig) -> Bool {
     and every at in 0..before.ropes.size { is_same_rope(before.ropes[at], after.ropes[at]) }
 }
 
-// The spacing error at the survey's speed, or none if that speed isn't approved.
-fn approved_error(rig: Rig) -> F64? {
-  claim match assess(rig, rig.survey.speed) {
-    :approved(shape) => identical(result, some(shape.spacing_error(rig.survey.spacing)))
-    else => result is none
-  }
+// The best setting so far, with its standing.
+type Best { given: Rig, rig: Rig, standing: Standing? }
+  claim is_same_gear(@given, @rig)
+  claim identical(@standing, Standing.of(@rig))
+  claim identical(@rig, @given) or is_improvement(@given, @rig)
 
-  :approved(shape) = assess(rig, rig.survey.speed) else return none
-  shape.spacing_error(rig.survey.spacing)
-}
+fn Best.works(self) -> Bool { @standing is some(standing) and standing.works() }
 
-spec fn is_improvement(before: Rig, after: Rig) -> Bool {
-  approved_error(after) is some(error)
-    and if approved_error(before) is some(given) { error < given }
+// Takes the marks that are nearest to `lengths`, if they're strictly better.
+fn Best.offer(edit self, lengths: [F64]) {
+  candidate = with_lengths(@given, lengths)
+  standing = Standing.of(candidate) else return
+  if @standing is some(held) and not standing.beats(held) { return }
+  (@rig, @standing) = (candidate, standing)
 }
 
 // Returns the rig with the best setting that was found, or as it is if there's no better one.
 pub fn trim(rig: Rig) -> Rig {
   claim is_same_gear(rig, result)
 
-  // New lengths are always approved. If the old ones were too, the new ones are more even.
+  // New lengths are always approved, and strictly better than the old ones.
   claim identical(result, rig) or is_improvement(rig, result)
 
   // A rig that already works is left alone.
-  claim if assess(rig, rig.survey.speed) is :approved(shape) and shape.is_even(rig.survey) {
+  claim if rig.streamers.size >= 2 and is_approved_and_even(rig) and holds_throughout(rig) {
     identical(result, rig)
   }
 
-  var best = rig, best_error = approved_error(rig)
+  var best = Best { given: rig, rig, standing: Standing.of(rig) }
   starts = [rig.lengths()] + setbacks.filter_map(factor => level_row(rig, factor))
   for (lengths, aim) in starts.flat_map(lengths => aims.map(aim => (lengths, aim))) {
-    invariant identical(best_error, approved_error(best))
-
-    if best_error is some(error) and error <= rig.survey.spacing_tolerance { break }
-    candidate = with_lengths(rig, search(rig, aim, lengths) else continue)
-    error = approved_error(candidate) else continue
-    if best_error is some(least) and not (error < least) { continue }
-    best = candidate
-    best_error = error
+    if best.works() { break }
+    best.offer(search(rig, aim, lengths) else continue)
   }
 
-  best
+  best.rig
 }
 
 fn search(rig: Rig, aim: Aim, lengths: [F64]) -> List<F64>? {

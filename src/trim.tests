@@ -1,6 +1,8 @@
 import vectors { vec2 }
+import ./approval { assess }
 import ./rig { Payout }
 import ./samples
+import ./standing { approved_error }
 import ./winch { Length, Metres, Winch }
 
 // The example, with spreaders that are long enough to allow for their sag.

@@ -1,0 +1,79 @@
+// The order in which one setting of the winches is better than another.
+import ./approval { assess }
+import ./envelope { Outcome, holds_throughout, is_approved_and_even, rig_at }
+import ./rig { Rig }
+
+// The spacing error at the survey's speed, or none if that speed isn't approved.
+pub fn approved_error(rig: Rig) -> F64? {
+  claim match assess(rig, rig.survey.speed) {
+    :approved(shape) => identical(result, some(shape.spacing_error(rig.survey.spacing)))
+    else => result is none
+  }
+
+  :approved(shape) = assess(rig, rig.survey.speed) else return none
+  shape.spacing_error(rig.survey.spacing)
+}
+
+spec fn count_unapproved(rig: Rig) -> Int {
+  envelope.points(rig).count(point => approved_error(rig_at(rig, point)) is none)
+}
+
+// No spacing error is as large as this, at the ship's own speed and current or at an approved
+// point.
+spec fn errs_by_under(rig: Rig, limit: F64) -> Bool {
+  (if approved_error(rig) is some(error) { error < limit })
+    and every point in envelope.points(rig) {
+      if approved_error(rig_at(rig, point)) is some(error) { error < limit }
+    }
+}
+
+spec fn has_smaller_worst_error(before: Rig, after: Rig) -> Bool {
+  (approved_error(before) is some(error) and errs_by_under(after, error))
+    or any point in envelope.points(before) {
+      approved_error(rig_at(before, point)) is some(error) and errs_by_under(after, error)
+    }
+}
+
+pub spec fn is_improvement(before: Rig, after: Rig) -> Bool {
+  error = approved_error(after) else return false
+  given = approved_error(before) else return true
+  if count_unapproved(after) != count_unapproved(before) {
+    return count_unapproved(after) < count_unapproved(before)
+  }
+
+  was_even = given <= before.survey.spacing_tolerance
+  is_even = error <= after.survey.spacing_tolerance
+  if is_even != was_even { is_even } else { has_smaller_worst_error(before, after) }
+}
+
+// How a setting does. Only one that's approved at the ship's own speed and current has a standing.
+pub data Standing {
+  outcomes: List<Outcome>,
+  unapproved: Int,
+  is_even: Bool,     // This is at the ship's own speed and current.
+  worst_error: F64,  // This covers those, and the approved points.
+}
+
+pub fn Standing.of(rig: Rig) -> Standing? {
+  own_error = try approved_error(rig)
+  outcomes = envelope.judge(rig)
+  var worst_error = own_error
+  for outcome in outcomes {
+    if outcome.figures is some(figures) { worst_error = max(worst_error, figures.spacing_error) }
+  }
+
+  Standing {
+    unapproved: outcomes.count(outcome => not outcome.is_approved()),
+    is_even: own_error <= rig.survey.spacing_tolerance,
+    worst_error,
+    outcomes,
+  }
+}
+
+pub fn Standing.works(self) -> Bool { @is_even and @outcomes.all(outcome => outcome.holds()) }
+
+pub fn Standing.beats(self, other: Standing) -> Bool {
+  if @unapproved != other.unapproved { return @unapproved < other.unapproved }
+  if @is_even != other.is_even { return @is_even }
+  @worst_error < other.worst_error
+}
