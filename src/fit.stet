@@ -4,10 +4,11 @@
 // There are usually more winches than gaps, so many settings would do. The damping favours short
 // steps, which leads to one that's near the start.
 import ./approval { min_straightness }
+import ./envelope { rig_at }
 import ./fan
 import ./levers { Lever, best_changes, cost_of, predict }
 import ./net { Net, Pose }
-import ./rig { Rig }
+import ./rig { Point, Rig }
 import ./shape { Shape }
 import ./statics
 import ./winch { to_float }
@@ -15,23 +16,49 @@ import ./winch { to_float }
 pub data Aim {
   leeway: F64,  // The share of the spacing's tolerance that may be used for free.
   margin: F64,  // The share by which tensions should stay inside their limits.
+
+  // The points of the envelope to steer by, as well as the ship's own speed and current.
+  points: List<Point> = [],
+  point_leeway: F64 = 0.0,  // At those, this is the share of the envelope's tolerance that's free.
 }
 
+// A search first tries for exact spacing with room to spare, and then for what's just enough.
+pub const aims = [Aim { leeway: 0.0, margin: 0.1 }, Aim { leeway: 0.8, margin: 0.02 }]
+
 // A set of lengths, and how it turned out. Each miss is positive by as much as one aim is missed.
-pub data Trial { aim: Aim, lengths: List<F64>, pose: Pose, shape: Shape, misses: List<F64> }
+// The first pose is for the ship's own speed and current, and there's one more for each point.
+pub data Trial { aim: Aim, lengths: List<F64>, poses: List<Pose>, misses: List<F64> }
 
 pub fn Trial.cost(self) -> F64 { cost_of(@misses) }
 
 pub fn Trial.first(rig: Rig, aim: Aim, lengths: [F64]) -> Trial? {
-  Trial.near(rig, aim, lengths, try statics.settle(Net.of(rig, lengths, rig.survey.speed)))
+  var poses = List<Pose>()
+  for towed in [copy rig] + aim.points.map(point => rig_at(rig, point)) {
+    poses.push(try statics.settle(Net.of(towed, lengths, towed.survey.speed)))
+  }
+
+  Trial.near(rig, aim, lengths, poses)
 }
 
-// This is quicker, but needs a pose that's close to the one that these lengths give.
-pub fn Trial.near(rig: Rig, aim: Aim, lengths: [F64], start: Pose) -> Trial? {
+// This is quicker, but needs poses that are close to the ones that these lengths give.
+pub fn Trial.near(rig: Rig, aim: Aim, lengths: [F64], starts: [Pose]) -> Trial? {
+  var trial = try Trial.alone(rig, aim, lengths, starts[0])
+  point_aim = Aim { leeway: aim.point_leeway, margin: aim.margin }
+  for at, point in aim.points {
+    there = try Trial.alone(rig_at(rig, point), point_aim, lengths, starts[at + 1])
+    trial.poses.extend(there.poses)
+    trial.misses.extend(there.misses)
+  }
+
+  trial
+}
+
+// A trial at just this rig's own speed and current.
+fn Trial.alone(rig: Rig, aim: Aim, lengths: [F64], start: Pose) -> Trial? {
   net = Net.of(rig, lengths, rig.survey.speed)
   pose = try statics.settle_from(net, start)
-  shape = Shape.of(rig, net, pose)
-  Trial { aim, lengths, pose, shape, misses: find_misses(rig, aim, lengths, shape) }
+  misses = find_misses(rig, aim, lengths, Shape.of(rig, net, pose))
+  Trial { aim: copy aim, lengths, poses: [pose], misses }
 }
 
 // The weights make the limits stiff beside the spacing, so that if the two conflict, it's the
@@ -92,7 +119,7 @@ pub fn find_levers(rig: Rig, ropes: [Size], trial: Trial) -> List<Lever> {
     var lengths = trial.lengths
     nudge = 1e-6 * lengths[rope]
     lengths[rope] += nudge
-    nudged = try Trial.near(rig, trial.aim, lengths, trial.pose)
+    nudged = try Trial.near(rig, trial.aim, lengths, trial.poses)
     slopes = List.filled_by(trial.misses.size, at => (nudged.misses[at] - trial.misses[at]) / nudge)
     Lever { rope, slopes }
   })
@@ -107,7 +134,7 @@ fn stepped(rig: Rig, levers: [Lever], trial: Trial, damping: F64) -> Trial? {
     var lengths = trial.lengths
     for at, lever in levers { lengths[lever.rope] += changes[at] }
     if lengths.any(length => length <= 0.0) { break }
-    near = if best is some(last) { last.pose } else { trial.pose }
+    near = if best is some(last) { last.poses } else { trial.poses }
     next = Trial.near(rig, trial.aim, lengths, near) else break
     if best is some(last) and last.cost() <= next.cost() { break }
     misses = predict(next.misses, levers, changes.map(change => -change))

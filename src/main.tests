@@ -967,3 +967,105 @@ test "even spacing at the ship's own comes before a smaller error in the envelop
       == CommandResult { exit_code: 1, stdout: expected }
   })
 }
+
+test "an even rig is adjusted until its whole envelope holds" with scenarios {
+  expected = """
+      As given, a gap is 0.01 m out, and the envelope fails at 7 of 35 points. The rest of this report is for these new lengths.
+
+      Winch      From mark  To mark  Pay out m
+      lead-in 1         51       52          6
+      lead-in 2         53       52         -6
+
+      Approved at 4.5 knots with a cross current of 0.3 to starboard.
+
+      Rope            Marks  Length m  Least kN  Most kN  Load
+      port tow        fixed       320      11.4     12.8   11%
+      lead-in 1          52       312      16.2     17.7   89%
+      lead-in 2          52       312      16.4     17.8   90%
+      starboard tow   fixed       320      11.3     12.7   11%
+      port spur       fixed        60       6.2      6.2   12%
+      starboard spur  fixed        60       6.2      6.2   12%
+
+      Position             Aft m  Starboard m   Gap m  Most kN  Load
+      S1                   301.7        -85.1             13.9   35%
+      S2                   288.8        123.9  209.42     13.9   35%
+      port deflector       289.4       -143.2
+      starboard deflector  270.3        180.3
+
+      Spacing: even, up to 0.08 m from 209.5 m, where 0.5 m is allowed
+      Towing force: 58.7 kN aft, and 3.9 kN to starboard
+
+      Speeds tried: each 0.1 up to 6.0 knots
+      Approved speeds: 2.2 to 4.7 knots
+      With even spacing too: 2.2 to 4.7 knots
+
+      Envelope, where spacing may be 0.5 m out:
+      Current          Approved          Even too  Gap out m  Most load
+      -0.3     4.3 to 4.7 knots  4.3 to 4.7 knots       0.09        98%
+      -0.2     4.3 to 4.7 knots  4.3 to 4.7 knots       0.07        97%
+      -0.1     4.3 to 4.7 knots  4.3 to 4.7 knots       0.05        97%
+      0.0      4.3 to 4.7 knots  4.3 to 4.7 knots       0.04        97%
+      0.1      4.3 to 4.7 knots  4.3 to 4.7 knots       0.05        97%
+      0.2      4.3 to 4.7 knots  4.3 to 4.7 knots       0.07        97%
+      0.3      4.3 to 4.7 knots  4.3 to 4.7 knots       0.09        98%
+
+      The envelope holds at 35 of 35 points.
+
+      """
+  with_tool(() => {
+    expect run_command("-", input: json.encode(samples.overloaded_when_fast()))
+      == CommandResult { exit_code: 0, stdout: expected }
+  })
+}
+
+test "approving more points comes before even spacing" with scenarios {
+  var described = samples.overloaded_when_fast()
+  described.ropes[2].drum = none
+  if edit described.envelope is some(entry) { entry.spacing_tolerance_m = 4.0 }
+  expected = """
+      As given, a gap is 0.01 m out, and the envelope fails at 7 of 35 points. The rest of this report is for these new lengths.
+
+      Winch      From mark  To mark  Pay out m
+      lead-in 1         51       52          6
+
+      Approved at 4.5 knots with a cross current of 0.3 to starboard.
+
+      Rope            Marks  Length m  Least kN  Most kN  Load
+      port tow        fixed       320      11.4     12.8   11%
+      lead-in 1          52       312      16.2     17.7   89%
+      lead-in 2       fixed       318      15.7     17.2   86%
+      starboard tow   fixed       320      11.8     13.2   11%
+      port spur       fixed        60       6.2      6.2   12%
+      starboard spur  fixed        60       6.2      6.2   12%
+
+      Position             Aft m  Starboard m   Gap m  Most kN  Load
+      S1                   301.7        -85.1             13.9   35%
+      S2                   293.8        127.4  212.60     13.9   35%
+      port deflector       289.4       -143.2
+      starboard deflector  269.7        181.7
+
+      Spacing: UNEVEN, up to 3.10 m from 209.5 m, where 0.5 m is allowed
+      Towing force: 58.5 kN aft, and 3.9 kN to starboard
+
+      Speeds tried: each 0.1 up to 6.0 knots
+      Approved speeds: 2.3 to 4.7 knots
+      With even spacing too: none
+
+      Envelope, where spacing may be 4 m out:
+      Current          Approved          Even too  Gap out m  Most load
+      -0.3     4.3 to 4.7 knots  4.3 to 4.7 knots       3.13        98%
+      -0.2     4.3 to 4.7 knots  4.3 to 4.7 knots       3.15        97%
+      -0.1     4.3 to 4.7 knots  4.3 to 4.7 knots       3.16        97%
+      0.0      4.3 to 4.7 knots  4.3 to 4.7 knots       3.16        97%
+      0.1      4.3 to 4.7 knots  4.3 to 4.7 knots       3.15        97%
+      0.2      4.3 to 4.7 knots  4.3 to 4.7 knots       3.13        97%
+      0.3      4.3 to 4.7 knots  4.3 to 4.7 knots       3.11        97%
+
+      The envelope holds at 35 of 35 points.
+
+      """
+  with_tool(() => {
+    expect run_command("-", input: json.encode(described))
+      == CommandResult { exit_code: 1, stdout: expected }
+  })
+}

@@ -28,7 +28,7 @@ fn rounded(rig: Rig, start: Trial) -> Trial? {
     var lengths = trial.lengths
     winch = rig.winch(rope)
     lengths[rope] = to_float(winch.mark * nearest_mark(winch, lengths[rope]))
-    trial = fit.improve(rig, free, try Trial.near(rig, trial.aim, lengths, trial.pose), 2)
+    trial = fit.improve(rig, free, try Trial.near(rig, trial.aim, lengths, trial.poses), 2)
   }
 
   trial
@@ -42,7 +42,7 @@ fn polish(rig: Rig, edit trial: Trial) {
   for _ in 0..max_moves {
     var is_better = false
     for lengths in promising_moves(rig, trial) {
-      next = Trial.near(rig, trial.aim, lengths, trial.pose) else continue
+      next = Trial.near(rig, trial.aim, lengths, trial.poses) else continue
       if next.cost() < trial.cost() {
         trial = next
         is_better = true

@@ -1,7 +1,9 @@
 import vectors { vec2 }
 import ./approval { assess }
-import ./rig { Payout }
+import ./best { with_lengths }
+import ./rig { Payout, Rope }
 import ./samples
+import ./shape { Shape }
 import ./standing { approved_error }
 import ./winch { Length, Metres, Winch }
 
@@ -122,7 +124,8 @@ test "coarse marks give even spacing where rounding each winch by itself doesn't
 
   start = Trial.first(rig, aims[0], rig.lengths()) else panic("no steady shape")
   exact = fit.improve(rig, rig.winched_ropes(), start, 40)
-  expect exact.shape.spacing_error(100.0) < 0.02
+  fitted = Shape.of(rig, Net.of(rig, exact.lengths, 4.5), exact.poses[0])
+  expect fitted.spacing_error(100.0) < 0.02
   expect not is_even(with_lengths(rig, exact.lengths)) and is_even(trim(rig))
 }
 
