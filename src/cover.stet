@@ -2,9 +2,13 @@
 // by a few of them, and leaves it to `Best` to judge the rest.
 import ./best { Best }
 import ./envelope
+import ./beam
 import ./fit { Aim, Trial, aims }
 import ./marks
 import ./rig { Point }
+
+const beam_width = 24
+const offers_per_beam = 4
 
 pub fn search(edit best: Best, starts: [List<F64>]) {
   points = corners(envelope.points(best.given))
@@ -17,8 +21,17 @@ pub fn search(edit best: Best, starts: [List<F64>]) {
         lengths,
       ) else continue
       fitted = fit.improve(best.given, best.given.winched_ropes(), start, 40)
-      best.offer(marks.snap(best.given, fitted)?.lengths else continue)
+      offer_marks(edit best, fitted)
     }
+  }
+}
+
+// Offers the best few settings that are near `trial`.
+fn offer_marks(edit best: Best, trial: Trial) {
+  var found = beam.snap(best.given, trial, beam_width)
+  if edit found.first() is some(first) { marks.polish(best.given, edit first) }
+  for each in found.first_items(offers_per_beam) {
+    if not best.works() { best.offer(each.lengths) }
   }
 }
 

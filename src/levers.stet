@@ -45,7 +45,7 @@ pub fn best_changes(levers: [Lever], misses: [F64], damping: F64) -> List<F64>? 
   changes
 }
 
-fn damped_cost(levers: [Lever], misses: [F64], changes: [F64], damping: F64) -> F64 {
+pub fn damped_cost(levers: [Lever], misses: [F64], changes: [F64], damping: F64) -> F64 {
   cost_of(predict(misses, levers, changes)) + damping * math.dot(changes, changes)
 }
 

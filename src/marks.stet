@@ -38,7 +38,7 @@ fn rounded(rig: Rig, start: Trial) -> Trial? {
 type Notch { rope: Size, length: F64, effects: List<F64> }
 
 // Moves one or two winches by a mark, for as long as that helps.
-fn polish(rig: Rig, edit trial: Trial) {
+pub fn polish(rig: Rig, edit trial: Trial) {
   for _ in 0..max_moves {
     var is_better = false
     for lengths in promising_moves(rig, trial) {
