@@ -3,6 +3,7 @@
 //
 // There are usually more winches than gaps, so many settings would do. The damping favours short
 // steps, which leads to one that's near the start.
+import parallel
 import ./approval { min_straightness }
 import ./envelope { rig_at }
 import ./fan
@@ -33,8 +34,8 @@ pub fn Trial.cost(self) -> F64 { cost_of(@misses) }
 
 pub fn Trial.first(rig: Rig, aim: Aim, lengths: [F64]) -> Trial? {
   var poses = List<Pose>()
-  for towed in [copy rig] + aim.points.map(point => rig_at(rig, point)) {
-    poses.push(try statics.settle(Net.of(towed, lengths, towed.survey.speed)))
+  for index in 0..=aim.points.size {
+    poses.push(try statics.settle(Leg.of(rig, aim, index).net(lengths)))
   }
 
   Trial.near(rig, aim, lengths, poses)
@@ -42,24 +43,45 @@ pub fn Trial.first(rig: Rig, aim: Aim, lengths: [F64]) -> Trial? {
 
 // This is quicker, but needs poses that are close to the ones that these lengths give.
 pub fn Trial.near(rig: Rig, aim: Aim, lengths: [F64], starts: [Pose]) -> Trial? {
-  var trial = try Trial.alone(rig, aim, lengths, starts[0])
-  point_aim = Aim { leeway: aim.point_leeway, margin: aim.margin }
-  for at, point in aim.points {
-    there = try Trial.alone(rig_at(rig, point), point_aim, lengths, starts[at + 1])
-    trial.poses.extend(there.poses)
-    trial.misses.extend(there.misses)
+  var poses = List<Pose>(), misses = List<F64>()
+  for index, start in starts {
+    leg = Leg.of(rig, aim, index)
+    net = leg.net(lengths)
+    pose = try statics.settle_from(net, start)
+    misses.extend(find_misses(leg.rig, leg.aim, lengths, Shape.of(leg.rig, net, pose)))
+    poses.push(pose)
   }
 
-  trial
+  Trial { aim: copy aim, lengths, poses, misses }
 }
 
-// A trial at just this rig's own speed and current.
-fn Trial.alone(rig: Rig, aim: Aim, lengths: [F64], start: Pose) -> Trial? {
-  net = Net.of(rig, lengths, rig.survey.speed)
-  pose = try statics.settle_from(net, start)
-  misses = find_misses(rig, aim, lengths, Shape.of(rig, net, pose))
-  Trial { aim: copy aim, lengths, poses: [pose], misses }
+// The rig at one speed and current, and what's aimed for there.
+type Leg { rig: Rig, aim: Aim }
+
+// Legs are numbered as a trial's poses are.
+fn Leg.of(rig: Rig, aim: Aim, index: Int) -> Leg {
+  if index == 0 { return Leg { rig, aim: copy aim } }
+  Leg {
+    rig: rig_at(rig, aim.points[index - 1]),
+    aim: Aim { leeway: aim.point_leeway, margin: aim.margin },
+  }
 }
+
+fn Leg.net(self, lengths: [F64]) -> Net { Net.of(@rig, lengths, @rig.survey.speed) }
+
+// For each of `ropes`, the misses once it alone has been paid out by a nudge.
+fn Leg.nudged_misses(self, ropes: [Size], lengths: [F64], pose: Pose) -> List<List<F64>?> {
+  springs = statics.all_springs(@net(lengths), pose)
+  ropes.map(rope => {
+    var nudged = copy lengths
+    nudged[rope] += nudge_for(lengths[rope])
+    net = @net(nudged)
+    moved = try statics.settle_nudged(net, pose, copy springs, rope)
+    find_misses(@rig, @aim, nudged, Shape.of(@rig, net, moved))
+  })
+}
+
+fn nudge_for(length: F64) -> F64 { 1e-6 * length }
 
 // The weights make the limits stiff beside the spacing, so that if the two conflict, it's the
 // spacing that gives way.
@@ -115,14 +137,21 @@ pub fn improve(rig: Rig, ropes: [Size], start: Trial, rounds: Int) -> Trial {
 
 // A rope that can't be moved without losing the steady shape gets no lever.
 pub fn find_levers(rig: Rig, ropes: [Size], trial: Trial) -> List<Lever> {
-  ropes.filter_map(rope => {
-    var lengths = trial.lengths
-    nudge = 1e-6 * lengths[rope]
-    lengths[rope] += nudge
-    nudged = try Trial.near(rig, trial.aim, lengths, trial.poses)
-    slopes = List.filled_by(trial.misses.size, at => (nudged.misses[at] - trial.misses[at]) / nudge)
-    Lever { rope, slopes }
+  legs = parallel.filled_by(trial.poses.size, index => {
+    Leg.of(rig, trial.aim, index).nudged_misses(ropes, trial.lengths, trial.poses[index])
   })
+
+  var found = List<Lever>()
+  for at, rope in ropes {
+    parts = legs.filter_map(leg => copy leg[at])
+    if parts.size < legs.size { continue }
+    var slopes = parts.flat_map(misses => copy misses)
+    nudge = nudge_for(trial.lengths[rope])
+    for row, edit slope in slopes { slope = (slope - trial.misses[row]) / nudge }
+    found.push(Lever { rope, slopes })
+  }
+
+  found
 }
 
 // Tensions depend so sharply on lengths that a long step lands well off its prediction. So the step

@@ -146,11 +146,27 @@ pub fn settle_from(net: Net, start: Pose) -> Pose? {
   none
 }
 
-fn step(net: Net, pose: Pose) -> Pose? {
-  springs = List.filled_by(net.spans.size, at => {
-    linearized(net.spans[at], net.flow, pose.pulls[at], net.spans[at].chord(pose.places))
-  })
+// This gives what `settle_from` does, but is quicker. `springs` are those for `start`, from before
+// the length of `rope` was nudged.
+pub fn settle_nudged(net: Net, start: Pose, take springs: List<Springs>, rope: Size) -> Pose? {
+  claim if result is some(pose) { is_steady(net, pose) }
 
+  springs[rope] = springs_for(net, start, rope)
+  pose = try step_by(net, start, springs)
+  if is_steady(net, pose) { pose } else { settle_from(net, start) }
+}
+
+pub fn all_springs(net: Net, pose: Pose) -> List<Springs> {
+  List.filled_by(net.spans.size, rope => springs_for(net, pose, rope))
+}
+
+fn springs_for(net: Net, pose: Pose, rope: Size) -> Springs {
+  linearized(net.spans[rope], net.flow, pose.pulls[rope], net.spans[rope].chord(pose.places))
+}
+
+fn step(net: Net, pose: Pose) -> Pose? { step_by(net, pose, all_springs(net, pose)) }
+
+fn step_by(net: Net, pose: Pose, springs: [Springs]) -> Pose? {
   var next = try net.balance(springs, pose.places)
 
   // No pull changes by more than half its size in one step. One that passed through zero would turn

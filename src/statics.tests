@@ -148,3 +148,14 @@ test "the ropes at each junction and head hold just the drag that was given for 
     expect left_over.length() < 0.01
   }
 }
+
+test "reusing the springs of the other ropes makes no difference to a nudged pose" {
+  rig = samples.example()
+  before = Net.of(rig, rig.lengths(), 4.5)
+  start = settle(before) else panic("no steady pose")
+  rope = each(0..10)
+  var after = copy before
+  after.spans[rope].length += each(0.0004, 3.0)  // The second takes more than one step.
+  nudged = settle_nudged(after, start, all_springs(before, start), rope)
+  expect nudged is not none and nudged == settle_from(after, start)
+}
