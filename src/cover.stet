@@ -1,47 +1,102 @@
-// Looks for one setting that covers a whole envelope. Solving at every point is slow, so it steers
-// by a few of them, and leaves it to `Best` to judge the rest.
-import ./best { Best }
-import ./envelope
+// Looks for one setting that covers a whole envelope, or else for the best by the owner's order.
+// It only proposes settings, and `Best` judges each at every point.
+import parallel
 import ./beam
-import ./fit { Aim, Trial, aims }
+import ./best { Best, with_lengths }
+import ./envelope { rig_at }
+import ./fit { Trial, aims }
 import ./marks
-import ./rig { Point }
+import ./net { head_tension }
+import ./rig { Point, Rig }
+import ./standing { Standing }
+import ./steer
 
 const beam_width = 24
-const offers_per_beam = 4
+const offers_per_beam = 2
 
-pub fn search(edit best: Best, starts: [List<F64>]) {
-  points = corners(envelope.points(best.given))
-  for lengths in [best.rig.lengths()] + starts {
-    for aim in aims {
-      if best.works() { return }
-      start = Trial.first(
-        best.given,
-        Aim { ..aim, points: copy points, point_leeway: aim.leeway },
-        lengths,
-      ) else continue
-      fitted = fit.improve(best.given, best.given.winched_ropes(), start, 40)
-      offer_marks(edit best, fitted)
-    }
+// The work for one start goes by the ropes times the winches, and this much is allowed for the
+// starts after the first. That's all of them for 8 streamers, two for 12 and none for 24.
+const work_for_restarts = 1000
+
+// It starts from the best lengths so far, and then from `others`.
+pub fn search(edit best: Best, others: [List<F64>]) {
+  rig = copy best.given
+  winches = rig.winched_ropes()
+  if winches.is_empty() { return }
+  wanted = envelope.points(rig).filter(point => spares_streamers(rig_at(rig, point)))
+  var starts = [best.rig.lengths()] + others
+  starts.dedup()
+  restarts = work_for_restarts / (rig.ropes.size * winches.size)
+  var has_tightened = false
+  for lengths in starts.first_items(1 + restarts) {
+    eased = seek_working(edit best, wanted, lengths)
+    if best.works() { return }
+    (kept, start) = steer.most_approvable(rig, wanted, eased) else continue
+    if kept.size < approved_points(best).size { continue }
+    tighten(edit best, kept, start)
+    has_tightened = true
+  }
+
+  // Where there's time for a second try, marks that are near the best may be better still.
+  if not best.works() and (restarts > 0 or not has_tightened) {
+    tighten(edit best, approved_points(best), best.rig.lengths())
   }
 }
 
-// Offers the best few settings that are near `trial`.
+// No lengths can ease a streamer that's overloaded by its own drag.
+fn spares_streamers(rig: Rig) -> Bool {
+  flow = rig.flow_at(rig.survey.speed)
+  rig.streamers.all(streamer => head_tension(streamer, flow) <= streamer.cable.working_load)
+}
+
+// Offers any settings that look as if they work, and returns the lengths that were fitted last.
+fn seek_working(edit best: Best, wanted: [Point], start: [F64]) -> List<F64> {
+  var lengths = copy start
+  for aim in aims {
+    if best.works() { break }
+    trial = steer.fit_alike(best.given, wanted, aim, lengths) else continue
+    if steer.nearly_works(best.given, trial) { offer_marks(edit best, trial) }
+    lengths = trial.lengths
+  }
+
+  lengths
+}
+
+fn approved_points(best: Best) -> List<Point> {
+  standing = best.standing else return []
+  standing.outcomes.filter(outcome => outcome.is_approved()).map(outcome => outcome.point)
+}
+
+// Offers the closest spacing at which `wanted` are approved, and if it can, one that's even at the
+// ship's own speed and current.
+fn tighten(edit best: Best, wanted: [Point], lengths: [F64]) {
+  if steer.level_out(best.given, wanted, lengths, true) is some(trial) {
+    if trial.cost() < 1e-3 { offer_marks(edit best, trial) }
+
+    // If staying even held nothing back, it's no use to try without.
+    if trial.aim.leeway < steer.even_leeway { return }
+  }
+
+  if best.is_even() and approved_points(best).size >= wanted.size { return }
+  offer_marks(edit best, steer.level_out(best.given, wanted, lengths, false) else return)
+}
+
+// Offers the settings near `trial` that do best at the points that it steered by.
 fn offer_marks(edit best: Best, trial: Trial) {
-  var found = beam.snap(best.given, trial, beam_width)
-  if edit found.first() is some(first) { marks.polish(best.given, edit first) }
-  for each in found.first_items(offers_per_beam) {
-    if not best.works() { best.offer(each.lengths) }
-  }
-}
+  rig = copy best.given
+  var found = beam.snap(rig, trial, beam_width)
+  var polished = copy (found.first() else return)
+  marks.polish(rig, edit polished)
+  if polished.lengths != found[0].lengths { found.insert(0, polished) }
 
-// The points that lie furthest towards each corner. Loads and crossings are usually worst there.
-fn corners(among: [Point]) -> List<Point> {
-  var found = List<Point>()
-  for (speed, current) in [(-1, -1), (-1, 1), (1, -1), (1, 1)] {
-    corner = among.max_by(point => i128(point.speed) * speed + i128(point.current) * current)
-    found.push_unique(corner else break)
-  }
+  standings = parallel.map(found, each => {
+    Standing.over(with_lengths(rig, each.lengths), trial.aim.points)
+  })
 
-  found
+  var ranked = List<(Standing, Size)>()
+  for at, standing in take standings { ranked.push((standing else continue, at)) }
+  ranked.sort_with((a, b) => a.0.beats(b.0))
+  for (_, at) in ranked.first_items(offers_per_beam) {
+    if not best.works() { best.offer(found[at].lengths) }
+  }
 }

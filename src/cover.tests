@@ -1,9 +1,11 @@
 import ./approval { assess }
-import ./description { Description, EnvelopeEntry, Knots }
+import ./description { Description, Drum, EnvelopeEntry, Knots }
 import ./envelope { rig_at }
 import ./rig { Rig }
+import ./samples
 import ./standing { Standing }
 import ./trim { trim }
+import ./winch { Metres }
 
 const six_streamers: Str = embed "../examples/six-streamers.json"
 
@@ -15,12 +17,6 @@ fn six(speed_knots: (Knots, Knots), cross_current_knots: (Knots, Knots)) -> Desc
 
 fn works(rig: Rig) -> Bool { Standing.of(rig) is some(standing) and standing.works() }
 
-test "the corners of a row are its ends, and a single point is its own" {
-  row = [41, 42, 43].map(speed => Point { speed, current: 5 })
-  expect corners(row) == [row[0], row[2]]
-  expect corners(row[..1]) == [row[0]] and corners([]) == []
-}
-
 test "lines that would cross at the envelope's edge are kept apart" {
   given = six((3.6, 4.8), (-0.8, 0.8)).rig()
   var for_own = copy given
@@ -28,4 +24,56 @@ test "lines that would cross at the envelope's edge are kept apart" {
   for_own = Rig { ..trim(for_own), survey: given.survey }
   expect assess(rig_at(for_own, Point { speed: 36, current: -8 }), 3.6) is :rejected(_, _)
   expect works(trim(given)) and works(trim(for_own))
+}
+
+test "a setting is found that has under 1% to spare on its working loads" {
+  var known = trim(six((4.2, 4.8), (-0.5, 0.5)).rig())
+  var most = List.filled(known.ropes.size, 0.0)
+  for point in envelope.points(known) {
+    there = rig_at(known, point)
+    :approved(shape) = assess(there, there.survey.speed) else panic("not approved")
+    for at, line in shape.ropes { most[at] = max(most[at], line.most_tension) }
+  }
+
+  var given = six((4.2, 4.8), (-0.5, 0.5)).rig()
+  for at, edit rope in given.ropes { rope.cable.working_load = 1.008 * most[at] }
+  expect not works(given) and works(trim(given))
+}
+
+test "speeds that no setting can reach don't spoil the rest" {
+  var described = six((5.8, 7), (-0.8, -0.8))
+  for _, edit cable in described.cables { cable.working_load_kn *= 3.0 }
+  described.cables["streamer"].working_load_kn = 40.0  // They're overloaded from 6.4 knots.
+  standing = Standing.of(trim(described.rig())) else panic("not approved")
+  expect standing.is_even and standing.unapproved == 7 and standing.worst_error < 1.0
+}
+
+test "if the ship's own speed can't be approved, the lengths stay as they were" {
+  var rig = six((4.5, 4.6), (0, 0)).rig()
+  rig.survey.speed = 9.0
+  expect trim(rig) == rig
+}
+
+test "a rig with an envelope and no winches stays as it is" {
+  var rig = samples.overloaded_when_fast().rig()
+  for edit rope in rig.ropes { rope.payout = :fixed(rope.length()) }
+  expect trim(rig) == rig
+}
+
+// Each of 14 marks on two drums, in every combination.
+test "gives the best of all settings, whether or not any works" {
+  set_time_limit(120s)
+  var described = samples.overloaded_when_fast()
+  described.envelope = EnvelopeEntry { speed_knots: (4.5, 4.9), cross_current_knots: (0.2, 0.3) }
+  described.cables["lead-in"].working_load_kn = each(18.5, 19.9, 21.0, 90.0)
+  described.spacing_m = each(204.0, 209.5, 213.0)
+  found = Standing.of(trim(described.rig())) else panic("not approved")
+  for first in 47..=60 {
+    for second in 47..=60 {
+      described.ropes[1].length_m = Metres.units(6000 * first)
+      described.ropes[2].length_m = Metres.units(6000 * second)
+      other = Standing.of(described.rig()) else continue
+      expect found.works() or not other.beats(found)
+    }
+  }
 }

@@ -43,16 +43,21 @@ pub fn Trial.first(rig: Rig, aim: Aim, lengths: [F64]) -> Trial? {
 
 // This is quicker, but needs poses that are close to the ones that these lengths give.
 pub fn Trial.near(rig: Rig, aim: Aim, lengths: [F64], starts: [Pose]) -> Trial? {
+  legs = parallel.filled_by(starts.size, at => Leg.of(rig, aim, at).settled(lengths, starts[at]))
   var poses = List<Pose>(), misses = List<F64>()
-  for index, start in starts {
-    leg = Leg.of(rig, aim, index)
-    net = leg.net(lengths)
-    pose = try statics.settle_from(net, start)
-    misses.extend(find_misses(leg.rig, leg.aim, lengths, Shape.of(leg.rig, net, pose)))
+  for leg in take legs {
+    (pose, found) = try leg
     poses.push(pose)
+    misses.extend(found)
   }
 
   Trial { aim: copy aim, lengths, poses, misses }
+}
+
+// The misses at one point, which needn't be among the aim's.
+pub fn misses_at(rig: Rig, aim: Aim, lengths: [F64], point: Point) -> List<F64>? {
+  leg = Leg.at(rig, aim, point)
+  Trial.first(leg.rig, leg.aim, lengths)?.misses
 }
 
 // The rig at one speed and current, and what's aimed for there.
@@ -60,14 +65,20 @@ type Leg { rig: Rig, aim: Aim }
 
 // Legs are numbered as a trial's poses are.
 fn Leg.of(rig: Rig, aim: Aim, index: Int) -> Leg {
-  if index == 0 { return Leg { rig, aim: copy aim } }
-  Leg {
-    rig: rig_at(rig, aim.points[index - 1]),
-    aim: Aim { leeway: aim.point_leeway, margin: aim.margin },
-  }
+  if index == 0 { Leg { rig, aim: copy aim } } else { Leg.at(rig, aim, aim.points[index - 1]) }
+}
+
+fn Leg.at(rig: Rig, aim: Aim, point: Point) -> Leg {
+  Leg { rig: rig_at(rig, point), aim: Aim { leeway: aim.point_leeway, margin: aim.margin } }
 }
 
 fn Leg.net(self, lengths: [F64]) -> Net { Net.of(@rig, lengths, @rig.survey.speed) }
+
+fn Leg.settled(self, lengths: [F64], start: Pose) -> (Pose, List<F64>)? {
+  net = @net(lengths)
+  pose = try statics.settle_from(net, start)
+  (pose, find_misses(@rig, @aim, lengths, Shape.of(@rig, net, pose)))
+}
 
 // For each of `ropes`, the misses once it alone has been paid out by a nudge.
 fn Leg.nudged_misses(self, ropes: [Size], lengths: [F64], pose: Pose) -> List<List<F64>?> {

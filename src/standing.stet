@@ -1,7 +1,7 @@
 // The order in which one setting of the winches is better than another.
 import ./approval { assess }
 import ./envelope { Outcome, holds_throughout, is_approved_and_even, rig_at }
-import ./rig { Rig }
+import ./rig { Point, Rig }
 
 // The spacing error at the survey's speed, or none if that speed isn't approved.
 pub fn approved_error(rig: Rig) -> F64? {
@@ -54,9 +54,12 @@ pub data Standing {
   worst_error: F64,  // This covers those, and the approved points.
 }
 
-pub fn Standing.of(rig: Rig) -> Standing? {
+pub fn Standing.of(rig: Rig) -> Standing? { Standing.over(rig, envelope.points(rig)) }
+
+// The standing that it would have if these were all of its envelope's points.
+pub fn Standing.over(rig: Rig, points: [Point]) -> Standing? {
   own_error = try approved_error(rig)
-  outcomes = envelope.judge(rig)
+  outcomes = points.map(point => envelope.outcome_at(rig, point))
   var worst_error = own_error
   for outcome in outcomes {
     if outcome.figures is some(figures) { worst_error = max(worst_error, figures.spacing_error) }

@@ -1,0 +1,122 @@
+// Fits lengths to many points of an envelope at once. Solving at each is slow, so it steers by a
+// few of them. Lengths here needn't be on marks, and what's found is only a proposal.
+import parallel
+import ./fit { Aim, Trial }
+import ./rig { Point, Rig }
+
+// How far inside its limits a rope is aimed, once there's no room to spare.
+const slim_margin = 0.002
+
+// The share of its tolerance that the spacing may use at the ship's own, if it's to stay even.
+pub const even_leeway = 0.95
+
+// A spacing error that no rig has, in metres. Allowing it leaves the spacing free.
+const any_error = 1e9
+
+// A miss that's smaller than this may only be what a fit has left over.
+const negligible = 1e-4
+
+// The points that lie furthest towards each corner. Loads and crossings are usually worst there.
+fn corners(among: [Point]) -> List<Point> {
+  var found = List<Point>()
+  for (speed, current) in [(-1, -1), (-1, 1), (1, -1), (1, 1)] {
+    corner = among.max_by(point => i128(point.speed) * speed + i128(point.current) * current)
+    found.push_unique(corner else break)
+  }
+
+  found
+}
+
+// Fits `lengths` to `wanted`, with the same aim there as at the ship's own speed and current.
+pub fn fit_alike(rig: Rig, wanted: [Point], aim: Aim, lengths: [F64]) -> Trial? {
+  fit_to(rig, wanted, Aim { ..aim, points: corners(wanted), point_leeway: aim.leeway }, lengths)
+}
+
+// Steers by the aim's points, and then by one more of `wanted` if they don't stand for it.
+fn fit_to(rig: Rig, wanted: [Point], aim: Aim, lengths: [F64]) -> Trial? {
+  trial = try improved(rig, aim, lengths, 12)
+  point = most_neglected(rig, wanted, trial) else return trial
+  improved(rig, Aim { ..aim, points: aim.points + [point] }, trial.lengths, 6) else trial
+}
+
+fn improved(rig: Rig, aim: Aim, lengths: [F64], rounds: Int) -> Trial? {
+  fit.improve(rig, rig.winched_ropes(), try Trial.first(rig, aim, lengths), rounds)
+}
+
+// The point at which some miss is furthest beyond any like it that the trial has seen.
+fn most_neglected(rig: Rig, wanted: [Point], trial: Trial) -> Point? {
+  var seen = List.filled(trial.misses.size / trial.poses.size, 0.0)
+  for at, miss in trial.misses { seen[at % seen.size] = max(seen[at % seen.size], miss) }
+  excesses = parallel.map(wanted, point => {
+    misses = fit.misses_at(rig, trial.aim, trial.lengths, point) else return 0.0
+    var most = 0.0
+    for row, miss in misses { most = max(most, miss - seen[row]) }
+    most
+  })
+
+  at = try excesses.find_max_by(excess => excess)
+  if excesses[at] > negligible { wanted[at] } else { none }
+}
+
+// Returns true if the trial is within every limit and tolerance, or very nearly.
+pub fn nearly_works(rig: Rig, trial: Trial) -> Bool {
+  bare = Aim { ..trial.aim, leeway: 1.0, point_leeway: 1.0, margin: 0.0 }
+  Trial.near(rig, bare, trial.lengths, trial.poses) is some(judged) and judged.cost() < 1e-6
+}
+
+// Allows a spacing error of `level` metres, but with `stays_even` no more at the ship's own speed
+// and current than is even there.
+fn level_aim(rig: Rig, points: [Point], level: F64, stays_even: Bool) -> Aim {
+  envelope = rig.survey.envelope else panic("only an envelope is steered for")
+  leeway = level / rig.survey.spacing_tolerance
+  Aim {
+    leeway: if stays_even { min(leeway, even_leeway) } else { leeway },
+    margin: slim_margin,
+    points,
+    point_leeway: level / envelope.spacing_tolerance,
+  }
+}
+
+// Returns as many of `wanted` as seem approvable at once, whatever the spacing, and lengths for
+// them. It gives up those that are furthest out of reach, until the rest are met.
+pub fn most_approvable(rig: Rig, wanted: [Point], start: [F64]) -> (List<Point>, List<F64>)? {
+  var kept = copy wanted, lengths = copy start
+  for _ in 0..10 {
+    aim = level_aim(rig, corners(kept), any_error, false)
+    lengths = (try fit_to(rig, kept, aim, lengths)).lengths
+    bare = Aim { ..aim, margin: 0.0 }
+    var worst = parallel.map(kept, point => {
+      (point, fit.misses_at(rig, bare, lengths, point)?.max() else F64.infinity())
+    })
+
+    failing = worst.count(((_, miss)) => miss > negligible)
+    if failing == 0 { break }
+    worst.sort_by(((_, miss)) => miss)
+    kept = worst[..worst.size - failing.ceil_div(2)].map(((point, _)) => point)
+  }
+
+  (kept, lengths)
+}
+
+// Makes the worst spacing error as small as it can be while `wanted` stay approved.
+//
+// A fit that allows no error gives up a little of everything, limits included. So the level that's
+// allowed is raised, by Newton's method, towards the least at which nothing is missed.
+pub fn level_out(rig: Rig, wanted: [Point], lengths: [F64], stays_even: Bool) -> Trial? {
+  var level = 0.0
+  var trial = try fit_to(rig, wanted, level_aim(rig, corners(wanted), level, stays_even), lengths)
+  for _ in 0..4 {
+    nudge = 1e-6 * rig.survey.spacing
+    eased_aim = level_aim(rig, trial.aim.points, level + nudge, stays_even)
+    eased = Trial.near(rig, eased_aim, trial.lengths, trial.poses) else break
+    rise = nudge * trial.cost().sqrt() / (trial.cost().sqrt() - eased.cost().sqrt())
+    if not (0.02 * level < rise < 10.0 * rig.survey.spacing) { break }
+
+    // Stopping short leaves the next fit something to steer by.
+    level += 0.9 * rise
+    aim = level_aim(rig, trial.aim.points, level, stays_even)
+    trial = fit_to(rig, wanted, aim, trial.lengths) else break
+  }
+
+  trial
+}
