@@ -5,19 +5,27 @@ import ./cable { Flow, Vector }
 import ./rig { Rig }
 import ./shape { Shape }
 
-const samples_per_pair = 12
+// Two ropes are compared at these many twelfths of their way from the ship.
+const usual_samples: List<F64> = [1.0, 2.0, 3.0, 4.0, 5.0, 6.0, 7.0, 8.0, 9.0, 10.0, 11.0, 12.0]
+
+// Ropes from one tow point can cross before the first of those, unless they're kept well apart.
+const samples_near_ship: List<F64> = [0.05, 0.4]
 
 // A rope from the ship, with its path leading away from the ship.
 type Ray { rope: Size, path: List<Vector>, far_joint: Size }
 
 // Angles in radians, between each two neighbours and then at each rope's far joint. One is negative
 // where two ropes have changed sides.
-pub fn clearances(rig: Rig, shape: Shape) -> List<F64> {
+pub fn clearances(rig: Rig, shape: Shape, looks_near_ship: Bool = false) -> List<F64> {
+  twelfths = if looks_near_ship { samples_near_ship + usual_samples } else { copy usual_samples }
   var rays = find_rays(rig, shape)
   stern = rays.map(ray => ray.start().x).max() else panic("the gear is joined to the ship")
   rays.sort_by(ray => (ray.offset_at(stern), bearing(ray.end() - ray.start())))
   var angles = List<F64>()
-  for at in 1..rays.size { angles.extend(rays[at - 1].clearances_to(rays[at])) }
+  for at in 1..rays.size {
+    angles.extend(rays[at - 1].clearances_to(rays[at], twelfths))
+  }
+
   for ray in rays { angles.extend(ray.leads(rig, shape)) }
   angles
 }
@@ -46,19 +54,19 @@ fn Ray.offset_at(self, aft: F64) -> F64 {
 }
 
 // At several distances from the ship, the angle by which `next` is to starboard of this rope.
-fn Ray.clearances_to(self, next: Ray) -> List<F64> {
+fn Ray.clearances_to(self, next: Ray, twelfths: [F64]) -> List<F64> {
   // They can't meet ahead of the after one's tow point.
   aft = max(@start().x, next.start().x)
   (some(port), some(starboard)) =
-    (@part_from(aft), next.part_from(aft)) else return List.filled(samples_per_pair, pi)
+    (@part_from(aft), next.part_from(aft)) else return List.filled(twelfths.size, pi)
 
   origin = port.start().mix(starboard.start(), 0.5)
   reach = min((port.end() - origin).length(), (starboard.end() - origin).length())
 
   // The two legs of a bridle meet at their far ends, so they're only compared nearer the ship.
   extent = if port.far_joint == starboard.far_joint { reach / 2.0 } else { reach }
-  List.filled_by(samples_per_pair, sample => {
-    distance = extent * F64(sample + 1) / F64(samples_per_pair)
+  twelfths.map(sample => {
+    distance = extent * sample / 12.0
     starboard.bearing_at(origin, distance) - port.bearing_at(origin, distance)
   })
 }

@@ -48,3 +48,11 @@ test "as a rope is paid out, the clearance is gone by the time that anything cro
     if not approval.find_tangles(solved).is_empty() { expect least_clearance(rig) < 0.002 }
   }
 }
+
+test "a crossing close to the ship is only seen by looking there" {
+  (pairs, drum, metres) = each((4, 8, 18), (6, 11, -18))
+  rig = samples.wide_rig(pairs, at => if at == drum { metres } else { 0 }, has_centre_rope: true)
+  solved = shape.solve(rig, 4.5) else panic("no steady shape")
+  expect not approval.find_tangles(solved).is_empty() and least_clearance(rig) > 0.0
+  expect clearances(rig, solved, looks_near_ship: true).any(angle => angle < 0.0)
+}

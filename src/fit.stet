@@ -116,7 +116,9 @@ fn find_misses(rig: Rig, aim: Aim, lengths: [F64], shape: Shape) -> List<F64> {
     }
   }
 
-  for angle in fan.clearances(rig, shape) { misses.push(10.0 * (aim.margin / 10.0 - angle)) }
+  // An envelope often takes ropes to the very edge of crossing.
+  angles = fan.clearances(rig, shape, looks_near_ship: survey.envelope is not none)
+  for angle in angles { misses.push(10.0 * (aim.margin / 10.0 - angle)) }
   misses
 }
 
