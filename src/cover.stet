@@ -11,8 +11,13 @@ import ./rig { Point, Rig }
 import ./standing { Standing }
 import ./steer
 
-const beam_width = 24
 const offers_per_beam = 2
+const polishing_moves = 10
+
+// The work for each place in a beam goes by the ropes times the square of the winches, and this
+// much is allowed. The beam is at its widest for up to 14 streamers, and has 8 places for 24.
+const work_for_beam = 250_000
+const widest_beam = 24
 
 // The work for one start goes by the ropes times the winches, and this much is allowed for the
 // starts after the first. That's all of them for 8 streamers, two for 12 and none for 24.
@@ -84,9 +89,10 @@ fn tighten(edit best: Best, wanted: [Point], lengths: [F64]) {
 // Offers the settings near `trial` that do best at the points that it steered by.
 fn offer_marks(edit best: Best, trial: Trial) {
   rig = copy best.given
-  var found = beam.snap(rig, trial, beam_width)
+  places = work_for_beam.ceil_div(rig.ropes.size * rig.winched_ropes().size.pow(2))
+  var found = beam.snap(rig, trial, min(places, widest_beam))
   var polished = copy (found.first() else return)
-  marks.polish(rig, edit polished)
+  marks.polish(rig, edit polished, polishing_moves)
   if polished.lengths != found[0].lengths { found.insert(0, polished) }
 
   standings = parallel.map(found, each => {

@@ -11,7 +11,7 @@ const max_moves = 100
 // Returns a trial near `start` in which every winch is on a mark.
 pub fn snap(rig: Rig, start: Trial) -> Trial? {
   var trial = try rounded(rig, start)
-  polish(rig, edit trial)
+  polish(rig, edit trial, max_moves)
   trial
 }
 
@@ -37,9 +37,9 @@ fn rounded(rig: Rig, start: Trial) -> Trial? {
 // One winch going to its next mark, and how that should change each miss.
 type Notch { rope: Size, length: F64, effects: List<F64> }
 
-// Moves one or two winches by a mark, for as long as that helps.
-pub fn polish(rig: Rig, edit trial: Trial) {
-  for _ in 0..max_moves {
+// Moves one or two winches by a mark, for as long as that helps, up to `moves` times.
+pub fn polish(rig: Rig, edit trial: Trial, moves: Int) {
+  for _ in 0..moves {
     var is_better = false
     for lengths in promising_moves(rig, trial) {
       next = Trial.near(rig, trial.aim, lengths, trial.poses) else continue

@@ -1,6 +1,6 @@
 // Adjusts the lengths on the winches: first for the ship's own speed and current, and then for any
 // envelope.
-import ./best { Best, is_same_gear }
+import ./best { Best, is_same_gear, with_lengths }
 import ./cover
 import ./envelope { holds_throughout, is_approved_and_even }
 import ./estimate { estimate }
@@ -8,7 +8,7 @@ import ./fit { Aim, Trial, aims }
 import ./marks
 import ./net { Net }
 import ./rig { Rig }
-import ./standing { is_improvement }
+import ./standing { approved_error, is_improvement }
 
 // The search starts from the given lengths. Failing that, it starts from a level row of streamers,
 // as far astern as they are now times one of these.
@@ -32,7 +32,14 @@ pub fn trim(rig: Rig) -> Rig {
   starts = [rig.lengths()] + setbacks.filter_map(factor => level_row(rig, factor))
   for (lengths, aim) in starts.flat_map(lengths => aims.map(aim => (lengths, aim))) {
     if best.is_even() { break }
-    best.offer(search(rig, aim, lengths) else continue)
+    found = search(rig, aim, lengths) else continue
+    best.offer(found)
+
+    // An even setting ends this search, even if it lost for what it does to the envelope.
+    if approved_error(with_lengths(rig, found)) is some(error)
+        and error <= rig.survey.spacing_tolerance {
+      break
+    }
   }
 
   if rig.survey.envelope is not none { cover.search(edit best, starts) }

@@ -1,10 +1,8 @@
 import vectors { vec2 }
 import ./approval { assess }
-import ./best { with_lengths }
 import ./rig { Payout, Rope }
 import ./samples
 import ./shape { Shape }
-import ./standing { approved_error }
 import ./winch { Length, Metres, Winch }
 
 // The example, with spreaders that are long enough to allow for their sag.

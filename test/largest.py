@@ -5,6 +5,7 @@ import math
 import os
 import subprocess
 import sys
+import time
 
 
 def make_rig(count):
@@ -57,10 +58,10 @@ def make_rig(count):
     }
 
 
-def run(rig_text, *options):
+def run(rig_text, *options, exit_code=0):
     done = subprocess.run([os.environ["PROGRAM"], "-", *options], input=rig_text,
                           capture_output=True, text=True)
-    assert done.returncode == 0, done.stdout + done.stderr
+    assert done.returncode == exit_code, done.stdout + done.stderr
     return done.stdout
 
 
@@ -89,3 +90,28 @@ for before, after in winched[::3]:
 for rope in json.loads(run(json.dumps(given), "--print", "rig"))["ropes"]:
     if "drum" in rope:
         assert rope["drum"].get("least_m", 1) <= rope["length_m"] <= rope["drum"]["capacity_m"]
+
+
+# Adjusts a rig for an envelope of 77 points, and returns the report and the seconds it took.
+def adjust_for_envelope(rig, speeds, currents, tolerance, exit_code):
+    rig["envelope"] = dict(speed_knots=speeds, cross_current_knots=currents,
+                           spacing_tolerance_m=tolerance)
+    start = time.monotonic()
+    report = run(json.dumps(rig), exit_code=exit_code)
+    seconds = time.monotonic() - start
+    print(f"{report[report.index('The envelope '):].splitlines()[0]} That took {seconds:.1f} s.")
+    return report, seconds
+
+
+# The lengths that suit 4.5 knots overload a rope at 4.8, so others have to be found.
+report, seconds = adjust_for_envelope(json.loads(adjusted), [4.2, 4.8], [-0.5, 0.5], 2, exit_code=0)
+assert seconds < 30
+assert "and the envelope fails at" in report, report
+assert report.endswith("The envelope holds at 77 of 77 points.\n"), report
+
+# No setting is as even as this, so every stage of the search has its turn. It takes up to half of
+# the 30 seconds, so its time is printed, but left unchecked in case the machine is busy.
+hopeless = make_rig(count)
+hopeless["spacing_tolerance_m"] = 0.01
+report, _ = adjust_for_envelope(hopeless, [4.2, 4.8], [-0.5, 0.5], 0.01, exit_code=1)
+assert report.endswith("0 not approved, and 77 uneven.\n"), report
