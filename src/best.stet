@@ -27,7 +27,11 @@ pub type Best { pub readonly given: Rig, pub readonly rig: Rig, pub readonly sta
   claim identical(@rig, @given)
     or (@standing is some(now) and if Standing.of(@given) is some(first) { now.beats(first) })
 
-pub fn Best.new(given: Rig) -> Best { Best { given, rig: given, standing: Standing.of(given) } }
+pub fn Best.new(given: Rig) -> Best {
+  claim identical(result.given, given) and identical(result.rig, given)
+
+  Best { given, rig: given, standing: Standing.of(given) }
+}
 
 pub fn Best.is_even(self) -> Bool { @standing is some(standing) and standing.is_even }
 
@@ -35,6 +39,8 @@ pub fn Best.works(self) -> Bool { @standing is some(standing) and standing.works
 
 // Takes the marks that are nearest to `lengths`, if they're strictly better.
 pub fn Best.offer(edit self, lengths: [F64]) {
+  claim identical(@given, old @given)
+
   candidate = with_lengths(@given, lengths)
   standing = Standing.of(candidate) else return
   if @standing is some(held) and not standing.beats(held) { return }

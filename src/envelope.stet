@@ -38,7 +38,18 @@ pub fn points(rig: Rig) -> List<Point> {
   envelope = rig.survey.envelope else return []
   var found = List<Point>()
   for current in envelope.low.current..=envelope.high.current {
-    for speed in envelope.low.speed..=envelope.high.speed { found.push(Point { speed, current }) }
+    invariant every point: Point {
+      found.has(point) == (has_point(rig, point) and point.current < current)
+    }
+
+    for speed in envelope.low.speed..=envelope.high.speed {
+      invariant every point: Point {
+        found.has(point)
+          == (has_point(rig, point) and comes_before(point, Point { speed, current }))
+      }
+
+      found.push(Point { speed, current })
+    }
   }
 
   found
@@ -70,6 +81,10 @@ pub spec fn holds_throughout(rig: Rig) -> Bool {
   every point: Point {
     if has_point(rig, point) { is_approved_and_even(rig_at(rig, point)) }
   }
+}
+
+pub spec fn holds_at_each(rig: Rig, among: [Point]) -> Bool {
+  every point in among { is_approved_and_even(rig_at(rig, point)) }
 }
 
 pub fn outcome_at(rig: Rig, point: Point) -> Outcome {

@@ -187,7 +187,11 @@ fn envelope_row(outcomes: [Outcome]) -> List<Text> {
 }
 
 fn envelope_verdict(outcomes: [Outcome]) -> Text {
-  claim result.starts_with("The envelope holds") == outcomes.all(outcome => outcome.holds())
+  claim if outcomes.all(outcome => outcome.holds()) {
+    result.starts_with("The envelope holds")
+  } else {
+    result.starts_with("The envelope FAILS")
+  }
 
   count = outcomes.size
   if outcomes.all(outcome => outcome.holds()) {
@@ -255,6 +259,10 @@ fn failure_words(outcomes: [Outcome]) -> Text {
 fn paragraph(lines: [Text]) -> Text { lines.map(line => line + "\n").join("") }
 
 pub fn report(rig: Rig, verdict: Verdict, found: Speeds, outcomes: [Outcome]) -> Text {
+  // What's said of the envelope is said of all its outcomes.
+  claim (envelope_verdict called) == (rig.survey.envelope is not none)
+  claim before envelope_verdict(judged) { identical(judged, outcomes) }
+
   own = [paragraph(summary(rig, verdict))] + figures(rig, verdict) + [speed_lines(rig, found)]
   (own + envelope_parts(rig, outcomes)).join("\n")
 }

@@ -1,6 +1,6 @@
 // The order in which one setting of the winches is better than another.
 import ./approval { assess }
-import ./envelope { Outcome, holds_throughout, is_approved_and_even, rig_at }
+import ./envelope { Outcome, holds_at_each, holds_throughout, is_approved_and_even, rig_at }
 import ./rig { Point, Rig }
 
 // The spacing error at the survey's speed, or none if that speed isn't approved.
@@ -54,10 +54,48 @@ pub data Standing {
   worst_error: F64,  // This covers those, and the approved points.
 }
 
-pub fn Standing.of(rig: Rig) -> Standing? { Standing.over(rig, envelope.points(rig)) }
+pub fn Standing.of(rig: Rig) -> Standing? {
+  claim if rig.streamers.size >= 2 {
+    (result is some(standing) and standing.works())
+      == (is_approved_and_even(rig) and holds_throughout(rig))
+  }
+
+  claim if rig.survey.envelope is none and result is some(standing) { standing.outcomes.is_empty() }
+
+  points = envelope.points(rig)
+  prove holds_at_each(rig, points) == holds_throughout(rig)
+  prove if rig.survey.envelope is none { points.is_empty() }
+  Standing.over(rig, points)
+}
 
 // The standing that it would have if these were all of its envelope's points.
 pub fn Standing.over(rig: Rig, points: [Point]) -> Standing? {
+  claim (result is none) == (approved_error(rig) is none)
+  claim if result is some(standing) and approved_error(rig) is some(own) {
+    standing.is_even == (own <= rig.survey.spacing_tolerance)
+  }
+
+  claim if result is some(standing) {
+    standing.unapproved == points.count(point => approved_error(rig_at(rig, point)) is none)
+  }
+
+  claim if result is some(standing) { standing.outcomes.size == points.size }
+  claim if rig.streamers.size >= 2 and result is some(standing) {
+    standing.works() == (is_approved_and_even(rig) and holds_at_each(rig, points))
+  }
+
+  // The worst error is one of the errors, and no other is larger.
+  claim if result is some(standing) and not standing.worst_error.is_nan() {
+    approved_error(rig) is some(own) and own <= standing.worst_error and every point in points {
+      if approved_error(rig_at(rig, point)) is some(error) { error <= standing.worst_error }
+    }
+  }
+
+  claim if result is some(standing) and not standing.worst_error.is_nan() {
+    approved_error(rig) == standing.worst_error
+      or any point in points { approved_error(rig_at(rig, point)) == standing.worst_error }
+  }
+
   own_error = try approved_error(rig)
   outcomes = points.map(point => envelope.outcome_at(rig, point))
   var worst_error = own_error
@@ -79,4 +117,11 @@ pub fn Standing.beats(self, other: Standing) -> Bool {
   if @unapproved != other.unapproved { return @unapproved < other.unapproved }
   if @is_even != other.is_even { return @is_even }
   @worst_error < other.worst_error
+}
+
+// A standing that beats another belongs to a setting that's better by the owner's order.
+pub proof fn beating_is_improving(before: Rig, after: Rig) {
+  claim if Standing.of(after) is some(now) and Standing.of(before) returns given {
+    if (if given is some(first) { now.beats(first) }) { is_improvement(before, after) }
+  }
 }

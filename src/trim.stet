@@ -1,5 +1,6 @@
 // Adjusts the lengths on the winches: first for the ship's own speed and current, and then for any
 // envelope.
+import ./approval { assess }
 import ./best { Best, is_same_gear, with_lengths }
 import ./cover
 import ./envelope { holds_throughout, is_approved_and_even }
@@ -26,6 +27,12 @@ pub fn trim(rig: Rig) -> Rig {
     identical(result, rig)
   }
 
+  claim if rig.survey.envelope is none
+      and assess(rig, rig.survey.speed) is :approved(shape)
+      and shape.is_even(rig.survey) {
+    identical(result, rig)
+  }
+
   var best = Best.new(rig)
   if best.works() { return best.rig }
 
@@ -43,6 +50,7 @@ pub fn trim(rig: Rig) -> Rig {
   }
 
   if rig.survey.envelope is not none { cover.search(edit best, starts) }
+  proof standing.beating_is_improving(rig, best.rig)
   best.rig
 }
 

@@ -1,5 +1,4 @@
 import vectors { vec2 }
-import ./approval { assess }
 import ./rig { Payout, Rope }
 import ./samples
 import ./shape { Shape }
