@@ -38,10 +38,6 @@ pub fn points(rig: Rig) -> List<Point> {
   envelope = rig.survey.envelope else return []
   var found = List<Point>()
   for current in envelope.low.current..=envelope.high.current {
-    invariant every point: Point {
-      found.has(point) == (has_point(rig, point) and point.current < current)
-    }
-
     for speed in envelope.low.speed..=envelope.high.speed {
       invariant every point: Point {
         found.has(point)

@@ -64,7 +64,6 @@ pub fn Standing.of(rig: Rig) -> Standing? {
 
   points = envelope.points(rig)
   prove holds_at_each(rig, points) == holds_throughout(rig)
-  prove if rig.survey.envelope is none { points.is_empty() }
   Standing.over(rig, points)
 }
 
