@@ -1,7 +1,7 @@
 # Notes
 
 ## Open questions
-None.
+- **Should there be a limit on the spacing that's given up to approve one more point?** The ticket puts fewer unapproved points ahead of any spacing, so here there's none. An envelope that's far too wide can get lengths whose gaps are tens of metres out. The alternative is to keep the error under some bound.
 
 ## Rules that must always hold
 1. The shape and the tensions that I'm shown are steady: the forces balance at every joint, and every rope reaches both of its ends.
@@ -27,8 +27,8 @@ None.
 - A rig works if it's approved and even at the ship's own speed and current, and no point of its envelope fails. One that works isn't adjusted. To get closer spacing, lower the tolerance.
 - If no setting that works is found, the best that was found is given, by the order in rule 6. If none was approved at the ship's own speed and current, or none was strictly better, the lengths stay as they were.
 - Lengths are adjusted for the ship's own speed and current and for the envelope's points, and not to widen the range of speeds. That range is for those lengths and the ship's own cross current.
-- A range vouches only for its tenths of a knot. On a rig that's on the edge of a crossing, a speed between two approved tenths can be rejected.
-- The search first tries to keep about 10% inside each limit on tension, and settles for less if that gives no even setting.
+- A range or an envelope vouches only for its tenths of a knot. On a rig that's on the edge of a crossing, a speed between two approved tenths can be rejected.
+- The search first tries to keep about 10% inside each limit on tension, and settles for less if that gives no setting that works. For an envelope, a rope may end up at its very limit.
 - A length has at most three decimal places. A given length that's between marks, under its drum's `least_m` or over the capacity is refused, not rounded.
 - Adjusting uses only the marks at or above a drum's `least_m`, and the other winches make up for one that has reached it. With no `least_m`, a rope may be hauled in to one mark, which can leave a deflector close to the stern.
 - A cable is refused if its minimum tension, given or by default, is under 0.01 kN, or its working load is over 1,000,000 kN. That holds for a streamer's cable too, though a streamer can't be slack, and for a cable that nothing is made of.
@@ -36,3 +36,5 @@ None.
 - A line that reaches more than 1,000 km from the ship can't be tested for crossings, so its shape is rejected.
 - `--print rig` includes any `--speed` and `--current`, and writes out the defaults, apart from a minimum tension, which goes on following the working load, and a `least_m` and the envelope's tolerance, which are only written if they were given.
 - Figures are judged before they're rounded for the report, so a rope may be slack at "1.5 kN, under its minimum of 1.5", and a minimum of 0.01 kN is shown as 0.0.
+- If the plan or the rig is printed and only the envelope fails, the warning on standard error says so.
+- An envelope is held to the file's top speed, and its currents have no limit.

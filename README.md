@@ -1,6 +1,6 @@
 # spread
 
-Solves the steady shape of a survey ship's towed streamers, ropes and deflectors, as seen from above, and sets the winches so that the streamers lie evenly apart. It reports the marks to pay out, each rope's tension, the spacing, the towing force and the speeds that work.
+Solves the steady shape of a survey ship's towed streamers, ropes and deflectors, as seen from above, and sets the winches so that the streamers lie evenly apart. It reports the marks to pay out, each rope's tension, the spacing, the towing force and the speeds that work. Given an envelope of speeds and currents, it looks for one setting for the whole survey.
 
     stet release -o out/spread
 
@@ -19,7 +19,7 @@ The first of those ends with:
     Approved speeds: 2.9 to 5.9 knots
     With even spacing too: 2.9 to 5.9 knots
 
-It exits with 0 if the ship's speed is approved and the spacing is even, 1 if not, 2 for bad input and 3 if its output was lost, or quietly with 141 if a pipe was closed early. examples/four-streamers.json shows a 1: its spreaders are too short to allow for their sag.
+It exits with 0 if the ship's speed is approved, the spacing is even and any envelope holds, 1 if not, 2 for bad input and 3 if its output was lost, or quietly with 141 if a pipe was closed early. examples/four-streamers.json shows a 1: its spreaders are too short to allow for their sag.
 
 ## Describing a rig
 A rig is a JSON file, or `-` for standard input. Start from an example. A field with a default in brackets may be left out.
@@ -30,12 +30,45 @@ A rig is a JSON file, or `-` for standard input. Start from an example. A field 
 | `cross_current_knots` [0] | The current square to the track, positive to starboard. |
 | `top_speed_knots` [10] | The highest speed to try, in whole tenths, up to 100. |
 | `spacing_m`, `spacing_tolerance_m` | The gap wanted between streamers, and how far each may be from it. |
+| `envelope` [none] | The speeds and currents that one setting has to cover. See below. |
 | `cables` | For each named kind of rope or streamer: `diameter_mm`, `normal_drag` (the coefficient across it, on its diameter), `skin_drag` (along it, on its circumference), `stiffness_kn` (EA), `working_load_kn` and `min_tension_kn` [1% of the working load]. The working load can't be over 1,000,000 kN, and the minimum, given or by default, can't be under 0.01 kN. |
 | `tow_points` | `name`, `starboard_m` (negative to port) and `aft_m` [0]. |
 | `deflectors` | `name`, `side` (`port` or `starboard`), `area_m2`, and the coefficients `lift` and `drag`. |
 | `junctions` [none] | Other places where ropes meet: `name` and `drag_m2` [0], which is an area times its coefficient. |
 | `streamers` | At least two, **from port to starboard**: `name`, `cable`, `length_m`, `head_drag_m2` [0] and `tail_drag_m2` [0]. |
 | `ropes` | `name`, `cable`, `length_m` with no tension on it, and `from` and `to`, which each name a tow point, a deflector, a junction or a streamer (its head). A rope may be adjusted only if it has a `drum`, with `mark_m`, `capacity_m` and `least_m` [one mark]. That's the shortest length that it may leave out, and needn't fall on a mark. |
+
+## One setting for the whole survey
+Lengths that suit one speed and current can fail when the current reverses. An envelope says what else they have to cover. examples/whole-survey.json is the six streamers with this one:
+
+    "envelope": {"speed_knots": [4.2, 4.8], "cross_current_knots": [-0.8, 0.8], "spacing_tolerance_m": 2}
+
+Each pair is low and then high, in whole tenths of a knot, and the two may be equal. The envelope's points are every tenth of speed with every tenth of current, ends included, so this one has 7 × 17 = 119. **Nothing between the points is tried.** The tolerance defaults to the rig's. An envelope is refused, with exit code 2, if a pair is missing, backwards or off the tenths, a speed is under 0.1 or over the top speed, its tolerance is under the rig's, or it has over 1,000 points.
+
+Each point is judged as `--keep-lengths` would judge it, by the envelope's tolerance, and fails unless it's approved and even. A rig **works** if no point fails, and it's approved and even, by its own tolerance, at the ship's own speed and current. Only then is the exit code 0, whatever is printed.
+
+`--speed` and `--current` change only the ship's own, which needn't be among the points. The plan and the rest of the report are about those. `--print rig` keeps the envelope, and writes its tolerance only if it was given.
+
+**The report** on that example begins "As given, a gap is 3.14 m out, and the envelope fails at 119 of 119 points." It ends with a row for each current:
+
+    Envelope, where spacing may be 2 m out:
+    Current          Approved          Even too  Gap out m  Most load
+    -0.8     4.2 to 4.8 knots  4.2 to 4.8 knots       0.95        65%
+    -0.7     4.2 to 4.8 knots  4.2 to 4.8 knots       0.95        64%
+    …
+    0.8      4.2 to 4.8 knots  4.2 to 4.8 knots       0.92        65%
+
+    The envelope holds at 119 of 119 points.
+
+A row has the approved speeds, those that are even too, the worst spacing error, and the highest load on any rope or streamer. The last two cover the row's approved points, and are `-` if it has none. An envelope that doesn't hold gets a line like "The envelope FAILS at 18 of 28 points: 12 not approved, and 6 uneven." The verdict and faults follow for the first and the last unapproved point, by current and then speed.
+
+**Adjusting** looks for one setting that works, within the drums' limits, and leaves a rig alone if it already does. Failing that, it gives the best that it found, by this order:
+1. Approved at the ship's own speed and current. New lengths always are.
+2. Fewer points unapproved, however much spacing that costs.
+3. Even at the ship's own.
+4. A smaller worst spacing error, over the approved points and the ship's own.
+
+Lengths change only for a strictly better setting. So an envelope that's too wide can turn an even rig into an uneven one, for the sake of a few more points. If it does, narrow the envelope.
 
 ## The model
 The rig is flat, in a uniform stream of sea water at 1,025 kg/m³. Ropes stretch, and curve under drag that goes by the square of the flow across and along them. A deflector's lift is square to the flow, with fixed coefficients. Streamers trail straight along the flow, and gaps are measured square to them. There's no depth, weight, wake, turning or swell. NOTES.md has the rules that the spec doesn't give.
@@ -54,8 +87,9 @@ The proofs are about the positions and tensions that were worked out, in floatin
 - **Spacing.** The spacing error is that of the worst gap between neighbours, whether wide or narrow. The spacing is even if and only if every gap is within the tolerance.
 - **Speeds.** The approved range holds every tenth of a knot that's approved, up to the top speed, and no other. "With even spacing too" holds just those of them at which the spacing is even. Speeds between the tenths aren't tried.
 - **Either end.** The same shape is found, and the same speeds are approved, whichever end of each rope is `from`. This is for the lengths as given. For the search for new ones, it's only tested.
-- **Adjusting** changes nothing but what the winches pay out, and leaves a rig alone if it's approved and even. New lengths are always approved at the ship's speed, and if the old ones were too, the new ones have a smaller spacing error. That it ever finds new lengths is only tested.
-- **The exit code.** If the input is good and no output is lost, it's 0 when the final rig is approved and even, and 1 when it isn't. `--help` exits with 0 too. The report, the plan and the printed rig are made from that same rig.
+- **The envelope.** Once the file has been read, an envelope is accepted if and only if it's within the limits above, and it gets the ends and the tolerance that it was given. Every point is judged, at its own speed and current and by the envelope's tolerance. The report's verdict begins "The envelope holds" if every point is approved and even for the final lengths, and "The envelope FAILS" if not. Refusing a pair that's missing or off the tenths, the table, the counts, and putting that verdict on the page are only tested.
+- **Adjusting** changes nothing but what the winches pay out, and leaves a rig alone if it works. New lengths are always approved at the ship's own speed and current, and if the old ones were too, the new ones are strictly better by the order above. With no envelope, that means a smaller spacing error. That it ever finds new lengths is only tested.
+- **The exit code.** If the input is good and no output is lost, it's 0 when the final rig is approved and even at the ship's own speed and current and at every point of any envelope, and 1 when it isn't. `--help` exits with 0 too. The report, the plan and the printed rig are made from that same rig.
 
 **Checked on every solve:** each rope reaches its joints and the forces cancel, to one part in a billion. It's proved that the check means this, and that every approved shape has passed it. If it fails there's no shape, and the speed isn't approved. That mostly happens when a rope that lies along the flow is so long that it folds back on itself, with no tension at the fold.
 
@@ -65,4 +99,5 @@ The proofs are about the positions and tensions that were worked out, in floatin
 - That a chain is within 2.5 mm of its rope's curve, and that the ropes which are reported to cross are just those that do, against a separate model that takes 1,000 steps along each.
 - That a good shape is found if there is one, against shapes that are reached by paying out or slowing down gently.
 - That an even setting is found if there is one, from any marks, wherever the tow points are and however close the drums' least lengths are to it. The search is local, so it may miss one, most likely if the marks are coarse and few settings are even. It adjusts 24 streamers in about a second.
+- That a setting that works for an envelope is found if there is one, including where lines would cross at its edge or a working load has under 1% to spare, and that a rig with two winches gets the best of all its settings. This search is local too. In a trial on 400 drawn rigs that had a setting that works, often with little to spare, it missed 5. On 4 cores it adjusts 24 streamers for 77 points in about 3 seconds, or about 15 if no setting works.
 - Reading the command line and the JSON, converting a deflector's figures, and the text of the report, the plan and the adjusted rig.

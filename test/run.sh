@@ -26,6 +26,9 @@ expect_text out 'Towing force: 132.4 kN aft'
 expect_exit 0 "$PROGRAM" "$examples/six-streamers.json"
 expect_text out 'Spacing: even'
 
+expect_exit 0 "$PROGRAM" "$examples/whole-survey.json"
+expect_text out 'The envelope holds at 119 of 119 points.'
+
 expect_exit 2 "$PROGRAM" missing
 expect_text err 'no such file or folder'
 
