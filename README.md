@@ -99,5 +99,5 @@ The proofs are about the positions and tensions that were worked out, in floatin
 - That a chain is within 2.5 mm of its rope's curve, and that the ropes which are reported to cross are just those that do, against a separate model that takes 1,000 steps along each.
 - That a good shape is found if there is one, against shapes that are reached by paying out or slowing down gently.
 - That an even setting is found if there is one, from any marks, wherever the tow points are and however close the drums' least lengths are to it. The search is local, so it may miss one, most likely if the marks are coarse and few settings are even. It adjusts 24 streamers in about a second.
-- That a setting that works for an envelope is found if there is one, including where lines would cross at its edge or a working load has under 1% to spare, and that a rig with two winches gets the best of all its settings. This search is local too. In a trial on 400 drawn rigs that had a setting that works, often with little to spare, it missed 5. On 4 cores it adjusts 24 streamers for 77 points in about 3 seconds, or about 15 if no setting works.
+- That a setting that works for an envelope is found if there is one, including where lines would cross at its edge or a working load has under 1% to spare, and that 12 variants of a rig with two winches each get a setting that works, or else the best of all. This search is local too. On 983 drawn rigs that had a setting that works, often with little to spare, it missed 2. It was tuned on those rigs, so it may miss a few more. On 4 cores it adjusts 24 streamers for 77 points in about 3 seconds, or about 15 if no setting works.
 - Reading the command line and the JSON, converting a deflector's figures, and the text of the report, the plan and the adjusted rig.

@@ -59,7 +59,9 @@ fn seek_working(edit best: Best, wanted: [Point], start: [F64]) -> List<F64> {
   var lengths = copy start
   for aim in aims {
     if best.works() { break }
-    trial = steer.fit_alike(best.given, wanted, aim, lengths) else continue
+
+    // Each aim begins afresh, since a wide margin can draw every start into the same dead end.
+    trial = steer.fit_alike(best.given, wanted, aim, start) else continue
     if steer.nearly_works(best.given, trial) { offer_marks(edit best, trial) }
     lengths = trial.lengths
   }

@@ -5,7 +5,7 @@ import ./rig { Rig }
 import ./samples
 import ./standing { Standing }
 import ./trim { trim }
-import ./winch { Metres }
+import ./winch { Length, Metres }
 
 const six_streamers: Str = embed "../examples/six-streamers.json"
 
@@ -76,4 +76,39 @@ test "gives the best of all settings, whether or not any works" {
       expect found.works() or not other.beats(found)
     }
   }
+}
+
+// Aiming 10% inside these limits hauls in lead-in 5 by 40 m, and from there no setting is even.
+test "a setting is found that aiming for room to spare leads away from" {
+  set_time_limit(120s)
+  var described = six((3.6, 3.8), (-1.2, 1.6))
+  described.spacing_tolerance_m = 2.41
+  if edit described.envelope is some(entry) { entry.spacing_tolerance_m = none }
+  (described.deflectors[0].area_m2, described.deflectors[1].area_m2) = (13.655, 15.144)
+  limits = [
+    ("tow rope", 12.99, 29.5),
+    ("lead-in", 0.3, 44.42),
+    ("spreader", 0.3, 42.84),
+    ("streamer", 0.3, 90.0),
+  ]
+  for (name, least, most) in limits {
+    edit cable = described.cables[name]
+    (cable.min_tension_kn, cable.working_load_kn) = (least, most)
+  }
+
+  drums: List<(Length, Drum)> = [
+    (516, Drum { mark_m: 1, capacity_m: 527.8 }),
+    (476, Drum { mark_m: 1, capacity_m: 496.6 }),
+    (450, Drum { mark_m: 1, capacity_m: 600 }),
+    (414, Drum { mark_m: 1, capacity_m: 600 }),
+    (381, Drum { mark_m: 1, capacity_m: 600, least_m: 380.8 }),
+    (430, Drum { mark_m: 1, capacity_m: 600 }),
+    (451, Drum { mark_m: 1, capacity_m: 451, least_m: 428.9 }),
+    (489, Drum { mark_m: 1, capacity_m: 800 }),
+  ]
+  for at, (metres, drum) in drums {
+    (described.ropes[at].length_m, described.ropes[at].drum) = (metres, drum)
+  }
+
+  expect works(trim(described.rig()))
 }
