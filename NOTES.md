@@ -1,7 +1,7 @@
 # Notes
 
 ## Open questions
-- **Should there be a limit on the spacing that's given up to approve one more point?** The ticket puts fewer unapproved points ahead of any spacing, so here there's none. An envelope that's far too wide can get lengths whose gaps are tens of metres out. The alternative is to keep the error under some bound.
+- **What should `--least-move` do when the moves that are left would make the rig worse than it was given?** They can tangle an approved rig, or widen its worst gap. The ticket would make them, but it doesn't name rule 6, which forbids that. So here no winch moves, and the report says why. The alternatives are to make the small moves too, or to let the rig get worse, perhaps only in its spacing.
 
 ## Rules that must always hold
 1. The shape and the tensions that I'm shown are steady: the forces balance at every joint, and every rope reaches both of its ends.
@@ -14,6 +14,8 @@
 8. Every streamer and junction is worked out with the figures that I gave for it.
 9. An envelope is said to hold if and only if every one of its points is approved and even, for the lengths that I'm given.
 10. A rig with no envelope gets the same answers as it did before there were envelopes, as quickly.
+11. The marks in the table of winches, the rest of the report, the plan, the printed rig and the exit code are all for the same lengths.
+12. Without `--least-move`, every answer is as it was before there was such an option, as quickly.
 
 ## Other rules
 - A rope is slack if its tension anywhere is below its cable's minimum, or if it hangs in a bight, with its ends closer than 90% of its length.
@@ -26,6 +28,9 @@
 - A rejected shape gets no figures in the report. The plan still draws it, with the lines at fault in red.
 - A rig works if it's approved and even at the ship's own speed and current, and no point of its envelope fails. One that works isn't adjusted. To get closer spacing, lower the tolerance.
 - If no setting that works is found, the best that was found is given, by the order in rule 6. If none was approved at the ship's own speed and current, or none was strictly better, the lengths stay as they were.
+- There's no limit on the spacing that's given up to approve one more point of an envelope.
+- `--least-move` is applied after the lengths are chosen. A winch whose length would change by less, in or out, stays at its given mark, and the others don't make up for it. The result needn't be even, or better than what was given. If it's worse by rule 6, no winch moves.
+- With `--least-move`, a rig that wasn't approved at the ship's own speed and current can get new lengths that aren't either. The rest of rule 6's order then compares the two. A shape that's rejected or wasn't found has no figures, so it counts as uneven, with a larger error than any that has.
 - Lengths are adjusted for the ship's own speed and current and for the envelope's points, and not to widen the range of speeds. That range is for those lengths and the ship's own cross current.
 - A range or an envelope vouches only for its tenths of a knot. On a rig that's on the edge of a crossing, a speed between two approved tenths can be rejected.
 - The search first tries to keep about 10% inside each limit on tension, and settles for less if that gives no setting that works. For an envelope, a rope may end up at its very limit.
