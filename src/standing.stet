@@ -46,7 +46,8 @@ pub spec fn is_improvement(before: Rig, after: Rig) -> Bool {
   if is_even != was_even { is_even } else { has_smaller_worst_error(before, after) }
 }
 
-// How a setting does. Only one that's approved at the ship's own speed and current has a standing.
+// How a setting does. In a search, only one that's approved at the ship's own speed and current has
+// a standing.
 pub data Standing {
   outcomes: List<Outcome>,
   unapproved: Int,
@@ -95,7 +96,10 @@ pub fn Standing.over(rig: Rig, points: [Point]) -> Standing? {
       or any point in points { approved_error(rig_at(rig, point)) == standing.worst_error }
   }
 
-  own_error = try approved_error(rig)
+  Standing.with_own_error(rig, points, try approved_error(rig))
+}
+
+fn Standing.with_own_error(rig: Rig, points: [Point], own_error: F64) -> Standing {
   outcomes = points.map(point => envelope.outcome_at(rig, point))
   var worst_error = own_error
   for outcome in outcomes {
@@ -116,6 +120,24 @@ pub fn Standing.beats(self, other: Standing) -> Bool {
   if @unapproved != other.unapproved { return @unapproved < other.unapproved }
   if @is_even != other.is_even { return @is_even }
   @worst_error < other.worst_error
+}
+
+// The spacing error at the survey's speed, approved or not. A shape with no figures is as far out
+// as can be.
+fn any_error(rig: Rig) -> F64 {
+  match assess(rig, rig.survey.speed) {
+    :approved(shape) | :strained(shape, _) => shape.spacing_error(rig.survey.spacing)
+    :unsolved | :rejected(_, _) => F64.infinity()
+  }
+}
+
+// Compares any two settings by the owner's order, even if neither is approved.
+pub fn is_worse(rig: Rig, other: Rig) -> Bool {
+  is_other_approved = approved_error(other) is not none
+  if (approved_error(rig) is not none) != is_other_approved { return is_other_approved }
+
+  Standing.with_own_error(other, envelope.points(other), any_error(other))
+    .beats(Standing.with_own_error(rig, envelope.points(rig), any_error(rig)))
 }
 
 // A standing that beats another belongs to a setting that's better by the owner's order.

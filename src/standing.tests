@@ -1,11 +1,13 @@
 import ./samples
 import ./winch { Length }
 
-fn standing_at(first: Length, second: Length) -> Standing? {
+fn rig_with(first: Length, second: Length) -> Rig {
   var described = samples.overloaded_when_fast()
   (described.ropes[1].length_m, described.ropes[2].length_m) = (first, second)
-  Standing.of(described.rig())
+  described.rig()
 }
+
+fn standing_at(first: Length, second: Length) -> Standing? { Standing.of(rig_with(first, second)) }
 
 test "a standing counts the unapproved points, and leaves their errors out" {
   given = standing_at(306, 318) else panic("not approved")
@@ -40,4 +42,35 @@ test "approved points come first, then even spacing and then the error, and a ti
 
   (i, j) = (each(0..5), each(0..5))
   expect best_first[i].beats(best_first[j]) == (i < j)
+}
+
+test "any two settings are compared by that order, whether or not they're approved" {
+  best_first = [
+    rig_with(312, 312),  // This works.
+    rig_with(312, 318),  // These two are uneven.
+    rig_with(360, 360),
+    rig_with(306, 318),  // These three have 7 points unapproved, and the last is uneven.
+    rig_with(300, 324),
+    rig_with(300, 318),
+    rig_with(330, 288),  // These are overloaded at the ship's own speed, and at 21 points.
+    rig_with(324, 288),
+    rig_with(282, 336),  // These are overloaded at 28, and the first is even.
+    rig_with(282, 360),
+  ]
+
+  (i, j) = (each(0..10), each(0..10))
+  expect is_worse(best_first[i], best_first[j]) == (i > j)
+}
+
+test "a tangle is worse than an overload, and no worse than another tangle" {
+  rigs = [360, 397, 420].map(metres => {
+    var described = samples.closed_spread([410, 370, metres, 360, 370, 410])
+    described.cables["streamer"].working_load_kn = 5.0
+    described.rig()
+  })
+
+  expect assess(rigs[0], 4.5) is :strained(_, _)
+  expect rigs[1..].all(rig => assess(rig, 4.5) is :rejected(_, _))
+  (i, j) = (each(0..3), each(0..3))
+  expect is_worse(rigs[i], rigs[j]) == (i > 0 and j == 0)
 }
