@@ -31,6 +31,16 @@ pub fn closed_spread(lengths: [Int; 6], cross_current: F64 = 0.0) -> Description
   described
 }
 
+const six_streamers_text: Str = embed "../examples/six-streamers.json"
+
+// `lengths` are for the eight drums, from port to starboard.
+pub fn six_streamers(lengths: [Int; 8]) -> Description {
+  var described = Description.read(six_streamers_text)
+  described.top_speed_knots = 6.5
+  for at, metres in lengths { described.ropes[at].length_m = Metres.units(metres * 1000) }
+  described
+}
+
 const two_streamers_text: Str = embed "../test/two-streamers.json"
 
 // Its only drum is on lead-in 1, the second rope. It has 5 m marks, and a least length of 312 m.
