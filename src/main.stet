@@ -5,11 +5,13 @@ import system
 import ./approval
 import ./description { Description, Positive }
 import ./envelope { holds_throughout, is_approved_and_even }
+import ./moves
 import ./plan
 import ./report
 import ./rig { Rig }
 import ./speeds
 import ./trim
+import ./winch { Length }
 
 // Solves the shape of a towed spread, and sets rope lengths that space its streamers evenly.
 data Options {
@@ -17,6 +19,7 @@ data Options {
   speed: Positive?,         // the ship's speed, in place of the file's
   current: F64?,            // the cross current to starboard, in place of the file's
   keep_lengths: Bool,       // solve the rig as it's given, and adjust nothing
+  least_move: Length?,      // skip winch moves under this, in or out, at some cost in spacing
   print: Output = :report,  // what to print
 }
 
@@ -26,6 +29,7 @@ Options is cli.Cli {
   rig as "RIG"
   speed as "--speed KNOTS"
   current as "--current KNOTS"
+  least_move as "--least-move METRES"
   print as "--print"
 }
 
@@ -44,22 +48,32 @@ fn read_description(options: Options) -> Description {
 }
 
 fn run(options: Options) -> Exit {
-  // It answers for the rig that was read, with its lengths adjusted unless they were to be kept.
+  // It answers for the rig that was read, with its lengths adjusted unless they were to be kept,
+  // and with small moves skipped only if that was asked for.
   claim if succeeds { last answer returned exit and result == exit }
-  claim before answer(_, _, _, final) {
+  claim before answer(_, _, first, chosen, final) {
     last read_description returned described
       and described.rig() returns given
-      and identical(final, if options.keep_lengths { given } else { trim.trim(given) })
+      and identical(first, given)
+      and identical(chosen, if options.keep_lengths { given } else { trim.trim(given) })
+      and identical(final, match options.least_move {
+        some(least_move) if not options.keep_lengths => moves.skip_small(given, chosen, least_move)
+        else => chosen
+      })
   }
 
   described = read_description(options)
   given = described.rig()
-  rig = if options.keep_lengths { copy given } else { trim.trim(given) }
-  answer(options, described, given, rig)
+  if options.keep_lengths { return answer(options, described, given, given, given) }
+
+  chosen = trim.trim(given)
+  rig = options.least_move.map(least => moves.skip_small(given, chosen, least)) else copy chosen
+  answer(options, described, given, chosen, rig)
 }
 
-// Judges `rig`, and prints what was asked for. `given` is the rig before it was adjusted.
-fn answer(options: Options, described: Description, given: Rig, rig: Rig) -> Exit {
+// Judges `rig`, and prints what was asked for. `given` is the rig before it was adjusted, and
+// `chosen` is what it would be if no move were skipped.
+fn answer(options: Options, described: Description, given: Rig, chosen: Rig, rig: Rig) -> Exit {
   proved require rig.streamers.size >= 2
 
   // It works if, and only if, the rig is approved with even spacing at the ship's own speed and
@@ -85,7 +99,10 @@ fn answer(options: Options, described: Description, given: Rig, rig: Rig) -> Exi
     identical(shown, rig) and identical(verdict, approval.assess(rig, rig.survey.speed))
   }
 
-  claim before report.adjustment(_, shown, _) { identical(shown, rig) }
+  claim before report.adjustment(first, _, shown, _, _) {
+    identical(first, given) and identical(shown, rig)
+  }
+
   claim before Description.written_with_lengths(_, shown) { identical(shown, rig) }
 
   verdict = approval.assess(rig, rig.survey.speed)
@@ -94,7 +111,12 @@ fn answer(options: Options, described: Description, given: Rig, rig: Rig) -> Exi
   works = is_even and outcomes.all(outcome => outcome.holds())
   output = match options.print {
     :report => {
-      changes = if options.keep_lengths { "" } else { report.adjustment(given, rig, works) + "\n" }
+      changes = if options.keep_lengths {
+        ""
+      } else {
+        report.adjustment(given, chosen, rig, options.least_move, works) + "\n"
+      }
+
       changes + report.report(rig, verdict, speeds.sweep(rig), outcomes)
     }
     :plan => plan.draw(rig, verdict)

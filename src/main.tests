@@ -1069,3 +1069,349 @@ test "approving more points comes before even spacing" with scenarios {
       == CommandResult { exit_code: 1, stdout: expected }
   })
 }
+
+const usual_lengths = [480, 460, 420, 400, 400, 420, 460, 480]
+
+fn six_with(lengths: [Int; 8]) -> Text { json.encode(samples.six_streamers(lengths)) }
+
+test "a winch with a small move stays at its mark, and is named" with scenarios {
+  expected = """
+      As given, a gap is 3.14 m out. The rest of this report is for these new lengths.
+
+      Winch          From mark  To mark  Pay out m
+      port tow             240      245         10
+      lead-in 1            460      449        -11
+      lead-in 2            420      428          8
+      lead-in 3            400      394         -6
+      lead-in 4            400      400          0
+      lead-in 5            420      429          9
+      lead-in 6            460      450        -10
+      starboard tow        240      245         10
+
+      Skipped, as under 6 m: lead-in 4
+
+      Approved at 4.5 knots with a cross current of 0.3 to starboard.
+
+      Rope            Marks  Length m  Least kN  Most kN  Load
+      port tow          245       490      26.3     27.8   19%
+      lead-in 1         449       449      42.9     44.6   50%
+      lead-in 2         428       428      24.5     26.5   29%
+      lead-in 3         394       394      23.9     25.9   29%
+      lead-in 4         400       400      23.8     25.8   29%
+      lead-in 5         429       429      24.7     26.7   30%
+      lead-in 6         450       450      43.1     44.7   50%
+      starboard tow     245       490      26.2     27.7   18%
+      port spur       fixed        60      39.5     39.5   56%
+      spreader 1-2    fixed       104      13.1     13.1   19%
+      spreader 2-3    fixed       108       3.8      3.8    5%
+      spreader 4-5    fixed       108       3.7      3.7    5%
+      spreader 5-6    fixed       104      13.0     13.0   19%
+      starboard spur  fixed        60      39.5     39.5   56%
+
+      Position             Aft m  Starboard m   Gap m  Most kN  Load
+      S1                   392.3       -223.6             20.1   45%
+      S2                   411.9       -122.0  100.05     20.1   45%
+      S3                   393.8        -23.8   99.18     20.1   45%
+      S4                   393.9         77.0  100.58     20.1   45%
+      S5                   393.7        176.4   99.18     20.1   45%
+      S6                   360.7        274.4  100.03     20.1   45%
+      port deflector       403.7       -282.7
+      starboard deflector  364.4        334.5
+
+      Spacing: even, up to 0.82 m from 100 m, where 1 m is allowed
+      Towing force: 231.8 kN aft, and 15.6 kN to starboard
+
+      Speeds tried: each 0.1 up to 6.5 knots
+      Approved speeds: 2.9 to 5.9 knots
+      With even spacing too: 2.9 to 5.9 knots
+
+      """
+  with_tool(() => {
+    expect run_command("- --least-move 6", input: six_with(usual_lengths))
+      == CommandResult { exit_code: 0, stdout: expected }
+  })
+}
+
+test "skipping moves may leave the spacing uneven" with scenarios {
+  expected = """
+      As given, a gap is 3.14 m out. The rest of this report is for these new lengths.
+
+      Winch          From mark  To mark  Pay out m
+      port tow             240      245         10
+      lead-in 1            460      449        -11
+      lead-in 2            420      420          0
+      lead-in 3            400      400          0
+      lead-in 4            400      400          0
+      lead-in 5            420      429          9
+      lead-in 6            460      450        -10
+      starboard tow        240      245         10
+
+      Skipped, as under 8.5 m: lead-in 2, lead-in 3, lead-in 4
+
+      Approved at 4.5 knots with a cross current of 0.3 to starboard.
+
+      Rope            Marks  Length m  Least kN  Most kN  Load
+      port tow          245       490      26.4     27.9   19%
+      lead-in 1         449       449      42.0     43.6   48%
+      lead-in 2         420       420      26.0     27.9   31%
+      lead-in 3         400       400      23.5     25.6   28%
+      lead-in 4         400       400      23.8     25.8   29%
+      lead-in 5         429       429      24.7     26.7   30%
+      lead-in 6         450       450      43.1     44.7   50%
+      starboard tow     245       490      26.2     27.7   18%
+      port spur       fixed        60      39.4     39.4   56%
+      spreader 1-2    fixed       104      13.0     13.1   19%
+      spreader 2-3    fixed       108       3.5      3.5    5%
+      spreader 4-5    fixed       108       3.7      3.7    5%
+      spreader 5-6    fixed       104      13.0     13.0   19%
+      starboard spur  fixed        60      39.5     39.5   56%
+
+      Position             Aft m  Starboard m   Gap m  Most kN  Load
+      S1                   392.0       -224.2             20.1   45%
+      S2                   403.8       -121.4  101.71     20.1   45%
+      S3                   399.8        -23.1   98.42     20.1   45%
+      S4                   393.9         77.0  100.20     20.1   45%
+      S5                   393.7        176.4   99.18     20.1   45%
+      S6                   360.7        274.4  100.03     20.1   45%
+      port deflector       403.3       -283.3
+      starboard deflector  364.4        334.5
+
+      Spacing: UNEVEN, up to 1.71 m from 100 m, where 1 m is allowed
+      Towing force: 232.1 kN aft, and 15.5 kN to starboard
+
+      Speeds tried: each 0.1 up to 6.5 knots
+      Approved speeds: 3.0 to 6.0 knots
+      With even spacing too: none
+
+      """
+  with_tool(() => {
+    expect run_command("- --least-move 8.50", input: six_with(usual_lengths))
+      == CommandResult { exit_code: 1, stdout: expected }
+  })
+}
+
+test "if every move is small, the report is for the given lengths" with scenarios {
+  expected = """
+      No move is as much as 12 m.
+
+      Approved at 4.5 knots with a cross current of 0.3 to starboard.
+
+      Rope            Marks  Length m  Least kN  Most kN  Load
+      port tow          240       480      39.1     40.5   27%
+      lead-in 1         460       460      27.7     29.4   33%
+      lead-in 2         420       420      27.4     29.3   33%
+      lead-in 3         400       400      23.5     25.6   28%
+      lead-in 4         400       400      23.5     25.6   28%
+      lead-in 5         420       420      27.4     29.4   33%
+      lead-in 6         460       460      28.3     30.1   33%
+      starboard tow     240       480      38.4     39.9   27%
+      port spur       fixed        60      32.1     32.1   46%
+      spreader 1-2    fixed       104      13.6     13.6   19%
+      spreader 2-3    fixed       108       3.4      3.5    5%
+      spreader 4-5    fixed       108       3.4      3.5    5%
+      spreader 5-6    fixed       104      13.6     13.6   19%
+      starboard spur  fixed        60      32.4     32.4   46%
+
+      Position             Aft m  Starboard m   Gap m  Most kN  Load
+      S1                   403.2       -224.3             20.1   45%
+      S2                   404.0       -120.9  103.13     20.1   45%
+      S3                   399.8        -22.6   98.32     20.1   45%
+      S4                   394.1         75.5   98.25     20.1   45%
+      S5                   385.2        173.4   98.29     20.1   45%
+      S6                   370.8        275.8  103.14     20.1   45%
+      port deflector       395.9       -284.0
+      starboard deflector  356.9        334.3
+
+      Spacing: UNEVEN, up to 3.14 m from 100 m, where 1 m is allowed
+      Towing force: 231.7 kN aft, and 15.4 kN to starboard
+
+      Speeds tried: each 0.1 up to 6.5 knots
+      Approved speeds: 3.0 to 6.5 knots
+      With even spacing too: none
+
+      """
+  with_tool(() => {
+    expect run_command("- --least-move 12", input: six_with(usual_lengths))
+      == CommandResult { exit_code: 1, stdout: expected }
+  })
+}
+
+test "the envelope is judged for the lengths that skipping leaves" with scenarios {
+  var described = samples.six_streamers(usual_lengths)
+  described.envelope = EnvelopeEntry { speed_knots: (4.3, 4.7), cross_current_knots: (-0.2, 0.2) }
+  expected = """
+      As given, a gap is 3.14 m out, and the envelope fails at 25 of 25 points. The rest of this report is for these new lengths.
+
+      Winch          From mark  To mark  Pay out m
+      port tow             240      245         10
+      lead-in 1            460      449        -11
+      lead-in 2            420      428          8
+      lead-in 3            400      400          0
+      lead-in 4            400      400          0
+      lead-in 5            420      429          9
+      lead-in 6            460      450        -10
+      starboard tow        240      245         10
+
+      Skipped, as under 6.5 m: lead-in 3, lead-in 4
+
+      Approved at 4.5 knots with a cross current of 0.3 to starboard.
+
+      Rope            Marks  Length m  Least kN  Most kN  Load
+      port tow          245       490      26.4     27.9   19%
+      lead-in 1         449       449      42.9     44.5   49%
+      lead-in 2         428       428      24.7     26.7   30%
+      lead-in 3         400       400      23.7     25.8   29%
+      lead-in 4         400       400      23.8     25.8   29%
+      lead-in 5         429       429      24.7     26.7   30%
+      lead-in 6         450       450      43.1     44.7   50%
+      starboard tow     245       490      26.2     27.7   18%
+      port spur       fixed        60      39.4     39.4   56%
+      spreader 1-2    fixed       104      12.9     13.0   19%
+      spreader 2-3    fixed       108       3.6      3.7    5%
+      spreader 4-5    fixed       108       3.7      3.7    5%
+      spreader 5-6    fixed       104      13.0     13.0   19%
+      starboard spur  fixed        60      39.5     39.5   56%
+
+      Position             Aft m  Starboard m   Gap m  Most kN  Load
+      S1                   392.1       -224.1             20.1   45%
+      S2                   411.8       -122.5  100.01     20.1   45%
+      S3                   399.8        -24.0   99.14     20.1   45%
+      S4                   393.9         77.0  101.11     20.1   45%
+      S5                   393.7        176.4   99.18     20.1   45%
+      S6                   360.7        274.4  100.03     20.1   45%
+      port deflector       403.4       -283.2
+      starboard deflector  364.4        334.5
+
+      Spacing: UNEVEN, up to 1.11 m from 100 m, where 1 m is allowed
+      Towing force: 231.9 kN aft, and 15.4 kN to starboard
+
+      Speeds tried: each 0.1 up to 6.5 knots
+      Approved speeds: 2.9 to 6.0 knots
+      With even spacing too: none
+
+      Envelope, where spacing may be 1 m out:
+      Current          Approved  Even too  Gap out m  Most load
+      -0.2     4.3 to 4.7 knots      none       1.13        62%
+      -0.1     4.3 to 4.7 knots      none       1.15        62%
+      0.0      4.3 to 4.7 knots      none       1.15        62%
+      0.1      4.3 to 4.7 knots      none       1.15        61%
+      0.2      4.3 to 4.7 knots      none       1.13        61%
+
+      The envelope FAILS at 25 of 25 points: 0 not approved, and 25 uneven.
+
+      """
+  with_tool(() => {
+    expect run_command("- --least-move 6.5", input: json.encode(described))
+      == CommandResult { exit_code: 1, stdout: expected }
+  })
+}
+
+test "a move of exactly the least is made, and a rig that then works has none to skip"
+    with scenarios {
+  changes = """
+      As given, a gap is 3.14 m out. The rest of this report is for these new lengths.
+
+      Winch          From mark  To mark  Pay out m
+      port tow             240      245         10
+      lead-in 1            460      449        -11
+      lead-in 2            420      428          8
+      lead-in 3            400      394         -6
+      lead-in 4            400      395         -5
+      lead-in 5            420      429          9
+      lead-in 6            460      450        -10
+      starboard tow        240      245         10
+
+
+      """
+  rest = """
+      Approved at 4.5 knots with a cross current of 0.3 to starboard.
+
+      Rope            Marks  Length m  Least kN  Most kN  Load
+      port tow          245       490      26.3     27.8   19%
+      lead-in 1         449       449      42.9     44.6   50%
+      lead-in 2         428       428      24.5     26.5   29%
+      lead-in 3         394       394      23.9     25.9   29%
+      lead-in 4         395       395      23.9     25.9   29%
+      lead-in 5         429       429      24.5     26.5   29%
+      lead-in 6         450       450      43.1     44.7   50%
+      starboard tow     245       490      26.2     27.7   18%
+      port spur       fixed        60      39.5     39.5   56%
+      spreader 1-2    fixed       104      13.1     13.1   19%
+      spreader 2-3    fixed       108       3.8      3.8    5%
+      spreader 4-5    fixed       108       3.8      3.8    5%
+      spreader 5-6    fixed       104      13.1     13.1   19%
+      starboard spur  fixed        60      39.6     39.6   57%
+
+      Position             Aft m  Starboard m   Gap m  Most kN  Load
+      S1                   392.3       -223.6             20.1   45%
+      S2                   411.9       -122.0  100.05     20.1   45%
+      S3                   393.8        -23.8   99.18     20.1   45%
+      S4                   388.9         76.2  100.16     20.1   45%
+      S5                   393.8        176.0   99.20     20.1   45%
+      S6                   361.0        274.1  100.07     20.1   45%
+      port deflector       403.7       -282.7
+      starboard deflector  364.7        334.1
+
+      Spacing: even, up to 0.82 m from 100 m, where 1 m is allowed
+      Towing force: 231.8 kN aft, and 15.4 kN to starboard
+
+      Speeds tried: each 0.1 up to 6.5 knots
+      Approved speeds: 2.9 to 5.9 knots
+      With even spacing too: 2.9 to 5.9 knots
+
+      """
+  with_tool(() => {
+    expect run_command("- --least-move 5", input: six_with(usual_lengths))
+      == CommandResult { exit_code: 0, stdout: changes + rest }
+    expect run_command("- --least-move 3", input: six_with([
+      490, 449, 428, 394, 395, 429, 450, 490,
+    ])) == CommandResult { exit_code: 0, stdout: "The lengths needn't change.\n\n" + rest }
+  })
+}
+
+test "the printed rig has the lengths that skipping leaves, and not the option" with scenarios {
+  expected = json.pretty(six_with([490, 449, 428, 394, 400, 429, 450, 490])) + "\n"
+  with_tool(() => {
+    expect run_command("- --least-move 6 --print rig", input: six_with(usual_lengths))
+      == CommandResult { exit_code: 0, stdout: expected }
+  })
+}
+
+test "a winch that wouldn't have moved anyway isn't named as skipped" with scenarios {
+  input = six_with([480, 460, 420, 400, 395, 429, 460, 480])
+  with_tool(() => {
+    stdout = run_command("- --least-move 7", input: input).stdout
+    expect rows_for("lead-in 4", run_command("-", input: input).stdout)[0] == ["395", "395", "0"]
+    expect stdout.contains("\n\nSkipped, as under 7 m: lead-in 3\n\n")
+  })
+}
+
+test "says so if the large moves alone would leave the rig worse" with scenarios {
+  input = six_with([460, 472, 414, 408, 410, 434, 454, 482])
+  why = "No winch is moved, since the rig would be worse than it is without the moves under 6 m: lead-in 5, lead-in 6\n\n"
+  with_tool(() => {
+    as_given = run_command("- --keep-lengths", input: input).stdout
+    expect as_given.starts_with("Approved")
+    expect run_command("- --least-move 6", input: input)
+      == CommandResult { exit_code: 1, stdout: why + as_given }
+  })
+}
+
+test "a least move changes nothing if the lengths are kept, or no better ones are found"
+    with scenarios {
+  options = each("--keep-lengths", "--speed 8")
+  output = each("report", "plan", "rig")
+  with_tool(() => {
+    expect run_command("six.json {options} --print {output} --least-move 6")
+      == run_command("six.json {options} --print {output}")
+  })
+}
+
+test "a least move has to be more than 0, with at most three decimal places" with scenarios {
+  metres = each("0", "0.000", "-1", "0.0001", "1.2345", "nan", "inf", "5m", "")
+  options = each("", "--keep-lengths")
+  with_tool(() => {
+    result = run_command("six.json {options} --least-move={metres}")
+    expect result.exit_code == 2 and result.stdout == "" and result.stderr.contains("--least-move")
+  })
+}

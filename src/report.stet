@@ -2,9 +2,11 @@
 import unicode
 import ./approval { Fault, Verdict }
 import ./envelope { Outcome }
+import ./moves
 import ./rig { Rig, Rope }
 import ./shape { Line, Shape }
 import ./speeds { Band, Speeds }
+import ./winch { Length }
 
 // One line that sums up the verdict, followed by one for each fault.
 pub fn summary(rig: Rig, verdict: Verdict) -> List<Text> {
@@ -221,12 +223,36 @@ fn envelope_parts(rig: Rig, outcomes: [Outcome]) -> List<Text> {
   ]
 }
 
-// What adjusting did. `works` says whether the adjusted rig does.
-pub fn adjustment(given: Rig, adjusted: Rig, works: Bool) -> Text {
-  if adjusted == given {
+// What adjusting did. `chosen` is what `adjusted` would be if no move were skipped, and `works`
+// says whether the adjusted rig does.
+pub fn adjustment(
+  given: Rig,
+  chosen: Rig,
+  adjusted: Rig,
+  least_move: Length?,
+  works: Bool,
+) -> Text {
+  if chosen == given {
     return if works { "The lengths needn't change.\n" } else { "No better lengths were found.\n" }
   }
 
+  least = least_move else return new_lengths(given, adjusted)
+  moving = given.winched_ropes().filter(rope => chosen.ropes[rope] != given.ropes[rope])
+  small = moving.filter(rope => moves.is_small_move(given.ropes[rope], chosen.ropes[rope], least))
+  if small.is_empty() { return new_lengths(given, adjusted) }
+
+  metres = least.text().without_trailing_zeros()
+  if small == moving { return "No move is as much as {metres} m.\n" }
+
+  names = small.map(rope => given.ropes[rope].name).join(", ")
+  if adjusted == given {
+    return "No winch is moved, since the rig would be worse than it is without the moves under {metres} m: {names}\n"
+  }
+
+  new_lengths(given, adjusted) + "\nSkipped, as under {metres} m: {names}\n"
+}
+
+fn new_lengths(given: Rig, adjusted: Rig) -> Text {
   var rows: List<List<Text>> = [["Winch", "From mark", "To mark", "Pay out m"]]
   for rope in given.winched_ropes() {
     (before, after) = (given.winch(rope), adjusted.winch(rope))
