@@ -1415,3 +1415,58 @@ test "a least move has to be more than 0, with at most three decimal places" wit
     expect result.exit_code == 2 and result.stdout == "" and result.stderr.contains("--least-move")
   })
 }
+
+type Offset = Int where -10 <= it <= 10  // This is in steps of 2 m.
+type HalfMetres = Int where 1 <= it <= 60
+
+// Where a rig with no envelope comes in the owner's order, going by its report. Less is better.
+fn rank(described: Description) -> (Bool, F64) {
+  stdout = run_as_given(described).stdout
+  error = stdout.lines().filter_map(line => (try line.strip_prefix("Spacing: ")).words().get(3))
+  (not stdout.starts_with("Approved"), error.first()?.to_float() else F64.infinity())
+}
+
+test "all that's printed is for the large moves alone, or for none if they'd do harm" (
+  offsets: [Offset; 8],
+  halves: HalfMetres,
+) with scenarios {
+  set_time_limit(120s)
+  var given = samples.six_streamers(usual_lengths)
+  given.top_speed_knots = 0.1
+  for at, offset in offsets {
+    given.ropes[at].length_m = Metres.units((usual_lengths[at] + 2 * offset) * 1000)
+  }
+
+  (input, least) = (json.encode(given), Metres.units(500 * halves))
+  with_tool(() => {
+    var spared = Description.read(run_command("- --print rig", input: input).stdout)
+    for at, edit rope in spared.ropes {
+      length = given.ropes[at].length_m
+      if length - least < rope.length_m < length + least { rope.length_m = length }
+    }
+
+    printed = run_command("- --least-move {least} --print rig", input: input)
+    final = Description.read(printed.stdout)
+    expect rank(final) <= rank(given)
+    expect final == spared or (final == given and rank(spared) >= rank(given))
+
+    report = run_command("- --least-move {least}", input: input)
+    kept = run_as_given(final)
+    expect report.stdout.ends_with("\n\n" + kept.stdout)
+    expect report.exit_code == kept.exit_code and printed.exit_code == kept.exit_code
+    expect run_command("- --least-move {least} --print plan", input: input)
+      == run_command("- --keep-lengths --print plan", input: printed.stdout)
+
+    changes = report.stdout.trim_suffix(kept.stdout)
+    for at, rope in final.ropes[..8] {
+      drum = rope.drum else panic("it has a drum")
+      rows = rows_for(rope.name, changes)
+      expect rows.size == if final == given { 0 } else { 1 }
+      for row in rows {
+        expect drum.mark_m * (row[0].to_int() else -1) == given.ropes[at].length_m
+        expect drum.mark_m * (row[1].to_int() else -1) == rope.length_m
+        expect read_metres(row[2]) == rope.length_m - given.ropes[at].length_m
+      }
+    }
+  })
+}

@@ -82,6 +82,12 @@ assert "Approved speeds: none" not in report, report
 assert run(adjusted, "--print", "plan").count("<polyline") == len(given["ropes"]) + count
 print("\n".join(report.splitlines()[-6:]))
 
+# Each winch goes where it would have gone, unless that's under 5 m from where it is.
+spared = json.loads(run(json.dumps(given), "--least-move", "5", "--print", "rig", exit_code=1))
+moves = [[after["length_m"] - before["length_m"] for before, after in zip(given["ropes"], ropes)]
+         for ropes in (json.loads(adjusted)["ropes"], spared["ropes"])]
+assert moves[0] != moves[1] == [move if abs(move) >= 5 else 0 for move in moves[0]], moves
+
 # Every third drum is now stopped 2.5 m short of that answer, and the others have to make up for it.
 winched = [pair for pair in zip(given["ropes"], json.loads(adjusted)["ropes"]) if "drum" in pair[0]]
 for before, after in winched[::3]:
