@@ -232,6 +232,9 @@ pub fn adjustment(
   least_move: Length?,
   works: Bool,
 ) -> Text {
+  // The table of winches is for the final lengths, and not for those that were chosen.
+  claim before new_lengths(from, to) { identical(from, given) and identical(to, adjusted) }
+
   if chosen == given {
     return if works { "The lengths needn't change.\n" } else { "No better lengths were found.\n" }
   }

@@ -10,8 +10,23 @@ pub fn approved_error(rig: Rig) -> F64? {
     else => result is none
   }
 
+  claim if rig.survey.spacing.is_finite() and result is some(error) { not error.is_nan() }
+
   :approved(shape) = assess(rig, rig.survey.speed) else return none
+  prove approval.is_in_order(shape)
+  prove every at in 1..shape.offsets.size {
+    if rig.survey.spacing.is_finite() { not shape.gap_error(at, rig.survey.spacing).is_nan() }
+  } by {
+    gap_is_a_number(shape.offsets[at - 1], shape.offsets[at], rig.survey.spacing)
+  }
+
   shape.spacing_error(rig.survey.spacing)
+}
+
+proof fn gap_is_a_number(port: F64, starboard: F64, spacing: F64) {
+  claim if port < starboard and spacing.is_finite() {
+    not (starboard - port - spacing).abs().is_nan()
+  }
 }
 
 spec fn count_unapproved(rig: Rig) -> Int {
@@ -85,6 +100,10 @@ pub fn Standing.over(rig: Rig, points: [Point]) -> Standing? {
   }
 
   // The worst error is one of the errors, and no other is larger.
+  claim if rig.survey.spacing.is_finite() and result is some(standing) {
+    not standing.worst_error.is_nan()
+  }
+
   claim if result is some(standing) and not standing.worst_error.is_nan() {
     approved_error(rig) is some(own) and own <= standing.worst_error and every point in points {
       if approved_error(rig_at(rig, point)) is some(error) { error <= standing.worst_error }
@@ -100,6 +119,22 @@ pub fn Standing.over(rig: Rig, points: [Point]) -> Standing? {
 }
 
 fn Standing.with_own_error(rig: Rig, points: [Point], own_error: F64) -> Standing {
+  claim result.worst_error.is_nan()
+    == (own_error.is_nan() or any point in points {
+      approved_error(rig_at(rig, point)) is some(error) and error.is_nan()
+    })
+
+  claim if not result.worst_error.is_nan() {
+    own_error <= result.worst_error and every point in points {
+      if approved_error(rig_at(rig, point)) is some(error) { error <= result.worst_error }
+    }
+  }
+
+  claim if not result.worst_error.is_nan() {
+    own_error == result.worst_error
+      or any point in points { approved_error(rig_at(rig, point)) == result.worst_error }
+  }
+
   outcomes = points.map(point => envelope.outcome_at(rig, point))
   var worst_error = own_error
   for outcome in outcomes {
@@ -122,27 +157,51 @@ pub fn Standing.beats(self, other: Standing) -> Bool {
   @worst_error < other.worst_error
 }
 
-// The spacing error at the survey's speed, approved or not. A shape with no figures is as far out
-// as can be.
-fn any_error(rig: Rig) -> F64 {
-  match assess(rig, rig.survey.speed) {
-    :approved(shape) | :strained(shape, _) => shape.spacing_error(rig.survey.spacing)
-    :unsolved | :rejected(_, _) => F64.infinity()
+// How a setting does that isn't approved at the ship's own speed and current. A shape with no
+// figures is as far out as can be.
+fn Standing.of_unapproved(rig: Rig) -> Standing {
+  own_error = if assess(rig, rig.survey.speed) is :strained(shape, _) {
+    shape.spacing_error(rig.survey.spacing)
+  } else {
+    F64.infinity()
   }
+
+  Standing.with_own_error(rig, envelope.points(rig), own_error)
 }
 
 // Compares any two settings by the owner's order, even if neither is approved.
 pub fn is_worse(rig: Rig, other: Rig) -> Bool {
-  is_other_approved = approved_error(other) is not none
-  if (approved_error(rig) is not none) != is_other_approved { return is_other_approved }
+  claim if approved_error(rig) is none and approved_error(other) is not none { result }
+  claim if result and approved_error(rig) is not none { is_improvement(rig, other) }
+  claim if rig.survey.spacing.is_finite()
+      and other.survey.spacing.is_finite()
+      and is_improvement(rig, other) {
+    result
+  }
 
-  Standing.with_own_error(other, envelope.points(other), any_error(other))
-    .beats(Standing.with_own_error(rig, envelope.points(rig), any_error(rig)))
+  proof beating_is_improving(rig, other)
+  proof improving_is_beating(rig, other)
+  match (Standing.of(rig), Standing.of(other)) {
+    (some(mine), some(theirs)) => theirs.beats(mine)
+    (some(_), none) => false
+    (none, some(_)) => true
+    (none, none) => Standing.of_unapproved(other).beats(Standing.of_unapproved(rig))
+  }
 }
 
 // A standing that beats another belongs to a setting that's better by the owner's order.
 pub proof fn beating_is_improving(before: Rig, after: Rig) {
   claim if Standing.of(after) is some(now) and Standing.of(before) returns given {
     if (if given is some(first) { now.beats(first) }) { is_improvement(before, after) }
+  }
+}
+
+proof fn improving_is_beating(before: Rig, after: Rig) {
+  claim if Standing.of(before) is some(first) and Standing.of(after) is some(now) {
+    if before.survey.spacing.is_finite()
+        and after.survey.spacing.is_finite()
+        and is_improvement(before, after) {
+      now.beats(first)
+    }
   }
 }
