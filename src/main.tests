@@ -1388,7 +1388,7 @@ test "a winch that wouldn't have moved anyway isn't named as skipped" with scena
 
 test "says so if the large moves alone would leave the rig worse" with scenarios {
   input = six_with([460, 472, 414, 408, 410, 434, 454, 482])
-  why = "No winch is moved, since the rig would be worse than it is without the moves under 6 m: lead-in 5, lead-in 6\n\n"
+  why = "No winch is moved, since skipping these moves, as under 6 m, would leave the rig worse than as given: lead-in 5, lead-in 6\n\n"
   with_tool(() => {
     as_given = run_command("- --keep-lengths", input: input).stdout
     expect as_given.starts_with("Approved")

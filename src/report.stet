@@ -249,7 +249,7 @@ pub fn adjustment(
 
   names = small.map(rope => given.ropes[rope].name).join(", ")
   if adjusted == given {
-    return "No winch is moved, since the rig would be worse than it is without the moves under {metres} m: {names}\n"
+    return "No winch is moved, since skipping these moves, as under {metres} m, would leave the rig worse than as given: {names}\n"
   }
 
   new_lengths(given, adjusted) + "\nSkipped, as under {metres} m: {names}\n"
