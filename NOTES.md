@@ -34,7 +34,7 @@
 - Lengths are adjusted for the ship's own speed and current and for the envelope's points, and not to widen the range of speeds. That range is for those lengths and the ship's own cross current.
 - A range or an envelope vouches only for its tenths of a knot. On a rig that's on the edge of a crossing, a speed between two approved tenths can be rejected.
 - The search first tries to keep about 10% inside each limit on tension, and settles for less if that gives no setting that works. For an envelope, a rope may end up at its very limit.
-- A length has at most three decimal places. A given length that's between marks, under its drum's `least_m` or over the capacity is refused, not rounded.
+- A length has at most three decimal places, not counting zeros at its end. So has `--least-move`. A given length that's between marks, under its drum's `least_m` or over the capacity is refused, not rounded.
 - Adjusting uses only the marks at or above a drum's `least_m`, and the other winches make up for one that has reached it. With no `least_m`, a rope may be hauled in to one mark, which can leave a deflector close to the stern.
 - A cable is refused if its minimum tension, given or by default, is under 0.01 kN, or its working load is over 1,000,000 kN. That holds for a streamer's cable too, though a streamer can't be slack, and for a cable that nothing is made of.
 - Names are unique across the ropes and all that they join, and every part has to be joined to the ship.

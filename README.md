@@ -6,6 +6,7 @@ Solves the steady shape of a survey ship's towed streamers, ropes and deflectors
 
     out/spread examples/six-streamers.json                    # adjust the lengths, and report
     out/spread examples/six-streamers.json --keep-lengths     # report on the lengths as given
+    out/spread examples/six-streamers.json --least-move 6     # skip any winch move under 6 m
     out/spread examples/six-streamers.json --speed 5 --current -0.5
     out/spread examples/six-streamers.json --print plan > plan.svg
     out/spread examples/six-streamers.json --print rig > adjusted.json
@@ -63,12 +64,29 @@ Each point is judged as `--keep-lengths` would judge it, by the envelope's toler
 A row has the approved speeds, those that are even too, the worst spacing error, and the highest load on any rope or streamer. The last two cover the row's approved points, and are `-` if it has none. An envelope that doesn't hold gets a line like "The envelope FAILS at 18 of 28 points: 12 not approved, and 6 uneven." The verdict and faults follow for the first and the last unapproved point, by current and then speed.
 
 **Adjusting** looks for one setting that works, within the drums' limits, and leaves a rig alone if it already does. Failing that, it gives the best that it found, by this order:
-1. Approved at the ship's own speed and current. New lengths always are.
+1. Approved at the ship's own speed and current. The lengths that it chooses always are.
 2. Fewer points unapproved, however much spacing that costs.
 3. Even at the ship's own.
 4. A smaller worst spacing error, over the approved points and the ship's own.
 
 Lengths change only for a strictly better setting. So an envelope that's too wide can turn an even rig into an uneven one, for the sake of a few more points. If it does, narrow the envelope.
+
+## Skipping small moves
+Each move of a winch is a job on deck, and `--least-move METRES` gives up some spacing to skip the small ones. The lengths are chosen as usual, with or without an envelope. Then any winch whose length would change by less than METRES, in or out, stays at its given mark. A move of exactly METRES is made. The other winches go where they would have gone, and don't make up for those that stay.
+
+The report, the plan, the printed rig and the exit code are all for the lengths that result. **Check the verdict:** the spacing may come out uneven, and a rig or a point of its envelope that needed the small moves to be approved won't be. On the six streamers, `--least-move 6` is still even, but `--least-move 8.5` leaves a gap 1.71 m out, and exits with 1.
+
+In the table of winches, one that stays shows the same mark twice, and 0. A line after the table names those that would have moved:
+
+    Skipped, as under 8.5 m: lead-in 2, lead-in 3, lead-in 4
+
+If every move is skipped, the report begins "No move is as much as 12 m.", and goes on for the given lengths.
+
+**Skipping never leaves a rig worse than it was given,** by the order above. The large moves alone can tangle an approved rig, or widen its worst gap. If they would, no winch moves, and the report is for the given lengths. Try a smaller METRES. It begins like this:
+
+    No winch is moved, since skipping these moves, as under 6 m, would leave the rig worse than as given: lead-in 5, lead-in 6
+
+METRES has to be more than 0, with at most three decimal places, or it's refused with exit code 2. It changes nothing with `--keep-lengths`, and isn't written into the printed rig.
 
 ## The model
 The rig is flat, in a uniform stream of sea water at 1,025 kg/m³. Ropes stretch, and curve under drag that goes by the square of the flow across and along them. A deflector's lift is square to the flow, with fixed coefficients. Streamers trail straight along the flow, and gaps are measured square to them. There's no depth, weight, wake, turning or swell. NOTES.md has the rules that the spec doesn't give.
@@ -88,8 +106,9 @@ The proofs are about the positions and tensions that were worked out, in floatin
 - **Speeds.** The approved range holds every tenth of a knot that's approved, up to the top speed, and no other. "With even spacing too" holds just those of them at which the spacing is even. Speeds between the tenths aren't tried.
 - **Either end.** The same shape is found, and the same speeds are approved, whichever end of each rope is `from`. This is for the lengths as given. For the search for new ones, it's only tested.
 - **The envelope.** Once the file has been read, an envelope is accepted if and only if it's within the limits above, and it gets the ends and the tolerance that it was given. Every point is judged, at its own speed and current and by the envelope's tolerance. The report's verdict begins "The envelope holds" if every point is approved and even for the final lengths, and "The envelope FAILS" if not. Refusing a pair that's missing or off the tenths, the table, the counts, and putting that verdict on the page are only tested.
-- **Adjusting** changes nothing but what the winches pay out, and leaves a rig alone if it works. New lengths are always approved at the ship's own speed and current, and if the old ones were too, the new ones are strictly better by the order above. With no envelope, that means a smaller spacing error. That it ever finds new lengths is only tested.
-- **The exit code.** If the input is good and no output is lost, it's 0 when the final rig is approved and even at the ship's own speed and current and at every point of any envelope, and 1 when it isn't. `--help` exits with 0 too. The report, the plan and the printed rig are made from that same rig.
+- **Adjusting** changes nothing but what the winches pay out, and leaves a rig alone if it works. The new lengths that it chooses, before any move is skipped, are always approved at the ship's own speed and current, and if the old ones were too, the new ones are strictly better by the order above. With no envelope, that means a smaller spacing error. That it ever finds new lengths is only tested.
+- **Skipping small moves** changes nothing but what the winches pay out. Each winch stays as given if its move is under METRES, and goes to its chosen length if not, unless that setting is judged worse than the given one, and then none moves. A rig that was approved at the ship's own speed and current still is, and is no worse by the order above. A setting that's approved there is only turned down if the given one is strictly better. Comparing two settings when neither is approved there, and the lines that say what was skipped, are only tested.
+- **The exit code.** If the input is good and no output is lost, it's 0 when the final rig is approved and even at the ship's own speed and current and at every point of any envelope, and 1 when it isn't. `--help` exits with 0 too. The table of winches, the rest of the report, the plan and the printed rig are made from that same rig.
 
 **Checked on every solve:** each rope reaches its joints and the forces cancel, to one part in a billion. It's proved that the check means this, and that every approved shape has passed it. If it fails there's no shape, and the speed isn't approved. That mostly happens when a rope that lies along the flow is so long that it folds back on itself, with no tension at the fold.
 
