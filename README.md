@@ -94,21 +94,26 @@ The rig is flat, in a uniform stream of sea water at 1,025 kg/m³. Ropes stretch
 Two lines that share an end may meet there, and may not cross anywhere else. **Beside a shared end, an overlap of less than 5 cm may pass as that end.** Lines that leave it close together, and don't cross, are approved. Anywhere else, lines that come within about 5 mm count as crossing, even where each has a joint of its own. Only ropes of up to 1 cm tie two ends into one.
 
 ## What's proved, and what isn't
-The proofs are about the positions and tensions that were worked out, in floating point. How close those are to the real ones is only tested. No proof says that the program finishes, or never panics.
+The proofs are about the positions and tensions that were worked out, in floating point. How close those are to the real ones is only tested. The proofs begin once the file and the options have been read, and end before the answer is written out, so putting the answer on the page is only tested too. No proof says that the program finishes, or never panics.
 
 **Proved**
-- **The gear.** Once the file has been read, each rope gets the ends, length, drum and cable that it was given, each streamer its own length, cable and drags, and each junction its own drag. The streamers keep their listed order. No line has a minimum tension under 0.01 kN, or a working load over 1,000,000 kN. Each speed is solved at that speed, in the rig's current and from its tow points. Turning a rope's length into metres for the solver, and the drag figures into forces on the joints, are only tested.
+- **The gear.** Each rope gets the ends, length, drum and cable that it was given, each streamer its own length, cable and drags, and each junction its own drag. The streamers keep their listed order. No line has a minimum tension under 0.01 kN, or a working load over 1,000,000 kN. Each speed is solved at that speed, in the rig's current. It's only tested that the tow points are put where the file says, that each deflector gets its own side, lift and drag, and that lengths, knots and drags are rightly turned into the solver's metres and forces.
 - **Marks.** What a winch pays out is always a whole number of marks, no less than its drum's `least_m` and no more than its capacity.
 - **Approval.** A speed is approved if and only if a shape was found, and in that shape the streamers are in order, no lines cross, no rope is slack and nothing exceeds its working load. A shape that's out of order or crossed is always rejected. Measuring a bight is only tested.
 - **Tension.** A rope is worked out at a row of stations, and its least and most tension are the extremes of those. At an approved speed, no station is under the rope's minimum or over its working load. A streamer's most tension is worked out from its own figures. The formula for that, and what happens between a rope's stations, are only tested.
-- **Crossings.** Each line is drawn as an unbroken chain of straight pieces, from its own joint and through its stations, to the nearest millimetre. Two chains count as crossing if and only if one lies on the other, or they come within 5 mm (both aft and abeam) anywhere but beside a shared end. Wherever two approved chains do meet, both come from ends that are tied together, and every corner on the way from there is under 4.5 cm from the other chain. That leaves 5 mm of the 5 cm for error in drawing them. That error, the distance between corners, which joints are tied together, which two lines a report names, and that only a line beyond 1,000 km is rejected as too far to draw, are only tested.
+- **Crossings.** Each line is drawn as an unbroken chain of straight pieces, to the nearest millimetre. A rope's chain runs from joint to joint through its stations, and a streamer's chain starts at its head. Two chains count as crossing if and only if one lies on the other, or they come within 5 mm (both aft and abeam) anywhere but beside a shared end. Approved chains only meet where they come from ends that are tied together, with every corner on the way under 4.5 cm from the other chain. That leaves 5 mm of the 5 cm for error in drawing them. These are only tested:
+  - which way a streamer trails from its head, and how far
+  - the error in drawing, and how far apart two chains get between their corners
+  - which joints are tied together
+  - which two lines a report names
+  - that only a line beyond 1,000 km is rejected as too far to draw
 - **Spacing.** The spacing error is that of the worst gap between neighbours, whether wide or narrow. The spacing is even if and only if every gap is within the tolerance.
 - **Speeds.** The approved range holds every tenth of a knot that's approved, up to the top speed, and no other. "With even spacing too" holds just those of them at which the spacing is even. Speeds between the tenths aren't tried.
 - **Either end.** The same shape is found, and the same speeds are approved, whichever end of each rope is `from`. This is for the lengths as given. For the search for new ones, it's only tested.
-- **The envelope.** Once the file has been read, an envelope is accepted if and only if it's within the limits above, and it gets the ends and the tolerance that it was given. Every point is judged, at its own speed and current and by the envelope's tolerance. The report's verdict begins "The envelope holds" if every point is approved and even for the final lengths, and "The envelope FAILS" if not. Refusing a pair that's missing or off the tenths, the table, the counts, and putting that verdict on the page are only tested.
-- **Adjusting** changes nothing but what the winches pay out, and leaves a rig alone if it works. The new lengths that it chooses, before any move is skipped, are always approved at the ship's own speed and current, and if the old ones were too, the new ones are strictly better by the order above. With no envelope, that means a smaller spacing error. That it ever finds new lengths is only tested.
-- **Skipping small moves** changes nothing but what the winches pay out. Each winch stays as given if its move is under METRES, and goes to its chosen length if not, unless that setting is judged worse than the given one, and then none moves. A rig that was approved at the ship's own speed and current still is, and is no worse by the order above. A setting that's approved there is only turned down if the given one is strictly better. Comparing two settings when neither is approved there, and the lines that say what was skipped, are only tested.
-- **The exit code.** If the input is good and no output is lost, it's 0 when the final rig is approved and even at the ship's own speed and current and at every point of any envelope, and 1 when it isn't. `--help` exits with 0 too. The table of winches, the rest of the report, the plan and the printed rig are made from that same rig.
+- **The envelope.** An envelope is accepted if and only if it's within the limits above, and it gets the ends and the tolerance that it was given. Every point is judged, at its own speed and current and by the envelope's tolerance. The report's verdict begins "The envelope holds" if every point is approved and even for the final lengths, and "The envelope FAILS" if not. Refusing a pair that's missing or off the tenths, the table and the counts are only tested.
+- **Adjusting** changes nothing but what the winches pay out, and leaves a rig alone if it works. The new lengths that it chooses, before any move is skipped, are always approved at the ship's own speed and current, and if the old ones were too, the new ones are strictly better by the order above. With no envelope, that means a smaller spacing error. It isn't proved to find the best lengths, or any, so "No better lengths were found" doesn't mean that there are none.
+- **Skipping small moves** changes nothing but what the winches pay out. Either just the moves under METRES are skipped, or, if that's judged to leave the rig worse, no winch moves. A rig that was approved at the ship's own speed and current stays approved there, and is no worse by the order above. If skipping gives an approved rig, it's only turned down when the given one is strictly better. Which is worse when neither is approved is only tested.
+- **The exit code** is 0 if the final rig is approved and even, at the ship's own speed and current and at every point of any envelope, and 1 if it isn't. That leaves out `--help`, bad input and lost output. The same rig is handed to the code that writes the table of winches, the rest of the report, the plan and the printed rig.
 
 **Checked on every solve:** each rope reaches its joints and the forces cancel, to one part in a billion. It's proved that the check means this, and that every approved shape has passed it. If it fails there's no shape, and the speed isn't approved. That mostly happens when a rope that lies along the flow is so long that it folds back on itself, with no tension at the fold.
 
@@ -117,6 +122,6 @@ The proofs are about the positions and tensions that were worked out, in floatin
 - That a rope's least and most tension are those of its whole curve, to 0.1% and half a newton, against a formula, for a 400 m rope.
 - That a chain is within 2.5 mm of its rope's curve, and that the ropes which are reported to cross are just those that do, against a separate model that takes 1,000 steps along each.
 - That a good shape is found if there is one, against shapes that are reached by paying out or slowing down gently.
-- That an even setting is found if there is one, from any marks, wherever the tow points are and however close the drums' least lengths are to it. The search is local, so it may miss one, most likely if the marks are coarse and few settings are even. It adjusts 24 streamers in about a second.
+- That an even setting is found if there is one, from any marks, wherever the tow points are and however close the drums' least lengths are to it. The search is local, so it may miss one, most likely if the marks are coarse and few settings are even, or if a lead-in has a junction in it (see REVIEWS.md). It adjusts 24 streamers in about a second.
 - That a setting that works for an envelope is found if there is one, including where lines would cross at its edge or a working load has under 1% to spare, and that 12 variants of a rig with two winches each get a setting that works, or else the best of all. This search is local too. On 983 drawn rigs that had a setting that works, often with little to spare, it missed 2. It was tuned on those rigs, so it may miss a few more. On 4 cores it adjusts 24 streamers for 77 points in about 3 seconds, or about 15 if no setting works.
-- Reading the command line and the JSON, converting a deflector's figures, and the text of the report, the plan and the adjusted rig.
+- Reading the command line and the JSON, and the text of the report, the plan and the adjusted rig, including the marks that they show.
