@@ -1470,3 +1470,100 @@ test "all that's printed is for the large moves alone, or for none if they'd do 
     }
   })
 }
+
+test "ropes that are joined end to end hang in a bight together" with scenarios {
+  expected = """
+      NOT APPROVED at 4.5 knots with a cross current of 0.3 to starboard:
+      - spreader 2-3 is slack: it hangs in a bight
+      - strop 2-3 is slack: it hangs in a bight
+
+      Rope            Marks  Length m  Least kN  Most kN  Load
+      port tow          228       456      41.7     43.0   29%
+      lead-in 1         440       440      25.7     27.3   30%
+      lead-in 2         400       400      27.4     29.3   33%
+      lead-in 3         398       398      23.1     25.1   28%
+      lead-in 4         385       385      24.7     26.7   30%
+      lead-in 5         442       442      24.9     27.0   30%
+      lead-in 6         477       477      17.8     19.6   22%
+      starboard tow     236       472      48.9     50.3   34%
+      port spur       fixed        60      30.7     30.7   44%
+      spreader 1-2    fixed       104      12.8     12.8   18%
+      spreader 2-3    fixed        68       3.0      3.0    4%
+      strop 2-3       fixed        40       3.0      3.0    4%
+      spreader 4-5    fixed       108       4.5      4.6    7%
+      spreader 5-6    fixed       104      14.1     14.1   20%
+      starboard spur  fixed        60      30.1     30.2   43%
+
+      Position             Aft m  Starboard m   Gap m  Most kN  Load
+      S1                   383.4       -218.4             20.1   45%
+      S2                   384.9       -115.1  102.99     20.1   45%
+      S3                   398.0        -19.3   94.67     20.1   45%
+      S4                   378.4         78.0   98.42     20.1   45%
+      S5                   407.6        176.9   96.75     20.1   45%
+      S6                   386.7        278.3  102.53     20.1   45%
+      port deflector       372.1       -277.4
+      starboard deflector  353.5        328.4
+      link                 413.1        -55.6
+
+      Spacing: UNEVEN, up to 5.33 m from 100 m, where 1 m is allowed
+      Towing force: 229.4 kN aft, and 14.1 kN to starboard
+
+      Speeds tried: each 0.1 up to 10.0 knots
+      Approved speeds: none
+      With even spacing too: none
+
+      """
+  var described = samples.with_cut_spreader(samples.loose_spreader)
+  described.top_speed_knots = 10.0
+  with_tool(() => {
+    expect run_as_given(described) == CommandResult { exit_code: 1, stdout: expected }
+  })
+}
+
+test "ropes that meet at a junction with drag are judged one by one" with scenarios {
+  expected = """
+      Approved at 4.5 knots with a cross current of 0.3 to starboard.
+
+      Rope            Marks  Length m  Least kN  Most kN  Load
+      port tow          228       456      41.6     43.0   29%
+      lead-in 1         440       440      25.7     27.3   30%
+      lead-in 2         400       400      27.6     29.4   33%
+      lead-in 3         398       398      23.3     25.3   28%
+      lead-in 4         385       385      24.7     26.7   30%
+      lead-in 5         442       442      24.9     27.0   30%
+      lead-in 6         477       477      17.8     19.6   22%
+      starboard tow     236       472      48.9     50.3   34%
+      port spur       fixed        60      30.8     30.8   44%
+      spreader 1-2    fixed       104      12.9     12.9   18%
+      spreader 2-3    fixed        68       3.2      3.2    5%
+      strop 2-3       fixed        40       3.2      3.2    5%
+      spreader 4-5    fixed       108       4.5      4.6    7%
+      spreader 5-6    fixed       104      14.1     14.1   20%
+      starboard spur  fixed        60      30.1     30.2   43%
+
+      Position             Aft m  Starboard m   Gap m  Most kN  Load
+      S1                   383.6       -218.0             20.1   45%
+      S2                   385.0       -114.6  103.02     20.1   45%
+      S3                   397.9        -20.5   93.08     20.1   45%
+      S4                   378.4         78.0   99.59     20.1   45%
+      S5                   407.6        176.9   96.75     20.1   45%
+      S6                   386.7        278.3  102.53     20.1   45%
+      port deflector       372.4       -277.0
+      starboard deflector  353.5        328.4
+      link                 415.5        -55.9
+
+      Spacing: UNEVEN, up to 6.92 m from 100 m, where 1 m is allowed
+      Towing force: 229.7 kN aft, and 14.1 kN to starboard
+
+      Speeds tried: each 0.1 up to 10.0 knots
+      Approved speeds: 3.1 to 6.7 knots
+      With even spacing too: none
+
+      """
+  var described = samples.with_cut_spreader(samples.loose_spreader)
+  described.top_speed_knots = 10.0
+  described.junctions[0].drag_m2 = 0.2
+  with_tool(() => {
+    expect run_as_given(described) == CommandResult { exit_code: 1, stdout: expected }
+  })
+}

@@ -1,6 +1,6 @@
 // Rigs for the tests of several modules.
 import ./cable { Cable }
-import ./description { Description, Drum, EnvelopeEntry }
+import ./description { Description, Drum, EnvelopeEntry, Junction, RopeEntry }
 import ./rig { Joint, Rig, Rope, Streamer }
 import ./winch { Length, Metres, Winch }
 
@@ -40,6 +40,20 @@ pub fn six_streamers(lengths: [Int; 8]) -> Description {
   for at, metres in lengths { described.ropes[at].length_m = Metres.units(metres * 1000) }
   described
 }
+
+// The six streamers, with spreader 2-3 described as 68 m and 40 m that meet at a junction.
+pub fn with_cut_spreader(lengths: [Int; 8]) -> Description {
+  var described = six_streamers(lengths)
+  described.junctions.push(Junction { name: "link" })
+  whole = described.ropes[10]
+  described.ropes[10] = RopeEntry { ..whole, to: "link", length_m: 68 }
+  strop = RopeEntry { ..whole, name: "strop 2-3", from: "S3", to: "link", length_m: 40 }
+  described.ropes.insert(11, strop)
+  described
+}
+
+// At these lengths, the six streamers' spreader 2-3 hangs in a bight.
+pub const loose_spreader = [456, 440, 400, 398, 385, 442, 477, 472]
 
 const two_streamers_text: Str = embed "../test/two-streamers.json"
 
