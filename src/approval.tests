@@ -324,3 +324,67 @@ test "lead-ins that cross just where each has a ring are rejected" {
   expect assess(rig, 4.5) is :rejected(_, faults)
     and faults == [:crossing(2, 3), :crossing(3, 10), :crossing(2, 11), :crossing(10, 11)]
 }
+
+fn slack_ropes(rig: Rig) -> List<Size> {
+  faults_at(rig, 4.5).filter_map(fault => match fault {
+    :slack(at) | :bight(at) => some(at)
+    else => none
+  })
+}
+
+type Percent = Int where 10 <= it <= 90
+type Piece = Int where 0 <= it <= 11
+type Cut { piece: Piece, share: Percent, is_exchanged: Bool }
+
+// Puts rings into a rope, and returns the positions of its pieces.
+fn cut_up(edit rig: Rig, at: Size, cuts: [Cut]) -> List<Size> {
+  var pieces: List<Size> = [at]
+  for cut in cuts {
+    piece = pieces[cut.piece % pieces.size]
+    _ = cut_at_ring(edit rig, piece, rig.ropes[piece].length().units * cut.share / 100)
+    edit rope = rig.ropes[piece]
+    if cut.is_exchanged { swap(edit rope.from, edit rope.to) }
+    pieces.push(rig.ropes.size - 1)
+  }
+
+  pieces
+}
+
+type Spreader = Int where 7 <= it <= 8
+type SpreaderMetres = Int where 105 <= it <= 200
+type CutCount = Int where 1 <= it <= 4
+
+test "a rope is slack in every piece or in none, wherever its rings are and however it's listed" (
+  at: Spreader,
+  metres: SpreaderMetres,
+  cuts: [Cut; 4],
+  count: CutCount,
+) {
+  var rig = samples.example()
+  rig.ropes[at].payout = :fixed(Metres.units(1000 * metres))
+  rig.ropes[at].cable.min_tension = 1.0
+  was_slack = slack_ropes(rig) == [at]
+  pieces = cut_up(edit rig, at, cuts[..count])
+  expect slack_ropes(rig) == if was_slack { pieces } else { [] }
+}
+
+// A long, thin rope leads on to a thick one that's in a bight. Their far ends are 93% of their
+// length apart, so it's not enough to judge the whole row.
+test "rings don't hide a bight in one stretch of a longer row" (cuts: [Cut; 4], count: CutCount) {
+  var rig = samples.example()
+  rig.survey.cross_current = 0.0
+  rig.joints.extend([
+    Joint { name: "near boom", fixed_at: vectors.vec2(0.0, -1000.0) },
+    Joint { name: "far boom", fixed_at: vectors.vec2(304.0, -1040.0) },
+    Joint { name: "shackle" },
+  ])
+
+  thick = Cable { ..rig.ropes[7].cable, min_tension: 1.0 }
+  thin = Cable { ..thick, diameter: 0.001 }
+  rig.ropes.push(Rope { name: "thin", from: 10, to: 12, cable: thin, payout: :fixed(300) })
+  rig.ropes.push(Rope { name: "thick", from: 12, to: 11, cable: thick, payout: :fixed(30) })
+  expect slack_ropes(rig) == [11]
+  pieces = cut_up(edit rig, 11, cuts[..count])
+  slack = slack_ropes(rig)
+  expect pieces.all(piece => slack.has(piece))
+}
