@@ -2,6 +2,7 @@
 
 ## Open questions
 - **What should `--least-move` do when the moves that are left would make the rig worse than it was given?** They can tangle an approved rig, or widen its worst gap. The ticket would make them, but it doesn't name rule 6, which forbids that. So here no winch moves, and the report says why. The alternatives are to make the small moves too, or to let the rig get worse, perhaps only in its spacing.
+- **Is a row of ropes in a bight if only a stretch of it is?** The ticket measures between the row's far ends. But a rope in a bight can be cut in two and still be part of a longer row that's nearly straight, and rule 13 forbids that cut to hide it. So here every stretch of a row is judged, and the ropes of one that's under 90% are slack.
 
 ## Rules that must always hold
 1. The shape and the tensions that I'm shown are steady: the forces balance at every joint, and every rope reaches both of its ends.
@@ -16,6 +17,7 @@
 10. A rig with no envelope gets the same answers as it did before there were envelopes, as quickly.
 11. The marks in the table of winches, the rest of the report, the plan, the printed rig and the exit code are all for the same lengths.
 12. Without `--least-move`, every answer is as it was before there was such an option, as quickly.
+13. A junction with two ropes and no drag never hides a bight.
 
 ## Other rules
 - A rope is slack if its tension anywhere is below its cable's minimum, or if it hangs in a bight, with its ends closer than 90% of its length.

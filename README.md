@@ -91,6 +91,8 @@ METRES has to be more than 0, with at most three decimal places, or it's refused
 ## The model
 The rig is flat, in a uniform stream of sea water at 1,025 kg/m³. Ropes stretch, and curve under drag that goes by the square of the flow across and along them. A deflector's lift is square to the flow, with fixed coefficients. Streamers trail straight along the flow, and gaps are measured square to them. There's no depth, weight, wake, turning or swell. NOTES.md has the rules that the spec doesn't give.
 
+A rope hangs in a bight, and so is slack, if its ends are closer than 90% of its length. Ropes that are joined end to end, by junctions with just two ropes and no drag, are also judged as one, and so is each stretch of such a row. **Any drag on a junction, or a third rope, ends the row,** so a bight isn't seen across a float, however small.
+
 Two lines that share an end may meet there, and may not cross anywhere else. **Beside a shared end, an overlap of less than 5 cm may pass as that end.** Lines that leave it close together, and don't cross, are approved. Anywhere else, lines that come within about 5 mm count as crossing, even where each has a joint of its own. Only ropes of up to 1 cm tie two ends into one.
 
 ## What's proved, and what isn't
@@ -99,7 +101,7 @@ The proofs are about the positions and tensions that were worked out, in floatin
 **Proved**
 - **The gear.** Each rope gets the ends, length, drum and cable that it was given, each streamer its own length, cable and drags, and each junction its own drag. The streamers keep their listed order. No line has a minimum tension under 0.01 kN, or a working load over 1,000,000 kN. Each speed is solved at that speed, in the rig's current. It's only tested that the tow points are put where the file says, that each deflector gets its own side, lift and drag, and that lengths, knots and drags are rightly turned into the solver's metres and forces.
 - **Marks.** What a winch pays out is always a whole number of marks, no less than its drum's `least_m` and no more than its capacity.
-- **Approval.** A speed is approved if and only if a shape was found, and in that shape the streamers are in order, no lines cross, no rope is slack and nothing exceeds its working load. A shape that's out of order or crossed is always rejected. Measuring a bight is only tested.
+- **Approval.** A speed is approved if and only if a shape was found, and in that shape the streamers are in order, no lines cross, no rope is slack and nothing exceeds its working load. A shape that's out of order or crossed is always rejected. Finding the rows of ropes, and measuring a bight, are only tested.
 - **Tension.** A rope is worked out at a row of stations, and its least and most tension are the extremes of those. At an approved speed, no station is under the rope's minimum or over its working load. A streamer's most tension is worked out from its own figures. The formula for that, and what happens between a rope's stations, are only tested.
 - **Crossings.** Each line is drawn as an unbroken chain of straight pieces, to the nearest millimetre. A rope's chain runs from joint to joint through its stations, and a streamer's chain starts at its head. Two chains count as crossing if and only if one lies on the other, or they come within 5 mm (both aft and abeam) anywhere but beside a shared end. Approved chains only meet where they come from ends that are tied together, with every corner on the way under 4.5 cm from the other chain. That leaves 5 mm of the 5 cm for error in drawing them. These are only tested:
   - which way a streamer trails from its head, and how far

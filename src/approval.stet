@@ -2,10 +2,11 @@
 import ./crossing { Trace }
 import ./net { Net }
 import ./rig { Rig }
+import ./rows
 import ./shape { Line, Shape }
 import ./statics
 
-// A rope whose ends are closer than this share of its length hangs in a bight.
+// A rope, or a row of ropes, whose ends are closer than this share of its length hangs in a bight.
 pub const min_straightness = 0.9
 
 // Lines are numbered with the ropes first, and the streamers after them.
@@ -51,6 +52,10 @@ pub spec fn is_within_limits(rig: Rig, shape: Shape) -> Bool {
     }
 }
 
+spec fn has_no_bight(straightness: [F64]) -> Bool {
+  every share in straightness { share >= 0.9 }
+}
+
 pub spec fn is_untangled(shape: Shape) -> Bool {
   is_in_order(shape) and has_no_crossing(shape.ropes + shape.streamers)
 }
@@ -60,7 +65,8 @@ pub fn assess(rig: Rig, speed: F64) -> Verdict {
   claim (result is :approved(_))
     == (shape.solve(rig, speed) is some(solved)
       and is_untangled(solved)
-      and is_within_limits(rig, solved))
+      and is_within_limits(rig, solved)
+      and has_no_bight(rows.straightness(rig, solved)))
 
   // A tangled shape is always rejected, whatever else is wrong with it.
   claim (result is :rejected(_, _))
@@ -129,6 +135,9 @@ pub proof fn either_end_may_be_from(given: Rig, exchanged: Rig, speed: F64) {
   }
 
   shape.either_end_gives_same_shape(given, exchanged, speed)
+  if shape.solve(given, speed) returns found and found is some(solved) {
+    rows.either_end_gives_same_rows(given, exchanged, solved)
+  }
 }
 
 spec fn has_no_swap(offsets: [F64]) -> Bool {
@@ -187,14 +196,16 @@ fn find_crossings(lines: [Line]) -> List<Fault> {
 fn find_strains(rig: Rig, shape: Shape) -> List<Fault> {
   require shape.ropes.size == rig.ropes.size, shape.streamers.size == rig.streamers.size
 
-  claim result.is_empty() == is_within_limits(rig, shape)
+  claim result.is_empty()
+    == (is_within_limits(rig, shape) and has_no_bight(rows.straightness(rig, shape)))
 
+  in_row = rows.straightness(rig, shape)
   var faults = List<Fault>()
   for at, rope in rig.ropes {
     line = shape.ropes[at]
     if not (line.least_tension >= rope.cable.min_tension) {
       faults.push(:slack(at))
-    } else if not (line.straightness() >= min_straightness) {
+    } else if not (line.straightness() >= min_straightness and in_row[at] >= min_straightness) {
       faults.push(:bight(at))
     }
 

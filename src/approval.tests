@@ -2,7 +2,7 @@ import vectors
 import ./cable { Cable, Vector }
 import ./net { Pose }
 import ./plain
-import ./rig { Joint, Rope }
+import ./rig { Joint, Payout, Rope }
 import ./samples
 import ./trim
 import ./winch { Metres }
@@ -387,4 +387,44 @@ test "rings don't hide a bight in one stretch of a longer row" (cuts: [Cut; 4], 
   pieces = cut_up(edit rig, 11, cuts[..count])
   slack = slack_ropes(rig)
   expect pieces.all(piece => slack.has(piece))
+}
+
+// The example with spreader 1-2 in a bight, as two halves. The second is the last rope, and the
+// ring between them is the last joint.
+fn halved_bight() -> Rig {
+  var rig = samples.example_with("spreader 1-2", 145)
+  rig.ropes[7].cable.min_tension = 1.0
+  _ = cut_at_ring(edit rig, 7, 72_500)
+  rig
+}
+
+test "any drag, a third rope, a deflector or a streamer's head ends a row" {
+  var rig = halved_bight()
+  solved = shape.solve(rig, 4.5) else panic("no steady shape")
+  expect find_strains(rig, solved) == [:bight(7), :bight(10)]
+  match each(0..4) {
+    0 => rig.joints[10].drag_area = 1e-9
+    1 => rig.ropes[0].to = 10
+    2 => rig.joints[10].lift_area = 1e-9
+    else => rig.streamers[0].head = 10
+  }
+
+  expect find_strains(rig, solved) == []
+}
+
+test "a rope in a row that's slack by its tension is only reported for that" {
+  var rig = halved_bight()
+  rig.ropes[10].cable.min_tension = 20_000.0
+  expect faults_at(rig, 4.5) == [:bight(7), :slack(10)]
+}
+
+// Its ends are 12 m apart, which is 90% of 13.33 m.
+test "a row is in a bight once its far ends are closer than 90% of its whole length" {
+  var rig = samples.example()
+  (millimetres, is_bight) = each((13_320, false), (13_350, true))
+  cable = Cable { ..rig.ropes[7].cable, min_tension: 1.0 }
+  payout = Payout.fixed(Metres.units(millimetres))
+  rig.ropes.push(Rope { name: "stern line", from: 1, to: 2, cable, payout })
+  for _ in 0..2 { _ = cut_at_ring(edit rig, 10, 4000) }
+  expect slack_ropes(rig) == if is_bight { [10, 11, 12] } else { [] }
 }

@@ -215,12 +215,15 @@ fn add_curve(
 // The most tension on the line, as a percentage of its cable's working load.
 pub fn Line.load(self, cable: Cable) -> F64 { 100.0 * @most_tension / cable.working_load }
 
-// The distance between a line's ends, as a share of the distance along it. It's 1 if it's straight.
-pub fn Line.straightness(self) -> F64 {
+// The distance along the line, as it lies.
+pub fn Line.length(self) -> F64 {
   var length = 0.0
   for at in 1..@path.size { length += (@path[at] - @path[at - 1]).length() }
-  (@path[@path.size - 1] - @path[0]).length() / length
+  length
 }
+
+// The distance between a line's ends, as a share of the distance along it. It's 1 if it's straight.
+pub fn Line.straightness(self) -> F64 { (@path[@path.size - 1] - @path[0]).length() / @length() }
 
 // A rope's path may run either way. This is the way that leads from `joint`, which is at one end.
 pub fn Shape.path_from(self, joint: Size, rope: Size) -> List<Vector> {
