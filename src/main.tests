@@ -1397,6 +1397,88 @@ test "says so if the large moves alone would leave the rig worse" with scenarios
   })
 }
 
+const tangled_lengths = [490, 480, 424, 392, 386, 430, 440, 484]
+
+test "no winch moves if the large moves alone would leave the rig unapproved" with scenarios {
+  expected = """
+      No winch is moved, since skipping these moves, as under 23 m, would leave the rig unapproved: port tow, lead-in 4, lead-in 5, lead-in 6, starboard tow
+
+      REJECTED at 4.5 knots with a cross current of 0.3 to starboard:
+      - lead-in 6 crosses starboard tow
+
+      Speeds tried: each 0.1 up to 10.0 knots
+      Approved speeds: none
+      With even spacing too: none
+
+      """
+  var described = samples.six_streamers(tangled_lengths)
+  described.top_speed_knots = 10.0
+  with_tool(() => {
+    expect run_command("- --least-move 23", input: json.encode(described))
+      == CommandResult { exit_code: 1, stdout: expected }
+  })
+}
+
+test "a tangled rig gets its large moves if they leave it approved" with scenarios {
+  expected = """
+      As given, the lines are tangled. The rest of this report is for these new lengths.
+
+      Winch          From mark  To mark  Pay out m
+      port tow             245      245          0
+      lead-in 1            480      457        -23
+      lead-in 2            424      386        -38
+      lead-in 3            392      350        -42
+      lead-in 4            386      386          0
+      lead-in 5            430      430          0
+      lead-in 6            440      459         19
+      starboard tow        242      242          0
+
+      Skipped, as under 19 m: port tow, lead-in 4, lead-in 5, starboard tow
+
+      Approved at 4.5 knots with a cross current of 0.3 to starboard.
+
+      Rope            Marks  Length m  Least kN  Most kN  Load
+      port tow          245       490      30.0     31.5   21%
+      lead-in 1         457       457      28.6     30.4   34%
+      lead-in 2         386       386      33.4     35.2   39%
+      lead-in 3         350       350      23.9     25.7   29%
+      lead-in 4         386       386      24.2     26.2   29%
+      lead-in 5         430       430      25.2     27.2   30%
+      lead-in 6         459       459      32.4     34.1   38%
+      starboard tow     242       484      35.5     37.0   25%
+      port spur       fixed        60      37.4     37.4   53%
+      spreader 1-2    fixed       104      18.5     18.5   26%
+      spreader 2-3    fixed       108       3.8      3.9    6%
+      spreader 4-5    fixed       108       4.0      4.0    6%
+      spreader 5-6    fixed       104      13.5     13.6   19%
+      starboard spur  fixed        60      33.9     33.9   48%
+
+      Position             Aft m  Starboard m   Gap m  Most kN  Load
+      S1                   402.6       -219.6             20.1   45%
+      S2                   368.4       -121.5  100.11     20.1   45%
+      S3                   349.8        -23.1   99.44     20.1   45%
+      S4                   380.0         74.9   95.80     20.1   45%
+      S5                   395.5        174.7   98.56     20.1   45%
+      S6                   370.6        275.1  101.85     20.1   45%
+      port deflector       408.3       -279.5
+      starboard deflector  361.1        334.5
+
+      Spacing: UNEVEN, up to 4.20 m from 100 m, where 1 m is allowed
+      Towing force: 230.4 kN aft, and 17.3 kN to starboard
+
+      Speeds tried: each 0.1 up to 10.0 knots
+      Approved speeds: 2.8 to 6.1 knots
+      With even spacing too: none
+
+      """
+  var described = samples.six_streamers(tangled_lengths)
+  described.top_speed_knots = 10.0
+  with_tool(() => {
+    expect run_command("- --least-move 19", input: json.encode(described))
+      == CommandResult { exit_code: 1, stdout: expected }
+  })
+}
+
 test "a least move changes nothing if the lengths are kept, or no better ones are found"
     with scenarios {
   options = each("--keep-lengths", "--speed 8")
