@@ -10,6 +10,7 @@ import ./plan
 import ./report
 import ./rig { Rig }
 import ./speeds
+import ./standing
 import ./trim
 import ./winch { Length }
 
@@ -60,6 +61,11 @@ fn run(options: Options) -> Exit {
         some(least_move) if not options.keep_lengths => moves.skip_small(given, chosen, least_move)
         else => chosen
       })
+  }
+
+  // However the lengths were arrived at, no winch moves unless the rig is then approved.
+  claim before answer(_, _, first, _, final) {
+    identical(final, first) or standing.approved_error(final) is not none
   }
 
   described = read_description(options)
