@@ -1,7 +1,6 @@
 # Notes
 
 ## Open questions
-- **What should `--least-move` do when the moves that are left would make the rig worse than it was given?** They can tangle an approved rig, or widen its worst gap. The ticket would make them, but it doesn't name rule 6, which forbids that. So here no winch moves, and the report says why. The alternatives are to make the small moves too, or to let the rig get worse, perhaps only in its spacing.
 - **Is a row of ropes in a bight if only a stretch of it is?** The ticket measures between the row's far ends. But a rope in a bight can be cut in two and still be part of a longer row that's nearly straight, and rule 13 forbids that cut to hide it. So here every stretch of a row is judged, and the ropes of one that's under 90% are slack.
 
 ## Rules that must always hold
@@ -18,6 +17,7 @@
 11. The marks in the table of winches, the rest of the report, the plan, the printed rig and the exit code are all for the same lengths.
 12. Without `--least-move`, every answer is as it was before there was such an option, as quickly.
 13. A junction with two ropes and no drag never hides a bight.
+14. No winch moves unless the rig is then approved at the ship's own speed and current.
 
 ## Other rules
 - A rope is slack if its tension anywhere is below its cable's minimum, or if it hangs in a bight, with its ends closer than 90% of its length.
@@ -31,8 +31,7 @@
 - A rig works if it's approved and even at the ship's own speed and current, and no point of its envelope fails. One that works isn't adjusted. To get closer spacing, lower the tolerance.
 - If no setting that works is found, the best that was found is given, by the order in rule 6. If none was approved at the ship's own speed and current, or none was strictly better, the lengths stay as they were.
 - There's no limit on the spacing that's given up to approve one more point of an envelope.
-- `--least-move` is applied after the lengths are chosen. A winch whose length would change by less, in or out, stays at its given mark, and the others don't make up for it. The result needn't be even, or better than what was given. If it's worse by rule 6, no winch moves.
-- With `--least-move`, a rig that wasn't approved at the ship's own speed and current can get new lengths that aren't either. The rest of rule 6's order then compares the two. A shape that's rejected or wasn't found has no figures, so it counts as uneven, with a larger error than any that has.
+- `--least-move` is applied after the lengths are chosen. A winch whose length would change by less, in or out, stays at its given mark, and the others don't make up for it. The result needn't be even, or better than what was given. If it's unapproved, or worse by rule 6, no winch moves.
 - Lengths are adjusted for the ship's own speed and current and for the envelope's points, and not to widen the range of speeds. That range is for those lengths and the ship's own cross current.
 - A range or an envelope vouches only for its tenths of a knot. On a rig that's on the edge of a crossing, a speed between two approved tenths can be rejected.
 - The search first tries to keep about 10% inside each limit on tension, and settles for less if that gives no setting that works. For an envelope, a rope may end up at its very limit.

@@ -74,7 +74,7 @@ Lengths change only for a strictly better setting. So an envelope that's too wid
 ## Skipping small moves
 Each move of a winch is a job on deck, and `--least-move METRES` gives up some spacing to skip the small ones. The lengths are chosen as usual, with or without an envelope. Then any winch whose length would change by less than METRES, in or out, stays at its given mark. A move of exactly METRES is made. The other winches go where they would have gone, and don't make up for those that stay.
 
-The report, the plan, the printed rig and the exit code are all for the lengths that result. **Check the verdict:** the spacing may come out uneven, and a rig or a point of its envelope that needed the small moves to be approved won't be. On the six streamers, `--least-move 6` is still even, but `--least-move 8.5` leaves a gap 1.71 m out, and exits with 1.
+The report, the plan, the printed rig and the exit code are all for the lengths that result. **Check the verdict:** the spacing may come out uneven, and a point of the envelope that needed the small moves to be approved won't be. On the six streamers, `--least-move 6` is still even, but `--least-move 8.5` leaves a gap 1.71 m out, and exits with 1.
 
 In the table of winches, one that stays shows the same mark twice, and 0. A line after the table names those that would have moved:
 
@@ -85,6 +85,8 @@ If every move is skipped, the report begins "No move is as much as 12 m.", and g
 **Skipping never leaves a rig worse than it was given,** by the order above. The large moves alone can tangle an approved rig, or widen its worst gap. If they would, no winch moves, and the report is for the given lengths. Try a smaller METRES. It begins like this:
 
     No winch is moved, since skipping these moves, as under 6 m, would leave the rig worse than as given: lead-in 5, lead-in 6
+
+**No winch moves unless the rig is then approved** at the ship's own speed and current. If it's unapproved there both as given and after its large moves, the report is for the given lengths too, and that line has "would leave the rig unapproved".
 
 METRES has to be more than 0, with at most three decimal places, or it's refused with exit code 2. It changes nothing with `--keep-lengths`, and isn't written into the printed rig.
 
@@ -114,7 +116,7 @@ The proofs are about the positions and tensions that were worked out, in floatin
 - **Either end.** The same shape is found, and the same speeds are approved, whichever end of each rope is `from`. This is for the lengths as given. For the search for new ones, it's only tested.
 - **The envelope.** An envelope is accepted if and only if it's within the limits above, and it gets the ends and the tolerance that it was given. Every point is judged, at its own speed and current and by the envelope's tolerance. The report's verdict begins "The envelope holds" if every point is approved and even for the final lengths, and "The envelope FAILS" if not. Refusing a pair that's missing or off the tenths, the table and the counts are only tested.
 - **Adjusting** changes nothing but what the winches pay out, and leaves a rig alone if it works. The new lengths that it chooses, before any move is skipped, are always approved at the ship's own speed and current, and if the old ones were too, the new ones are strictly better by the order above. With no envelope, that means a smaller spacing error. It isn't proved to find the best lengths, or any, so "No better lengths were found" doesn't mean that there are none.
-- **Skipping small moves** changes nothing but what the winches pay out. Either just the moves under METRES are skipped, or, if that's judged to leave the rig worse, no winch moves. A rig that was approved at the ship's own speed and current stays approved there, and is no worse by the order above. If skipping gives an approved rig, it's only turned down when the given one is strictly better. Which is worse when neither is approved is only tested.
+- **Skipping small moves** changes nothing but what the winches pay out. Either just the moves under METRES are skipped, or, if that's judged to leave the rig unapproved or worse, no winch moves. With or without `--least-move`, no winch moves unless the rig is then approved at the ship's own speed and current. A rig that was approved at the ship's own speed and current stays approved there, and is no worse by the order above. If skipping gives an approved rig, it's only turned down when the given one is strictly better.
 - **The exit code** is 0 if the final rig is approved and even, at the ship's own speed and current and at every point of any envelope, and 1 if it isn't. That leaves out `--help`, bad input and lost output. The same rig is handed to the code that writes the table of winches, the rest of the report, the plan and the printed rig.
 
 **Checked on every solve:** each rope reaches its joints and the forces cancel, to one part in a billion. It's proved that the check means this, and that every approved shape has passed it. If it fails there's no shape, and the speed isn't approved. That mostly happens when a rope that lies along the flow is so long that it folds back on itself, with no tension at the fold.

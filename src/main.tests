@@ -1530,7 +1530,12 @@ test "all that's printed is for the large moves alone, or for none if they'd do 
     printed = run_command("- --least-move {least} --print rig", input: input)
     final = Description.read(printed.stdout)
     expect rank(final) <= rank(given)
-    expect final == spared or (final == given and rank(spared) >= rank(given))
+    (is_unapproved, _) = rank(spared)
+    expect if is_unapproved {
+      final == given
+    } else {
+      final == spared or (final == given and rank(spared) >= rank(given))
+    }
 
     report = run_command("- --least-move {least}", input: input)
     kept = run_as_given(final)

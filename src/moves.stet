@@ -34,22 +34,25 @@ fn without_small_moves(given: Rig, chosen: Rig, least_move: Length) -> Rig {
   }
 }
 
-// Makes only the moves of at least `least_move`, or none if those would leave the rig worse.
+// Makes only the moves of at least `least_move`, or none if those would leave the rig unapproved
+// or worse.
 pub fn skip_small(given: Rig, chosen: Rig, least_move: Length) -> Rig {
   proved require is_same_gear(given, chosen)
   claim is_same_gear(given, result)
-  claim if standing.is_worse(without_small_moves(given, chosen, least_move), given) {
-    identical(result, given)
-  } else {
+  claim if standing.may_replace(without_small_moves(given, chosen, least_move), given) {
     makes_just_large_moves(given, chosen, least_move, result)
+  } else {
+    identical(result, given)
   }
 
-  // The harm that must never be done: losing approval, or going back by the owner's order.
+  // The harm that must never be done: moving for nothing, losing approval, or going back by the
+  // owner's order.
+  claim identical(result, given) or approved_error(result) is not none
   claim if approved_error(given) is not none { approved_error(result) is not none }
   claim if given.survey.spacing.is_finite() {
     identical(result, given) or not is_improvement(result, given)
   }
 
   spared = without_small_moves(given, chosen, least_move)
-  if standing.is_worse(spared, given) { given } else { spared }
+  if standing.may_replace(spared, given) { spared } else { given }
 }

@@ -55,10 +55,10 @@ test "no winch moves if the large moves alone would lose points of the envelope"
   expect skip_small(given.rig(), chosen.rig(), 8) == given.rig()
 }
 
-test "a tangled rig gets its large moves, even if they leave it tangled" {
+test "a tangled rig gets no moves if the large ones alone would leave it tangled" {
   given = six_streamers([490, 480, 424, 392, 386, 430, 440, 484]).rig()
   chosen = six_streamers([500, 457, 386, 350, 404, 438, 459, 498]).rig()
-  expected = six_streamers([490, 457, 386, 350, 386, 430, 440, 484]).rig()
-  expect assess(given, 4.5) is :rejected(_, _) and assess(expected, 4.5) is :rejected(_, _)
-  expect skip_small(given, chosen, 23) == expected
+  spared = six_streamers([490, 457, 386, 350, 386, 430, 440, 484]).rig()
+  expect assess(given, 4.5) is :rejected(_, _) and assess(spared, 4.5) is :rejected(_, _)
+  expect without_small_moves(given, chosen, 23) == spared and skip_small(given, chosen, 23) == given
 }

@@ -6,6 +6,7 @@ import ./moves
 import ./rig { Rig, Rope }
 import ./shape { Line, Shape }
 import ./speeds { Band, Speeds }
+import ./standing
 import ./winch { Length }
 
 // One line that sums up the verdict, followed by one for each fault.
@@ -249,7 +250,8 @@ pub fn adjustment(
 
   names = small.map(rope => given.ropes[rope].name).join(", ")
   if adjusted == given {
-    return "No winch is moved, since skipping these moves, as under {metres} m, would leave the rig worse than as given: {names}\n"
+    harm = if standing.approved_error(given) is none { "unapproved" } else { "worse than as given" }
+    return "No winch is moved, since skipping these moves, as under {metres} m, would leave the rig {harm}: {names}\n"
   }
 
   new_lengths(given, adjusted) + "\nSkipped, as under {metres} m: {names}\n"

@@ -61,8 +61,7 @@ pub spec fn is_improvement(before: Rig, after: Rig) -> Bool {
   if is_even != was_even { is_even } else { has_smaller_worst_error(before, after) }
 }
 
-// How a setting does. In a search, only one that's approved at the ship's own speed and current has
-// a standing.
+// How a setting does. Only one that's approved at the ship's own speed and current has a standing.
 pub data Standing {
   outcomes: List<Outcome>,
   unapproved: Int,
@@ -157,36 +156,21 @@ pub fn Standing.beats(self, other: Standing) -> Bool {
   @worst_error < other.worst_error
 }
 
-// How a setting does that isn't approved at the ship's own speed and current. A shape with no
-// figures is as far out as can be.
-fn Standing.of_unapproved(rig: Rig) -> Standing {
-  own_error = if assess(rig, rig.survey.speed) is :strained(shape, _) {
-    shape.spacing_error(rig.survey.spacing)
-  } else {
-    F64.infinity()
-  }
-
-  Standing.with_own_error(rig, envelope.points(rig), own_error)
-}
-
-// Compares any two settings by the owner's order, even if neither is approved.
-pub fn is_worse(rig: Rig, other: Rig) -> Bool {
-  claim if approved_error(rig) is none and approved_error(other) is not none { result }
-  claim if result and approved_error(rig) is not none { is_improvement(rig, other) }
+// Returns true if `rig` is approved at the ship's own speed and current, and `other` is no better
+// by the owner's order.
+pub fn may_replace(rig: Rig, other: Rig) -> Bool {
+  claim if result { approved_error(rig) is not none }
+  claim if not result and approved_error(rig) is not none { is_improvement(rig, other) }
   claim if rig.survey.spacing.is_finite()
       and other.survey.spacing.is_finite()
       and is_improvement(rig, other) {
-    result
+    not result
   }
 
   proof beating_is_improving(rig, other)
   proof improving_is_beating(rig, other)
-  match (Standing.of(rig), Standing.of(other)) {
-    (some(mine), some(theirs)) => theirs.beats(mine)
-    (some(_), none) => false
-    (none, some(_)) => true
-    (none, none) => Standing.of_unapproved(other).beats(Standing.of_unapproved(rig))
-  }
+  mine = Standing.of(rig) else return false
+  not (Standing.of(other) is some(theirs) and theirs.beats(mine))
 }
 
 // A standing that beats another belongs to a setting that's better by the owner's order.

@@ -44,7 +44,7 @@ test "approved points come first, then even spacing and then the error, and a ti
   expect best_first[i].beats(best_first[j]) == (i < j)
 }
 
-test "any two settings are compared by that order, whether or not they're approved" {
+test "a setting may replace any that's no better by that order, if it's approved itself" {
   best_first = [
     rig_with(312, 312),  // This works.
     rig_with(312, 318),  // These two are uneven.
@@ -52,17 +52,17 @@ test "any two settings are compared by that order, whether or not they're approv
     rig_with(306, 318),  // These three have 7 points unapproved, and the last is uneven.
     rig_with(300, 324),
     rig_with(300, 318),
-    rig_with(330, 288),  // These are overloaded at the ship's own speed, and at 21 points.
+    rig_with(330, 288),  // These four are overloaded at the ship's own speed.
     rig_with(324, 288),
-    rig_with(282, 336),  // These are overloaded at 28, and the first is even.
+    rig_with(282, 336),
     rig_with(282, 360),
   ]
 
   (i, j) = (each(0..10), each(0..10))
-  expect is_worse(best_first[i], best_first[j]) == (i > j)
+  expect may_replace(best_first[i], best_first[j]) == (i <= j and i < 6)
 }
 
-test "a tangle is worse than an overload, and no worse than another tangle" {
+test "neither a tangle nor an overload may replace the other" {
   rigs = [360, 397, 420].map(metres => {
     var described = samples.closed_spread([410, 370, metres, 360, 370, 410])
     described.cables["streamer"].working_load_kn = 5.0
@@ -72,5 +72,5 @@ test "a tangle is worse than an overload, and no worse than another tangle" {
   expect assess(rigs[0], 4.5) is :strained(_, _)
   expect rigs[1..].all(rig => assess(rig, 4.5) is :rejected(_, _))
   (i, j) = (each(0..3), each(0..3))
-  expect is_worse(rigs[i], rigs[j]) == (i > 0 and j == 0)
+  expect not may_replace(rigs[i], rigs[j])
 }
