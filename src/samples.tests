@@ -41,6 +41,45 @@ pub fn six_streamers(lengths: [Int; 8]) -> Description {
   described
 }
 
+// The six streamers as the example has them, but for the deflectors' area and the speed.
+pub fn six_towed_at(area_m2: F64, speed_knots: F64) -> Description {
+  var described = Description.read(six_streamers_text)
+  described.speed_knots = speed_knots
+  for edit deflector in described.deflectors { deflector.area_m2 = area_m2 }
+  described
+}
+
+// The six streamers, with a middle spreader, no drum on lead-in 2, and a junction 20 m before each
+// head.
+pub fn with_cut_lead_ins() -> Description {
+  var described = six_towed_at(25.0, 4.5)
+  described.spacing_m = 95.0
+  for _, edit cable in described.cables { cable.min_tension_kn = 0.3 }
+  described.ropes[2].drum = none
+  described.ropes.push(RopeEntry {
+    ..described.ropes[10],
+    name: "spreader 3-4",
+    from: "S3",
+    to: "S4",
+  })
+
+  for at in 1..=6 {
+    (whole, link) = (described.ropes[at], "link S{at}")
+    described.junctions.push(Junction { name: link })
+    described.ropes.push(RopeEntry {
+      ..whole,
+      name: "end S{at}",
+      from: link,
+      length_m: 20,
+      drum: none,
+    })
+
+    described.ropes[at] = RopeEntry { ..whole, to: link, length_m: whole.length_m - 20 }
+  }
+
+  described
+}
+
 // The six streamers, with spreader 2-3 described as 68 m and 40 m that meet at a junction.
 pub fn with_cut_spreader(lengths: [Int; 8]) -> Description {
   var described = six_streamers(lengths)

@@ -206,3 +206,17 @@ test "evens out the spacing where the nearest even setting has a tow rope over i
 
   expect is_even(trim(rig))
 }
+
+test "an overloaded rig is approved, even if that leaves it far from even" {
+  set_time_limit(120s)
+  expect approved_error(trim(samples.six_towed_at(25.0, 6.2).rig())) is some(error)
+    and error < 25.02
+}
+
+test "evens out the spacing with 1% to spare on the working loads" {
+  expect is_even(trim(samples.six_towed_at(20.0, 6.5).rig()))
+}
+
+test "evens out the spacing with a junction in each lead-in" {
+  expect is_even(trim(samples.with_cut_lead_ins().rig()))
+}
