@@ -1,5 +1,5 @@
 import vectors { vec2 }
-import ./rig { Payout, Rope }
+import ./rig { Envelope, Payout, Point, Rope }
 import ./samples
 import ./shape { Shape }
 import ./winch { Length, Metres, Winch }
@@ -219,4 +219,37 @@ test "evens out the spacing with 1% to spare on the working loads" {
 
 test "evens out the spacing with a junction in each lead-in" {
   expect is_even(trim(samples.with_cut_lead_ins().rig()))
+}
+
+type Spare = Int where 1 <= it <= 30     // This is in thousandths of a working load.
+type Offset = Int where -10 <= it <= 10  // This is in marks.
+type Leeway = Int where 0 <= it <= 2     // This is in metres, beyond the rig's own tolerance.
+
+// An even rig whose ropes are all close to their working loads, with its winches then moved.
+fn barely_workable(spare: Spare, offsets: [Offset; 6]) -> Rig {
+  var rig = trim(workable())
+  :approved(shape) = assess(rig, 4.5) else panic("not approved")
+  for at, edit rope in rig.ropes {
+    rope.cable.working_load = shape.ropes[at].most_tension * (1.0 + F64(spare) / 1000.0)
+  }
+
+  for rope, offset in offsets { set_marks(edit rig, rope, rig.winch(rope).marks() + offset) }
+  rig
+}
+
+test "an envelope of just the ship's own point is never needed for approval or even spacing" (
+  spare: Spare,
+  offsets: [Offset; 6],
+  is_too_wide: Bool,
+  leeway: Leeway,
+) {
+  set_time_limit(120s)
+  var rig = barely_workable(spare, offsets)
+  if is_too_wide { rig.survey.spacing = 120.0 }
+  without = trim(rig)
+  own = Point { speed: 45, current: 3 }
+  rig.survey.envelope = Envelope { low: own, high: own, spacing_tolerance: 1.0 + F64(leeway) }
+  helped = trim(rig)
+  expect approved_error(without) is not none or approved_error(helped) is none
+  expect is_even(without) or not is_even(helped)
 }
