@@ -13,11 +13,12 @@
 7. A speed at which my rig has a steady shape that breaks no rule is approved, whichever end of each rope I call `from`.
 8. Every streamer and junction is worked out with the figures that I gave for it.
 9. An envelope is said to hold if and only if every one of its points is approved and even, for the lengths that I'm given.
-10. A rig with no envelope gets the same answers as it did before there were envelopes, as quickly.
+10. A rig with no envelope is judged as it was before there were envelopes, but for rule 13.
 11. The marks in the table of winches, the rest of the report, the plan, the printed rig and the exit code are all for the same lengths.
-12. Without `--least-move`, every answer is as it was before there was such an option, as quickly.
+12. Unless the first, quick search chooses a setting that hides a bight, I never get a worse one. If that setting works, I get it, as quickly as if there were no slower searches and no `--least-move`.
 13. A junction with two ropes and no drag never hides a bight.
 14. No winch moves unless the rig is then approved at the ship's own speed and current.
+15. I never need an envelope of just the ship's own point to get my rig approved or even.
 
 ## Other rules
 - A rope is slack if its tension anywhere is below its cable's minimum, or if it hangs in a bight, with its ends closer than 90% of its length.
@@ -34,7 +35,7 @@
 - `--least-move` is applied after the lengths are chosen. A winch whose length would change by less, in or out, stays at its given mark, and the others don't make up for it. The result needn't be even, or better than what was given. If it's unapproved, or worse by rule 6, no winch moves.
 - Lengths are adjusted for the ship's own speed and current and for the envelope's points, and not to widen the range of speeds. That range is for those lengths and the ship's own cross current.
 - A range or an envelope vouches only for its tenths of a knot. On a rig that's on the edge of a crossing, a speed between two approved tenths can be rejected.
-- The search first tries to keep about 10% inside each limit on tension, and settles for less if that gives no setting that works. For an envelope, a rope may end up at its very limit.
+- The search first tries to keep about 10% inside each limit on tension, and settles for less if that gives no setting that works. In the end, a rope may be at its very limit.
 - A length has at most three decimal places, not counting zeros at its end. So has `--least-move`. A given length that's between marks, under its drum's `least_m` or over the capacity is refused, not rounded.
 - Adjusting uses only the marks at or above a drum's `least_m`, and the other winches make up for one that has reached it. With no `least_m`, a rope may be hauled in to one mark, which can leave a deflector close to the stern.
 - A cable is refused if its minimum tension, given or by default, is under 0.01 kN, or its working load is over 1,000,000 kN. That holds for a streamer's cable too, though a streamer can't be slack, and for a cable that nothing is made of.

@@ -23,13 +23,11 @@ const widest_beam = 24
 // starts after the first. That's all of them for 8 streamers, two for 12 and none for 24.
 const work_for_restarts = 1000
 
-// It starts from the best lengths so far, and then from `others`.
-pub fn search(edit best: Best, others: [List<F64>]) {
+pub fn search(edit best: Best, take starts: List<List<F64>>) {
   rig = copy best.given
   winches = rig.winched_ropes()
   if winches.is_empty() { return }
   wanted = envelope.points(rig).filter(point => spares_streamers(rig_at(rig, point)))
-  var starts = [best.rig.lengths()] + others
   starts.dedup()
   restarts = work_for_restarts / (rig.ropes.size * winches.size)
   var has_tightened = false

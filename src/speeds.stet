@@ -16,6 +16,17 @@ pub fn knots(tenths: Int) -> F64 {
   F64(tenths) / 10.0
 }
 
+// Returns none for a speed or a current that isn't a whole number of tenths.
+pub fn whole_tenths(exact_knots: F64) -> Int? {
+  nearest = try (exact_knots * 10.0).round().to_int()
+  if knots(nearest) == exact_knots { nearest } else { none }
+}
+
+expect whole_tenths(6.2) == 62
+  and whole_tenths(-0.3) == -3
+  and whole_tenths(4.55) is none
+  and whole_tenths(1e300) is none
+
 pub spec fn covers(bands: [Band], tenths: Int) -> Bool {
   any band in bands { band.low <= tenths <= band.high }
 }

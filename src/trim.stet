@@ -1,5 +1,5 @@
 // Adjusts the lengths on the winches: first for the ship's own speed and current, and then for any
-// envelope.
+// envelope. Only if that gives no setting that works does it go on to slower searches.
 import ./approval { assess }
 import ./best { Best, is_same_gear, with_lengths }
 import ./cover
@@ -8,7 +8,8 @@ import ./estimate { estimate }
 import ./fit { Aim, Trial, aims }
 import ./marks
 import ./net { Net }
-import ./rig { Rig }
+import ./rig { Envelope, Point, Rig }
+import ./speeds { whole_tenths }
 import ./standing { approved_error, is_improvement }
 
 // The search starts from the given lengths. Failing that, it starts from a level row of streamers,
@@ -36,6 +37,14 @@ pub fn trim(rig: Rig) -> Rig {
   var best = Best.new(rig)
   if best.works() { return best.rig }
 
+  search_nearby(edit best)
+  if not best.works() { search_further(edit best) }
+  proof standing.beating_is_improving(rig, best.rig)
+  best.rig
+}
+
+fn search_nearby(edit best: Best) {
+  rig = copy best.given
   starts = [rig.lengths()] + setbacks.filter_map(factor => level_row(rig, factor))
   for (lengths, aim) in starts.flat_map(lengths => aims.map(aim => (lengths, aim))) {
     if best.is_even() { break }
@@ -49,9 +58,37 @@ pub fn trim(rig: Rig) -> Rig {
     }
   }
 
-  if rig.survey.envelope is not none { cover.search(edit best, starts) }
-  proof standing.beating_is_improving(rig, best.rig)
-  best.rig
+  if rig.survey.envelope is not none { cover.search(edit best, [best.rig.lengths()] + starts) }
+}
+
+// The search for an envelope goes closer to the limits, and gives up spacing to stay inside them.
+// So a rig that isn't even yet gets all that it would if its envelope were just its own point.
+fn search_further(edit best: Best) {
+  rig = copy best.given
+  alone = at_own_point(rig)
+  if best.is_even() or rig == alone { return }
+  var own = Best.new(alone)
+  search_nearby(edit own)
+  is_new_ground = own.is_even() or (own.standing is not none and best.standing is none)
+  best.offer(own.rig.lengths())
+
+  has_other_points = envelope.points(rig).any(point => not envelope.points(alone).has(point))
+  if is_new_ground and has_other_points and not best.works() {
+    cover.search(edit best, [own.rig.lengths()])
+  }
+}
+
+// The rig with an envelope of just the ship's own speed and current. If those are between the
+// tenths, it has no points at all, and is still searched as an envelope is.
+fn at_own_point(rig: Rig) -> Rig {
+  (low, high) = match (whole_tenths(rig.survey.speed), whole_tenths(rig.survey.cross_current)) {
+    (some(speed), some(current)) => (Point { speed, current }, Point { speed, current })
+    else => (Point { speed: 1, current: 1 }, Point { speed: 0, current: 0 })
+  }
+
+  var alone = copy rig
+  alone.survey.envelope = Envelope { low, high, spacing_tolerance: rig.survey.spacing_tolerance }
+  alone
 }
 
 fn search(rig: Rig, aim: Aim, lengths: [F64]) -> List<F64>? {

@@ -135,7 +135,7 @@ test "steers clear of a working load that the usual setting would exceed" {
 
 // Spreaders of 102 m sag too far to span 100. The gaps start out as much as 120 m wrong.
 test "if the spacing can't be met, it's brought closer without tangling anything" {
-  expect approved_error(trim(samples.example())) is some(error) and error.is_near(4.08, 0.01)
+  expect approved_error(trim(samples.example())) is some(error) and error.is_near(3.96, 0.01)
 }
 
 test "if no setting is approved, the lengths stay as they were" {
@@ -213,8 +213,8 @@ test "an overloaded rig is approved, even if that leaves it far from even" {
     and error < 25.02
 }
 
-test "evens out the spacing with 1% to spare on the working loads" {
-  expect is_even(trim(samples.six_towed_at(20.0, 6.5).rig()))
+test "evens out the spacing with 1% to spare on the working loads, at a whole tenth or not" {
+  expect is_even(trim(samples.six_towed_at(20.0, each(6.5, 6.49)).rig()))
 }
 
 test "evens out the spacing with a junction in each lead-in" {
