@@ -83,7 +83,7 @@ fn Leg.settled(self, lengths: [F64], start: Pose) -> (Pose, List<F64>)? {
 // For each of `ropes`, the misses once it alone has been paid out by a nudge.
 fn Leg.nudged_misses(self, ropes: [Size], lengths: [F64], pose: Pose) -> List<List<F64>?> {
   springs = statics.all_springs(@net(lengths), pose)
-  ropes.map(rope => {
+  parallel.map(ropes, rope => {
     var nudged = copy lengths
     nudged[rope] += nudge_for(lengths[rope])
     net = @net(nudged)

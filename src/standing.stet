@@ -1,4 +1,5 @@
 // The order in which one setting of the winches is better than another.
+import parallel
 import ./approval { assess }
 import ./envelope { Outcome, holds_at_each, holds_throughout, is_approved_and_even, rig_at }
 import ./rig { Point, Rig }
@@ -134,7 +135,7 @@ fn Standing.with_own_error(rig: Rig, points: [Point], own_error: F64) -> Standin
       or any point in points { approved_error(rig_at(rig, point)) == result.worst_error }
   }
 
-  outcomes = points.map(point => envelope.outcome_at(rig, point))
+  outcomes = parallel.map(points, point => envelope.outcome_at(rig, point))
   var worst_error = own_error
   for outcome in outcomes {
     if outcome.figures is some(figures) { worst_error = max(worst_error, figures.spacing_error) }

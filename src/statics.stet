@@ -1,4 +1,5 @@
 // Finds the pose in which a net is steady, by Newton's method.
+import parallel
 import vectors { vec2 }
 import ./cable { Flow, Vector }
 import ./estimate { estimate }
@@ -157,7 +158,7 @@ pub fn settle_nudged(net: Net, start: Pose, take springs: List<Springs>, rope: S
 }
 
 pub fn all_springs(net: Net, pose: Pose) -> List<Springs> {
-  List.filled_by(net.spans.size, rope => springs_for(net, pose, rope))
+  parallel.filled_by(net.spans.size, rope => springs_for(net, pose, rope))
 }
 
 fn springs_for(net: Net, pose: Pose, rope: Size) -> Springs {

@@ -1,5 +1,6 @@
 // Adjusts the lengths on the winches: first for the ship's own speed and current, and then for any
 // envelope. Only if that gives no setting that works does it go on to slower searches.
+import parallel
 import ./approval { assess }
 import ./best { Best, is_same_gear, with_lengths }
 import ./cover
@@ -37,28 +38,37 @@ pub fn trim(rig: Rig) -> Rig {
   var best = Best.new(rig)
   if best.works() { return best.rig }
 
-  search_nearby(edit best)
+  search_nearby(edit best, :one_by_one)
   if not best.works() { search_further(edit best) }
   proof standing.beating_is_improving(rig, best.rig)
   best.rig
 }
 
-fn search_nearby(edit best: Best) {
+// The answer is the same either way. Making every try at once is quicker if most of them will fail.
+type Pace = one_by_one | all_at_once
+
+fn search_nearby(edit best: Best, pace: Pace) {
   rig = copy best.given
   starts = [rig.lengths()] + setbacks.filter_map(factor => level_row(rig, factor))
-  for (lengths, aim) in starts.flat_map(lengths => aims.map(aim => (lengths, aim))) {
-    if best.is_even() { break }
-    found = search(rig, aim, lengths) else continue
-    best.offer(found)
+  if not best.is_even() { seek_even(edit best, starts, pace) }
+  if rig.survey.envelope is not none { cover.search(edit best, [best.rig.lengths()] + starts) }
+}
 
-    // An even setting ends this search, even if it lost for what it does to the envelope.
-    if approved_error(with_lengths(rig, found)) is some(error)
-        and error <= rig.survey.spacing_tolerance {
-      break
+fn seek_even(edit best: Best, starts: [List<F64>], pace: Pace) {
+  rig = copy best.given
+  tries = starts.flat_map(lengths => aims.map(aim => (lengths, aim)))
+  for batch in tries.chunks(if pace is :one_by_one { 1 } else { tries.size }) {
+    for outcome in parallel.map(batch, ((lengths, aim)) => search(rig, aim, lengths)) {
+      found = outcome else continue
+      best.offer(found)
+
+      // An even setting ends this search, even if it lost for what it does to the envelope.
+      if approved_error(with_lengths(rig, found)) is some(error)
+          and error <= rig.survey.spacing_tolerance {
+        return
+      }
     }
   }
-
-  if rig.survey.envelope is not none { cover.search(edit best, [best.rig.lengths()] + starts) }
 }
 
 // The search for an envelope goes closer to the limits, and gives up spacing to stay inside them.
@@ -68,7 +78,7 @@ fn search_further(edit best: Best) {
   alone = at_own_point(rig)
   if best.is_even() or rig == alone { return }
   var own = Best.new(alone)
-  search_nearby(edit own)
+  search_nearby(edit own, :all_at_once)
   is_new_ground = own.is_even() or (own.standing is not none and best.standing is none)
   best.offer(own.rig.lengths())
 
