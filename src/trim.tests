@@ -213,6 +213,13 @@ test "an overloaded rig is approved, even if that leaves it far from even" {
     and error < 25.02
 }
 
+test "a slow rig is untangled, though its spacing is out of reach" {
+  set_time_limit(120s)
+  var rig = samples.example()
+  (rig.survey.speed, rig.survey.spacing) = (2.0, 50.0)
+  expect assess(rig, 2.0) is :rejected(_, _) and approved_error(trim(rig)) is not none
+}
+
 test "evens out the spacing with 1% to spare on the working loads, at a whole tenth or not" {
   expect is_even(trim(samples.six_towed_at(20.0, each(6.5, 6.49)).rig()))
 }

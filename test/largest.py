@@ -97,6 +97,17 @@ for rope in json.loads(run(json.dumps(given), "--print", "rig"))["ropes"]:
     if "drum" in rope:
         assert rope["drum"].get("least_m", 1) <= rope["length_m"] <= rope["drum"]["capacity_m"]
 
+# With every drum fully paid out, the even settings are all far away.
+for streamer_count in (12, count):
+    paid_out = make_rig(streamer_count)
+    for rope in paid_out["ropes"]:
+        if "drum" in rope:
+            rope["length_m"] = rope["drum"]["capacity_m"]
+    start = time.monotonic()
+    assert "Spacing: even" in run(json.dumps(paid_out))
+    seconds = time.monotonic() - start
+    print(f"{streamer_count} paid-out streamers were made even. That took {seconds:.1f} s.")
+
 
 # Adjusts a rig for an envelope of 77 points, and returns the report and the seconds it took.
 def adjust_for_envelope(rig, speeds, currents, tolerance, exit_code):
