@@ -260,3 +260,23 @@ test "an envelope of just the ship's own point is never needed for approval or e
   expect approved_error(without) is not none or approved_error(helped) is none
   expect is_even(without) or not is_even(helped)
 }
+
+type Tenths = Int where 18 <= it <= 21
+type Spacing = Int where 40 <= it <= 70
+
+test "a slow rig that has approved lengths gets some, whatever spacing is wanted" (
+  tenths: Tenths,
+  spacing: Spacing,
+  offsets: [Offset; 6],
+) {
+  set_time_limit(120s)
+  var rig = samples.example()
+  (rig.survey.speed, rig.survey.spacing) = (F64(tenths) / 10.0, F64(spacing))
+  known = [482.0, 475.0, 391.0, 390.0, 475.0, 482.0] + rig.lengths()[6..]
+  expect approved_error(with_lengths(rig, known)) is not none
+  for rope, offset in offsets {
+    set_marks(edit rig, rope, rig.winch(rope).marks() + 4 * offset)
+  }
+
+  expect approved_error(trim(rig)) is not none
+}
