@@ -47,7 +47,7 @@ pub fn search(edit best: Best, take starts: List<List<F64>>) {
 }
 
 // No lengths can ease a streamer that's overloaded by its own drag.
-fn spares_streamers(rig: Rig) -> Bool {
+pub fn spares_streamers(rig: Rig) -> Bool {
   flow = rig.flow_at(rig.survey.speed)
   rig.streamers.all(streamer => head_tension(streamer, flow) <= streamer.cable.working_load)
 }
@@ -87,7 +87,7 @@ fn tighten(edit best: Best, wanted: [Point], lengths: [F64]) {
 }
 
 // Offers the settings near `trial` that do best at the points that it steered by.
-fn offer_marks(edit best: Best, trial: Trial) {
+pub fn offer_marks(edit best: Best, trial: Trial) {
   rig = copy best.given
   places = work_for_beam.ceil_div(rig.ropes.size * rig.winched_ropes().size.pow(2))
   var found = beam.snap(rig, trial, min(places, widest_beam))

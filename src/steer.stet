@@ -11,7 +11,7 @@ const slim_margin = 0.002
 pub const even_leeway = 0.95
 
 // A spacing error that no rig has, in metres. Allowing it leaves the spacing free.
-const any_error = 1e9
+pub const any_error = 1e9
 
 // A miss that's smaller than this may only be what a fit has left over.
 const negligible = 1e-4
@@ -39,7 +39,7 @@ fn fit_to(rig: Rig, wanted: [Point], aim: Aim, lengths: [F64]) -> Trial? {
   improved(rig, Aim { ..aim, points: aim.points + [point] }, trial.lengths, 6) else trial
 }
 
-fn improved(rig: Rig, aim: Aim, lengths: [F64], rounds: Int) -> Trial? {
+pub fn improved(rig: Rig, aim: Aim, lengths: [F64], rounds: Int) -> Trial? {
   fit.improve(rig, rig.winched_ropes(), try Trial.first(rig, aim, lengths), rounds)
 }
 

@@ -1,4 +1,5 @@
 import vectors { vec2 }
+import ./net { Net }
 import ./rig { Envelope, Payout, Point, Rope }
 import ./samples
 import ./shape { Shape }

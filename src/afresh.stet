@@ -1,0 +1,54 @@
+// Looks again for a setting for the ship's own speed and current, from starts that are far apart.
+import parallel
+import ./best { Best, with_lengths }
+import ./cover
+import ./fit { Aim }
+import ./rig { Rig }
+import ./starts
+import ./steer
+
+const starts_at_once = 4
+const rounds = 20
+
+// The work for one start goes by the ropes times the winches. A rig with more than this, as one of
+// 20 streamers has, only gets the first few starts.
+const most_work_for_all_starts = 900
+
+// `rig` has an envelope of just its own point.
+pub fn search(rig: Rig) -> Best {
+  claim identical(result.given, rig)
+
+  var best = Best.new(rig)
+  work = rig.ropes.size * rig.winched_ropes().size
+  if work == 0 or not cover.spares_streamers(rig) { return best }
+  for batch in starts.fresh(rig).chunks(starts_at_once) {
+    for lengths in parallel.map(batch, start => best_from(with_lengths(rig, start)).rig.lengths()) {
+      if not best.works() { best.offer(lengths) }
+    }
+
+    if best.works() or work > most_work_for_all_starts { break }
+  }
+
+  best
+}
+
+// Tries for even spacing, then for the closest that's within the limits, and then for any at all.
+fn best_from(start: Rig) -> Best {
+  var best = Best.new(start)
+  if steer.improved(start, Aim { leeway: 0.0, margin: 0.01 }, start.lengths(), rounds)
+      is some(even) {
+    if steer.nearly_works(start, even) { cover.offer_marks(edit best, even) }
+    if best.works() { return best }
+    if steer.level_out(start, [], even.lengths, false) is some(closest) and closest.cost() < 1e-2 {
+      cover.offer_marks(edit best, closest)
+    }
+  }
+
+  if best.standing is not none { return best }
+  any_spacing = Aim { leeway: steer.any_error / start.survey.spacing_tolerance, margin: 0.02 }
+  if steer.improved(start, any_spacing, start.lengths(), rounds) is some(approved) {
+    cover.offer_marks(edit best, approved)
+  }
+
+  best
+}
