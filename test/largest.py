@@ -65,6 +65,10 @@ def run(rig_text, *options, exit_code=0):
     return done.stdout
 
 
+def lengths_of(rig):
+    return [rope["length_m"] for rope in rig["ropes"]]
+
+
 count = int(sys.argv[1]) if len(sys.argv) > 1 else 24
 given = make_rig(count)
 adjusted = run(json.dumps(given), "--print", "rig")
@@ -82,11 +86,18 @@ assert "Approved speeds: none" not in report, report
 assert run(adjusted, "--print", "plan").count("<polyline") == len(given["ropes"]) + count
 print("\n".join(report.splitlines()[-6:]))
 
-# Each winch goes where it would have gone, unless that's under 5 m from where it is.
+# Without its one move of under 5 m the rig would stay tangled, so no winch moves.
 spared = json.loads(run(json.dumps(given), "--least-move", "5", "--print", "rig", exit_code=1))
-moves = [[after["length_m"] - before["length_m"] for before, after in zip(given["ropes"], ropes)]
-         for ropes in (json.loads(adjusted)["ropes"], spared["ropes"])]
-assert moves[0] != moves[1] == [move if abs(move) >= 5 else 0 for move in moves[0]], moves
+assert lengths_of(spared) == lengths_of(given)
+
+# Each winch goes where it would have gone, unless that's under 3 m from where it is.
+eased = json.loads(adjusted)
+eased["ropes"][0]["length_m"] += 6
+answers = [json.loads(run(json.dumps(eased), *options, "--print", "rig"))
+           for options in ([], ["--least-move", "3"])]
+moves = [[after - before for before, after in zip(lengths_of(eased), lengths_of(answer))]
+         for answer in answers]
+assert moves[0] != moves[1] == [move if abs(move) >= 3 else 0 for move in moves[0]], moves
 
 # Every third drum is now stopped 2.5 m short of that answer, and the others have to make up for it.
 winched = [pair for pair in zip(given["ropes"], json.loads(adjusted)["ropes"]) if "drum" in pair[0]]
