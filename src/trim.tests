@@ -309,3 +309,29 @@ test "untangles and evens out ropes that each have a junction close to the ship"
 
   expect is_even(trim(rig))
 }
+
+type Current = Int where -8 <= it <= 8  // This is in tenths of a knot.
+
+test "an even setting is found from any marks, wherever there are junctions, with drag or none" (
+  from_ship: Ring,
+  between_heads: Ring,
+  has_drag: Bool,
+  current: Current,
+  start: [Marks; 6],
+) {
+  set_time_limit(120s)
+  var rig = workable()
+  rig.survey.cross_current = F64(current) / 10.0
+  drag_area = if has_drag { 0.05 } else { 0.0 }
+  for rope, marks in start {
+    add_ring(edit rig, rope, from_ship, drag_area: drag_area)
+    set_marks(edit rig, rope, marks)
+  }
+
+  for spreader in [7, 8] {
+    if between_heads is not :no_ring { rig.ropes[spreader].payout = :fixed(98) }
+    add_ring(edit rig, spreader, between_heads, drag_area: drag_area)
+  }
+
+  expect is_even(trim(rig))
+}
