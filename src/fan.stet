@@ -3,6 +3,7 @@
 import math { pi }
 import ./cable { Flow, Vector }
 import ./rig { Rig }
+import ./rows { Rows }
 import ./shape { Shape }
 
 // Two ropes are compared at these many twelfths of their way from the ship.
@@ -11,14 +12,15 @@ const usual_samples: List<F64> = [1.0, 2.0, 3.0, 4.0, 5.0, 6.0, 7.0, 8.0, 9.0, 1
 // Ropes from one tow point can cross before the first of those, unless they're kept well apart.
 const samples_near_ship: List<F64> = [0.05, 0.4]
 
-// A rope from the ship, with its path leading away from the ship.
+// A rope or a row from the ship, with its path leading away from the ship. `rope` is its last.
 type Ray { rope: Size, path: List<Vector>, far_joint: Size }
 
 // Angles in radians, between each two neighbours and then at each rope's far joint. One is negative
 // where two ropes have changed sides.
 pub fn clearances(rig: Rig, shape: Shape, looks_near_ship: Bool = false) -> List<F64> {
   twelfths = if looks_near_ship { samples_near_ship + usual_samples } else { copy usual_samples }
-  var rays = find_rays(rig, shape)
+  rows = Rows.of(rig)
+  var rays = find_rays(rig, rows, shape)
   stern = rays.map(ray => ray.start().x).max() else panic("the gear is joined to the ship")
   rays.sort_by(ray => (ray.offset_at(stern), bearing(ray.end() - ray.start())))
   var angles = List<F64>()
@@ -26,21 +28,24 @@ pub fn clearances(rig: Rig, shape: Shape, looks_near_ship: Bool = false) -> List
     angles.extend(rays[at - 1].clearances_to(rays[at], twelfths))
   }
 
-  for ray in rays { angles.extend(ray.leads(rig, shape)) }
+  for ray in rays { angles.extend(ray.leads(rig, rows, shape)) }
   angles
 }
 
 // A rope between two tow points doesn't lead away from the ship, and is left out.
-fn find_rays(rig: Rig, shape: Shape) -> List<Ray> {
+fn find_rays(rig: Rig, rows: Rows, shape: Shape) -> List<Ray> {
   var rays = List<Ray>()
   for at, rope in rig.ropes {
-    (near, far_joint) = match (rig.joints[rope.from].fixed_at, rig.joints[rope.to].fixed_at) {
-      (some(_), none) => (rope.from, rope.to)
-      (none, some(_)) => (rope.to, rope.from)
-      else => continue
+    near = if rig.joints[rope.from].fixed_at is none { rope.to } else { rope.from }
+    if rig.joints[near].fixed_at is none { continue }
+    last = rows.last_step(near, at)
+    if rig.joints[last.to].fixed_at is not none { continue }
+    var path = shape.path_from(near, at)
+    for step in rows.onward(near, at)[1..] {
+      path.extend(shape.path_from(step.from, step.rope)[1..])
     }
 
-    rays.push(Ray { rope: at, path: shape.path_from(near, at), far_joint })
+    rays.push(Ray { rope: last.rope, path, far_joint: last.to })
   }
 
   rays
@@ -85,13 +90,13 @@ fn place_at(aft: F64, from: Vector, to: Vector) -> Vector {
 
 // A rope has to pass ahead of a streamer's head, so at its far joint it has to lie ahead of any
 // rope that leads from there to a head. These are the angles by which it does.
-fn Ray.leads(self, rig: Rig, shape: Shape) -> List<F64> {
+fn Ray.leads(self, rig: Rig, rows: Rows, shape: Shape) -> List<F64> {
   flow = rig.flow_at(rig.survey.speed)
   own = off_upstream(flow, shape.heading_from(@far_joint, @rope))
   var angles = List<F64>()
   for at, rope in rig.ropes {
     if rope.from != @far_joint and rope.to != @far_joint { continue }
-    beyond = if rope.from == @far_joint { rope.to } else { rope.from }
+    beyond = rows.last_step(@far_joint, at).to
     if not rig.streamers.any(streamer => streamer.head == beyond) { continue }
     other = off_upstream(flow, shape.heading_from(@far_joint, at))
     angles.push(other.sign() * (other - own))

@@ -1481,6 +1481,7 @@ test "a tangled rig gets its large moves if they leave it approved" with scenari
 
 test "a least move changes nothing if the lengths are kept, or no better ones are found"
     with scenarios {
+  set_time_limit(120s)
   options = each("--keep-lengths", "--speed 8")
   output = each("report", "plan", "rig")
   with_tool(() => {

@@ -1,15 +1,76 @@
-// Ropes that are joined end to end by splices hang as one rope would. A splice is a junction with
-// just two ropes and no drag.
+// A row is ropes that are joined end to end by links, which are junctions with just two ropes.
 import ./rig { Joint, Rig, Streamer }
 import ./shape { Shape }
 
-// For each rope, the least straightness of any stretch of its row that has it and another rope.
-// It's 1 for a rope with no splice. Every stretch counts, since any of them could have been
-// described as one rope.
+// How the ropes are joined, whichever end of each is `from`.
+pub type Rows { ends: List<(Int, Int)>, is_link: List<Bool> }
+
+// One rope of a row, and the joints at which the row enters and leaves it.
+pub data Step { rope: Size, from: Size, to: Size }
+
+pub fn Rows.of(rig: Rig) -> Rows {
+  ends = List.filled_by(rig.ropes.size, at => {
+    rope = rig.ropes[at]
+    (min(rope.from, rope.to), max(rope.from, rope.to))
+  })
+
+  if not rig.has_rows {
+    return Rows { ends, is_link: List.filled(rig.joints.size, false) }
+  }
+
+  Rows { is_link: find_links(rig.joints, rig.streamers, ends), ends }
+}
+
+fn find_links(joints: [Joint], streamers: [Streamer], ends: [(Int, Int)]) -> List<Bool> {
+  List.filled_by(joints.size, at => {
+    joints[at].fixed_at is none
+      and joints[at].lift_area == 0.0
+      and not streamers.any(streamer => streamer.head == at)
+      and ends.count(pair => pair.0 == at or pair.1 == at) == 2
+  })
+}
+
+pub fn Rows.has_links(self) -> Bool { @is_link.has(true) }
+
+// The steps from `joint` along `rope`, and on to the end of its row.
+pub fn Rows.onward(self, joint: Size, rope: Size) -> List<Step> {
+  var steps: List<Step> = [@step(joint, rope)]
+  while @step_after(steps[steps.size - 1]) is some(next) and next.rope != rope { steps.push(next) }
+  steps
+}
+
+// The last of those.
+pub fn Rows.last_step(self, joint: Size, rope: Size) -> Step {
+  @onward(joint, rope).last() else panic("there's a first step")
+}
+
+// The whole row that `rope` is in, from one end to the other.
+pub fn Rows.row_of(self, rope: Size) -> List<Step> {
+  last = @last_step(@ends[rope].0, rope)
+  @onward(last.to, last.rope)
+}
+
+fn Rows.step(self, from: Size, rope: Size) -> Step {
+  (low, high) = @ends[rope]
+  Step { rope, from, to: if low == from { high } else { low } }
+}
+
+fn Rows.step_after(self, last: Step) -> Step? {
+  if not @is_link[last.to] { return none }
+  for at, (low, high) in @ends {
+    if at != last.rope and (low == last.to or high == last.to) { return @step(last.to, at) }
+  }
+
+  none
+}
+
+// For each rope, the least straightness of any stretch of its row that has it, another rope, and no
+// drag on the links between them. Every such stretch counts, since any of them could have been
+// described as one rope. With none it's infinite, as a rope's own can be rounded to just over 1.
 pub fn straightness(rig: Rig, shape: Shape) -> List<F64> {
   claim result.size == rig.ropes.size
 
-  Links.of(rig).straightness(shape)
+  Rows.of(rig).straightness(rig.joints, shape)
 }
 
 pub proof fn either_end_gives_same_rows(given: Rig, exchanged: Rig, shape: Shape) {
@@ -21,58 +82,21 @@ pub proof fn either_end_gives_same_rows(given: Rig, exchanged: Rig, shape: Shape
   }
 }
 
-// How the ropes are joined, whichever end of each is `from`.
-type Links { ends: List<(Int, Int)>, is_splice: List<Bool> }
-
-fn Links.of(rig: Rig) -> Links {
-  ends = List.filled_by(rig.ropes.size, at => {
-    rope = rig.ropes[at]
-    (min(rope.from, rope.to), max(rope.from, rope.to))
-  })
-
-  Links { is_splice: find_splices(rig.joints, rig.streamers, ends), ends }
-}
-
-fn find_splices(joints: [Joint], streamers: [Streamer], ends: [(Int, Int)]) -> List<Bool> {
-  List.filled_by(joints.size, at => {
-    joint = joints[at]
-    joint.fixed_at is none
-      and joint.drag_area == 0.0
-      and joint.lift_area == 0.0
-      and not streamers.any(streamer => streamer.head == at)
-      and ends.count(pair => pair.0 == at or pair.1 == at) == 2
-  })
-}
-
-fn Links.straightness(self, shape: Shape) -> List<F64> {
-  var least = List.filled(@ends.size, 1.0)
+fn Rows.straightness(self, joints: [Joint], shape: Shape) -> List<F64> {
+  var least = List.filled(@ends.size, F64.infinity())
+  if not @has_links() { return least }
   for first, (low, high) in @ends {
     for start in [low, high] {
-      var rope = first, joint = @far_end(first, start), stretch: List<Size> = [first]
+      steps = @onward(start, first)
       var length = shape.ropes[first].length()
-      while @rope_after(rope, joint) is some(next) and next != first {
-        (rope, joint) = (next, @far_end(next, joint))
-        stretch.push(rope)
-        length += shape.ropes[rope].length()
-        share = (shape.places[joint] - shape.places[start]).length() / length
-        for each in stretch { least[each] = min(least[each], share) }
+      for at in 1..steps.size {
+        if joints[steps[at].from].drag_area != 0.0 { break }
+        length += shape.ropes[steps[at].rope].length()
+        share = (shape.places[steps[at].to] - shape.places[start]).length() / length
+        for step in steps[..at + 1] { least[step.rope] = min(least[step.rope], share) }
       }
     }
   }
 
   least
-}
-
-fn Links.far_end(self, rope: Size, joint: Int) -> Int {
-  if @ends[rope].0 == joint { @ends[rope].1 } else { @ends[rope].0 }
-}
-
-// The other rope at `joint`, if that's a splice.
-fn Links.rope_after(self, rope: Size, joint: Int) -> Size? {
-  if not @is_splice[joint] { return none }
-  for at, (low, high) in @ends {
-    if at != rope and (low == joint or high == joint) { return at }
-  }
-
-  none
 }

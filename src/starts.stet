@@ -3,7 +3,8 @@
 import ./best { with_lengths }
 import ./estimate { estimate }
 import ./net { Net }
-import ./rig { Rig, Rope }
+import ./rig { Rig }
+import ./rows { Rows, Step }
 import ./winch { to_float }
 
 // How far astern the streamers' heads are put, as a multiple of how far they are now.
@@ -33,13 +34,14 @@ pub fn fresh(rig: Rig) -> List<List<F64>> {
 // over which they disagree.
 fn setback_limits(rig: Rig) -> (F64, F64) {
   flow = rig.flow_at(rig.survey.speed)
+  rows = Rows.of(rig)
   var least = 0.0, most = F64.infinity()
   for at, streamer in rig.streamers {
-    for rope in rig.ropes {
+    for index, rope in rig.ropes {
       if rope.from != streamer.head and rope.to != streamer.head { continue }
-      tow_point = rig.joints[rope.from].fixed_at else rig.joints[rope.to].fixed_at else continue
+      tow_point = rig.joints[rows.last_step(streamer.head, index).to].fixed_at else continue
       (aft, abeam) = (tow_point.dot(flow.direction), slot(rig, at) - tow_point.dot(flow.across()))
-      (shortest, longest) = length_limits(rope)
+      (shortest, longest) = length_limits(rig, rows.row_of(index))
       least = max(least, aft + other_side(shortest, abeam))
       most = min(most, aft + other_side(longest, abeam))
     }
@@ -48,11 +50,13 @@ fn setback_limits(rig: Rig) -> (F64, F64) {
   (min(least, most), max(least, most))
 }
 
-fn length_limits(rope: Rope) -> (F64, F64) {
-  match rope.payout {
+fn length_limits(rig: Rig, row: [Step]) -> (F64, F64) {
+  limits = row.map(step => match rig.ropes[step.rope].payout {
     :fixed(length) => (to_float(length), to_float(length))
     :winched(winch) => (to_float(winch.least), to_float(winch.capacity))
-  }
+  })
+
+  (limits.sum(pair => pair.0), limits.sum(pair => pair.1))
 }
 
 // The third side of a right triangle. It's 0 if the hypotenuse is too short to make one.
@@ -84,6 +88,14 @@ fn level_row(rig: Rig, setback_from: fn(F64) -> F64) -> List<F64>? {
     head + if side == 0.0 { from_head } else { net.flow.across().scale(side * from_head.length()) }
   })
 
-  for rope in rig.winched_ropes() { lengths[rope] = net.spans[rope].chord(moved).length() }
+  // The winches in a row share what its fixed ropes leave.
+  rows = Rows.of(rig)
+  for rope in rig.winched_ropes() {
+    row = rows.row_of(rope)
+    chord = (moved[row[row.size - 1].to] - moved[row[0].from]).length()
+    fixed = row.filter(step => rig.ropes[step.rope].payout is :fixed(_))
+    lengths[rope] = (chord - fixed.sum(step => lengths[step.rope])) / F64(row.size - fixed.size)
+  }
+
   lengths
 }

@@ -9,6 +9,7 @@ import ./envelope { holds_throughout, is_approved_and_even }
 import ./fit { Aim, Trial, aims }
 import ./marks
 import ./rig { Envelope, Point, Rig }
+import ./rows { Rows }
 import ./speeds { whole_tenths }
 import ./standing { approved_error, is_improvement }
 import ./starts
@@ -34,7 +35,7 @@ pub fn trim(rig: Rig) -> Rig {
   var best = Best.new(rig)
   if best.works() { return best.rig }
 
-  search_nearby(edit best, :one_by_one)
+  search_first(edit best, :one_by_one)
   if not best.works() { search_further(edit best) }
   proof standing.beating_is_improving(rig, best.rig)
   best.rig
@@ -42,6 +43,15 @@ pub fn trim(rig: Rig) -> Rig {
 
 // The answer is the same either way. Making every try at once is quicker if most of them will fail.
 type Pace = one_by_one | all_at_once
+
+// This takes each rope by itself, so that it chooses what it always has (rule 12 in NOTES.md). Its
+// choice is then judged with the ropes in their rows.
+fn search_first(edit best: Best, pace: Pace) {
+  if not Rows.of(best.given).has_links() { return search_nearby(edit best, pace) }
+  var apart = Best.new(Rig { ..best.given, has_rows: false })
+  if not apart.works() { search_nearby(edit apart, pace) }
+  best.offer(apart.rig.lengths())
+}
 
 fn search_nearby(edit best: Best, pace: Pace) {
   rig = copy best.given
@@ -67,26 +77,35 @@ fn seek_even(edit best: Best, nearby: [List<F64>], pace: Pace) {
   }
 }
 
-// A rig that isn't even yet gets all the searches that it would if its envelope were just its own
-// point. They go closer to the limits, and give up spacing to stay inside them.
 fn search_further(edit best: Best) {
-  if best.is_even() { return }
   rig = copy best.given
+
+  // The envelope gets another search if the first didn't see its rows, or there's a better start.
+  var start = if Rows.of(rig).has_links() { some(best.rig.lengths()) } else { none }
+  if not best.is_even() {
+    own = search_own_point(rig)
+    if own.is_even() or (own.standing is not none and best.standing is none) {
+      start = own.rig.lengths()
+    }
+
+    best.offer(own.rig.lengths())
+  }
+
+  own_points = envelope.points(at_own_point(rig))
+  if best.works() or envelope.points(rig).all(point => own_points.has(point)) { return }
+  cover.search(edit best, [start else return])
+}
+
+// A rig gets all the searches that it would if its envelope were just its own point. They go closer
+// to the limits, and give up spacing to stay inside them.
+fn search_own_point(rig: Rig) -> Best {
   alone = at_own_point(rig)
   var own = afresh.search(alone)
-  if not own.works() and alone != rig {
-    var near = Best.new(alone)
-    search_nearby(edit near, :all_at_once)
-    own.offer(near.rig.lengths())
-  }
-
-  is_new_ground = own.is_even() or (own.standing is not none and best.standing is none)
-  best.offer(own.rig.lengths())
-
-  has_other_points = envelope.points(rig).any(point => not envelope.points(alone).has(point))
-  if is_new_ground and has_other_points and not best.works() {
-    cover.search(edit best, [own.rig.lengths()])
-  }
+  if own.works() or alone == rig { return own }
+  var near = Best.new(alone)
+  search_first(edit near, :all_at_once)
+  own.offer(near.rig.lengths())
+  own
 }
 
 // The rig with an envelope of just the ship's own speed and current. If those are between the
