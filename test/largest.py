@@ -119,6 +119,13 @@ for streamer_count in (12, count):
     seconds = time.monotonic() - start
     print(f"{streamer_count} paid-out streamers were made even. That took {seconds:.1f} s.")
 
+# No setting is as even as this, so every search has its turn.
+hopeless = make_rig(6)
+hopeless["spacing_tolerance_m"] = 0.0001
+start = time.monotonic()
+assert "Spacing: UNEVEN" in run(json.dumps(hopeless), exit_code=1)
+assert time.monotonic() - start < 10
+
 
 # Adjusts a rig for an envelope of 77 points, and returns the report and the seconds it took.
 def adjust_for_envelope(rig, speeds, currents, tolerance, exit_code):
