@@ -2,6 +2,7 @@
 
 ## Open questions
 - **Is a row of ropes in a bight if only a stretch of it is?** The ticket measures between the row's far ends. But a rope in a bight can be cut in two and still be part of a longer row that's nearly straight, and rule 13 forbids that cut to hide it. So here every stretch of a row is judged, and the ropes of one that's under 90% are slack.
+- **Does rule 15 hold for a rig with a wider envelope?** Such a rig gets the searches for its own point too, so it's approved whenever they find how. But rule 6 puts approved points before even spacing, so an even setting that loses points is still turned down.
 
 ## Rules that must always hold
 1. The shape and the tensions that I'm shown are steady: the forces balance at every joint, and every rope reaches both of its ends.
@@ -13,9 +14,9 @@
 7. A speed at which my rig has a steady shape that breaks no rule is approved, whichever end of each rope I call `from`.
 8. Every streamer and junction is worked out with the figures that I gave for it.
 9. An envelope is said to hold if and only if every one of its points is approved and even, for the lengths that I'm given.
-10. A rig with no envelope is judged as it was before there were envelopes, but for rule 13.
+10. A rig with no envelope gets the same answers as it did before there were envelopes, as quickly, unless rule 13 or a later search changes them.
 11. The marks in the table of winches, the rest of the report, the plan, the printed rig and the exit code are all for the same lengths.
-12. Unless the first, quick search chooses a setting that hides a bight, I never get a worse one. If that setting works, I get it, as quickly as if there were no slower searches and no `--least-move`.
+12. Unless the first search's setting hides a bight, the one that's chosen is never worse. If it works, it's the one that's chosen, as quickly as if there were no later searches and no `--least-move`.
 13. A junction with two ropes and no drag never hides a bight.
 14. No winch moves unless the rig is then approved at the ship's own speed and current.
 15. I never need an envelope of just the ship's own point to get my rig approved or even.
@@ -35,6 +36,7 @@
 - `--least-move` is applied after the lengths are chosen. A winch whose length would change by less, in or out, stays at its given mark, and the others don't make up for it. The result needn't be even, or better than what was given. If it's unapproved, or worse by rule 6, no winch moves.
 - Lengths are adjusted for the ship's own speed and current and for the envelope's points, and not to widen the range of speeds. That range is for those lengths and the ship's own cross current.
 - A range or an envelope vouches only for its tenths of a knot. On a rig that's on the edge of a crossing, a speed between two approved tenths can be rejected.
+- The later searches may take up to 10 seconds for six streamers, and 30 for 24, in all.
 - The search first tries to keep about 10% inside each limit on tension, and settles for less if that gives no setting that works. In the end, a rope may be at its very limit.
 - A length has at most three decimal places, not counting zeros at its end. So has `--least-move`. A given length that's between marks, under its drum's `least_m` or over the capacity is refused, not rounded.
 - Adjusting uses only the marks at or above a drum's `least_m`, and the other winches make up for one that has reached it. With no `least_m`, a rope may be hauled in to one mark, which can leave a deflector close to the stern.

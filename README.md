@@ -39,6 +39,21 @@ A rig is a JSON file, or `-` for standard input. Start from an example. A field 
 | `streamers` | At least two, **from port to starboard**: `name`, `cable`, `length_m`, `head_drag_m2` [0] and `tail_drag_m2` [0]. |
 | `ropes` | `name`, `cable`, `length_m` with no tension on it, and `from` and `to`, which each name a tow point, a deflector, a junction or a streamer (its head). A rope may be adjusted only if it has a `drum`, with `mark_m`, `capacity_m` and `least_m` [one mark]. That's the shortest length that it may leave out, and needn't fall on a mark. |
 
+**Set `least_m` on every drum.** Without it, adjusting may haul a rope in to its last mark, with no warning, and leave a deflector or a streamer's head right by the stern.
+
+## How lengths are found
+The first search starts near the given lengths, and if its setting works, that's the answer. If not, later searches start afresh from level rows of streamers at several distances astern, go closer to the limits on tension, and settle for approval if the spacing is out of reach. They include all that an envelope of just the ship's own speed and current would bring, so there's no need to give one. Their lengths may be far from the given ones.
+
+All of them are local, so **"No better lengths were found" doesn't mean that there are none,** and an uneven answer may not be the closest. They can still miss:
+- a setting in which the streamers' heads are far from level, such as a zigzag that takes up spreaders which are much longer than the spacing
+- one that has almost nothing to spare on a tension, a bight or a crossing, or is one of very few on coarse marks
+- one that's only reached from a start that isn't tried. A rig of 20 streamers or more, or fewer with many junctions, gets fewer starts
+- one that's even at the ship's own speed and current and also keeps every point of an envelope approved, if the given lengths are far from it
+
+If you know of better lengths, put them in the file, and the search starts from there.
+
+On 4 cores, 24 streamers take about a second if the first search works. If it doesn't, six streamers take up to about 4 seconds, and 24 up to about 18. An envelope adds to that.
+
 ## One setting for the whole survey
 Lengths that suit one speed and current can fail when the current reverses. An envelope says what else they have to cover. examples/whole-survey.json is the six streamers with this one:
 
@@ -126,6 +141,8 @@ The proofs are about the positions and tensions that were worked out, in floatin
 - That a rope's least and most tension are those of its whole curve, to 0.1% and half a newton, against a formula, for a 400 m rope.
 - That a chain is within 2.5 mm of its rope's curve, and that the ropes which are reported to cross are just those that do, against a separate model that takes 1,000 steps along each.
 - That a good shape is found if there is one, against shapes that are reached by paying out or slowing down gently.
-- That an even setting is found if there is one, from any marks, wherever the tow points are and however close the drums' least lengths are to it. The search is local, so it may miss one, most likely if the marks are coarse and few settings are even, or if a lead-in has a junction in it (see REVIEWS.md). It adjusts 24 streamers in about a second.
-- That a setting that works for an envelope is found if there is one, including where lines would cross at its edge or a working load has under 1% to spare, and that 12 variants of a rig with two winches each get a setting that works, or else the best of all. This search is local too. On 983 drawn rigs that had a setting that works, often with little to spare, it missed 2. It was tuned on those rigs, so it may miss a few more. On 4 cores it adjusts 24 streamers for 77 points in about 3 seconds, or about 15 if no setting works.
+- That an even setting is found if there is one, from any marks, wherever the tow points are and however close the drums' least lengths are to it. That goes for ropes with junctions in them too, and for 12 and 24 streamers that start fully paid out. What the search can still miss is under "How lengths are found".
+- That a slow rig which has approved lengths gets some, whatever spacing is wanted, and that an envelope of just the ship's own point never makes a rig approved or even that wouldn't be without it.
+- That putting junctions with no drag into a rope never hides a bight, and that a setting from the first search is kept if it works.
+- That a setting that works for an envelope is found if there is one, including where lines would cross at its edge or a working load has under 1% to spare, and that 12 variants of a rig with two winches each get a setting that works, or else the best of all. This search is local too. On 983 drawn rigs that had a setting that works, often with little to spare, it missed 2. It was tuned on those rigs, so it may miss a few more. On 4 cores it adjusts 24 streamers for 77 points in about 3 seconds, or 10 to 25 if no setting works.
 - Reading the command line and the JSON, and the text of the report, the plan and the adjusted rig, including the marks that they show.
