@@ -42,7 +42,7 @@ A rig is a JSON file, or `-` for standard input. Start from an example. A field 
 **Set `least_m` on every drum.** Without it, adjusting may haul a rope in to its last mark, with no warning, and leave a deflector or a streamer's head right by the stern.
 
 ## How lengths are found
-The first search starts near the given lengths, and if its setting works, that's the answer. If not, later searches start afresh from level rows of streamers at several distances astern, go closer to the limits on tension, and settle for approval if the spacing is out of reach. They include all that an envelope of just the ship's own speed and current would bring, so there's no need to give one. Their lengths may be far from the given ones.
+The first search starts near the given lengths, and if its setting works, that's the answer. If not, later searches start afresh from level rows of streamers at several distances astern, go closer to the limits on tension, and settle for approval if the spacing is out of reach. They include the search for an envelope of just the ship's own speed and current, at the rig's own tolerance, so there's no need to give one. Their lengths may be far from the given ones.
 
 All of them are local, so **"No better lengths were found" doesn't mean that there are none,** and an uneven answer may not be the closest. They can still miss:
 - a setting in which the streamers' heads are far from level, such as a zigzag that takes up spreaders which are much longer than the spacing
@@ -52,7 +52,7 @@ All of them are local, so **"No better lengths were found" doesn't mean that the
 
 If you know of better lengths, put them in the file, and the search starts from there.
 
-On 4 cores, 24 streamers take about a second if the first search works. If it doesn't, six streamers take up to about 4 seconds, and 24 up to about 18. An envelope adds to that.
+On 4 cores, 24 streamers take about a second if the first search works. If it doesn't, six streamers take up to about 5 seconds, and 24 up to about 18. An envelope adds to that.
 
 ## One setting for the whole survey
 Lengths that suit one speed and current can fail when the current reverses. An envelope says what else they have to cover. examples/whole-survey.json is the six streamers with this one:
