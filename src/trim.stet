@@ -44,7 +44,7 @@ pub fn trim(rig: Rig) -> Rig {
 // The answer is the same either way. Making every try at once is quicker if most of them will fail.
 type Pace = one_by_one | all_at_once
 
-// This takes each rope by itself, so that it chooses what it always has (rule 12 in NOTES.md). Its
+// This takes each rope by itself, so that it chooses what it always has (rule 11 in NOTES.md). Its
 // choice is then judged with the ropes in their rows.
 fn search_first(edit best: Best, pace: Pace) {
   if not Rows.of(best.given).has_links() { return search_nearby(edit best, pace) }
