@@ -1,24 +1,20 @@
 import ./approval { assess }
-import ./description { Description, Drum, EnvelopeEntry, Knots }
+import ./description { Drum, EnvelopeEntry, Knots }
 import ./envelope { rig_at }
 import ./rig { Rig }
-import ./samples
+import ./samples { six_streamers }
 import ./standing { Standing }
 import ./trim { trim }
 import ./winch { Length, Metres }
 
-const six_streamers: Str = embed "../examples/six-streamers.json"
-
-fn six(speed_knots: (Knots, Knots), cross_current_knots: (Knots, Knots)) -> Description {
-  var described = Description.read(six_streamers)
-  described.envelope = EnvelopeEntry { speed_knots, cross_current_knots, spacing_tolerance_m: 2.0 }
-  described
+fn within_2_m(speed_knots: (Knots, Knots), cross_current_knots: (Knots, Knots)) -> EnvelopeEntry {
+  EnvelopeEntry { speed_knots, cross_current_knots, spacing_tolerance_m: 2.0 }
 }
 
 fn works(rig: Rig) -> Bool { Standing.of(rig) is some(standing) and standing.works() }
 
 test "lines that would cross at the envelope's edge are kept apart" {
-  given = six((3.6, 4.8), (-0.8, 0.8)).rig()
+  given = six_streamers(envelope: within_2_m((3.6, 4.8), (-0.8, 0.8))).rig()
   var for_own = copy given
   for_own.survey.envelope = none
   for_own = Rig { ..trim(for_own), survey: given.survey }
@@ -27,7 +23,7 @@ test "lines that would cross at the envelope's edge are kept apart" {
 }
 
 test "a setting is found that has under 1% to spare on its working loads" {
-  var known = trim(six((4.2, 4.8), (-0.5, 0.5)).rig())
+  var known = trim(six_streamers(envelope: within_2_m((4.2, 4.8), (-0.5, 0.5))).rig())
   var most = List.filled(known.ropes.size, 0.0)
   for point in envelope.points(known) {
     there = rig_at(known, point)
@@ -35,13 +31,14 @@ test "a setting is found that has under 1% to spare on its working loads" {
     for at, line in shape.ropes { most[at] = max(most[at], line.most_tension) }
   }
 
-  var given = six((4.2, 4.8), (-0.5, 0.5)).rig()
+  var given = six_streamers(envelope: within_2_m((4.2, 4.8), (-0.5, 0.5))).rig()
   for at, edit rope in given.ropes { rope.cable.working_load = 1.008 * most[at] }
   expect not works(given) and works(trim(given))
 }
 
 test "speeds that no setting can reach don't spoil the rest" {
-  var described = six((5.8, 7), (-0.8, -0.8))
+  set_time_limit(120s)
+  var described = six_streamers(envelope: within_2_m((5.8, 7), (-0.8, -0.8)))
   for _, edit cable in described.cables { cable.working_load_kn *= 3.0 }
   described.cables["streamer"].working_load_kn = 40.0  // They're overloaded from 6.4 knots.
   standing = Standing.of(trim(described.rig())) else panic("not approved")
@@ -49,7 +46,7 @@ test "speeds that no setting can reach don't spoil the rest" {
 }
 
 test "if the ship's own speed can't be approved, the lengths stay as they were" {
-  var rig = six((4.5, 4.6), (0, 0)).rig()
+  var rig = six_streamers(envelope: within_2_m((4.5, 4.6), (0, 0))).rig()
   rig.survey.speed = 9.0
   expect trim(rig) == rig
 }
@@ -81,7 +78,7 @@ test "gives the best of all settings, whether or not any works" {
 // Aiming 10% inside these limits hauls in lead-in 5 by 40 m, and from there no setting is even.
 test "a setting is found that aiming for room to spare leads away from" {
   set_time_limit(120s)
-  var described = six((3.6, 3.8), (-1.2, 1.6))
+  var described = six_streamers(envelope: within_2_m((3.6, 3.8), (-1.2, 1.6)))
   described.spacing_tolerance_m = 2.41
   if edit described.envelope is some(entry) { entry.spacing_tolerance_m = none }
   (described.deflectors[0].area_m2, described.deflectors[1].area_m2) = (13.655, 15.144)

@@ -1,14 +1,14 @@
-const example: Str = embed "../examples/four-streamers.json"
+import ./samples { example_text }
 
 // Returns what's wrong with the example once `before` has been changed to `after`.
 fn complaint(before: Str, after: Str) -> Text {
-  expect example.contains(before)
-  _ = Description.read(example.replace(before, after)).rig() catch e { return e.message }
+  expect example_text.contains(before)
+  _ = Description.read(example_text.replace(before, after)).rig() catch e { return e.message }
   "nothing"
 }
 
 test "figures are converted to metres and newtons" {
-  rig = Description.read(example).rig()
+  rig = Description.read(example_text).rig()
   expect rig.survey == Survey {
     speed: 4.5,
     cross_current: 0.3,
@@ -66,7 +66,7 @@ test "the parts have to make one rig" {
   expect complaint(`"min_tension_kn": 1.5`, `"min_tension_kn": 50`)
     == "the minimum tension of spreader has to be below its working load"
 
-  var lonely = Description.read(example)
+  var lonely = Description.read(example_text)
   lonely.streamers.truncate(1)
   expect lonely.rig() fails Mistake { message: "a spread needs at least two streamers" }
 }
@@ -87,7 +87,7 @@ test "a working load may be 1,000,000 kN and no more" {
 }
 
 test "a cable that nothing is made of is held to those limits too" {
-  var described = Description.read(example)
+  var described = Description.read(example_text)
   described.cables["spare"] = CableEntry { ..described.cables["lead-in"], working_load_kn: 2e6 }
   expect described.rig() fails Mistake {
     message: "the working load of spare can't be over 1,000,000 kN",
@@ -107,7 +107,7 @@ test "a bad figure is reported with its place" {
 }
 
 test "a damaged file is read or refused, and never panics" (position: u16, new_byte: u8?) {
-  var source = copy example.bytes
+  var source = copy example_text.bytes
   index = Int(position) % source.size
   if new_byte is some(byte) { source[index] = byte } else { source.truncate(index) }
   _ = Description.read(source).rig() catch e { expect not e.message.is_empty() }
@@ -133,7 +133,8 @@ fn envelope_complaint(fields: Str) -> Text { complaint(`"cables"`, with_envelope
 
 test "an envelope is read in tenths, and its tolerance defaults to the rig's" {
   (field, spacing_tolerance) = each(("", 1.0), (`, "spacing_tolerance_m": 2.5`, 2.5))
-  source = example.replace(`"cables"`, with_envelope(pairs("[4.2, 5]", "[-0.5, 0.30]") + field))
+  source =
+    example_text.replace(`"cables"`, with_envelope(pairs("[4.2, 5]", "[-0.5, 0.30]") + field))
   expect Description.read(source).rig().survey.envelope == Envelope {
     low: Point { speed: 42, current: -5 },
     high: Point { speed: 50, current: 3 },

@@ -4,13 +4,13 @@ import server/scenarios { CommandResult, run_command }
 import ./description {
   CableEntry, Drum, EnvelopeEntry, Junction, Knots, RopeEntry, StreamerEntry, TowPoint,
 }
-import ./samples { example_text }
+import ./samples {
+  even_lengths, example_text, six_streamers, six_streamers_text, tangled_lengths, usual_lengths,
+}
 import ./winch { Length, Metres }
 
-const six_streamers: Str = embed "../examples/six-streamers.json"
-
 fn with_tool(scene: fn()) {
-  files = [("rig.json", example_text), ("six.json", six_streamers)]
+  files = [("rig.json", example_text), ("six.json", six_streamers_text)]
   scenarios.run(main, autostart: false, files: files.map(x => (x.0, x.1.bytes)), scene)
 }
 
@@ -315,7 +315,7 @@ test "adjusts the lengths, and reports on the rig as adjusted" with scenarios {
 }
 
 test "says why it left the lengths alone" with scenarios {
-  lenient = six_streamers.replace(`"spacing_tolerance_m": 1`, `"spacing_tolerance_m": 5`)
+  lenient = six_streamers_text.replace(`"spacing_tolerance_m": 1`, `"spacing_tolerance_m": 5`)
   with_tool(() => {
     expect run_command("-", input: lenient).stdout.starts_with("The lengths needn't change.\n")
     too_fast = run_command("six.json --speed 8")
@@ -674,32 +674,21 @@ test "bad input ends with 2" with scenarios {
   })
 }
 
-// The six streamers, on the marks that adjusting them gives.
-fn even_six(envelope: EnvelopeEntry) -> Description {
-  var described = Description.read(six_streamers)
-  described.top_speed_knots = 7
-  described.envelope = envelope
-  for at, metres in [Length(490), 449, 428, 394, 395, 429, 450, 490] {
-    described.ropes[at].length_m = metres
-  }
-
-  described
-}
-
 test "an envelope that's off the tenths, or has too many points, ends with 2" with scenarios {
   wide = EnvelopeEntry { speed_knots: (1, 7), cross_current_knots: (-0.8, 0.8) }
   usual = EnvelopeEntry { speed_knots: (4.2, 4.8), cross_current_knots: (-0.5, 0.5) }
-  off_tenths = json.encode(even_six(usual)).replace("[4.2,", "[4.25,")
+  off_tenths = json.encode(six_streamers(even_lengths, envelope: usual)).replace("[4.2,", "[4.25,")
   with_tool(() => {
     expect run_command("- --keep-lengths", input: off_tenths) == CommandResult {
       exit_code: 2,
       stderr: "spread: \"envelope.speed_knots[0]\": must have at most 1 digits after the point\n",
     }
 
-    expect run_command("-", input: json.encode(even_six(wide))) == CommandResult {
-      exit_code: 2,
-      stderr: "spread: the envelope can't have over 1,000 points\n",
-    }
+    expect run_command("-", input: json.encode(six_streamers(even_lengths, envelope: wide)))
+      == CommandResult {
+        exit_code: 2,
+        stderr: "spread: the envelope can't have over 1,000 points\n",
+      }
   })
 }
 
@@ -711,11 +700,12 @@ test "the printed rig keeps its envelope, with a tolerance only if one was given
     spacing_tolerance_m,
   }
 
-  input = json.encode(even_six(envelope))
+  described = six_streamers(even_lengths, envelope: envelope)
+  input = json.encode(described)
   with_tool(() => {
     printed = run_command("- --print rig --speed 5 --current 0.4", input: input).stdout
     expect Description.read(printed)
-      == Description { ..even_six(envelope), speed_knots: 5.0, cross_current_knots: 0.4 }
+      == Description { ..described, speed_knots: 5.0, cross_current_knots: 0.4 }
     expect printed.count("spacing_tolerance_m") == count
   })
 }
@@ -729,9 +719,9 @@ test "the exit code is 0 only if the envelope and the ship's own both hold, what
     (-0.4, 0.3, 1, " throughout its envelope"),  // One point is uneven,
     (-0.6, 0.3, 1, " throughout its envelope"),  // and at one, lines cross.
   )
-  var described =
-    even_six(EnvelopeEntry { speed_knots: (3.6, 3.6), cross_current_knots: (lowest, -0.3) })
-  (described.top_speed_knots, described.spacing_tolerance_m) = (3.6, 0.84)
+  envelope = EnvelopeEntry { speed_knots: (3.6, 3.6), cross_current_knots: (lowest, -0.3) }
+  var described = six_streamers(even_lengths, top_speed_knots: 3.6, envelope: envelope)
+  described.spacing_tolerance_m = 0.84
   warning = "spread: this rig isn't approved with even spacing{place}, and the report says why\n"
   with_tool(() => {
     command = "- --keep-lengths --current {own_current} --print {output}"
@@ -741,7 +731,7 @@ test "the exit code is 0 only if the envelope and the ship's own both hold, what
   })
 }
 
-// How the report on `even_six` begins.
+// How the report begins for the six streamers at their even lengths.
 const even_six_figures = """
     Approved at 4.5 knots with a cross current of 0.3 to starboard.
 
@@ -775,12 +765,13 @@ const even_six_figures = """
     """
 
 test "the report ends with the envelope, and a rig that works is left alone" with scenarios {
-  described = even_six(EnvelopeEntry {
+  envelope = EnvelopeEntry {
     speed_knots: (4.2, 4.8),
     cross_current_knots: (-0.3, 0.3),
     spacing_tolerance_m: 2.0,
-  })
+  }
 
+  described = six_streamers(even_lengths, top_speed_knots: 7, envelope: envelope)
   ending = """
       Spacing: even, up to 0.82 m from 100 m, where 1 m is allowed
       Towing force: 231.8 kN aft, and 15.4 kN to starboard
@@ -811,8 +802,8 @@ test "the report ends with the envelope, and a rig that works is left alone" wit
 }
 
 test "an envelope that fails has its first and last unapproved points explained" with scenarios {
-  var described =
-    even_six(EnvelopeEntry { speed_knots: (3.6, 3.9), cross_current_knots: (-0.8, -0.2) })
+  envelope = EnvelopeEntry { speed_knots: (3.6, 3.9), cross_current_knots: (-0.8, -0.2) }
+  var described = six_streamers(even_lengths, top_speed_knots: 7, envelope: envelope)
   described.spacing_tolerance_m = 0.84
   ending = """
       Spacing: even, up to 0.82 m from 100 m, where 0.84 m is allowed
@@ -846,7 +837,8 @@ test "an envelope that fails has its first and last unapproved points explained"
 }
 
 test "a current on the command line moves only the ship's own" with scenarios {
-  described = even_six(EnvelopeEntry { speed_knots: (4.5, 4.5), cross_current_knots: (0, 0) })
+  envelope = EnvelopeEntry { speed_knots: (4.5, 4.5), cross_current_knots: (0, 0) }
+  described = six_streamers(even_lengths, top_speed_knots: 7, envelope: envelope)
   expected = """
       REJECTED at 4.5 knots with a cross current of 1.2 to port:
       - port tow crosses lead-in 1
@@ -870,7 +862,8 @@ test "a current on the command line moves only the ship's own" with scenarios {
 
 test "the only unapproved point is explained once, and left out of its row's figures"
     with scenarios {
-  described = even_six(EnvelopeEntry { speed_knots: (5.8, 6), cross_current_knots: (0, 0) })
+  envelope = EnvelopeEntry { speed_knots: (5.8, 6), cross_current_knots: (0, 0) }
+  described = six_streamers(even_lengths, top_speed_knots: 7, envelope: envelope)
   with_tool(() => {
     lines = run_as_given(described).stdout.lines()
     expect lines.last_items(5) == [
@@ -893,12 +886,13 @@ test "each point is judged as it would be if it were the ship's own" (
   set_time_limit(120s)
   (slow, fast) = (Knots.units(speed), Knots.units(speed + 1))
   (low, high) = (Knots.units(current), Knots.units(current + 1))
-  var described = even_six(EnvelopeEntry {
+  envelope = EnvelopeEntry {
     speed_knots: (slow, fast),
     cross_current_knots: (low, high),
     spacing_tolerance_m: 0.83,
-  })
+  }
 
+  var described = six_streamers(even_lengths, top_speed_knots: 7, envelope: envelope)
   described.spacing_tolerance_m = 0.1
   alone = json.encode(Description { ..described, envelope: none, spacing_tolerance_m: 0.83 })
   with_tool(() => {
@@ -1070,10 +1064,6 @@ test "approving more points comes before even spacing" with scenarios {
   })
 }
 
-const usual_lengths = [480, 460, 420, 400, 400, 420, 460, 480]
-
-fn six_with(lengths: [Int; 8]) -> Text { json.encode(samples.six_streamers(lengths)) }
-
 test "a winch with a small move stays at its mark, and is named" with scenarios {
   expected = """
       As given, a gap is 3.14 m out. The rest of this report is for these new lengths.
@@ -1126,8 +1116,9 @@ test "a winch with a small move stays at its mark, and is named" with scenarios 
       With even spacing too: 2.9 to 5.9 knots
 
       """
+  input = json.encode(six_streamers(top_speed_knots: 6.5))
   with_tool(() => {
-    expect run_command("- --least-move 6", input: six_with(usual_lengths))
+    expect run_command("- --least-move 6", input: input)
       == CommandResult { exit_code: 0, stdout: expected }
   })
 }
@@ -1184,8 +1175,9 @@ test "skipping moves may leave the spacing uneven" with scenarios {
       With even spacing too: none
 
       """
+  input = json.encode(six_streamers(top_speed_knots: 6.5))
   with_tool(() => {
-    expect run_command("- --least-move 8.50", input: six_with(usual_lengths))
+    expect run_command("- --least-move 8.50", input: input)
       == CommandResult { exit_code: 1, stdout: expected }
   })
 }
@@ -1230,15 +1222,16 @@ test "if every move is small, the report is for the given lengths" with scenario
       With even spacing too: none
 
       """
+  input = json.encode(six_streamers(top_speed_knots: 6.5))
   with_tool(() => {
-    expect run_command("- --least-move 12", input: six_with(usual_lengths))
+    expect run_command("- --least-move 12", input: input)
       == CommandResult { exit_code: 1, stdout: expected }
   })
 }
 
 test "the envelope is judged for the lengths that skipping leaves" with scenarios {
-  var described = samples.six_streamers(usual_lengths)
-  described.envelope = EnvelopeEntry { speed_knots: (4.3, 4.7), cross_current_knots: (-0.2, 0.2) }
+  envelope = EnvelopeEntry { speed_knots: (4.3, 4.7), cross_current_knots: (-0.2, 0.2) }
+  described = six_streamers(top_speed_knots: 6.5, envelope: envelope)
   expected = """
       As given, a gap is 3.14 m out, and the envelope fails at 25 of 25 points. The rest of this report is for these new lengths.
 
@@ -1360,25 +1353,27 @@ test "a move of exactly the least is made, and a rig that then works has none to
       With even spacing too: 2.9 to 5.9 knots
 
       """
+  input = json.encode(six_streamers(top_speed_knots: 6.5))
   with_tool(() => {
-    expect run_command("- --least-move 5", input: six_with(usual_lengths))
+    expect run_command("- --least-move 5", input: input)
       == CommandResult { exit_code: 0, stdout: changes + rest }
-    expect run_command("- --least-move 3", input: six_with([
-      490, 449, 428, 394, 395, 429, 450, 490,
-    ])) == CommandResult { exit_code: 0, stdout: "The lengths needn't change.\n\n" + rest }
+    even = json.encode(six_streamers(even_lengths, top_speed_knots: 6.5))
+    expect run_command("- --least-move 3", input: even)
+      == CommandResult { exit_code: 0, stdout: "The lengths needn't change.\n\n" + rest }
   })
 }
 
 test "the printed rig has the lengths that skipping leaves, and not the option" with scenarios {
-  expected = json.pretty(six_with([490, 449, 428, 394, 400, 429, 450, 490])) + "\n"
+  expected =
+    json.pretty(json.encode(six_streamers([490, 449, 428, 394, 400, 429, 450, 490]))) + "\n"
   with_tool(() => {
-    expect run_command("- --least-move 6 --print rig", input: six_with(usual_lengths))
+    expect run_command("six.json --least-move 6 --print rig")
       == CommandResult { exit_code: 0, stdout: expected }
   })
 }
 
 test "a winch that wouldn't have moved anyway isn't named as skipped" with scenarios {
-  input = six_with([480, 460, 420, 400, 395, 429, 460, 480])
+  input = json.encode(six_streamers([480, 460, 420, 400, 395, 429, 460, 480]))
   with_tool(() => {
     stdout = run_command("- --least-move 7", input: input).stdout
     expect rows_for("lead-in 4", run_command("-", input: input).stdout)[0] == ["395", "395", "0"]
@@ -1387,7 +1382,7 @@ test "a winch that wouldn't have moved anyway isn't named as skipped" with scena
 }
 
 test "says so if the large moves alone would leave the rig worse" with scenarios {
-  input = six_with([460, 472, 414, 408, 410, 434, 454, 482])
+  input = json.encode(six_streamers([460, 472, 414, 408, 410, 434, 454, 482]))
   why = "No winch is moved, since skipping these moves, as under 6 m, would leave the rig worse than as given: lead-in 5, lead-in 6\n\n"
   with_tool(() => {
     as_given = run_command("- --keep-lengths", input: input).stdout
@@ -1396,8 +1391,6 @@ test "says so if the large moves alone would leave the rig worse" with scenarios
       == CommandResult { exit_code: 1, stdout: why + as_given }
   })
 }
-
-const tangled_lengths = [490, 480, 424, 392, 386, 430, 440, 484]
 
 test "no winch moves if the large moves alone would leave the rig unapproved" with scenarios {
   expected = """
@@ -1411,8 +1404,7 @@ test "no winch moves if the large moves alone would leave the rig unapproved" wi
       With even spacing too: none
 
       """
-  var described = samples.six_streamers(tangled_lengths)
-  described.top_speed_knots = 10.0
+  described = six_streamers(tangled_lengths)
   with_tool(() => {
     expect run_command("- --least-move 23", input: json.encode(described))
       == CommandResult { exit_code: 1, stdout: expected }
@@ -1471,8 +1463,7 @@ test "a tangled rig gets its large moves if they leave it approved" with scenari
       With even spacing too: none
 
       """
-  var described = samples.six_streamers(tangled_lengths)
-  described.top_speed_knots = 10.0
+  described = six_streamers(tangled_lengths)
   with_tool(() => {
     expect run_command("- --least-move 19", input: json.encode(described))
       == CommandResult { exit_code: 1, stdout: expected }
@@ -1514,8 +1505,7 @@ test "all that's printed is for the large moves alone, or for none if they'd do 
   halves: HalfMetres,
 ) with scenarios {
   set_time_limit(120s)
-  var given = samples.six_streamers(usual_lengths)
-  given.top_speed_knots = 0.1
+  var given = six_streamers(top_speed_knots: 0.1)
   for at, offset in offsets {
     given.ropes[at].length_m = Metres.units((usual_lengths[at] + 2 * offset) * 1000)
   }
@@ -1601,8 +1591,7 @@ test "ropes that are joined end to end hang in a bight together" with scenarios 
       With even spacing too: none
 
       """
-  var described = samples.with_cut_spreader(samples.loose_spreader)
-  described.top_speed_knots = 10.0
+  described = samples.with_cut_spreader(samples.loose_spreader)
   with_tool(() => {
     expect run_as_given(described) == CommandResult { exit_code: 1, stdout: expected }
   })
@@ -1649,7 +1638,6 @@ test "ropes that meet at a junction with drag are judged one by one" with scenar
 
       """
   var described = samples.with_cut_spreader(samples.loose_spreader)
-  described.top_speed_knots = 10.0
   described.junctions[0].drag_m2 = 0.2
   with_tool(() => {
     expect run_as_given(described) == CommandResult { exit_code: 1, stdout: expected }
@@ -1699,7 +1687,7 @@ test "there are moves for an overloaded rig that can be approved, though not mad
       With even spacing too: none
 
       """
-  described = samples.six_towed_at(25.0, 6.2)
+  described = six_streamers(speed_knots: 6.2, deflector_m2: 25.0)
   with_tool(() => {
     expect run_command("- --least-move 1000", input: json.encode(described))
       == CommandResult { exit_code: 1, stdout: expected }
@@ -1808,7 +1796,7 @@ test "an even setting is found that takes ropes to their very limit" with scenar
       With even spacing too: 2.9 to 6.5 knots
 
       """
-  var described = samples.six_towed_at(20.0, 6.5)
+  var described = six_streamers(speed_knots: 6.5, deflector_m2: 20.0)
   fix_lengths(edit described, [398, 385, 374, 378, 349, 373, 405, 396])
   described.ropes[1].drum = Drum { mark_m: 7, capacity_m: 420, least_m: 385 }
   described.ropes[3].drum = Drum { mark_m: 9, capacity_m: 387, least_m: 342 }

@@ -1,22 +1,22 @@
 import ./approval { assess }
 import ./description { EnvelopeEntry }
-import ./samples { six_streamers }
+import ./samples { even_lengths, six_streamers, tangled_lengths, usual_lengths }
 import ./standing { Standing, approved_error }
-
-const usual = [480, 460, 420, 400, 400, 420, 460, 480]
-const even = [490, 449, 428, 394, 395, 429, 450, 490]
 
 test "a winch stays only if its move, in or out and in metres, is under the least" {
   (least_move, lengths): (Length, [Int; 8]) = each(
-    (0.001, even),
-    (5, even),
+    (0.001, even_lengths),
+    (5, even_lengths),
     (5.001, [490, 449, 428, 394, 400, 429, 450, 490]),
     (8, [490, 449, 428, 400, 400, 429, 450, 490]),  // The tow ropes move by 5 marks, of 2 m.
     (8.001, [490, 449, 420, 400, 400, 429, 450, 490]),
-    (11.001, usual),
+    (11.001, usual_lengths),
   )
-  expect skip_small(six_streamers(usual).rig(), six_streamers(even).rig(), least_move)
-    == six_streamers(lengths).rig()
+  expect skip_small(
+    six_streamers(usual_lengths).rig(),
+    six_streamers(even_lengths).rig(),
+    least_move,
+  ) == six_streamers(lengths).rig()
 }
 
 test "no winch moves if the large moves alone would tangle or strain an approved rig" {
@@ -36,7 +36,7 @@ test "no winch moves if the large moves alone would tangle or strain an approved
 
 test "no winch moves if the large moves alone would widen the worst gap" {
   given = six_streamers([482, 466, 426, 406, 394, 418, 454, 480]).rig()
-  chosen = six_streamers(even).rig()
+  chosen = six_streamers(even_lengths).rig()
   expect approved_error(given) is some(before)
     and approved_error(without_small_moves(given, chosen, 12)) is some(after)
     and after > before
@@ -56,7 +56,7 @@ test "no winch moves if the large moves alone would lose points of the envelope"
 }
 
 test "a tangled rig gets no moves if the large ones alone would leave it tangled" {
-  given = six_streamers([490, 480, 424, 392, 386, 430, 440, 484]).rig()
+  given = six_streamers(tangled_lengths).rig()
   chosen = six_streamers([500, 457, 386, 350, 404, 438, 459, 498]).rig()
   spared = six_streamers([490, 457, 386, 350, 386, 430, 440, 484]).rig()
   expect assess(given, 4.5) is :rejected(_, _) and assess(spared, 4.5) is :rejected(_, _)

@@ -1,7 +1,7 @@
 // Rigs for the tests of several modules.
 import ./cable { Cable }
-import ./description { Description, Drum, EnvelopeEntry, Junction, RopeEntry }
-import ./rig { Joint, Rig, Rope, Streamer }
+import ./description { Description, Drum, EnvelopeEntry, Junction, Positive, RopeEntry }
+import ./rig { Joint, Rig, Rope, Streamer, TopSpeed }
 import ./winch { Length, Metres, Winch }
 
 pub const example_text: Str = embed "../examples/four-streamers.json"
@@ -31,28 +31,40 @@ pub fn closed_spread(lengths: [Int; 6], cross_current: F64 = 0.0) -> Description
   described
 }
 
-const six_streamers_text: Str = embed "../examples/six-streamers.json"
+pub const six_streamers_text: Str = embed "../examples/six-streamers.json"
 
-// `lengths` are for the eight drums, from port to starboard.
-pub fn six_streamers(lengths: [Int; 8]) -> Description {
-  var described = Description.read(six_streamers_text)
-  described.top_speed_knots = 6.5
+// Settings for the six streamers' eight drums, from port to starboard.
+pub const usual_lengths = [480, 460, 420, 400, 400, 420, 460, 480]    // The example has these.
+pub const even_lengths = [490, 449, 428, 394, 395, 429, 450, 490]     // Adjusting it gives these.
+pub const tangled_lengths = [490, 480, 424, 392, 386, 430, 440, 484]  // Two lines cross.
+pub const loose_spreader = [456, 440, 400, 398, 385, 442, 477, 472]   // Spreader 2-3 is in a bight.
+
+// The example with six streamers. Each default is the example's own figure.
+pub fn six_streamers(
+  lengths: [Int; 8] = usual_lengths,
+  speed_knots: Positive = 4.5,
+  top_speed_knots: TopSpeed = 10.0,
+  deflector_m2: Positive = 15.0,
+  envelope: EnvelopeEntry? = none,
+) -> Description {
+  var described = Description {
+    ..Description.read(six_streamers_text),
+    speed_knots,
+    top_speed_knots,
+    envelope,
+  }
+
   for at, metres in lengths { described.ropes[at].length_m = Metres.units(metres * 1000) }
+  for edit deflector in described.deflectors { deflector.area_m2 = deflector_m2 }
   described
 }
 
-// The six streamers as the example has them, but for the deflectors' area and the speed.
-pub fn six_towed_at(area_m2: F64, speed_knots: F64) -> Description {
-  var described = Description.read(six_streamers_text)
-  described.speed_knots = speed_knots
-  for edit deflector in described.deflectors { deflector.area_m2 = area_m2 }
-  described
-}
+expect six_streamers() == Description.read(six_streamers_text)
 
 // The six streamers, with a middle spreader, no drum on lead-in 2, and a junction 20 m before each
 // head.
 pub fn with_cut_lead_ins() -> Description {
-  var described = six_towed_at(25.0, 4.5)
+  var described = six_streamers(deflector_m2: 25.0)
   described.spacing_m = 95.0
   for _, edit cable in described.cables { cable.min_tension_kn = 0.3 }
   described.ropes[2].drum = none
@@ -90,9 +102,6 @@ pub fn with_cut_spreader(lengths: [Int; 8]) -> Description {
   described.ropes.insert(11, strop)
   described
 }
-
-// At these lengths, the six streamers' spreader 2-3 hangs in a bight.
-pub const loose_spreader = [456, 440, 400, 398, 385, 442, 477, 472]
 
 const two_streamers_text: Str = embed "../test/two-streamers.json"
 

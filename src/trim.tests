@@ -210,8 +210,8 @@ test "evens out the spacing where the nearest even setting has a tow rope over i
 
 test "an overloaded rig is approved, even if that leaves it far from even" {
   set_time_limit(120s)
-  expect approved_error(trim(samples.six_towed_at(25.0, 6.2).rig())) is some(error)
-    and error < 25.02
+  described = samples.six_streamers(speed_knots: 6.2, deflector_m2: 25.0)
+  expect approved_error(trim(described.rig())) is some(error) and error < 25.02
 }
 
 test "a slow rig is untangled, though its spacing is out of reach" {
@@ -222,7 +222,8 @@ test "a slow rig is untangled, though its spacing is out of reach" {
 }
 
 test "evens out the spacing with 1% to spare on the working loads, at a whole tenth or not" {
-  expect is_even(trim(samples.six_towed_at(20.0, each(6.5, 6.49)).rig()))
+  described = samples.six_streamers(speed_knots: each(6.5, 6.49), deflector_m2: 20.0)
+  expect is_even(trim(described.rig()))
 }
 
 test "evens out the spacing with a junction in each lead-in" {
@@ -338,7 +339,7 @@ test "an even setting is found from any marks, wherever there are junctions, wit
 
 // The six streamers, with a junction in each of the two long spreaders.
 fn with_long_spreaders(metres: Length) -> Rig {
-  var rig = samples.six_towed_at(15.0, 4.5).rig()
+  var rig = samples.six_streamers().rig()
   for edit rope in rig.ropes { rope.cable.min_tension = 300.0 }
   for spreader in [10, 11] {
     rig.ropes[spreader].payout = :fixed(metres - 40)
