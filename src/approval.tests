@@ -3,7 +3,7 @@ import ./cable { Cable, Vector }
 import ./net { Pose }
 import ./plain
 import ./rig { Joint, Payout, Rope }
-import ./samples
+import ./samples { Ring, add_ring, cut_at_ring }
 import ./trim
 import ./winch { Metres }
 
@@ -90,7 +90,7 @@ test "a deflector may be joined to a streamer's head by a tiny link" {
 test "several tiny links may meet at one head, or follow each other" {
   var rig = samples.example()
   millimetres = each(1, 2)
-  for at in [6, 7, 7] { _ = cut_at_ring(edit rig, at, millimetres) }
+  for at in [6, 7, 7] { cut_at_ring(edit rig, at, millimetres) }
   expect faults_at(rig, 4.5) == []
 }
 
@@ -237,20 +237,10 @@ test "adjusting ends with even spacing and no crossing" {
 }
 
 // A rope may be shackled to a short strop at each end, and those rings listed in either order.
-type Rings = no_rings | ship_first | ship_last
-
-fn add_rings(edit rig: Rig, at: Size, rings: Rings) {
-  (near, far) = match rings {
-    :no_rings => return
-    :ship_first => (rig.joints.size, rig.joints.size + 1)
-    :ship_last => (rig.joints.size + 1, rig.joints.size)
-  }
-
-  rope = rig.ropes[at]
-  rig.joints.extend([Joint { name: "ring 1" }, Joint { name: "ring 2" }])
-  rig.ropes.push(Rope { ..rope, name: "strop 1", to: near, payout: :fixed(5) })
-  rig.ropes.push(Rope { ..rope, name: "strop 2", from: far, payout: :fixed(5) })
-  rig.ropes[at] = Rope { ..rope, from: near, to: far }
+table Rings  | in_order: [Ring; 2] {
+  no_rings   | [:no_ring, :no_ring]
+  ship_first | [:at_from, :at_to]
+  ship_last  | [:at_to, :at_from]
 }
 
 type Tenths = Int where 25 <= it <= 60
@@ -270,7 +260,7 @@ test "a good shape that's reached by paying out gently is approved, whichever en
   for at, marks in trims { metres[at] += 2 * marks }
   var rig = samples.closed_spread(metres, F64(current) / 20.0).rig()
   if not has_centre_rope { rig.ropes.remove(8) }
-  add_rings(edit rig, eased, rings)
+  for ring in rings.in_order { add_ring(edit rig, eased, ring, 5) }
   for at, edit rope in rig.ropes {
     rope.cable.min_tension = 300.0
     if is_exchanged[at] { swap(edit rope.from, edit rope.to) }
@@ -294,20 +284,9 @@ test "a good shape that's reached by paying out gently is approved, whichever en
 // With its rings listed this way, the lead-in is followed from the ship.
 test "a loose lead-in between two rings is approved" {
   var rig = samples.closed_spread([362, 338, 306, 334, 338, 354], 0.25).rig()
-  add_rings(edit rig, 3, :ship_last)
+  for ring in Rings.ship_last.in_order { add_ring(edit rig, 3, ring, 5) }
   for edit rope in rig.ropes { rope.cable.min_tension = 300.0 }
   expect assess(rig, 2.8) is :approved(_)
-}
-
-// Puts a ring into a rope, this far from its `from` end, which leaves its curve as it was. Returns
-// the ring's position in the joints.
-fn cut_at_ring(edit rig: Rig, at: Size, millimetres: Int) -> Size {
-  (rope, ring) = (rig.ropes[at], rig.joints.size)
-  first_part = Metres.units(millimetres)
-  rig.joints.push(Joint { name: "ring {ring}" })
-  rig.ropes.push(Rope { ..rope, name: "strop {ring}", to: ring, payout: :fixed(first_part) })
-  rig.ropes[at] = Rope { ..rope, from: ring, payout: :fixed(rope.length() - first_part) }
-  ring
 }
 
 // Its inner lead-ins come from the wrong sides of the stern, and cross on the centre line.
@@ -320,7 +299,7 @@ fn crossed_rig() -> Rig {
 
 test "lead-ins that cross just where each has a ring are rejected" {
   var rig = crossed_rig()
-  for at in [2, 3] { _ = cut_at_ring(edit rig, at, 26_720) }
+  for at in [2, 3] { cut_at_ring(edit rig, at, 26_720) }
   expect assess(rig, 4.5) is :rejected(_, faults)
     and faults == [:crossing(2, 3), :crossing(3, 10), :crossing(2, 11), :crossing(10, 11)]
 }
@@ -341,7 +320,7 @@ fn cut_up(edit rig: Rig, at: Size, cuts: [Cut]) -> List<Size> {
   var pieces: List<Size> = [at]
   for cut in cuts {
     piece = pieces[cut.piece % pieces.size]
-    _ = cut_at_ring(edit rig, piece, rig.ropes[piece].length().units * cut.share / 100)
+    cut_at_ring(edit rig, piece, rig.ropes[piece].length().units * cut.share / 100)
     edit rope = rig.ropes[piece]
     if cut.is_exchanged { swap(edit rope.from, edit rope.to) }
     pieces.push(rig.ropes.size - 1)
@@ -394,7 +373,7 @@ test "rings don't hide a bight in one stretch of a longer row" (cuts: [Cut; 4], 
 fn halved_bight() -> Rig {
   var rig = samples.example_with("spreader 1-2", 145)
   rig.ropes[7].cable.min_tension = 1.0
-  _ = cut_at_ring(edit rig, 7, 72_500)
+  cut_at_ring(edit rig, 7, 72_500)
   rig
 }
 
@@ -425,6 +404,6 @@ test "a row is in a bight once its far ends are closer than 90% of its whole len
   cable = Cable { ..rig.ropes[7].cable, min_tension: 1.0 }
   payout = Payout.fixed(Metres.units(millimetres))
   rig.ropes.push(Rope { name: "stern line", from: 1, to: 2, cable, payout })
-  for _ in 0..2 { _ = cut_at_ring(edit rig, 10, 4000) }
+  for _ in 0..2 { cut_at_ring(edit rig, 10, 4000) }
   expect slack_ropes(rig) == if is_bight { [10, 11, 12] } else { [] }
 }

@@ -20,6 +20,30 @@ pub fn example_with(name: Str, length: Length) -> Rig {
   rig
 }
 
+pub type Ring = no_ring | at_from | at_to
+
+// Lengthens a rope by a ring and a strop, at one end. The ring becomes the last joint, and the
+// strop the last rope.
+pub fn add_ring(edit rig: Rig, at: Size, ring: Ring, length: Length = 10, drag_area: F64 = 0.0) {
+  joint = rig.joints.size
+  var strop = Rope { ..rig.ropes[at], name: "strop {joint}", payout: :fixed(length) }
+  match ring {
+    :no_ring => return
+    :at_from => (strop.to, rig.ropes[at].from) = (joint, joint)
+    :at_to => (strop.from, rig.ropes[at].to) = (joint, joint)
+  }
+
+  rig.joints.push(Joint { name: "ring {joint}", drag_area })
+  rig.ropes.push(strop)
+}
+
+// Puts a ring into a rope, this far from its `from` end, which leaves its curve as it was.
+pub fn cut_at_ring(edit rig: Rig, at: Size, millimetres: Int) {
+  strop = Length(Metres.units(millimetres))
+  rig.ropes[at].payout = :fixed(rig.ropes[at].length() - strop)
+  add_ring(edit rig, at, :at_from, strop)
+}
+
 const closed_spread_text: Str = embed "../test/closed-spread.json"
 
 // Four streamers with a spreader between each two, so that a lead-in can be eased until it carries

@@ -1,7 +1,7 @@
 import vectors { vec2 }
 import ./net { Net }
-import ./rig { Envelope, Joint, Payout, Point, Rope }
-import ./samples
+import ./rig { Envelope, Payout, Point, Rope }
+import ./samples { Ring, add_ring }
 import ./shape { Shape }
 import ./winch { Length, Metres, Winch }
 
@@ -281,23 +281,6 @@ test "a slow rig that has approved lengths gets some, whatever spacing is wanted
   }
 
   expect approved_error(trim(rig)) is not none
-}
-
-type Ring = no_ring | at_from | at_to
-
-// Lengthens a rope by a ring and a strop, at one end.
-fn add_ring(edit rig: Rig, at: Size, ring: Ring, length: Length = 10, drag_area: F64 = 0.0) {
-  if ring is :no_ring { return }
-  joint = rig.joints.size
-  rig.joints.push(Joint { name: "ring {at}", drag_area })
-  var strop = Rope { ..rig.ropes[at], name: "strop {at}", payout: :fixed(length) }
-  if ring is :at_from {
-    (strop.to, rig.ropes[at].from) = (joint, joint)
-  } else {
-    (strop.from, rig.ropes[at].to) = (joint, joint)
-  }
-
-  rig.ropes.push(strop)
 }
 
 test "untangles and evens out ropes that each have a junction close to the ship" {
