@@ -9,6 +9,13 @@ import ./harness { read_metres, rows_for, with_tool }
 type MarkSize = Int where 100 <= it <= 3000  // These two are in millimetres.
 type Spare = Int where 0 <= it <= 40_000
 
+// Shows that better lengths were found, without tying a test to which of many they are. No drum
+// holds 1,000 m, so every move is skipped. The report begins "No move is as much as 1000 m." if
+// there were any, and "No better lengths were found." if not.
+fn run_skipping_every_move(described: Description) -> CommandResult {
+  run_command("- --least-move 1000", input: json.encode(described))
+}
+
 // Gives the first ropes these lengths, and takes away their drums.
 fn fix_lengths(edit described: Description, lengths: [Int]) {
   for at, metres in lengths {
@@ -271,7 +278,7 @@ test "an even setting is found that takes ropes to their very limit" with scenar
   })
 }
 
-test "there are moves for an overloaded rig that can be approved, though not made even"
+test "better lengths are found for an overloaded rig that can be approved, though not made even"
     with scenarios {
   expected = """
       No move is as much as 1000 m.
@@ -316,12 +323,11 @@ test "there are moves for an overloaded rig that can be approved, though not mad
       """
   described = six_streamers(speed_knots: 6.2, deflector_m2: 25.0)
   with_tool(() => {
-    expect run_command("- --least-move 1000", input: json.encode(described))
-      == CommandResult { exit_code: 1, stdout: expected }
+    expect run_skipping_every_move(described) == CommandResult { exit_code: 1, stdout: expected }
   })
 }
 
-test "there are moves for a rig with junctions in its lead-ins" with scenarios {
+test "better lengths are found for a rig with junctions in its lead-ins" with scenarios {
   expected = """
       No move is as much as 1000 m.
 
@@ -376,7 +382,6 @@ test "there are moves for a rig with junctions in its lead-ins" with scenarios {
       """
   described = samples.with_cut_lead_ins()
   with_tool(() => {
-    expect run_command("- --least-move 1000", input: json.encode(described))
-      == CommandResult { exit_code: 1, stdout: expected }
+    expect run_skipping_every_move(described) == CommandResult { exit_code: 1, stdout: expected }
   })
 }
