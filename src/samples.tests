@@ -127,6 +127,21 @@ pub fn with_cut_spreader(lengths: [Int; 8]) -> Description {
   described
 }
 
+// The six streamers, with spreaders 2-3 and 4-5 this long, of which the last 40 m is a strop. Every
+// minimum tension is low, so that a spreader hangs in a bight before it's slack by its tension.
+pub fn with_long_spreaders(metres: Length) -> Description {
+  var described = six_streamers(top_speed_knots: 7)
+  for _, edit cable in described.cables { cable.min_tension_kn = 0.3 }
+  for (at, gap) in [(10, "2-3"), (11, "4-5")] {
+    (whole, ring) = (described.ropes[at], "ring {gap}")
+    described.junctions.push(Junction { name: ring })
+    described.ropes.push(RopeEntry { ..whole, name: "strop {gap}", from: ring, length_m: 40 })
+    described.ropes[at] = RopeEntry { ..whole, to: ring, length_m: metres - 40 }
+  }
+
+  described
+}
+
 const two_streamers_text: Str = embed "../test/two-streamers.json"
 
 // Its only drum is on lead-in 1, the second rope. It has 5 m marks, and a least length of 312 m.

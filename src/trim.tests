@@ -320,26 +320,14 @@ test "an even setting is found from any marks, wherever there are junctions, wit
   expect is_even(trim(rig))
 }
 
-// The six streamers, with a junction in each of the two long spreaders.
-fn with_long_spreaders(metres: Length) -> Rig {
-  var rig = samples.six_streamers().rig()
-  for edit rope in rig.ropes { rope.cable.min_tension = 300.0 }
-  for spreader in [10, 11] {
-    rig.ropes[spreader].payout = :fixed(metres - 40)
-    add_ring(edit rig, spreader, :at_to, 40)
-  }
-
-  rig
-}
-
 test "a rig with junctions gets the setting that it always has, if that works" {
-  expect trim(with_long_spreaders(111)).lengths()[..8]
+  expect trim(samples.with_long_spreaders(111).rig()).lengths()[..8]
     == [480.0, 451.0, 429.0, 414.0, 413.0, 428.0, 449.0, 484.0]
 }
 
 test "if the first search's setting hides a bight, one that works is found, for any envelope too" {
   set_time_limit(120s)
-  var rig = with_long_spreaders(each(112, 116))
+  var rig = samples.with_long_spreaders(each(112, 116)).rig()
   (low, high) = (Point { speed: 44, current: 1 }, Point { speed: 45, current: 3 })
   rig.survey.envelope = each(none, some(Envelope { low, high, spacing_tolerance: 1.0 }))
   hiding = Rig { ..trim(Rig { ..rig, has_rows: false }), has_rows: true }

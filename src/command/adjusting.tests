@@ -23,6 +23,15 @@ fn fix_lengths(edit described: Description, lengths: [Int]) {
   }
 }
 
+// The six streamers with two coarse drums. Their even setting takes ropes to their working loads.
+fn at_their_limits() -> Description {
+  var described = six_streamers(speed_knots: 6.5, deflector_m2: 20.0)
+  fix_lengths(edit described, [398, 385, 374, 378, 349, 373, 405, 396])
+  described.ropes[1].drum = Drum { mark_m: 7, capacity_m: 420, least_m: 385 }
+  described.ropes[3].drum = Drum { mark_m: 9, capacity_m: 387, least_m: 342 }
+  described
+}
+
 test "adjusts the lengths, and reports on the rig as adjusted" with scenarios {
   with_tool(() => {
     result = run_command("six.json")
@@ -54,6 +63,63 @@ test "says why it left the lengths alone" with scenarios {
     too_fast = run_command("six.json --speed 8")
     expect too_fast.exit_code == 1
     expect too_fast.stdout.starts_with("No better lengths were found.\n\nNOT APPROVED at 8 knots")
+  })
+}
+
+test "a rig that's too fast for its streamers is reported on as it was given" with scenarios {
+  expected = """
+      No better lengths were found.
+
+      NOT APPROVED at 8.1 knots with a cross current of 0.3 to starboard:
+      - lead-in 1 is overloaded: 95.9 kN, over its working load of 90.0
+      - lead-in 2 is overloaded: 94.8 kN, over its working load of 90.0
+      - lead-in 5 is overloaded: 94.8 kN, over its working load of 90.0
+      - lead-in 6 is overloaded: 97.1 kN, over its working load of 90.0
+      - port spur is overloaded: 104.1 kN, over its working load of 70.0
+      - starboard spur is overloaded: 104.5 kN, over its working load of 70.0
+      - S1 is overloaded: 64.9 kN, over its working load of 45.0
+      - S2 is overloaded: 64.9 kN, over its working load of 45.0
+      - S3 is overloaded: 64.9 kN, over its working load of 45.0
+      - S4 is overloaded: 64.9 kN, over its working load of 45.0
+      - S5 is overloaded: 64.9 kN, over its working load of 45.0
+      - S6 is overloaded: 64.9 kN, over its working load of 45.0
+
+      Rope            Marks  Length m  Least kN  Most kN  Load
+      port tow          240       480     125.3    130.0   87%
+      lead-in 1         460       460      90.4     95.9  107%
+      lead-in 2         420       420      88.5     94.8  105%
+      lead-in 3         400       400      76.0     82.6   92%
+      lead-in 4         400       400      76.0     82.6   92%
+      lead-in 5         420       420      88.5     94.8  105%
+      lead-in 6         460       460      91.6     97.1  108%
+      starboard tow     240       480     124.2    128.8   86%
+      port spur       fixed        60     104.1    104.1  149%
+      spreader 1-2    fixed       104      43.8     43.8   63%
+      spreader 2-3    fixed       108      11.1     11.2   16%
+      spreader 4-5    fixed       108      11.1     11.2   16%
+      spreader 5-6    fixed       104      43.7     43.8   63%
+      starboard spur  fixed        60     104.5    104.5  149%
+
+      Position             Aft m  Starboard m   Gap m  Most kN  Load
+      S1                   397.1       -236.4             64.9  144%
+      S2                   401.0       -132.8  103.39     64.9  144%
+      S3                   399.6        -34.4   98.37     64.9  144%
+      S4                   396.4         63.8   98.25     64.9  144%
+      S5                   390.5        162.0   98.36     64.9  144%
+      S6                   379.1        265.1  103.40     64.9  144%
+      port deflector       388.6       -296.3
+      starboard deflector  366.8        324.3
+
+      Spacing: UNEVEN, up to 3.40 m from 100 m, where 1 m is allowed
+      Towing force: 749.5 kN aft, and 27.7 kN to starboard
+
+      Speeds tried: each 0.1 up to 10.0 knots
+      Approved speeds: 3.0 to 6.6 knots
+      With even spacing too: none
+
+      """
+  with_tool(() => {
+    expect run_command("six.json --speed 8.1") == CommandResult { exit_code: 1, stdout: expected }
   })
 }
 
@@ -268,12 +334,59 @@ test "an even setting is found that takes ropes to their very limit" with scenar
       With even spacing too: 2.9 to 6.5 knots
 
       """
-  var described = six_streamers(speed_knots: 6.5, deflector_m2: 20.0)
-  fix_lengths(edit described, [398, 385, 374, 378, 349, 373, 405, 396])
-  described.ropes[1].drum = Drum { mark_m: 7, capacity_m: 420, least_m: 385 }
-  described.ropes[3].drum = Drum { mark_m: 9, capacity_m: 387, least_m: 342 }
+  described = at_their_limits()
   with_tool(() => {
     expect run_command("-", input: json.encode(described))
+      == CommandResult { exit_code: 0, stdout: expected }
+  })
+}
+
+test "an even setting at the very limit is found at a speed between the tenths too" with scenarios {
+  expected = """
+      As given, a line is slack or overloaded. The rest of this report is for these new lengths.
+
+      Winch      From mark  To mark  Pay out m
+      lead-in 1         55       58         21
+      lead-in 3         42       39        -27
+
+      Approved at 6.49 knots with a cross current of 0.3 to starboard.
+
+      Rope            Marks  Length m  Least kN  Most kN  Load
+      port tow        fixed       398     146.7    148.8   99%
+      lead-in 1          58       406      34.5     37.2   41%
+      lead-in 2       fixed       374      52.0     55.4   62%
+      lead-in 3          39       351      49.1     52.8   59%
+      lead-in 4       fixed       349      49.1     52.8   59%
+      lead-in 5       fixed       373      51.9     55.4   62%
+      lead-in 6       fixed       405      34.3     37.0   41%
+      starboard tow   fixed       396     147.0    149.0   99%
+      port spur       fixed        60      69.2     69.4   99%
+      spreader 1-2    fixed       104      30.4     30.4   43%
+      spreader 2-3    fixed       108       8.0      8.1   12%
+      spreader 4-5    fixed       108       8.0      8.0   11%
+      spreader 5-6    fixed       104      30.2     30.3   43%
+      starboard spur  fixed        60      69.0     69.1   99%
+
+      Position             Aft m  Starboard m   Gap m  Most kN  Load
+      S1                   328.3       -235.5             41.7   93%
+      S2                   351.4       -134.3   99.98     41.7   93%
+      S3                   350.2        -34.3  100.00     41.7   93%
+      S4                   344.2         65.5   99.98     41.7   93%
+      S5                   337.4        165.3   99.96     41.7   93%
+      S6                   305.2        263.9  100.00     41.7   93%
+      port deflector       295.0       -285.7
+      starboard deflector  267.2        310.8
+
+      Spacing: even, up to 0.04 m from 100 m, where 1 m is allowed
+      Towing force: 510.5 kN aft, and 23.7 kN to starboard
+
+      Speeds tried: each 0.1 up to 10.0 knots
+      Approved speeds: 2.9 to 6.5 knots
+      With even spacing too: 2.9 to 6.5 knots
+
+      """
+  with_tool(() => {
+    expect run_command("- --speed 6.49", input: json.encode(at_their_limits()))
       == CommandResult { exit_code: 0, stdout: expected }
   })
 }
@@ -383,5 +496,66 @@ test "better lengths are found for a rig with junctions in its lead-ins" with sc
   described = samples.with_cut_lead_ins()
   with_tool(() => {
     expect run_skipping_every_move(described) == CommandResult { exit_code: 1, stdout: expected }
+  })
+}
+
+test "a rig with rings in its spreaders gets the first search's setting, if that works"
+    with scenarios {
+  expected = """
+      As given, a gap is 5.05 m out. The rest of this report is for these new lengths.
+
+      Winch          From mark  To mark  Pay out m
+      port tow             240      240          0
+      lead-in 1            460      451         -9
+      lead-in 2            420      429          9
+      lead-in 3            400      414         14
+      lead-in 4            400      413         13
+      lead-in 5            420      428          8
+      lead-in 6            460      449        -11
+      starboard tow        240      242          4
+
+      Approved at 4.5 knots with a cross current of 0.3 to starboard.
+
+      Rope            Marks  Length m  Least kN  Most kN  Load
+      port tow          240       480      34.6     36.0   24%
+      lead-in 1         451       451      34.8     36.5   41%
+      lead-in 2         429       429      25.1     27.1   30%
+      lead-in 3         414       414      23.4     25.6   28%
+      lead-in 4         413       413      23.4     25.6   28%
+      lead-in 5         428       428      25.0     27.0   30%
+      lead-in 6         449       449      39.6     41.3   46%
+      starboard tow     242       484      29.9     31.3   21%
+      port spur       fixed        60      34.1     34.1   49%
+      spreader 1-2    fixed       104      12.5     12.5   18%
+      spreader 2-3    fixed        71       3.3      3.4    5%
+      spreader 4-5    fixed        71       3.4      3.4    5%
+      spreader 5-6    fixed       104      12.5     12.5   18%
+      starboard spur  fixed        60      36.9     36.9   53%
+      strop 2-3       fixed        40       3.3      3.4    5%
+      strop 4-5       fixed        40       3.4      3.4    5%
+
+      Position             Aft m  Starboard m   Gap m  Most kN  Load
+      S1                   393.7       -224.4             20.1   45%
+      S2                   412.7       -122.8  100.11     20.1   45%
+      S3                   413.9        -22.5   99.99     20.1   45%
+      S4                   407.0         77.3  100.09     20.1   45%
+      S5                   392.5        176.6  100.03     20.1   45%
+      S6                   359.2        274.5   99.89     20.1   45%
+      port deflector       394.3       -284.5
+      starboard deflector  358.5        334.7
+      ring 2-3             432.7        -57.3
+      ring 4-5             416.0        144.7
+
+      Spacing: even, up to 0.11 m from 100 m, where 1 m is allowed
+      Towing force: 231.9 kN aft, and 15.3 kN to starboard
+
+      Speeds tried: each 0.1 up to 7.0 knots
+      Approved speeds: 1.4 to 6.2 knots
+      With even spacing too: 1.4 to 6.2 knots
+
+      """
+  with_tool(() => {
+    expect run_command("-", input: json.encode(samples.with_long_spreaders(111)))
+      == CommandResult { exit_code: 0, stdout: expected }
   })
 }

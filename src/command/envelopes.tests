@@ -232,6 +232,76 @@ test "an even rig is adjusted until its whole envelope holds" with scenarios {
   })
 }
 
+test "an envelope is covered though the first search's setting hides a bight" with scenarios {
+  expected = """
+      As given, a line is slack or overloaded, and the envelope fails at 6 of 6 points. The rest of this report is for these new lengths.
+
+      Winch          From mark  To mark  Pay out m
+      port tow             240      260         40
+      lead-in 1            460      478         18
+      lead-in 2            420      457         37
+      lead-in 3            400      465         65
+      lead-in 4            400      355        -45
+      lead-in 5            420      409        -11
+      lead-in 6            460      432        -28
+      starboard tow        240      214        -52
+
+      Approved at 4.5 knots with a cross current of 0.3 to starboard.
+
+      Rope            Marks  Length m  Least kN  Most kN  Load
+      port tow          260       520      26.3     27.9   19%
+      lead-in 1         478       478      43.2     44.9   50%
+      lead-in 2         457       457      25.6     27.7   31%
+      lead-in 3         465       465      22.9     25.3   28%
+      lead-in 4         355       355      24.1     25.9   29%
+      lead-in 5         409       409      24.0     25.9   29%
+      lead-in 6         432       432      19.2     20.8   23%
+      starboard tow     214       428      49.8     51.1   34%
+      port spur       fixed        60      39.4     39.4   56%
+      spreader 1-2    fixed       104      12.8     12.8   18%
+      spreader 2-3    fixed        75       3.4      3.5    5%
+      spreader 4-5    fixed        75       3.5      3.5    5%
+      spreader 5-6    fixed       104      12.3     12.3   18%
+      starboard spur  fixed        60      28.7     28.7   41%
+      strop 2-3       fixed        40       3.4      3.4    5%
+      strop 4-5       fixed        40       3.5      3.5    5%
+
+      Position             Aft m  Starboard m   Gap m  Most kN  Load
+      S1                   418.8       -235.6             20.1   45%
+      S2                   438.6       -134.1   99.96     20.1   45%
+      S3                   464.5        -32.1   99.97     20.1   45%
+      S4                   351.0         60.4   99.94     20.1   45%
+      S5                   377.9        162.5  100.06     20.1   45%
+      S6                   345.3        260.6  100.04     20.1   45%
+      port deflector       430.5       -294.6
+      starboard deflector  311.1        310.1
+      ring 2-3             474.3        -70.3
+      ring 4-5             387.0        124.1
+
+      Spacing: even, up to 0.06 m from 100 m, where 1 m is allowed
+      Towing force: 230.1 kN aft, and 17.1 kN to starboard
+
+      Speeds tried: each 0.1 up to 7.0 knots
+      Approved speeds: 1.4 to 6.0 knots
+      With even spacing too: 1.4 to 6.0 knots
+
+      Envelope, where spacing may be 1 m out:
+      Current          Approved          Even too  Gap out m  Most load
+      0.1      4.4 to 4.5 knots  4.4 to 4.5 knots       0.09        56%
+      0.2      4.4 to 4.5 knots  4.4 to 4.5 knots       0.08        56%
+      0.3      4.4 to 4.5 knots  4.4 to 4.5 knots       0.06        56%
+
+      The envelope holds at 6 of 6 points.
+
+      """
+  var described = samples.with_long_spreaders(115)
+  described.envelope = EnvelopeEntry { speed_knots: (4.4, 4.5), cross_current_knots: (0.1, 0.3) }
+  with_tool(() => {
+    expect run_command("-", input: json.encode(described))
+      == CommandResult { exit_code: 0, stdout: expected }
+  })
+}
+
 test "approving more points comes before even spacing" with scenarios {
   var described = samples.overloaded_when_fast()
   described.ropes[2].drum = none

@@ -355,6 +355,54 @@ test "says so if the large moves alone would leave the rig worse" with scenarios
   })
 }
 
+test "the report is for the given lengths if the large moves alone would leave the rig worse"
+    with scenarios {
+  expected = """
+      No winch is moved, since skipping these moves, as under 6 m, would leave the rig worse than as given: lead-in 4, lead-in 5, lead-in 6
+
+      Approved at 4.5 knots with a cross current of 0.3 to starboard.
+
+      Rope            Marks  Length m  Least kN  Most kN  Load
+      port tow          229       458      52.2     53.5   36%
+      lead-in 1         474       474      11.9     13.7   15%
+      lead-in 2         412       412      29.8     31.7   35%
+      lead-in 3         408       408      23.1     25.2   28%
+      lead-in 4         408       408      23.7     25.8   29%
+      lead-in 5         434       434      24.6     26.6   30%
+      lead-in 6         454       454      35.2     36.9   41%
+      starboard tow     241       482      34.2     35.7   24%
+      port spur       fixed        60      29.9     30.0   43%
+      spreader 1-2    fixed       104      14.4     14.4   21%
+      spreader 2-3    fixed       108       3.2      3.2    5%
+      spreader 4-5    fixed       108       3.6      3.6    5%
+      spreader 5-6    fixed       104      12.8     12.8   18%
+      starboard spur  fixed        60      34.4     34.4   49%
+
+      Position             Aft m  Starboard m   Gap m  Most kN  Load
+      S1                   411.1       -222.8             20.1   45%
+      S2                   395.9       -120.4  103.17     20.1   45%
+      S3                   407.8        -23.3   96.05     20.1   45%
+      S4                   401.7         78.3  101.79     20.1   45%
+      S5                   398.7        177.4   99.08     20.1   45%
+      S6                   364.7        275.1   99.73     20.1   45%
+      port deflector       378.8       -273.5
+      starboard deflector  357.7        334.8
+
+      Spacing: UNEVEN, up to 3.95 m from 100 m, where 1 m is allowed
+      Towing force: 230.2 kN aft, and 14.8 kN to starboard
+
+      Speeds tried: each 0.1 up to 10.0 knots
+      Approved speeds: 3.1 to 6.4 knots
+      With even spacing too: none
+
+      """
+  input = json.encode(six_streamers([458, 474, 412, 408, 408, 434, 454, 482]))
+  with_tool(() => {
+    expect run_command("- --least-move 6", input: input)
+      == CommandResult { exit_code: 1, stdout: expected }
+  })
+}
+
 test "no winch moves if the large moves alone would leave the rig unapproved" with scenarios {
   expected = """
       No winch is moved, since skipping these moves, as under 23 m, would leave the rig unapproved: port tow, lead-in 4, lead-in 5, lead-in 6, starboard tow

@@ -275,6 +275,47 @@ test "says which ropes are slack or overloaded" with scenarios {
   })
 }
 
+test "a slack rig still gets its figures, with no sideways force if there's no current"
+    with scenarios {
+  expected = """
+      NOT APPROVED at 2 knots with no cross current:
+      - spreader 1-2 is slack: 1.1 kN, under its minimum of 1.5
+      - spreader 3-4 is slack: 1.1 kN, under its minimum of 1.5
+
+      Rope            Marks  Length m  Least kN  Most kN  Load
+      port tow          240       480       3.7      4.1    3%
+      lead-in 1         440       440       5.4      5.8    6%
+      lead-in 2         420       420       3.5      3.9    4%
+      lead-in 3         420       420       3.5      3.9    4%
+      lead-in 4         440       440       5.4      5.8    6%
+      starboard tow     240       480       3.7      4.1    3%
+      port spur       fixed        60       4.0      4.0    8%
+      spreader 1-2    fixed       102       1.1      1.1    2%
+      spreader 3-4    fixed       102       1.1      1.1    2%
+      starboard spur  fixed        60       4.0      4.0    8%
+
+      Position             Aft m  Starboard m   Gap m  Most kN  Load
+      S1                   390.8       -206.4              2.7    7%
+      S2                   406.8       -109.9   96.47      2.7    7%
+      S3                   406.8        109.9  219.83      2.7    7%
+      S4                   390.8        206.4   96.47      2.7    7%
+      port deflector       399.0       -265.8
+      starboard deflector  399.0        265.8
+
+      Spacing: UNEVEN, up to 119.83 m from 100 m, where 1 m is allowed
+      Towing force: 26.1 kN aft
+
+      Speeds tried: each 0.1 up to 10.0 knots
+      Approved speeds: 2.4 to 7.0 knots
+      With even spacing too: none
+
+      """
+  with_tool(() => {
+    expect run_command("- --keep-lengths --speed 2 --current 0", input: example_text)
+      == CommandResult { exit_code: 1, stdout: expected }
+  })
+}
+
 test "no minimum tension is small enough to approve a hairpin" with scenarios {
   with_tool(() => {
     expect run_as_given(with_hairpin(1e-6)).exit_code == 2
@@ -330,6 +371,73 @@ test "ropes that are joined end to end hang in a bight together" with scenarios 
   })
 }
 
+test "a bight in one stretch of a longer row makes just that stretch slack" with scenarios {
+  expected = """
+      NOT APPROVED at 4.5 knots with no cross current:
+      - thick 1 is slack: it hangs in a bight
+      - thick 2 is slack: it hangs in a bight
+
+      Rope            Marks  Length m  Least kN  Most kN  Load
+      port tow          240       480      18.9     20.7   17%
+      lead-in 1         440       440      27.4     29.2   32%
+      lead-in 2         420       420      17.6     19.6   22%
+      lead-in 3         420       420      17.6     19.6   22%
+      lead-in 4         440       440      27.4     29.2   32%
+      starboard tow     240       480      18.9     20.7   17%
+      port spur       fixed        60      20.5     20.5   41%
+      spreader 1-2    fixed       102       5.6      5.6   11%
+      spreader 3-4    fixed       102       5.6      5.6   11%
+      starboard spur  fixed        60      20.5     20.5   41%
+      thin line       fixed       300       0.6      0.8    8%
+      thick 1         fixed        12       0.4      0.6    1%
+      thick 2         fixed        18       0.4      0.5    1%
+
+      Position             Aft m  Starboard m   Gap m  Most kN  Load
+      S1                   391.0       -206.4             13.8   34%
+      S2                   407.0       -109.9   96.51     13.8   34%
+      S3                   407.0        109.9  219.84     13.8   34%
+      S4                   391.0        206.4   96.51     13.8   34%
+      port deflector       399.1       -265.9
+      starboard deflector  399.1        265.9
+      shackle              298.8      -1028.8
+      ring                 310.5      -1031.2
+
+      Spacing: UNEVEN, up to 119.84 m from 100 m, where 1 m is allowed
+      Towing force: 133.3 kN aft
+
+      Speeds tried: each 0.1 up to 5.0 knots
+      Approved speeds: none
+      With even spacing too: none
+
+      """
+  var described = Description.read(example_text)
+  (described.cross_current_knots, described.top_speed_knots) = (0.0, 5.0)
+  limp = CableEntry { ..described.cables["spreader"], min_tension_kn: 0.01 }
+  described.cables["thin"] = CableEntry {
+    ..limp,
+    diameter_mm: 4.0,
+    stiffness_kn: 1000.0,
+    working_load_kn: 10.0,
+  }
+
+  described.cables["thick"] = CableEntry { ..limp, diameter_mm: 60.0 }
+  described.tow_points.extend([
+    TowPoint { name: "near boom", starboard_m: -1000.0 },
+    TowPoint { name: "far boom", starboard_m: -1040.0, aft_m: 304.0 },
+  ])
+
+  described.junctions = [Junction { name: "shackle" }, Junction { name: "ring" }]
+  described.ropes.extend([
+    RopeEntry { name: "thin line", from: "near boom", to: "shackle", cable: "thin", length_m: 300 },
+    RopeEntry { name: "thick 1", from: "shackle", to: "ring", cable: "thick", length_m: 12 },
+    RopeEntry { name: "thick 2", from: "far boom", to: "ring", cable: "thick", length_m: 18 },
+  ])
+
+  with_tool(() => {
+    expect run_as_given(described) == CommandResult { exit_code: 1, stdout: expected }
+  })
+}
+
 test "ropes that meet at a junction with drag are judged one by one" with scenarios {
   expected = """
       Approved at 4.5 knots with a cross current of 0.3 to starboard.
@@ -372,6 +480,23 @@ test "ropes that meet at a junction with drag are judged one by one" with scenar
       """
   var described = samples.with_cut_spreader(samples.loose_spreader)
   described.junctions[0].drag_m2 = 0.2
+  with_tool(() => {
+    expect run_as_given(described) == CommandResult { exit_code: 1, stdout: expected }
+  })
+}
+
+test "streamers that are out of their listed order are rejected" with scenarios {
+  expected = """
+      REJECTED at 4.5 knots with a cross current of 0.3 to starboard:
+      - S3 isn't to port of S2
+
+      Speeds tried: each 0.1 up to 10.0 knots
+      Approved speeds: none
+      With even spacing too: none
+
+      """
+  var described = Description.read(example_text)
+  described.streamers.swap(1, 2)
   with_tool(() => {
     expect run_as_given(described) == CommandResult { exit_code: 1, stdout: expected }
   })
