@@ -80,14 +80,14 @@ test "a rope that sags over its neighbours and a streamer is rejected" {
     and faults == [:crossing(0, 1), :crossing(0, 2), :crossing(0, 7), :crossing(0, 10)]
 }
 
-test "a deflector may be joined to a streamer's head by a tiny link" {
+test "a deflector may be joined to a streamer's head by a tiny tie" {
   var rig = samples.example_with("port tow", 430)
   rig.ropes[6].payout = :fixed(Metres.units(each(1..12)))
   expect faults_at(rig, 4.5) == []
 }
 
 // Every ring is within 5 mm of the head. One that's further may count as touching the next line.
-test "several tiny links may meet at one head, or follow each other" {
+test "several tiny ties may meet at one head, or follow each other" {
   var rig = samples.example()
   millimetres = each(1, 2)
   for at in [6, 7, 7] { cut_at_ring(edit rig, at, millimetres) }

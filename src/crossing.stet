@@ -217,7 +217,7 @@ fn Trace.stays_by(self, segments: [Segment], gap: Gap) -> Bool {
   })
 }
 
-// Ends that are tied together count as one if they're within the margin, so that a tiny link can
+// Ends that are tied together count as one if they're within the margin, so that a tiny tie can
 // join two joints. Any others only happen to be in the same place, and there their lines touch.
 fn End.is_at(self, other: End) -> Bool {
   @knot == other.knot
@@ -247,7 +247,7 @@ fn is_joined(first: Trace, second: Trace, i: Size, j: Size) -> Bool {
   })
 }
 
-// Returns true if the line lies on top of `other` for its whole length, and is more than a link.
+// Returns true if the line lies on top of `other` for its whole length, and is more than a tie.
 fn Trace.lies_on(self, other: Trace) -> Bool {
   claim result == @doubles(other)
 

@@ -5,8 +5,8 @@ import ./cable { Cable, Flow, Station, Vector }
 import ./linear { Matrix }
 import ./rig { Rig, Rope, Streamer }
 
-// A rope that's no longer than this, in metres, only links two joints that are really one.
-const max_link = 0.01
+// A rope that's no longer than this, in metres, is only a tie. Its two joints are really one.
+const max_tie = 0.01
 
 // A rope, whose length needn't be a whole number of marks. It's followed from `from`, which needn't
 // be the end that the engineer calls that.
@@ -69,7 +69,7 @@ fn joint_loads(rig: Rig, flow: Flow) -> List<Vector> {
 }
 
 // A number for each joint. Two joints have the same one just if they're tied together, by being
-// part of the ship or by links.
+// part of the ship or by ties.
 pub fn Net.knots(self) -> List<Size> {
   var groups = graph.UnionFind.new()
   ship = @fixed_at.size
@@ -78,7 +78,7 @@ pub fn Net.knots(self) -> List<Size> {
   }
 
   for span in @spans {
-    if span.length <= max_link { _ = groups.union(span.from, span.to) }
+    if span.length <= max_tie { _ = groups.union(span.from, span.to) }
   }
 
   List.filled_by(@fixed_at.size, joint => groups.find(joint))

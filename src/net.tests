@@ -12,7 +12,7 @@ test "a rope of 1 cm ties its two ends into one, and no longer one does" {
 
 type Millimetres = Int where 1 <= it <= 20
 
-// Any of the example's ten ropes may be cut to about the length of a link.
+// Any of the example's ten ropes may be cut to about the length of a tie.
 test "joints are one just if the ship and ropes of up to 1 cm lead from one to the other" (
   cuts: [Millimetres?; 10],
 ) {

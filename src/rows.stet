@@ -1,9 +1,9 @@
-// A row is ropes that are joined end to end by links, which are junctions with just two ropes.
+// A row is ropes that are joined end to end by splices, which are junctions with just two ropes.
 import ./rig { Joint, Rig, Streamer }
 import ./shape { Shape }
 
 // How the ropes are joined, whichever end of each is `from`.
-pub type Rows { ends: List<(Int, Int)>, is_link: List<Bool> }
+pub type Rows { ends: List<(Int, Int)>, is_splice: List<Bool> }
 
 // One rope of a row, and the joints at which the row enters and leaves it.
 pub data Step { rope: Size, from: Size, to: Size }
@@ -15,13 +15,13 @@ pub fn Rows.of(rig: Rig) -> Rows {
   })
 
   if not rig.has_rows {
-    return Rows { ends, is_link: List.filled(rig.joints.size, false) }
+    return Rows { ends, is_splice: List.filled(rig.joints.size, false) }
   }
 
-  Rows { is_link: find_links(rig.joints, rig.streamers, ends), ends }
+  Rows { is_splice: find_splices(rig.joints, rig.streamers, ends), ends }
 }
 
-fn find_links(joints: [Joint], streamers: [Streamer], ends: [(Int, Int)]) -> List<Bool> {
+fn find_splices(joints: [Joint], streamers: [Streamer], ends: [(Int, Int)]) -> List<Bool> {
   List.filled_by(joints.size, at => {
     joints[at].fixed_at is none
       and joints[at].lift_area == 0.0
@@ -30,7 +30,7 @@ fn find_links(joints: [Joint], streamers: [Streamer], ends: [(Int, Int)]) -> Lis
   })
 }
 
-pub fn Rows.has_links(self) -> Bool { @is_link.has(true) }
+pub fn Rows.has_splices(self) -> Bool { @is_splice.has(true) }
 
 // The steps from `joint` along `rope`, and on to the end of its row.
 pub fn Rows.onward(self, joint: Size, rope: Size) -> List<Step> {
@@ -56,7 +56,7 @@ fn Rows.step(self, from: Size, rope: Size) -> Step {
 }
 
 fn Rows.step_after(self, last: Step) -> Step? {
-  if not @is_link[last.to] { return none }
+  if not @is_splice[last.to] { return none }
   for at, (low, high) in @ends {
     if at != last.rope and (low == last.to or high == last.to) { return @step(last.to, at) }
   }
@@ -65,7 +65,7 @@ fn Rows.step_after(self, last: Step) -> Step? {
 }
 
 // For each rope, the least straightness of any stretch of its row that has it, another rope, and no
-// drag on the links between them. Every such stretch counts, since any of them could have been
+// drag on the splices between them. Every such stretch counts, since any of them could have been
 // described as one rope. With none it's infinite, as a rope's own can be rounded to just over 1.
 pub fn straightness(rig: Rig, shape: Shape) -> List<F64> {
   claim result.size == rig.ropes.size
@@ -84,7 +84,7 @@ pub proof fn either_end_gives_same_rows(given: Rig, exchanged: Rig, shape: Shape
 
 fn Rows.straightness(self, joints: [Joint], shape: Shape) -> List<F64> {
   var least = List.filled(@ends.size, F64.infinity())
-  if not @has_links() { return least }
+  if not @has_splices() { return least }
   for first, (low, high) in @ends {
     for start in [low, high] {
       steps = @onward(start, first)

@@ -1,5 +1,5 @@
-// Lengths for a search to start from: those that were given, and those for a level row of streamers
-// at several distances astern.
+// Lengths for a search to start from: those that were given, and those that put the streamers'
+// heads abreast at several distances astern.
 import ./best { with_lengths }
 import ./estimate { estimate }
 import ./net { Net }
@@ -14,7 +14,7 @@ const nearby_setbacks = [1.0, 0.7, 1.4]
 const fresh_setbacks = [0.35, 0.6, 1.0, 0.2, 0.45, 1.6, 2.5]
 
 pub fn nearby(rig: Rig) -> List<List<F64>> {
-  [rig.lengths()] + nearby_setbacks.filter_map(factor => level_row(rig, now => now * factor))
+  [rig.lengths()] + nearby_setbacks.filter_map(factor => heads_abreast(rig, now => now * factor))
 }
 
 // After the first, these hardly depend on the lengths that were given.
@@ -24,14 +24,14 @@ pub fn fresh(rig: Rig) -> List<List<F64>> {
   var setbacks = List<F64>()
   for factor in fresh_setbacks { setbacks.push_unique(min(max(factor * width, least), most)) }
 
-  // In a tangle, a deflector may be nearest to the wrong head, so the row is levelled twice.
+  // In a tangle, a deflector may be nearest to the wrong head, so this takes two passes.
   [rig.lengths()] + setbacks.filter_map(setback => {
-    level_row(with_lengths(rig, try level_row(rig, _ => setback)), _ => setback)
+    heads_abreast(with_lengths(rig, try heads_abreast(rig, _ => setback)), _ => setback)
   })
 }
 
-// How far astern the lead-ins could hold a level row. If no distance suits them all, it's the range
-// over which they disagree.
+// How far astern the lead-ins could hold the heads abreast. If no distance suits them all, it's the
+// range over which they disagree.
 fn setback_limits(rig: Rig) -> (F64, F64) {
   flow = rig.flow_at(rig.survey.speed)
   rows = Rows.of(rig)
@@ -69,10 +69,10 @@ fn slot(rig: Rig, streamer: Int) -> F64 {
   (F64(streamer) - F64(rig.streamers.size - 1) / 2.0) * rig.survey.spacing
 }
 
-// The lengths at which straight ropes would hold the streamers' heads level and evenly apart. Each
-// other joint goes along with the head that's nearest to it, and a deflector lies abeam of that.
-// `setback_from` is given how far astern the heads are now, and says how far they should be.
-fn level_row(rig: Rig, setback_from: fn(F64) -> F64) -> List<F64>? {
+// The lengths at which straight ropes would hold the streamers' heads abreast and evenly apart.
+// Each other joint goes along with the head that's nearest to it, and a deflector lies abeam of
+// that. `setback_from` is given how far astern the heads are now, and says how far they should be.
+fn heads_abreast(rig: Rig, setback_from: fn(F64) -> F64) -> List<F64>? {
   var lengths = rig.lengths()
   net = Net.of(rig, lengths, rig.survey.speed)
   places = (try estimate(net)).places
@@ -88,7 +88,7 @@ fn level_row(rig: Rig, setback_from: fn(F64) -> F64) -> List<F64>? {
     head + if side == 0.0 { from_head } else { net.flow.across().scale(side * from_head.length()) }
   })
 
-  // The winches in a row share what its fixed ropes leave.
+  // The winches in a row of ropes share what its fixed ones leave.
   rows = Rows.of(rig)
   for rope in rig.winched_ropes() {
     row = rows.row_of(rope)

@@ -47,7 +47,7 @@ type Pace = one_by_one | all_at_once
 // This takes each rope by itself, so that it chooses what it always has (rule 11 in NOTES.md). Its
 // choice is then judged with the ropes in their rows.
 fn search_first(edit best: Best, pace: Pace) {
-  if not Rows.of(best.given).has_links() { return search_nearby(edit best, pace) }
+  if not Rows.of(best.given).has_splices() { return search_nearby(edit best, pace) }
   var apart = Best.new(Rig { ..best.given, has_rows: false })
   if not apart.works() { search_nearby(edit apart, pace) }
   best.offer(apart.rig.lengths())
@@ -81,7 +81,7 @@ fn search_further(edit best: Best) {
   rig = copy best.given
 
   // The envelope gets another search if the first didn't see its rows, or there's a better start.
-  var start = if Rows.of(rig).has_links() { some(best.rig.lengths()) } else { none }
+  var start = if Rows.of(rig).has_splices() { some(best.rig.lengths()) } else { none }
   if not best.is_even() {
     own = search_own_point(rig)
     if own.is_even() or (own.standing is not none and best.standing is none) {
