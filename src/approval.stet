@@ -1,13 +1,11 @@
 // The rules that a rig has to meet at a speed.
+import ./bight { has_no_bight, is_bight }
 import ./crossing { Trace }
 import ./net { Net }
 import ./rig { Rig }
-import ./rows
+import ./rows { Rows }
 import ./shape { Line, Shape }
 import ./statics
-
-// A rope, or a row of ropes, whose ends are closer than this share of its length hangs in a bight.
-pub const min_straightness = 0.9
 
 // Lines are numbered with the ropes first, and the streamers after them.
 pub type Fault =
@@ -44,16 +42,11 @@ pub spec fn is_within_limits(rig: Rig, shape: Shape) -> Bool {
     and shape.streamers.size == rig.streamers.size
     and every at, rope in rig.ropes {
       shape.ropes[at].least_tension >= rope.cable.min_tension
-        and shape.ropes[at].straightness() >= 0.9
         and shape.ropes[at].most_tension <= rope.cable.working_load
     }
     and every at, streamer in rig.streamers {
       shape.streamers[at].most_tension <= streamer.cable.working_load
     }
-}
-
-spec fn has_no_bight(straightness: [F64]) -> Bool {
-  every share in straightness { share >= 0.9 }
 }
 
 pub spec fn is_untangled(shape: Shape) -> Bool {
@@ -66,7 +59,7 @@ pub fn assess(rig: Rig, speed: F64) -> Verdict {
     == (shape.solve(rig, speed) is some(solved)
       and is_untangled(solved)
       and is_within_limits(rig, solved)
-      and has_no_bight(rows.straightness(rig, solved)))
+      and has_no_bight(rig, solved))
 
   // A tangled shape is always rejected, whatever else is wrong with it.
   claim (result is :rejected(_, _))
@@ -135,9 +128,7 @@ pub proof fn either_end_may_be_from(given: Rig, exchanged: Rig, speed: F64) {
   }
 
   shape.either_end_gives_same_shape(given, exchanged, speed)
-  if shape.solve(given, speed) returns found and found is some(solved) {
-    rows.either_end_gives_same_rows(given, exchanged, solved)
-  }
+  rows.either_end_gives_same_rows(given, exchanged)
 }
 
 spec fn has_no_swap(offsets: [F64]) -> Bool {
@@ -196,16 +187,15 @@ fn find_crossings(lines: [Line]) -> List<Fault> {
 fn find_strains(rig: Rig, shape: Shape) -> List<Fault> {
   require shape.ropes.size == rig.ropes.size, shape.streamers.size == rig.streamers.size
 
-  claim result.is_empty()
-    == (is_within_limits(rig, shape) and has_no_bight(rows.straightness(rig, shape)))
+  claim result.is_empty() == (is_within_limits(rig, shape) and has_no_bight(rig, shape))
 
-  in_row = rows.straightness(rig, shape)
+  straightness = bight.straightness(rig, Rows.of(rig), shape)
   var faults = List<Fault>()
   for at, rope in rig.ropes {
     line = shape.ropes[at]
     if not (line.least_tension >= rope.cable.min_tension) {
       faults.push(:slack(at))
-    } else if not (line.straightness() >= min_straightness and in_row[at] >= min_straightness) {
+    } else if is_bight(straightness[at]) {
       faults.push(:bight(at))
     }
 

@@ -4,13 +4,13 @@
 // There are usually more winches than gaps, so many settings would do. The damping favours short
 // steps, which leads to one that's near the start.
 import parallel
-import ./approval { min_straightness }
+import ./bight { min_straightness }
 import ./envelope { rig_at }
 import ./fan
 import ./levers { Lever, best_changes, cost_of, predict }
 import ./net { Net, Pose }
 import ./rig { Point, Rig }
-import ./rows
+import ./rows { Rows }
 import ./shape { Shape }
 import ./statics
 import ./winch { to_float }
@@ -106,13 +106,12 @@ fn find_misses(rig: Rig, aim: Aim, lengths: [F64], shape: Shape) -> List<F64> {
     }
   }
 
-  in_row = rows.straightness(rig, shape)
+  straightness = bight.straightness(rig, Rows.of(rig), shape)
   for at, rope in rig.ropes {
     line = shape.ropes[at]
-    straightness = min(line.straightness(), in_row[at])
     misses.push(3.0 * ((line.most_tension / rope.cable.working_load).ln() + aim.margin))
     misses.push(3.0 * ((rope.cable.min_tension / line.least_tension).ln() + aim.margin))
-    misses.push(30.0 * (min_straightness + aim.margin / 10.0 - straightness))
+    misses.push(30.0 * (min_straightness + aim.margin / 10.0 - straightness[at]))
     if rope.payout is :winched(winch) {
       misses.push(lengths[at] - to_float(winch.mark * winch.max_marks()))
       misses.push(to_float(winch.mark * winch.min_marks()) - lengths[at])

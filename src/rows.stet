@@ -1,14 +1,15 @@
 // A row is ropes that are joined end to end by splices, which are junctions with just two ropes.
 import ./rig { Joint, Rig, Streamer }
-import ./shape { Shape }
 
 // How the ropes are joined, whichever end of each is `from`.
-pub type Rows { ends: List<(Int, Int)>, is_splice: List<Bool> }
+pub type Rows { pub readonly ends: List<(Int, Int)>, is_splice: List<Bool> }
 
 // One rope of a row, and the joints at which the row enters and leaves it.
 pub data Step { rope: Size, from: Size, to: Size }
 
 pub fn Rows.of(rig: Rig) -> Rows {
+  claim result.ends.size == rig.ropes.size
+
   ends = List.filled_by(rig.ropes.size, at => {
     rope = rig.ropes[at]
     (min(rope.from, rope.to), max(rope.from, rope.to))
@@ -64,39 +65,10 @@ fn Rows.step_after(self, last: Step) -> Step? {
   none
 }
 
-// For each rope, the least straightness of any stretch of its row that has it, another rope, and no
-// drag on the splices between them. Every such stretch counts, since any of them could have been
-// described as one rope. With none it's infinite, as a rope's own can be rounded to just over 1.
-pub fn straightness(rig: Rig, shape: Shape) -> List<F64> {
-  claim result.size == rig.ropes.size
-
-  Rows.of(rig).straightness(rig.joints, shape)
-}
-
-pub proof fn either_end_gives_same_rows(given: Rig, exchanged: Rig, shape: Shape) {
+pub proof fn either_end_gives_same_rows(given: Rig, exchanged: Rig) {
   require given.is_same_but_for_ends(exchanged)
 
-  claim if straightness(given, shape) returns first
-      and straightness(exchanged, shape) returns second {
+  claim if Rows.of(given) returns first and Rows.of(exchanged) returns second {
     identical(first, second)
   }
-}
-
-fn Rows.straightness(self, joints: [Joint], shape: Shape) -> List<F64> {
-  var least = List.filled(@ends.size, F64.infinity())
-  if not @has_splices() { return least }
-  for first, (low, high) in @ends {
-    for start in [low, high] {
-      steps = @onward(start, first)
-      var length = shape.ropes[first].length()
-      for at in 1..steps.size {
-        if joints[steps[at].from].drag_area != 0.0 { break }
-        length += shape.ropes[steps[at].rope].length()
-        share = (shape.places[steps[at].to] - shape.places[start]).length() / length
-        for step in steps[..at + 1] { least[step.rope] = min(least[step.rope], share) }
-      }
-    }
-  }
-
-  least
 }
