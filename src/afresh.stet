@@ -1,8 +1,9 @@
 // Looks again for a setting for the ship's own speed and current, from starts that are far apart.
 import parallel
+import ./approval { spares_streamers }
 import ./best { Best, with_lengths }
-import ./cover
-import ./fit { Aim }
+import ./fit { Aim, Trial }
+import ./offers { offer_marks }
 import ./rig { Rig }
 import ./starts
 import ./steer
@@ -20,7 +21,7 @@ pub fn search(rig: Rig) -> Best {
 
   var best = Best.new(rig)
   work = rig.ropes.size * rig.winched_ropes().size
-  if work == 0 or not cover.spares_streamers(rig) { return best }
+  if work == 0 or not spares_streamers(rig) { return best }
   for batch in starts.fresh(rig).chunks(starts_at_once) {
     for lengths in parallel.map(batch, start => best_from(with_lengths(rig, start)).rig.lengths()) {
       if not best.works() { best.offer(lengths) }
@@ -35,19 +36,18 @@ pub fn search(rig: Rig) -> Best {
 // Tries for even spacing, then for the closest that's within the limits, and then for any at all.
 fn best_from(start: Rig) -> Best {
   var best = Best.new(start)
-  if steer.improved(start, Aim { leeway: 0.0, margin: 0.01 }, start.lengths(), rounds)
-      is some(even) {
-    if steer.nearly_works(start, even) { cover.offer_marks(edit best, even) }
+  if Trial.fitted(start, Aim { leeway: 0.0, margin: 0.01 }, start.lengths(), rounds) is some(even) {
+    if steer.nearly_works(start, even) { offer_marks(edit best, even) }
     if best.works() { return best }
     if steer.level_out(start, [], even.lengths, false) is some(closest) and closest.cost() < 1e-2 {
-      cover.offer_marks(edit best, closest)
+      offer_marks(edit best, closest)
     }
   }
 
   if best.standing is not none { return best }
   any_spacing = Aim { leeway: steer.any_error / start.survey.spacing_tolerance, margin: 0.02 }
-  if steer.improved(start, any_spacing, start.lengths(), rounds) is some(approved) {
-    cover.offer_marks(edit best, approved)
+  if Trial.fitted(start, any_spacing, start.lengths(), rounds) is some(approved) {
+    offer_marks(edit best, approved)
   }
 
   best

@@ -1,7 +1,7 @@
 // The rules that a rig has to meet at a speed.
 import ./bight { has_no_bight, is_bight }
 import ./crossing { Trace }
-import ./net { Net }
+import ./net { Net, head_tension }
 import ./rig { Rig }
 import ./rows { Rows }
 import ./shape { Line, Shape }
@@ -209,4 +209,10 @@ fn find_strains(rig: Rig, shape: Shape) -> List<Fault> {
   }
 
   faults
+}
+
+// Returns false if a streamer is overloaded by its own drag, which no lengths can ease.
+pub fn spares_streamers(rig: Rig) -> Bool {
+  flow = rig.flow_at(rig.survey.speed)
+  rig.streamers.all(streamer => head_tension(streamer, flow) <= streamer.cable.working_load)
 }

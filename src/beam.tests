@@ -5,8 +5,7 @@ import ./samples
 import ./standing { approved_error }
 
 fn fitted(rig: Rig) -> Trial {
-  start = Trial.first(rig, aims[0], rig.lengths()) else panic("no steady shape")
-  fit.improve(rig, rig.winched_ropes(), start, 40)
+  Trial.fitted(rig, aims[0], rig.lengths(), 40) else panic("no steady shape")
 }
 
 test "gives different settings that are each on the drums' marks, the best first" {

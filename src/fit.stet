@@ -55,6 +55,11 @@ pub fn Trial.near(rig: Rig, aim: Aim, lengths: [F64], starts: [Pose]) -> Trial? 
   Trial { aim: copy aim, lengths, poses, misses }
 }
 
+// Starts at `lengths`, and fits every winch for at most `rounds` rounds.
+pub fn Trial.fitted(rig: Rig, aim: Aim, lengths: [F64], rounds: Int) -> Trial? {
+  improve(rig, rig.winched_ropes(), try Trial.first(rig, aim, lengths), rounds)
+}
+
 // The misses at one point, which needn't be among the aim's.
 pub fn misses_at(rig: Rig, aim: Aim, lengths: [F64], point: Point) -> List<F64>? {
   leg = Leg.at(rig, aim, point)

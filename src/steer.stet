@@ -34,13 +34,9 @@ pub fn fit_alike(rig: Rig, wanted: [Point], aim: Aim, lengths: [F64]) -> Trial? 
 
 // Steers by the aim's points, and then by one more of `wanted` if they don't stand for it.
 fn fit_to(rig: Rig, wanted: [Point], aim: Aim, lengths: [F64]) -> Trial? {
-  trial = try improved(rig, aim, lengths, 12)
+  trial = try Trial.fitted(rig, aim, lengths, 12)
   point = most_neglected(rig, wanted, trial) else return trial
-  improved(rig, Aim { ..aim, points: aim.points + [point] }, trial.lengths, 6) else trial
-}
-
-pub fn improved(rig: Rig, aim: Aim, lengths: [F64], rounds: Int) -> Trial? {
-  fit.improve(rig, rig.winched_ropes(), try Trial.first(rig, aim, lengths), rounds)
+  Trial.fitted(rig, Aim { ..aim, points: aim.points + [point] }, trial.lengths, 6) else trial
 }
 
 // The point at which some miss is furthest beyond any like it that the trial has seen.

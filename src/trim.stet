@@ -14,6 +14,8 @@ import ./speeds { whole_tenths }
 import ./standing { approved_error, is_improvement }
 import ./starts
 
+const rounds = 40
+
 // Returns the rig with the best setting that was found, or as it is if there's no better one.
 pub fn trim(rig: Rig) -> Rig {
   claim is_same_gear(rig, result)
@@ -64,7 +66,7 @@ fn seek_even(edit best: Best, nearby: [List<F64>], pace: Pace) {
   rig = copy best.given
   tries = nearby.flat_map(lengths => aims.map(aim => (lengths, aim)))
   for batch in tries.chunks(if pace is :one_by_one { 1 } else { tries.size }) {
-    for outcome in parallel.map(batch, ((lengths, aim)) => search(rig, aim, lengths)) {
+    for outcome in parallel.map(batch, ((lengths, aim)) => fit_to_marks(rig, aim, lengths)) {
       found = outcome else continue
       best.offer(found)
 
@@ -121,7 +123,6 @@ fn at_own_point(rig: Rig) -> Rig {
   alone
 }
 
-fn search(rig: Rig, aim: Aim, lengths: [F64]) -> List<F64>? {
-  fitted = fit.improve(rig, rig.winched_ropes(), try Trial.first(rig, aim, lengths), 40)
-  marks.snap(rig, fitted)?.lengths
+fn fit_to_marks(rig: Rig, aim: Aim, lengths: [F64]) -> List<F64>? {
+  marks.snap(rig, try Trial.fitted(rig, aim, lengths, rounds))?.lengths
 }

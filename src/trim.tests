@@ -120,8 +120,7 @@ test "coarse marks give even spacing where rounding each winch by itself doesn't
     rig.ropes[rope].payout = :winched(Winch.new(10, 800, rig.ropes[rope].length()))
   }
 
-  start = Trial.first(rig, aims[0], rig.lengths()) else panic("no steady shape")
-  exact = fit.improve(rig, rig.winched_ropes(), start, 40)
+  exact = Trial.fitted(rig, aims[0], rig.lengths(), 40) else panic("no steady shape")
   fitted = Shape.of(rig, Net.of(rig, exact.lengths, 4.5), exact.poses[0])
   expect fitted.spacing_error(100.0) < 0.02
   expect not is_even(with_lengths(rig, exact.lengths)) and is_even(trim(rig))
