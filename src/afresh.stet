@@ -15,6 +15,10 @@ const rounds = 20
 // 20 streamers has, only gets the first few starts.
 const most_work_for_all_starts = 900
 
+// From a poor start, a fit may end well past the limits. Putting a trial on the marks is slow, so
+// it's only done under this cost, which is that of about 3% too much load.
+const cost_of_nearly_approved = 1e-2
+
 // `rig` has an envelope of just its own point.
 pub fn search(rig: Rig) -> Best {
   claim identical(result.given, rig)
@@ -39,7 +43,8 @@ fn best_from(start: Rig) -> Best {
   if Trial.fitted(start, Aim { leeway: 0.0, margin: 0.01 }, start.lengths(), rounds) is some(even) {
     if steer.nearly_works(start, even) { offer_marks(edit best, even) }
     if best.works() { return best }
-    if steer.level_out(start, [], even.lengths, false) is some(closest) and closest.cost() < 1e-2 {
+    if steer.level_out(start, [], even.lengths, :may_be_uneven) is some(closest)
+        and closest.cost() < cost_of_nearly_approved {
       offer_marks(edit best, closest)
     }
   }

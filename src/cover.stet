@@ -12,6 +12,10 @@ import ./steer
 // starts after the first. That's all of them for 8 streamers, two for 12 and none for 24.
 const work_for_restarts = 1000
 
+// Staying even may be out of reach, and then the fit ends past some limit. Putting a trial on the
+// marks is slow, so it's only done under this cost, which is that of about 1% too much load.
+const cost_of_staying_even = 1e-3
+
 pub fn search(edit best: Best, take starts: List<List<F64>>) {
   rig = copy best.given
   winches = rig.winched_ropes()
@@ -58,13 +62,14 @@ fn approved_points(best: Best) -> List<Point> {
 // Offers the closest spacing at which `wanted` are approved, and if it can, one that's even at the
 // ship's own speed and current.
 fn tighten(edit best: Best, wanted: [Point], lengths: [F64]) {
-  if steer.level_out(best.given, wanted, lengths, true) is some(trial) {
-    if trial.cost() < 1e-3 { offer_marks(edit best, trial) }
+  if steer.level_out(best.given, wanted, lengths, :stays_even) is some(trial) {
+    if trial.cost() < cost_of_staying_even { offer_marks(edit best, trial) }
 
     // If staying even held nothing back, it's no use to try without.
     if trial.aim.leeway < steer.even_leeway { return }
   }
 
   if best.is_even() and approved_points(best).size >= wanted.size { return }
-  offer_marks(edit best, steer.level_out(best.given, wanted, lengths, false) else return)
+  closest = steer.level_out(best.given, wanted, lengths, :may_be_uneven) else return
+  offer_marks(edit best, closest)
 }

@@ -31,6 +31,8 @@ pub const aims = [Aim { leeway: 0.0, margin: 0.1 }, Aim { leeway: 0.8, margin: 0
 // The first pose is for the ship's own speed and current, and there's one more for each point.
 pub data Trial { aim: Aim, lengths: List<F64>, poses: List<Pose>, misses: List<F64> }
 
+// The sum of the squares of the positive misses. A gap that's out by 1% of the spacing costs 1e-4,
+// and a rope that's 1% over its working load costs about 1e-3.
 pub fn Trial.cost(self) -> F64 { cost_of(@misses) }
 
 pub fn Trial.first(rig: Rig, aim: Aim, lengths: [F64]) -> Trial? {

@@ -16,6 +16,13 @@ pub const any_error = 1e9
 // A miss that's smaller than this may only be what a fit has left over.
 const negligible = 1e-4
 
+// A trial that costs less than this is past no working load by more than about 0.03%, and past no
+// gap's tolerance by more than 0.1% of the spacing. Marks near it may well work.
+const cost_of_nearly_working = 1e-6
+
+// Whether the spacing at the ship's own speed and current may be given up for that at the points.
+pub type OwnSpacing = stays_even | may_be_uneven
+
 // The points that lie furthest towards each corner. Loads and crossings are usually worst there.
 fn corners(among: [Point]) -> List<Point> {
   var found = List<Point>()
@@ -57,16 +64,17 @@ fn most_neglected(rig: Rig, wanted: [Point], trial: Trial) -> Point? {
 // Returns true if the trial is within every limit and tolerance, or very nearly.
 pub fn nearly_works(rig: Rig, trial: Trial) -> Bool {
   bare = Aim { ..trial.aim, leeway: 1.0, point_leeway: 1.0, margin: 0.0 }
-  Trial.near(rig, bare, trial.lengths, trial.poses) is some(judged) and judged.cost() < 1e-6
+  Trial.near(rig, bare, trial.lengths, trial.poses) is some(judged)
+    and judged.cost() < cost_of_nearly_working
 }
 
-// Allows a spacing error of `level` metres, but with `stays_even` no more at the ship's own speed
+// Allows a spacing error of `level` metres, but with `:stays_even` no more at the ship's own speed
 // and current than is even there.
-fn level_aim(rig: Rig, points: [Point], level: F64, stays_even: Bool) -> Aim {
+fn level_aim(rig: Rig, points: [Point], level: F64, own: OwnSpacing) -> Aim {
   envelope = rig.survey.envelope else panic("only an envelope is steered for")
   leeway = level / rig.survey.spacing_tolerance
   Aim {
-    leeway: if stays_even { min(leeway, even_leeway) } else { leeway },
+    leeway: if own is :stays_even { min(leeway, even_leeway) } else { leeway },
     margin: slim_margin,
     points,
     point_leeway: level / envelope.spacing_tolerance,
@@ -78,7 +86,7 @@ fn level_aim(rig: Rig, points: [Point], level: F64, stays_even: Bool) -> Aim {
 pub fn most_approvable(rig: Rig, wanted: [Point], start: [F64]) -> (List<Point>, List<F64>)? {
   var kept = copy wanted, lengths = copy start
   for _ in 0..10 {
-    aim = level_aim(rig, corners(kept), any_error, false)
+    aim = level_aim(rig, corners(kept), any_error, :may_be_uneven)
     lengths = (try fit_to(rig, kept, aim, lengths)).lengths
     bare = Aim { ..aim, margin: 0.0 }
     var worst = parallel.map(kept, point => {
@@ -98,19 +106,19 @@ pub fn most_approvable(rig: Rig, wanted: [Point], start: [F64]) -> (List<Point>,
 //
 // A fit that allows no error gives up a little of everything, limits included. So the level that's
 // allowed is raised, by Newton's method, towards the least at which nothing is missed.
-pub fn level_out(rig: Rig, wanted: [Point], lengths: [F64], stays_even: Bool) -> Trial? {
+pub fn level_out(rig: Rig, wanted: [Point], lengths: [F64], own: OwnSpacing) -> Trial? {
   var level = 0.0
-  var trial = try fit_to(rig, wanted, level_aim(rig, corners(wanted), level, stays_even), lengths)
+  var trial = try fit_to(rig, wanted, level_aim(rig, corners(wanted), level, own), lengths)
   for _ in 0..4 {
     nudge = 1e-6 * rig.survey.spacing
-    eased_aim = level_aim(rig, trial.aim.points, level + nudge, stays_even)
+    eased_aim = level_aim(rig, trial.aim.points, level + nudge, own)
     eased = Trial.near(rig, eased_aim, trial.lengths, trial.poses) else break
     rise = nudge * trial.cost().sqrt() / (trial.cost().sqrt() - eased.cost().sqrt())
     if not (0.02 * level < rise < 10.0 * rig.survey.spacing) { break }
 
     // Stopping short leaves the next fit something to steer by.
     level += 0.9 * rise
-    aim = level_aim(rig, trial.aim.points, level, stays_even)
+    aim = level_aim(rig, trial.aim.points, level, own)
     trial = fit_to(rig, wanted, aim, trial.lengths) else break
   }
 

@@ -21,6 +21,6 @@ test "points that are out of reach are given up, and no others" {
 test "a point between the corners is steered by, if it does worse than they do" {
   rig = samples.uneven_when_reversed().rig()
   wanted = List.filled_by(19, at => Point { speed: 45, current: at - 6 })
-  trial = level_out(rig, wanted, rig.lengths(), false) else panic("no steady shape")
+  trial = level_out(rig, wanted, rig.lengths(), :may_be_uneven) else panic("no steady shape")
   expect trial.aim.points.any(point => -6 < point.current < 12)
 }
