@@ -4,7 +4,7 @@ import ./approval { spares_streamers }
 import ./best { Best, with_lengths }
 import ./fit { Aim, Trial }
 import ./offers { offer_marks }
-import ./rig { Rig }
+import ./problem { Problem }
 import ./starts
 import ./steer
 
@@ -19,15 +19,16 @@ const most_work_for_all_starts = 900
 // it's only done under this cost, which is that of about 3% too much load.
 const cost_of_nearly_approved = 1e-2
 
-// `rig` has an envelope of just its own point.
-pub fn search(rig: Rig) -> Best {
-  claim identical(result.given, rig)
+// The problem's rig has an envelope of just its own point.
+pub fn search(problem: Problem) -> Best {
+  claim identical(result.problem, problem)
 
-  var best = Best.new(rig)
+  rig = problem.rig
+  var best = Best.new(problem)
   work = rig.ropes.size * rig.winched_ropes().size
   if work == 0 or not spares_streamers(rig) { return best }
-  for batch in starts.fresh(rig).chunks(starts_at_once) {
-    for lengths in parallel.map(batch, start => best_from(with_lengths(rig, start)).rig.lengths()) {
+  for batch in starts.fresh(problem).chunks(starts_at_once) {
+    for lengths in parallel.map(batch, start => best_from(problem, start).rig.lengths()) {
       if not best.works() { best.offer(lengths) }
     }
 
@@ -38,9 +39,11 @@ pub fn search(rig: Rig) -> Best {
 }
 
 // Tries for even spacing, then for the closest that's within the limits, and then for any at all.
-fn best_from(start: Rig) -> Best {
+fn best_from(problem: Problem, lengths: [F64]) -> Best {
+  start = Problem { ..problem, rig: with_lengths(problem.rig, lengths) }
+  on_marks = start.rig.lengths()
   var best = Best.new(start)
-  if Trial.fitted(start, Aim { leeway: 0.0, margin: 0.01 }, start.lengths(), rounds) is some(even) {
+  if Trial.fitted(start, Aim { leeway: 0.0, margin: 0.01 }, on_marks, rounds) is some(even) {
     if steer.nearly_works(start, even) { offer_marks(edit best, even) }
     if best.works() { return best }
     if steer.level_out(start, [], even.lengths, :may_be_uneven) is some(closest)
@@ -50,8 +53,8 @@ fn best_from(start: Rig) -> Best {
   }
 
   if best.standing is not none { return best }
-  any_spacing = Aim { leeway: steer.any_error / start.survey.spacing_tolerance, margin: 0.02 }
-  if Trial.fitted(start, any_spacing, start.lengths(), rounds) is some(approved) {
+  any_spacing = Aim { leeway: steer.any_error / start.rig.survey.spacing_tolerance, margin: 0.02 }
+  if Trial.fitted(start, any_spacing, on_marks, rounds) is some(approved) {
     offer_marks(edit best, approved)
   }
 

@@ -4,7 +4,7 @@ import parallel
 import ./fit { Trial }
 import ./levers { Lever, best_changes, damped_cost, predict }
 import ./marks { nearest_mark }
-import ./rig { Rig }
+import ./problem { Problem }
 import ./winch { Winch, to_float }
 
 const damping = 1e-7
@@ -13,13 +13,14 @@ const damping = 1e-7
 type Branch { parent: Size, lengths: List<F64>, cost: F64 }
 
 // Returns up to `width` trials near `start` in which every winch is on a mark, the best first.
-pub fn snap(rig: Rig, start: Trial, width: Int) -> List<Trial> {
+pub fn snap(problem: Problem, start: Trial, width: Int) -> List<Trial> {
   var beam: List<Trial> = [start]
+  rig = problem.rig
   var free = rig.winched_ropes().sorted_by(rope => rig.winch(rope).mark.units)
   while free.pop() is some(rope) and not beam.is_empty() {
     // Slopes are slow to find, so the whole beam shares those of its best trial.
-    [lever] = fit.find_levers(rig, [rope], beam[0]) else return []
-    others = fit.find_levers(rig, free, beam[0])
+    [lever] = fit.find_levers(problem, [rope], beam[0]) else return []
+    others = fit.find_levers(problem, free, beam[0])
     reach = width.ceil_div(2 * beam.size)
     var branches = parallel
       .filled_by(beam.size, parent => {
@@ -30,7 +31,7 @@ pub fn snap(rig: Rig, start: Trial, width: Int) -> List<Trial> {
 
     branches.sort_by(branch => branch.cost)
     trials = parallel.map(branches.first_items(width), branch => {
-      Trial.near(rig, start.aim, branch.lengths, beam[branch.parent].poses)
+      Trial.near(problem, start.aim, branch.lengths, beam[branch.parent].poses)
     })
 
     beam = trials.filter_map(trial => copy trial).sorted_by(trial => trial.cost())

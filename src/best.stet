@@ -1,6 +1,7 @@
 // The best setting so far. A search only proposes lengths. Here they're put on the marks, solved
-// afresh and judged by the same rules as the engineer's own.
+// afresh and judged. For `Problem.of` a rig, that's by the same rules as the engineer's own.
 import ./marks
+import ./problem { Problem }
 import ./rig { Rig, Rope }
 import ./standing { Standing }
 
@@ -21,16 +22,21 @@ pub spec fn is_same_gear(before: Rig, after: Rig) -> Bool {
     and every at in 0..before.ropes.size { is_same_rope(before.ropes[at], after.ropes[at]) }
 }
 
-pub type Best { pub readonly given: Rig, pub readonly rig: Rig, pub readonly standing: Standing? }
-  claim is_same_gear(@given, @rig)
-  claim identical(@standing, Standing.of(@rig))
-  claim identical(@rig, @given)
-    or (@standing is some(now) and if Standing.of(@given) is some(first) { now.beats(first) })
+pub type Best {
+  pub readonly problem: Problem,
+  pub readonly rig: Rig,
+  pub readonly standing: Standing?,
+}
+  claim is_same_gear(@problem.rig, @rig)
+  claim identical(@standing, @problem.standing_of(@rig))
+  claim identical(@rig, @problem.rig)
+    or (@standing is some(now)
+      and if @problem.standing_of(@problem.rig) is some(first) { now.beats(first) })
 
-pub fn Best.new(given: Rig) -> Best {
-  claim identical(result.given, given) and identical(result.rig, given)
+pub fn Best.new(problem: Problem) -> Best {
+  claim identical(result.problem, problem) and identical(result.rig, problem.rig)
 
-  Best { given, rig: given, standing: Standing.of(given) }
+  Best { problem, rig: problem.rig, standing: problem.standing_of(problem.rig) }
 }
 
 pub fn Best.is_even(self) -> Bool { @standing is some(standing) and standing.is_even }
@@ -39,10 +45,10 @@ pub fn Best.works(self) -> Bool { @standing is some(standing) and standing.works
 
 // Takes the marks that are nearest to `lengths`, if they're strictly better.
 pub fn Best.offer(edit self, lengths: [F64]) {
-  claim identical(@given, old @given)
+  claim identical(@problem, old @problem)
 
-  candidate = with_lengths(@given, lengths)
-  standing = Standing.of(candidate) else return
+  candidate = with_lengths(@problem.rig, lengths)
+  standing = @problem.standing_of(candidate) else return
   if @standing is some(held) and not standing.beats(held) { return }
   (@rig, @standing) = (candidate, standing)
 }

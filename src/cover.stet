@@ -17,7 +17,8 @@ const work_for_restarts = 1000
 const cost_of_staying_even = 1e-3
 
 pub fn search(edit best: Best, take starts: List<List<F64>>) {
-  rig = copy best.given
+  problem = copy best.problem
+  rig = problem.rig
   winches = rig.winched_ropes()
   if winches.is_empty() { return }
   wanted = envelope.points(rig).filter(point => spares_streamers(rig_at(rig, point)))
@@ -27,7 +28,7 @@ pub fn search(edit best: Best, take starts: List<List<F64>>) {
   for lengths in starts.first_items(1 + restarts) {
     eased = seek_working(edit best, wanted, lengths)
     if best.works() { return }
-    (kept, start) = steer.most_approvable(rig, wanted, eased) else continue
+    (kept, start) = steer.most_approvable(problem, wanted, eased) else continue
     if kept.size < approved_points(best).size { continue }
     tighten(edit best, kept, start)
     has_tightened = true
@@ -46,8 +47,8 @@ fn seek_working(edit best: Best, wanted: [Point], start: [F64]) -> List<F64> {
     if best.works() { break }
 
     // Each aim begins afresh, since a wide margin can draw every start into the same dead end.
-    trial = steer.fit_alike(best.given, wanted, aim, start) else continue
-    if steer.nearly_works(best.given, trial) { offer_marks(edit best, trial) }
+    trial = steer.fit_alike(best.problem, wanted, aim, start) else continue
+    if steer.nearly_works(best.problem, trial) { offer_marks(edit best, trial) }
     lengths = trial.lengths
   }
 
@@ -62,7 +63,7 @@ fn approved_points(best: Best) -> List<Point> {
 // Offers the closest spacing at which `wanted` are approved, and if it can, one that's even at the
 // ship's own speed and current.
 fn tighten(edit best: Best, wanted: [Point], lengths: [F64]) {
-  if steer.level_out(best.given, wanted, lengths, :stays_even) is some(trial) {
+  if steer.level_out(best.problem, wanted, lengths, :stays_even) is some(trial) {
     if trial.cost() < cost_of_staying_even { offer_marks(edit best, trial) }
 
     // If staying even held nothing back, it's no use to try without.
@@ -70,6 +71,6 @@ fn tighten(edit best: Best, wanted: [Point], lengths: [F64]) {
   }
 
   if best.is_even() and approved_points(best).size >= wanted.size { return }
-  closest = steer.level_out(best.given, wanted, lengths, :may_be_uneven) else return
+  closest = steer.level_out(best.problem, wanted, lengths, :may_be_uneven) else return
   offer_marks(edit best, closest)
 }

@@ -156,7 +156,7 @@ spec fn sets_drag(joint: Joint, name: Text, drag_area: F64) -> Bool {
 }
 
 pub fn Description.rig(self) -> Rig {
-  claim if succeeds { result.streamers.size >= 2 and result.has_rows }
+  claim if succeeds { result.streamers.size >= 2 }
 
   // The rules are applied to the gear that was described: each rope has its own ends, cable and
   // drum, and the streamers have their own figures, in the order in which they were listed.

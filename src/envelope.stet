@@ -95,13 +95,15 @@ pub fn outcome_at(rig: Rig, point: Point) -> Outcome {
 
   moved = rig_at(rig, point)
   :approved(shape) = assess(moved, moved.survey.speed) else return Outcome { point, figures: none }
-  figures = Figures {
-    spacing_error: shape.spacing_error(moved.survey.spacing),
-    is_even: shape.is_even(moved.survey),
+  Outcome { point, figures: Figures.of(moved, shape) }
+}
+
+pub fn Figures.of(rig: Rig, shape: Shape) -> Figures {
+  Figures {
+    spacing_error: shape.spacing_error(rig.survey.spacing),
+    is_even: shape.is_even(rig.survey),
     most_load: most_load(rig, shape),
   }
-
-  Outcome { point, figures }
 }
 
 fn most_load(rig: Rig, shape: Shape) -> F64 {

@@ -17,9 +17,8 @@ type Ray { rope: Size, path: List<Vector>, far_joint: Size }
 
 // Angles in radians, between each two neighbours and then at each rope's far joint. One is negative
 // where two ropes have changed sides.
-pub fn clearances(rig: Rig, shape: Shape, looks_near_ship: Bool = false) -> List<F64> {
+pub fn clearances(rig: Rig, rows: Rows, shape: Shape, looks_near_ship: Bool = false) -> List<F64> {
   twelfths = if looks_near_ship { samples_near_ship + usual_samples } else { copy usual_samples }
-  rows = Rows.of(rig)
   var rays = find_rays(rig, rows, shape)
   stern = rays.map(ray => ray.start().x).max() else panic("the gear is joined to the ship")
   rays.sort_by(ray => (ray.offset_at(stern), bearing(ray.end() - ray.start())))

@@ -5,7 +5,7 @@ import ./winch
 
 fn least_clearance(rig: Rig) -> F64 {
   solved = shape.solve(rig, 4.5) else panic("no steady shape")
-  clearances(rig, solved).min() else panic("there are ropes")
+  clearances(rig, Rows.of(rig), solved).min() else panic("there are ropes")
 }
 
 test "the clearance shrinks as a rope sags toward its neighbour, and goes on below zero" {
@@ -54,5 +54,5 @@ test "a crossing close to the ship is only seen by looking there" {
   rig = samples.wide_rig(pairs, at => if at == drum { metres } else { 0 }, has_centre_rope: true)
   solved = shape.solve(rig, 4.5) else panic("no steady shape")
   expect not approval.find_tangles(solved).is_empty() and least_clearance(rig) > 0.0
-  expect clearances(rig, solved, looks_near_ship: true).any(angle => angle < 0.0)
+  expect clearances(rig, Rows.of(rig), solved, looks_near_ship: true).any(angle => angle < 0.0)
 }

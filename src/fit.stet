@@ -9,8 +9,8 @@ import ./envelope { rig_at }
 import ./fan
 import ./levers { Lever, best_changes, cost_of, predict }
 import ./net { Net, Pose }
-import ./rig { Point, Rig }
-import ./rows { Rows }
+import ./problem { Problem }
+import ./rig { Point }
 import ./shape { Shape }
 import ./statics
 import ./winch { to_float }
@@ -35,18 +35,19 @@ pub data Trial { aim: Aim, lengths: List<F64>, poses: List<Pose>, misses: List<F
 // and a rope that's 1% over its working load costs about 1e-3.
 pub fn Trial.cost(self) -> F64 { cost_of(@misses) }
 
-pub fn Trial.first(rig: Rig, aim: Aim, lengths: [F64]) -> Trial? {
+pub fn Trial.first(problem: Problem, aim: Aim, lengths: [F64]) -> Trial? {
   var poses = List<Pose>()
   for index in 0..=aim.points.size {
-    poses.push(try statics.settle(Leg.of(rig, aim, index).net(lengths)))
+    poses.push(try statics.settle(Leg.of(problem, aim, index).net(lengths)))
   }
 
-  Trial.near(rig, aim, lengths, poses)
+  Trial.near(problem, aim, lengths, poses)
 }
 
 // This is quicker, but needs poses that are close to the ones that these lengths give.
-pub fn Trial.near(rig: Rig, aim: Aim, lengths: [F64], starts: [Pose]) -> Trial? {
-  legs = parallel.filled_by(starts.size, at => Leg.of(rig, aim, at).settled(lengths, starts[at]))
+pub fn Trial.near(problem: Problem, aim: Aim, lengths: [F64], starts: [Pose]) -> Trial? {
+  legs =
+    parallel.filled_by(starts.size, at => Leg.of(problem, aim, at).settled(lengths, starts[at]))
   var poses = List<Pose>(), misses = List<F64>()
   for leg in take legs {
     (pose, found) = try leg
@@ -58,34 +59,39 @@ pub fn Trial.near(rig: Rig, aim: Aim, lengths: [F64], starts: [Pose]) -> Trial? 
 }
 
 // Starts at `lengths`, and fits every winch for at most `rounds` rounds.
-pub fn Trial.fitted(rig: Rig, aim: Aim, lengths: [F64], rounds: Int) -> Trial? {
-  improve(rig, rig.winched_ropes(), try Trial.first(rig, aim, lengths), rounds)
+pub fn Trial.fitted(problem: Problem, aim: Aim, lengths: [F64], rounds: Int) -> Trial? {
+  improve(problem, problem.rig.winched_ropes(), try Trial.first(problem, aim, lengths), rounds)
 }
 
 // The misses at one point, which needn't be among the aim's.
-pub fn misses_at(rig: Rig, aim: Aim, lengths: [F64], point: Point) -> List<F64>? {
-  leg = Leg.at(rig, aim, point)
-  Trial.first(leg.rig, leg.aim, lengths)?.misses
+pub fn misses_at(problem: Problem, aim: Aim, lengths: [F64], point: Point) -> List<F64>? {
+  leg = Leg.at(problem, aim, point)
+  Trial.first(leg.problem, leg.aim, lengths)?.misses
 }
 
 // The rig at one speed and current, and what's aimed for there.
-type Leg { rig: Rig, aim: Aim }
+type Leg { problem: Problem, aim: Aim }
 
 // Legs are numbered as a trial's poses are.
-fn Leg.of(rig: Rig, aim: Aim, index: Int) -> Leg {
-  if index == 0 { Leg { rig, aim: copy aim } } else { Leg.at(rig, aim, aim.points[index - 1]) }
+fn Leg.of(problem: Problem, aim: Aim, index: Int) -> Leg {
+  if index == 0 {
+    Leg { problem, aim: copy aim }
+  } else {
+    Leg.at(problem, aim, aim.points[index - 1])
+  }
 }
 
-fn Leg.at(rig: Rig, aim: Aim, point: Point) -> Leg {
-  Leg { rig: rig_at(rig, point), aim: Aim { leeway: aim.point_leeway, margin: aim.margin } }
+fn Leg.at(problem: Problem, aim: Aim, point: Point) -> Leg {
+  moved = Problem { ..problem, rig: rig_at(problem.rig, point) }
+  Leg { problem: moved, aim: Aim { leeway: aim.point_leeway, margin: aim.margin } }
 }
 
-fn Leg.net(self, lengths: [F64]) -> Net { Net.of(@rig, lengths, @rig.survey.speed) }
+fn Leg.net(self, lengths: [F64]) -> Net { Net.of(@problem.rig, lengths, @problem.rig.survey.speed) }
 
 fn Leg.settled(self, lengths: [F64], start: Pose) -> (Pose, List<F64>)? {
   net = @net(lengths)
   pose = try statics.settle_from(net, start)
-  (pose, find_misses(@rig, @aim, lengths, Shape.of(@rig, net, pose)))
+  (pose, find_misses(@problem, @aim, lengths, Shape.of(@problem.rig, net, pose)))
 }
 
 // For each of `ropes`, the misses once it alone has been paid out by a nudge.
@@ -96,7 +102,7 @@ fn Leg.nudged_misses(self, ropes: [Size], lengths: [F64], pose: Pose) -> List<Li
     nudged[rope] += nudge_for(lengths[rope])
     net = @net(nudged)
     moved = try statics.settle_nudged(net, pose, copy springs, rope)
-    find_misses(@rig, @aim, nudged, Shape.of(@rig, net, moved))
+    find_misses(@problem, @aim, nudged, Shape.of(@problem.rig, net, moved))
   })
 }
 
@@ -104,8 +110,10 @@ fn nudge_for(length: F64) -> F64 { 1e-6 * length }
 
 // The weights make the limits stiff beside the spacing, so that if the two conflict, it's the
 // spacing that gives way.
-fn find_misses(rig: Rig, aim: Aim, lengths: [F64], shape: Shape) -> List<F64> {
+fn find_misses(problem: Problem, aim: Aim, lengths: [F64], shape: Shape) -> List<F64> {
+  rig = problem.rig
   survey = rig.survey
+  rows = problem.rows()
   var misses = List<F64>()
   for gap in shape.gaps() {
     for error in [gap - survey.spacing, survey.spacing - gap] {
@@ -113,7 +121,7 @@ fn find_misses(rig: Rig, aim: Aim, lengths: [F64], shape: Shape) -> List<F64> {
     }
   }
 
-  straightness = bight.straightness(rig, Rows.of(rig), shape)
+  straightness = bight.straightness(rig, rows, shape)
   for at, rope in rig.ropes {
     line = shape.ropes[at]
     misses.push(3.0 * ((line.most_tension / rope.cable.working_load).ln() + aim.margin))
@@ -126,22 +134,23 @@ fn find_misses(rig: Rig, aim: Aim, lengths: [F64], shape: Shape) -> List<F64> {
   }
 
   // An envelope often takes ropes to the very edge of crossing.
-  angles = fan.clearances(rig, shape, looks_near_ship: survey.envelope is not none)
+  angles = fan.clearances(rig, rows, shape, looks_near_ship: survey.envelope is not none)
   for angle in angles { misses.push(10.0 * (aim.margin / 10.0 - angle)) }
   misses
 }
 
 // Changes the lengths of `ropes` for at most `rounds` rounds, and returns the best trial.
-pub fn improve(rig: Rig, ropes: [Size], start: Trial, rounds: Int) -> Trial {
+pub fn improve(problem: Problem, ropes: [Size], start: Trial, rounds: Int) -> Trial {
   var best = start, damping = 1e-5
-  good_enough = (0.01 * rig.survey.spacing_tolerance / rig.survey.spacing).powi(2)
+  survey = problem.rig.survey
+  good_enough = (0.01 * survey.spacing_tolerance / survey.spacing).powi(2)
   for _ in 0..rounds {
     before = best.cost()
     if before <= good_enough { break }
-    levers = find_levers(rig, ropes, best)
+    levers = find_levers(problem, ropes, best)
     loop {
       if damping > 1e3 { return best }
-      if stepped(rig, levers, best, damping) is some(next) and next.cost() < before {
+      if stepped(problem, levers, best, damping) is some(next) and next.cost() < before {
         best = next
         break
       }
@@ -158,9 +167,9 @@ pub fn improve(rig: Rig, ropes: [Size], start: Trial, rounds: Int) -> Trial {
 }
 
 // A rope that can't be moved without losing the steady shape gets no lever.
-pub fn find_levers(rig: Rig, ropes: [Size], trial: Trial) -> List<Lever> {
+pub fn find_levers(problem: Problem, ropes: [Size], trial: Trial) -> List<Lever> {
   legs = parallel.filled_by(trial.poses.size, index => {
-    Leg.of(rig, trial.aim, index).nudged_misses(ropes, trial.lengths, trial.poses[index])
+    Leg.of(problem, trial.aim, index).nudged_misses(ropes, trial.lengths, trial.poses[index])
   })
 
   var found = List<Lever>()
@@ -178,7 +187,7 @@ pub fn find_levers(rig: Rig, ropes: [Size], trial: Trial) -> List<Lever> {
 
 // Tensions depend so sharply on lengths that a long step lands well off its prediction. So the step
 // is aimed again, allowing for that difference, for as long as that helps.
-fn stepped(rig: Rig, levers: [Lever], trial: Trial, damping: F64) -> Trial? {
+fn stepped(problem: Problem, levers: [Lever], trial: Trial, damping: F64) -> Trial? {
   var misses = trial.misses, best: Trial? = none
   for _ in 0..6 {
     changes = best_changes(levers, misses, damping) else break
@@ -186,7 +195,7 @@ fn stepped(rig: Rig, levers: [Lever], trial: Trial, damping: F64) -> Trial? {
     for at, lever in levers { lengths[lever.rope] += changes[at] }
     if lengths.any(length => length <= 0.0) { break }
     near = if best is some(last) { last.poses } else { trial.poses }
-    next = Trial.near(rig, trial.aim, lengths, near) else break
+    next = Trial.near(problem, trial.aim, lengths, near) else break
     if best is some(last) and last.cost() <= next.cost() { break }
     misses = predict(next.misses, levers, changes.map(change => -change))
     best = next

@@ -1,7 +1,7 @@
 // Turns lengths that fall anywhere into whole winch marks, losing as little spacing as it can.
 import ./fit { Trial }
 import ./levers { cost_of, predict }
-import ./rig { Rig }
+import ./problem { Problem }
 import ./winch { Winch, to_float }
 
 // How many of the moves that look best are really tried, in each round of polishing.
@@ -9,9 +9,9 @@ const moves_to_try = 12
 const max_moves = 100
 
 // Returns a trial near `start` in which every winch is on a mark.
-pub fn snap(rig: Rig, start: Trial) -> Trial? {
-  var trial = try rounded(rig, start)
-  polish(rig, edit trial, max_moves)
+pub fn snap(problem: Problem, start: Trial) -> Trial? {
+  var trial = try rounded(problem, start)
+  polish(problem, edit trial, max_moves)
   trial
 }
 
@@ -21,14 +21,15 @@ pub fn nearest_mark(winch: Winch, length: F64) -> Int {
 
 // One mark can shift a gap by metres, so rounding every winch at once would spoil the spacing. This
 // rounds them one at a time, the coarsest first, and lets the others make up for each.
-fn rounded(rig: Rig, start: Trial) -> Trial? {
+fn rounded(problem: Problem, start: Trial) -> Trial? {
   var trial = start
+  rig = problem.rig
   var free = rig.winched_ropes().sorted_by(rope => rig.winch(rope).mark.units)
   while free.pop() is some(rope) {
     var lengths = trial.lengths
     winch = rig.winch(rope)
     lengths[rope] = to_float(winch.mark * nearest_mark(winch, lengths[rope]))
-    trial = fit.improve(rig, free, try Trial.near(rig, trial.aim, lengths, trial.poses), 2)
+    trial = fit.improve(problem, free, try Trial.near(problem, trial.aim, lengths, trial.poses), 2)
   }
 
   trial
@@ -38,11 +39,11 @@ fn rounded(rig: Rig, start: Trial) -> Trial? {
 type Notch { rope: Size, length: F64, effects: List<F64> }
 
 // Moves one or two winches by a mark, for as long as that helps, up to `moves` times.
-pub fn polish(rig: Rig, edit trial: Trial, moves: Int) {
+pub fn polish(problem: Problem, edit trial: Trial, moves: Int) {
   for _ in 0..moves {
     var is_better = false
-    for lengths in promising_moves(rig, trial) {
-      next = Trial.near(rig, trial.aim, lengths, trial.poses) else continue
+    for lengths in promising_moves(problem, trial) {
+      next = Trial.near(problem, trial.aim, lengths, trial.poses) else continue
       if next.cost() < trial.cost() {
         trial = next
         is_better = true
@@ -54,10 +55,10 @@ pub fn polish(rig: Rig, edit trial: Trial, moves: Int) {
   }
 }
 
-fn find_notches(rig: Rig, trial: Trial) -> List<Notch> {
+fn find_notches(problem: Problem, trial: Trial) -> List<Notch> {
   var notches = List<Notch>()
-  for lever in fit.find_levers(rig, rig.winched_ropes(), trial) {
-    (winch, now) = (rig.winch(lever.rope), trial.lengths[lever.rope])
+  for lever in fit.find_levers(problem, problem.rig.winched_ropes(), trial) {
+    (winch, now) = (problem.rig.winch(lever.rope), trial.lengths[lever.rope])
     for direction in [-1, 1] {
       moved = winch.at_mark(nearest_mark(winch, now) + direction) else continue
       length = to_float(moved.paid_out)
@@ -70,8 +71,8 @@ fn find_notches(rig: Rig, trial: Trial) -> List<Notch> {
 }
 
 // The lengths after each of the moves that the slopes rate best, in order.
-fn promising_moves(rig: Rig, trial: Trial) -> List<List<F64>> {
-  notches = find_notches(rig, trial)
+fn promising_moves(problem: Problem, trial: Trial) -> List<List<F64>> {
+  notches = find_notches(problem, trial)
   var moves = List<(F64, List<Size>)>()
   for i, first in notches {
     after_first = first.applied_to(trial.misses)

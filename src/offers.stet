@@ -16,15 +16,16 @@ const widest_beam = 24
 
 // Offers the settings near `trial` that do best at the points that it steered by.
 pub fn offer_marks(edit best: Best, trial: Trial) {
-  rig = copy best.given
+  problem = copy best.problem
+  rig = problem.rig
   places = work_for_beam.ceil_div(rig.ropes.size * rig.winched_ropes().size.pow(2))
-  var found = beam.snap(rig, trial, min(places, widest_beam))
+  var found = beam.snap(problem, trial, min(places, widest_beam))
   var polished = copy (found.first() else return)
-  marks.polish(rig, edit polished, polishing_moves)
+  marks.polish(problem, edit polished, polishing_moves)
   if polished.lengths != found[0].lengths { found.insert(0, polished) }
 
   standings = parallel.map(found, each => {
-    Standing.over(with_lengths(rig, each.lengths), trial.aim.points)
+    problem.standing_over(with_lengths(rig, each.lengths), trial.aim.points)
   })
 
   var ranked = List<(Standing, Size)>()

@@ -49,10 +49,6 @@ pub data Rig {
   joints: List<Joint>,
   ropes: List<Rope>,
   streamers: List<Streamer>,  // These are in order from port to starboard.
-
-  // Whether ropes that are joined end to end are taken together. This is only ever false in the
-  // first search's own copy of a rig.
-  has_rows: Bool = true,
 }
 
 // The rigs are the same, except that any of the ropes may have `from` and `to` exchanged.

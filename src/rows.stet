@@ -10,16 +10,20 @@ pub data Step { rope: Size, from: Size, to: Size }
 pub fn Rows.of(rig: Rig) -> Rows {
   claim result.ends.size == rig.ropes.size
 
-  ends = List.filled_by(rig.ropes.size, at => {
+  ends = find_ends(rig)
+  Rows { is_splice: find_splices(rig.joints, rig.streamers, ends), ends }
+}
+
+// Each rope is a row by itself, however it's joined.
+pub fn Rows.apart(rig: Rig) -> Rows {
+  Rows { ends: find_ends(rig), is_splice: List.filled(rig.joints.size, false) }
+}
+
+fn find_ends(rig: Rig) -> List<(Int, Int)> {
+  List.filled_by(rig.ropes.size, at => {
     rope = rig.ropes[at]
     (min(rope.from, rope.to), max(rope.from, rope.to))
   })
-
-  if not rig.has_rows {
-    return Rows { ends, is_splice: List.filled(rig.joints.size, false) }
-  }
-
-  Rows { is_splice: find_splices(rig.joints, rig.streamers, ends), ends }
 }
 
 fn find_splices(joints: [Joint], streamers: [Streamer], ends: [(Int, Int)]) -> List<Bool> {

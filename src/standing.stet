@@ -136,6 +136,10 @@ fn Standing.with_own_error(rig: Rig, points: [Point], own_error: F64) -> Standin
   }
 
   outcomes = parallel.map(points, point => envelope.outcome_at(rig, point))
+  Standing.from_outcomes(rig, own_error, outcomes)
+}
+
+pub fn Standing.from_outcomes(rig: Rig, own_error: F64, take outcomes: List<Outcome>) -> Standing {
   var worst_error = own_error
   for outcome in outcomes {
     if outcome.figures is some(figures) { worst_error = max(worst_error, figures.spacing_error) }

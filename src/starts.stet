@@ -3,6 +3,7 @@
 import ./best { with_lengths }
 import ./estimate { estimate }
 import ./net { Net }
+import ./problem { Problem }
 import ./rig { Rig }
 import ./rows { Rows, Step }
 import ./winch { to_float }
@@ -13,28 +14,33 @@ const nearby_setbacks = [1.0, 0.7, 1.4]
 // The same, as a multiple of the width of the spread, and with the likeliest first.
 const fresh_setbacks = [0.35, 0.6, 1.0, 0.2, 0.45, 1.6, 2.5]
 
-pub fn nearby(rig: Rig) -> List<List<F64>> {
-  [rig.lengths()] + nearby_setbacks.filter_map(factor => heads_abreast(rig, now => now * factor))
+pub fn nearby(problem: Problem) -> List<List<F64>> {
+  rig = problem.rig
+  rows = problem.rows()
+  [rig.lengths()]
+    + nearby_setbacks.filter_map(factor => heads_abreast(rig, rows, now => now * factor))
 }
 
 // After the first, these hardly depend on the lengths that were given.
-pub fn fresh(rig: Rig) -> List<List<F64>> {
+pub fn fresh(problem: Problem) -> List<List<F64>> {
+  rig = problem.rig
+  rows = problem.rows()
   width = rig.survey.spacing * F64(rig.streamers.size - 1)
-  (least, most) = setback_limits(rig)
+  (least, most) = setback_limits(rig, rows)
   var setbacks = List<F64>()
   for factor in fresh_setbacks { setbacks.push_unique(min(max(factor * width, least), most)) }
 
   // In a tangle, a deflector may be nearest to the wrong head, so this takes two passes.
   [rig.lengths()] + setbacks.filter_map(setback => {
-    heads_abreast(with_lengths(rig, try heads_abreast(rig, _ => setback)), _ => setback)
+    rough = try heads_abreast(rig, rows, _ => setback)
+    heads_abreast(with_lengths(rig, rough), rows, _ => setback)
   })
 }
 
 // How far astern the lead-ins could hold the heads abreast. If no distance suits them all, it's the
 // range over which they disagree.
-fn setback_limits(rig: Rig) -> (F64, F64) {
+fn setback_limits(rig: Rig, rows: Rows) -> (F64, F64) {
   flow = rig.flow_at(rig.survey.speed)
-  rows = Rows.of(rig)
   var least = 0.0, most = F64.infinity()
   for at, streamer in rig.streamers {
     for index, rope in rig.ropes {
@@ -72,7 +78,7 @@ fn slot(rig: Rig, streamer: Int) -> F64 {
 // The lengths at which straight ropes would hold the streamers' heads abreast and evenly apart.
 // Each other joint goes along with the head that's nearest to it, and a deflector lies abeam of
 // that. `setback_from` is given how far astern the heads are now, and says how far they should be.
-fn heads_abreast(rig: Rig, setback_from: fn(F64) -> F64) -> List<F64>? {
+fn heads_abreast(rig: Rig, rows: Rows, setback_from: fn(F64) -> F64) -> List<F64>? {
   var lengths = rig.lengths()
   net = Net.of(rig, lengths, rig.survey.speed)
   places = (try estimate(net)).places
@@ -89,7 +95,6 @@ fn heads_abreast(rig: Rig, setback_from: fn(F64) -> F64) -> List<F64>? {
   })
 
   // The winches in a row of ropes share what its fixed ones leave.
-  rows = Rows.of(rig)
   for rope in rig.winched_ropes() {
     row = rows.row_of(rope)
     chord = (moved[row[row.size - 1].to] - moved[row[0].from]).length()

@@ -2,7 +2,8 @@
 // few of them. Lengths here needn't be on marks, and what's found is only a proposal.
 import parallel
 import ./fit { Aim, Trial }
-import ./rig { Point, Rig }
+import ./problem { Problem }
+import ./rig { Point, Survey }
 
 // How far inside its limits a rope is aimed, once there's no room to spare.
 const slim_margin = 0.002
@@ -35,23 +36,23 @@ fn corners(among: [Point]) -> List<Point> {
 }
 
 // Fits `lengths` to `wanted`, with the same aim there as at the ship's own speed and current.
-pub fn fit_alike(rig: Rig, wanted: [Point], aim: Aim, lengths: [F64]) -> Trial? {
-  fit_to(rig, wanted, Aim { ..aim, points: corners(wanted), point_leeway: aim.leeway }, lengths)
+pub fn fit_alike(problem: Problem, wanted: [Point], aim: Aim, lengths: [F64]) -> Trial? {
+  fit_to(problem, wanted, Aim { ..aim, points: corners(wanted), point_leeway: aim.leeway }, lengths)
 }
 
 // Steers by the aim's points, and then by one more of `wanted` if they don't stand for it.
-fn fit_to(rig: Rig, wanted: [Point], aim: Aim, lengths: [F64]) -> Trial? {
-  trial = try Trial.fitted(rig, aim, lengths, 12)
-  point = most_neglected(rig, wanted, trial) else return trial
-  Trial.fitted(rig, Aim { ..aim, points: aim.points + [point] }, trial.lengths, 6) else trial
+fn fit_to(problem: Problem, wanted: [Point], aim: Aim, lengths: [F64]) -> Trial? {
+  trial = try Trial.fitted(problem, aim, lengths, 12)
+  point = most_neglected(problem, wanted, trial) else return trial
+  Trial.fitted(problem, Aim { ..aim, points: aim.points + [point] }, trial.lengths, 6) else trial
 }
 
 // The point at which some miss is furthest beyond any like it that the trial has seen.
-fn most_neglected(rig: Rig, wanted: [Point], trial: Trial) -> Point? {
+fn most_neglected(problem: Problem, wanted: [Point], trial: Trial) -> Point? {
   var seen = List.filled(trial.misses.size / trial.poses.size, 0.0)
   for at, miss in trial.misses { seen[at % seen.size] = max(seen[at % seen.size], miss) }
   excesses = parallel.map(wanted, point => {
-    misses = fit.misses_at(rig, trial.aim, trial.lengths, point) else return 0.0
+    misses = fit.misses_at(problem, trial.aim, trial.lengths, point) else return 0.0
     var most = 0.0
     for row, miss in misses { most = max(most, miss - seen[row]) }
     most
@@ -62,17 +63,17 @@ fn most_neglected(rig: Rig, wanted: [Point], trial: Trial) -> Point? {
 }
 
 // Returns true if the trial is within every limit and tolerance, or very nearly.
-pub fn nearly_works(rig: Rig, trial: Trial) -> Bool {
+pub fn nearly_works(problem: Problem, trial: Trial) -> Bool {
   bare = Aim { ..trial.aim, leeway: 1.0, point_leeway: 1.0, margin: 0.0 }
-  Trial.near(rig, bare, trial.lengths, trial.poses) is some(judged)
+  Trial.near(problem, bare, trial.lengths, trial.poses) is some(judged)
     and judged.cost() < cost_of_nearly_working
 }
 
 // Allows a spacing error of `level` metres, but with `:stays_even` no more at the ship's own speed
 // and current than is even there.
-fn level_aim(rig: Rig, points: [Point], level: F64, own: OwnSpacing) -> Aim {
-  envelope = rig.survey.envelope else panic("only an envelope is steered for")
-  leeway = level / rig.survey.spacing_tolerance
+fn level_aim(survey: Survey, points: [Point], level: F64, own: OwnSpacing) -> Aim {
+  envelope = survey.envelope else panic("only an envelope is steered for")
+  leeway = level / survey.spacing_tolerance
   Aim {
     leeway: if own is :stays_even { min(leeway, even_leeway) } else { leeway },
     margin: slim_margin,
@@ -83,14 +84,18 @@ fn level_aim(rig: Rig, points: [Point], level: F64, own: OwnSpacing) -> Aim {
 
 // Returns as many of `wanted` as seem approvable at once, whatever the spacing, and lengths for
 // them. It gives up those that are furthest out of reach, until the rest are met.
-pub fn most_approvable(rig: Rig, wanted: [Point], start: [F64]) -> (List<Point>, List<F64>)? {
+pub fn most_approvable(
+  problem: Problem,
+  wanted: [Point],
+  start: [F64],
+) -> (List<Point>, List<F64>)? {
   var kept = copy wanted, lengths = copy start
   for _ in 0..10 {
-    aim = level_aim(rig, corners(kept), any_error, :may_be_uneven)
-    lengths = (try fit_to(rig, kept, aim, lengths)).lengths
+    aim = level_aim(problem.rig.survey, corners(kept), any_error, :may_be_uneven)
+    lengths = (try fit_to(problem, kept, aim, lengths)).lengths
     bare = Aim { ..aim, margin: 0.0 }
     var worst = parallel.map(kept, point => {
-      (point, fit.misses_at(rig, bare, lengths, point)?.max() else F64.infinity())
+      (point, fit.misses_at(problem, bare, lengths, point)?.max() else F64.infinity())
     })
 
     failing = worst.count(((_, miss)) => miss > negligible)
@@ -106,20 +111,22 @@ pub fn most_approvable(rig: Rig, wanted: [Point], start: [F64]) -> (List<Point>,
 //
 // A fit that allows no error gives up a little of everything, limits included. So the level that's
 // allowed is raised, by Newton's method, towards the least at which nothing is missed.
-pub fn level_out(rig: Rig, wanted: [Point], lengths: [F64], own: OwnSpacing) -> Trial? {
+pub fn level_out(problem: Problem, wanted: [Point], lengths: [F64], own: OwnSpacing) -> Trial? {
+  survey = problem.rig.survey
   var level = 0.0
-  var trial = try fit_to(rig, wanted, level_aim(rig, corners(wanted), level, own), lengths)
+  exact_aim = level_aim(survey, corners(wanted), level, own)
+  var trial = try fit_to(problem, wanted, exact_aim, lengths)
   for _ in 0..4 {
-    nudge = 1e-6 * rig.survey.spacing
-    eased_aim = level_aim(rig, trial.aim.points, level + nudge, own)
-    eased = Trial.near(rig, eased_aim, trial.lengths, trial.poses) else break
+    nudge = 1e-6 * survey.spacing
+    eased_aim = level_aim(survey, trial.aim.points, level + nudge, own)
+    eased = Trial.near(problem, eased_aim, trial.lengths, trial.poses) else break
     rise = nudge * trial.cost().sqrt() / (trial.cost().sqrt() - eased.cost().sqrt())
-    if not (0.02 * level < rise < 10.0 * rig.survey.spacing) { break }
+    if not (0.02 * level < rise < 10.0 * survey.spacing) { break }
 
     // Stopping short leaves the next fit something to steer by.
     level += 0.9 * rise
-    aim = level_aim(rig, trial.aim.points, level, own)
-    trial = fit_to(rig, wanted, aim, trial.lengths) else break
+    aim = level_aim(survey, trial.aim.points, level, own)
+    trial = fit_to(problem, wanted, aim, trial.lengths) else break
   }
 
   trial

@@ -13,7 +13,7 @@ test "points that are out of reach are given up, and no others" {
   described.ropes[2].drum = none
   rig = described.rig()
   wanted = [45, 46, 47, 49, 50, 51].map(speed => Point { speed, current: 3 })
-  (kept, _) = most_approvable(rig, wanted, rig.lengths()) else panic("no steady shape")
+  (kept, _) = most_approvable(Problem.of(rig), wanted, rig.lengths()) else panic("no steady shape")
   expect kept.map(point => point.speed).sorted() == [45, 46, 47]
 }
 
@@ -21,6 +21,7 @@ test "points that are out of reach are given up, and no others" {
 test "a point between the corners is steered by, if it does worse than they do" {
   rig = samples.uneven_when_reversed().rig()
   wanted = List.filled_by(19, at => Point { speed: 45, current: at - 6 })
-  trial = level_out(rig, wanted, rig.lengths(), :may_be_uneven) else panic("no steady shape")
+  trial =
+    level_out(Problem.of(rig), wanted, rig.lengths(), :may_be_uneven) else panic("no steady shape")
   expect trial.aim.points.any(point => -6 < point.current < 12)
 }

@@ -8,10 +8,11 @@ import ./cover
 import ./envelope { holds_throughout, is_approved_and_even }
 import ./fit { Aim, Trial, aims }
 import ./marks
+import ./problem { Problem }
 import ./rig { Envelope, Point, Rig }
 import ./rows { Rows }
 import ./speeds { whole_tenths }
-import ./standing { approved_error, is_improvement }
+import ./standing { is_improvement }
 import ./starts
 
 const rounds = 40
@@ -34,7 +35,7 @@ pub fn trim(rig: Rig) -> Rig {
     identical(result, rig)
   }
 
-  var best = Best.new(rig)
+  var best = Best.new(Problem.of(rig))
   if best.works() { return best.rig }
 
   search_first(edit best, :one_by_one)
@@ -49,38 +50,38 @@ type Pace = one_by_one | all_at_once
 // This takes each rope by itself, so that it chooses what it always has (rule 11 in NOTES.md). Its
 // choice is then judged with the ropes in their rows.
 fn search_first(edit best: Best, pace: Pace) {
-  if not Rows.of(best.given).has_splices() { return search_nearby(edit best, pace) }
-  var apart = Best.new(Rig { ..best.given, has_rows: false })
+  if not best.problem.rows().has_splices() { return search_nearby(edit best, pace) }
+  var apart = Best.new(best.problem.rope_by_rope())
   if not apart.works() { search_nearby(edit apart, pace) }
   best.offer(apart.rig.lengths())
 }
 
 fn search_nearby(edit best: Best, pace: Pace) {
-  rig = copy best.given
-  nearby = starts.nearby(rig)
+  nearby = starts.nearby(best.problem)
   if not best.is_even() { seek_even(edit best, nearby, pace) }
-  if rig.survey.envelope is not none { cover.search(edit best, [best.rig.lengths()] + nearby) }
+  if best.problem.rig.survey.envelope is not none {
+    cover.search(edit best, [best.rig.lengths()] + nearby)
+  }
 }
 
 fn seek_even(edit best: Best, nearby: [List<F64>], pace: Pace) {
-  rig = copy best.given
+  problem = copy best.problem
+  rig = problem.rig
   tries = nearby.flat_map(lengths => aims.map(aim => (lengths, aim)))
   for batch in tries.chunks(if pace is :one_by_one { 1 } else { tries.size }) {
-    for outcome in parallel.map(batch, ((lengths, aim)) => fit_to_marks(rig, aim, lengths)) {
+    for outcome in parallel.map(batch, ((lengths, aim)) => fit_to_marks(problem, aim, lengths)) {
       found = outcome else continue
       best.offer(found)
 
       // An even setting ends this search, even if it lost for what it does to the envelope.
-      if approved_error(with_lengths(rig, found)) is some(error)
-          and error <= rig.survey.spacing_tolerance {
-        return
-      }
+      own = problem.standing_over(with_lengths(rig, found), [])
+      if own is some(standing) and standing.is_even { return }
     }
   }
 }
 
 fn search_further(edit best: Best) {
-  rig = copy best.given
+  rig = copy best.problem.rig
 
   // The envelope gets another search if the first didn't see its rows, or there's a better start.
   var start = if Rows.of(rig).has_splices() { some(best.rig.lengths()) } else { none }
@@ -102,9 +103,9 @@ fn search_further(edit best: Best) {
 // to the limits, and give up spacing to stay inside them.
 fn search_own_point(rig: Rig) -> Best {
   alone = at_own_point(rig)
-  var own = afresh.search(alone)
+  var own = afresh.search(Problem.of(alone))
   if own.works() or alone == rig { return own }
-  var near = Best.new(alone)
+  var near = Best.new(Problem.of(alone))
   search_first(edit near, :all_at_once)
   own.offer(near.rig.lengths())
   own
@@ -123,6 +124,6 @@ fn at_own_point(rig: Rig) -> Rig {
   alone
 }
 
-fn fit_to_marks(rig: Rig, aim: Aim, lengths: [F64]) -> List<F64>? {
-  marks.snap(rig, try Trial.fitted(rig, aim, lengths, rounds))?.lengths
+fn fit_to_marks(problem: Problem, aim: Aim, lengths: [F64]) -> List<F64>? {
+  marks.snap(problem, try Trial.fitted(problem, aim, lengths, rounds))?.lengths
 }

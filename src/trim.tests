@@ -3,6 +3,7 @@ import ./net { Net }
 import ./rig { Envelope, Payout, Point, Rope }
 import ./samples { Ring, add_ring }
 import ./shape { Shape }
+import ./standing { approved_error }
 import ./winch { Length, Metres, Winch }
 
 // The example, with spreaders that are long enough to allow for their sag.
@@ -16,6 +17,8 @@ fn is_even(rig: Rig) -> Bool {
   assess(rig, rig.survey.speed) is :approved(shape)
     and shape.gaps().all(gap => (gap - rig.survey.spacing).abs() <= rig.survey.spacing_tolerance)
 }
+
+fn works(rig: Rig) -> Bool { Best.new(Problem.of(rig)).works() }
 
 fn set_marks(edit rig: Rig, rope: Size, marks: Int) {
   rig.ropes[rope].payout = :winched(rig.winch(rope).at_mark(marks) else panic("no such mark"))
@@ -120,7 +123,7 @@ test "coarse marks give even spacing where rounding each winch by itself doesn't
     rig.ropes[rope].payout = :winched(Winch.new(10, 800, rig.ropes[rope].length()))
   }
 
-  exact = Trial.fitted(rig, aims[0], rig.lengths(), 40) else panic("no steady shape")
+  exact = Trial.fitted(Problem.of(rig), aims[0], rig.lengths(), 40) else panic("no steady shape")
   fitted = Shape.of(rig, Net.of(rig, exact.lengths, 4.5), exact.poses[0])
   expect fitted.spacing_error(100.0) < 0.02
   expect not is_even(with_lengths(rig, exact.lengths)) and is_even(trim(rig))
@@ -324,12 +327,21 @@ test "a rig with junctions gets the setting that it always has, if that works" {
     == [480.0, 451.0, 429.0, 414.0, 413.0, 428.0, 449.0, 484.0]
 }
 
+test "the first search stops at its first even setting, though that hides a bight" {
+  var apart = Best.new(Problem.of(samples.with_long_spreaders(116).rig()).rope_by_rope())
+  search_nearby(edit apart, :one_by_one)
+  expect apart.rig.lengths()[..8] == [482.0, 446.0, 424.0, 427.0, 426.0, 423.0, 445.0, 484.0]
+}
+
 test "if the first search's setting hides a bight, one that works is found, for any envelope too" {
   set_time_limit(120s)
   var rig = samples.with_long_spreaders(each(112, 116)).rig()
   (low, high) = (Point { speed: 44, current: 1 }, Point { speed: 45, current: 3 })
   rig.survey.envelope = each(none, some(Envelope { low, high, spacing_tolerance: 1.0 }))
-  hiding = Rig { ..trim(Rig { ..rig, has_rows: false }), has_rows: true }
+  var apart = Best.new(Problem.of(rig).rope_by_rope())
+  search_nearby(edit apart, :one_by_one)
+  expect apart.works()
+  hiding = apart.rig
   expect assess(hiding, 4.5) is :strained(_, faults) and faults.all(fault => fault is :bight(_))
-  expect Best.new(trim(rig)).works() and Best.new(trim(hiding)).works()
+  expect works(trim(rig)) and works(trim(hiding))
 }
