@@ -19,7 +19,7 @@ const most_work_for_all_starts = 900
 // it's only done under this cost, which is that of about 3% too much load.
 const cost_of_nearly_approved = 1e-2
 
-// The problem's rig has an envelope of just its own point.
+// `problem` comes from `Problem.at_own_point`.
 pub fn search(problem: Problem) -> Best {
   claim identical(result.problem, problem)
 

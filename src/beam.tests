@@ -1,9 +1,9 @@
 import ./best { with_lengths }
 import ./description { Drum }
 import ./fit { aims }
+import ./rig { Rig }
 import ./samples
 import ./standing { approved_error }
-import ./rig { Rig }
 
 fn fitted(rig: Rig) -> Trial {
   Trial.fitted(Problem.of(rig), aims[0], rig.lengths(), 40) else panic("no steady shape")

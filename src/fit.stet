@@ -133,8 +133,7 @@ fn find_misses(problem: Problem, aim: Aim, lengths: [F64], shape: Shape) -> List
     }
   }
 
-  // An envelope often takes ropes to the very edge of crossing.
-  angles = fan.clearances(rig, rows, shape, looks_near_ship: survey.envelope is not none)
+  angles = fan.clearances(rig, rows, shape, problem.looks_near_ship)
   for angle in angles { misses.push(10.0 * (aim.margin / 10.0 - angle)) }
   misses
 }

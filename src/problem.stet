@@ -4,9 +4,10 @@ import parallel
 import ./approval { assess }
 import ./bight { is_bight }
 import ./envelope { Figures, Outcome, rig_at }
-import ./rig { Point, Rig }
+import ./rig { Envelope, Point, Rig }
 import ./rows { Rows }
 import ./shape { Shape }
+import ./speeds { whole_tenths }
 import ./standing { Standing }
 
 pub data Problem {
@@ -14,9 +15,45 @@ pub data Problem {
 
   // If this is false, the search takes each rope by itself, and overlooks a bight in a row.
   follows_rows: Bool,
+
+  // Whether it goes on past its usual margins, to the very limits, by `cover.search`.
+  goes_to_limits: Bool,
+
+  // Whether it also keeps ropes apart close to the ship, where they can cross if there's little
+  // room to spare.
+  looks_near_ship: Bool,
 }
 
-pub fn Problem.of(rig: Rig) -> Problem { Problem { rig, follows_rows: true } }
+// Covering an envelope often takes ropes to their limits, and to the very edge of crossing. For one
+// speed and current there's usually room to spare, and the search is quicker without either.
+pub fn Problem.of(rig: Rig) -> Problem {
+  has_envelope = rig.survey.envelope is not none
+  Problem { rig, follows_rows: true, goes_to_limits: has_envelope, looks_near_ship: has_envelope }
+}
+
+// Just the ship's own speed and current, searched as hard as an envelope is. If they're between the
+// tenths, no envelope can have them as a point, and the rig gets none.
+pub fn Problem.at_own_point(given: Rig) -> Problem {
+  var rig = copy given
+  rig.survey.envelope = own_point(given).map(point => {
+    Envelope { low: point, high: point, spacing_tolerance: given.survey.spacing_tolerance }
+  })
+
+  Problem { rig, follows_rows: true, goes_to_limits: true, looks_near_ship: true }
+}
+
+fn own_point(rig: Rig) -> Point? {
+  Point {
+    speed: try whole_tenths(rig.survey.speed),
+    current: try whole_tenths(rig.survey.cross_current),
+  }
+}
+
+// Whether its envelope has any point but the ship's own.
+pub fn Problem.has_other_points(self) -> Bool {
+  own = own_point(@rig)
+  envelope.points(@rig).any(point => point != own)
+}
 
 pub fn Problem.rope_by_rope(self) -> Problem { Problem { ..self, follows_rows: false } }
 

@@ -25,3 +25,13 @@ test "it judges a rig with no rows as any search does" {
   rig = each(samples.overloaded_when_fast(), samples.uneven_when_reversed()).rig()
   expect Problem.of(rig).rope_by_rope().standing_of(rig) == Standing.of(rig)
 }
+
+test "the ship's own point is an envelope of one point, or none if it's between the tenths" {
+  var rig = samples.overloaded_when_fast().rig()
+  expect envelope.points(Problem.at_own_point(rig).rig) == [Point { speed: 45, current: 3 }]
+  expect Problem.of(rig).has_other_points() and not Problem.at_own_point(rig).has_other_points()
+
+  rig.survey.speed = 4.55
+  own = Problem.at_own_point(rig)
+  expect own.rig.survey.envelope is none and own.goes_to_limits and own.looks_near_ship
+}

@@ -72,13 +72,13 @@ pub fn nearly_works(problem: Problem, trial: Trial) -> Bool {
 // Allows a spacing error of `level` metres, but with `:stays_even` no more at the ship's own speed
 // and current than is even there.
 fn level_aim(survey: Survey, points: [Point], level: F64, own: OwnSpacing) -> Aim {
-  envelope = survey.envelope else panic("only an envelope is steered for")
   leeway = level / survey.spacing_tolerance
+  point_leeway = survey.envelope.map(envelope => level / envelope.spacing_tolerance) else leeway
   Aim {
     leeway: if own is :stays_even { min(leeway, even_leeway) } else { leeway },
     margin: slim_margin,
     points,
-    point_leeway: level / envelope.spacing_tolerance,
+    point_leeway,
   }
 }
 

@@ -9,9 +9,8 @@ import ./envelope { holds_throughout, is_approved_and_even }
 import ./fit { Aim, Trial, aims }
 import ./marks
 import ./problem { Problem }
-import ./rig { Envelope, Point, Rig }
+import ./rig { Rig }
 import ./rows { Rows }
-import ./speeds { whole_tenths }
 import ./standing { is_improvement }
 import ./starts
 
@@ -59,9 +58,7 @@ fn search_first(edit best: Best, pace: Pace) {
 fn search_nearby(edit best: Best, pace: Pace) {
   nearby = starts.nearby(best.problem)
   if not best.is_even() { seek_even(edit best, nearby, pace) }
-  if best.problem.rig.survey.envelope is not none {
-    cover.search(edit best, [best.rig.lengths()] + nearby)
-  }
+  if best.problem.goes_to_limits { cover.search(edit best, [best.rig.lengths()] + nearby) }
 }
 
 fn seek_even(edit best: Best, nearby: [List<F64>], pace: Pace) {
@@ -94,34 +91,20 @@ fn search_further(edit best: Best) {
     best.offer(own.rig.lengths())
   }
 
-  own_points = envelope.points(at_own_point(rig))
-  if best.works() or envelope.points(rig).all(point => own_points.has(point)) { return }
+  if best.works() or not best.problem.has_other_points() { return }
   cover.search(edit best, [start else return])
 }
 
 // A rig gets all the searches that it would if its envelope were just its own point. They go closer
 // to the limits, and give up spacing to stay inside them.
 fn search_own_point(rig: Rig) -> Best {
-  alone = at_own_point(rig)
-  var own = afresh.search(Problem.of(alone))
-  if own.works() or alone == rig { return own }
-  var near = Best.new(Problem.of(alone))
+  alone = Problem.at_own_point(rig)
+  var own = afresh.search(alone)
+  if own.works() or alone == Problem.of(rig) { return own }
+  var near = Best.new(alone)
   search_first(edit near, :all_at_once)
   own.offer(near.rig.lengths())
   own
-}
-
-// The rig with an envelope of just the ship's own speed and current. If those are between the
-// tenths, it has no points at all, and is still searched as an envelope is.
-fn at_own_point(rig: Rig) -> Rig {
-  (low, high) = match (whole_tenths(rig.survey.speed), whole_tenths(rig.survey.cross_current)) {
-    (some(speed), some(current)) => (Point { speed, current }, Point { speed, current })
-    else => (Point { speed: 1, current: 1 }, Point { speed: 0, current: 0 })
-  }
-
-  var alone = copy rig
-  alone.survey.envelope = Envelope { low, high, spacing_tolerance: rig.survey.spacing_tolerance }
-  alone
 }
 
 fn fit_to_marks(problem: Problem, aim: Aim, lengths: [F64]) -> List<F64>? {
