@@ -52,7 +52,7 @@ fn best_from(problem: Problem, lengths: [F64]) -> Best {
     }
   }
 
-  if best.standing is not none { return best }
+  if best.is_approved() { return best }
   any_spacing = Aim { leeway: steer.any_error / start.rig.survey.spacing_tolerance, margin: 0.02 }
   if Trial.fitted(start, any_spacing, on_marks, rounds) is some(approved) {
     offer_marks(edit best, approved)

@@ -39,6 +39,8 @@ pub fn Best.new(problem: Problem) -> Best {
   Best { problem, rig: problem.rig, standing: problem.standing_of(problem.rig) }
 }
 
+pub fn Best.is_approved(self) -> Bool { @standing is not none }
+
 pub fn Best.is_even(self) -> Bool { @standing is some(standing) and standing.is_even }
 
 pub fn Best.works(self) -> Bool { @standing is some(standing) and standing.works() }

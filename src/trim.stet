@@ -1,20 +1,13 @@
-// Adjusts the lengths on the winches: first for the ship's own speed and current, and then for any
-// envelope. Only if that gives no setting that works does it go on to slower searches.
-import parallel
+// Adjusts the lengths on the winches. `run_stages` says which searches run, when and why.
 import ./afresh
 import ./approval { assess }
-import ./best { Best, is_same_gear, with_lengths }
+import ./best { Best, is_same_gear }
 import ./cover
 import ./envelope { holds_throughout, is_approved_and_even }
-import ./fit { Aim, Trial, aims }
-import ./marks
+import ./nearby
 import ./problem { Problem }
 import ./rig { Rig }
-import ./rows { Rows }
 import ./standing { is_improvement }
-import ./starts
-
-const rounds = 40
 
 // Returns the rig with the best setting that was found, or as it is if there's no better one.
 pub fn trim(rig: Rig) -> Rig {
@@ -37,76 +30,44 @@ pub fn trim(rig: Rig) -> Rig {
   var best = Best.new(Problem.of(rig))
   if best.works() { return best.rig }
 
-  search_first(edit best, :one_by_one)
-  if not best.works() { search_further(edit best) }
+  run_stages(edit best)
   proof standing.beating_is_improving(rig, best.rig)
   best.rig
 }
 
-// The answer is the same either way. Making every try at once is quicker if most of them will fail.
-type Pace = one_by_one | all_at_once
+// The quickest stage comes first, and none runs once there's a setting that works.
+fn run_stages(edit best: Best) {
+  // 1. Look near the given lengths, for even spacing and then for any envelope. This is usually
+  // enough, and it keeps the moves short.
+  nearby.search(edit best, :one_by_one)
+  if best.works() { return }
+  nearby_lengths = best.rig.lengths()
 
-// This takes each rope by itself, so that it chooses what it always has (rule 11 in NOTES.md). Its
-// choice is then judged with the ropes in their rows.
-fn search_first(edit best: Best, pace: Pace) {
-  if not best.problem.rows().has_splices() { return search_nearby(edit best, pace) }
-  var apart = Best.new(best.problem.rope_by_rope())
-  if not apart.works() { search_nearby(edit apart, pace) }
-  best.offer(apart.rig.lengths())
-}
-
-fn search_nearby(edit best: Best, pace: Pace) {
-  nearby = starts.nearby(best.problem)
-  if not best.is_even() { seek_even(edit best, nearby, pace) }
-  if best.problem.goes_to_limits { cover.search(edit best, [best.rig.lengths()] + nearby) }
-}
-
-fn seek_even(edit best: Best, nearby: [List<F64>], pace: Pace) {
-  problem = copy best.problem
-  rig = problem.rig
-  tries = nearby.flat_map(lengths => aims.map(aim => (lengths, aim)))
-  for batch in tries.chunks(if pace is :one_by_one { 1 } else { tries.size }) {
-    for outcome in parallel.map(batch, ((lengths, aim)) => fit_to_marks(problem, aim, lengths)) {
-      found = outcome else continue
-      best.offer(found)
-
-      // An even setting ends this search, even if it lost for what it does to the envelope.
-      own = problem.standing_over(with_lengths(rig, found), [])
-      if own is some(standing) and standing.is_even { return }
-    }
-  }
-}
-
-fn search_further(edit best: Best) {
-  rig = copy best.problem.rig
-
-  // The envelope gets another search if the first didn't see its rows, or there's a better start.
-  var start = if Rows.of(rig).has_splices() { some(best.rig.lengths()) } else { none }
   if not best.is_even() {
-    own = search_own_point(rig)
-    if own.is_even() or (own.standing is not none and best.standing is none) {
-      start = own.rig.lengths()
+    // 2. Leave the envelope aside, and start afresh, since an even setting may be far away. This
+    // settles for approval if the spacing is out of reach.
+    own_point = Problem.at_own_point(best.problem.rig)
+    var own = afresh.search(own_point)
+
+    // 3. Repeat stage 1 for the ship's own point, unless that's just what it was given. So nobody
+    // needs to write such an envelope (rule 12 in NOTES.md).
+    if not own.works() and own_point != best.problem {
+      var near = Best.new(own_point)
+      nearby.search(edit near, :all_at_once)
+      own.offer(near.rig.lengths())
     }
 
+    is_better_start = own.is_even() or (own.is_approved() and not best.is_approved())
     best.offer(own.rig.lengths())
+
+    // 4. Go back to the envelope, if stages 2 and 3 have found a better start for it.
+    if is_better_start { return cover_again(edit best, own.rig.lengths()) }
   }
 
-  if best.works() or not best.problem.has_other_points() { return }
-  cover.search(edit best, [start else return])
+  // 5. Or else go back to it from where stage 1 ended, if there are rows, which that didn't follow.
+  if best.problem.rows().has_splices() { cover_again(edit best, nearby_lengths) }
 }
 
-// A rig gets all the searches that it would if its envelope were just its own point. They go closer
-// to the limits, and give up spacing to stay inside them.
-fn search_own_point(rig: Rig) -> Best {
-  alone = Problem.at_own_point(rig)
-  var own = afresh.search(alone)
-  if own.works() or alone == Problem.of(rig) { return own }
-  var near = Best.new(alone)
-  search_first(edit near, :all_at_once)
-  own.offer(near.rig.lengths())
-  own
-}
-
-fn fit_to_marks(problem: Problem, aim: Aim, lengths: [F64]) -> List<F64>? {
-  marks.snap(problem, try Trial.fitted(problem, aim, lengths, rounds))?.lengths
+fn cover_again(edit best: Best, start: [F64]) {
+  if not best.works() and best.problem.has_other_points() { cover.search(edit best, [start]) }
 }

@@ -1,4 +1,6 @@
 import vectors { vec2 }
+import ./best { with_lengths }
+import ./fit { Trial, aims }
 import ./net { Net }
 import ./rig { Envelope, Payout, Point, Rope }
 import ./samples { Ring, add_ring }
@@ -322,14 +324,14 @@ test "an even setting is found from any marks, wherever there are junctions, wit
   expect is_even(trim(rig))
 }
 
-test "a rig with junctions gets the setting that it always has, if that works" {
+test "a rig with junctions gets the first search's setting, if that works" {
   expect trim(samples.with_long_spreaders(111).rig()).lengths()[..8]
     == [480.0, 451.0, 429.0, 414.0, 413.0, 428.0, 449.0, 484.0]
 }
 
 test "the first search stops at its first even setting, though that hides a bight" {
   var apart = Best.new(Problem.of(samples.with_long_spreaders(116).rig()).rope_by_rope())
-  search_nearby(edit apart, :one_by_one)
+  nearby.search(edit apart, :one_by_one)
   expect apart.rig.lengths()[..8] == [482.0, 446.0, 424.0, 427.0, 426.0, 423.0, 445.0, 484.0]
 }
 
@@ -339,7 +341,7 @@ test "if the first search's setting hides a bight, one that works is found, for 
   (low, high) = (Point { speed: 44, current: 1 }, Point { speed: 45, current: 3 })
   rig.survey.envelope = each(none, some(Envelope { low, high, spacing_tolerance: 1.0 }))
   var apart = Best.new(Problem.of(rig).rope_by_rope())
-  search_nearby(edit apart, :one_by_one)
+  nearby.search(edit apart, :one_by_one)
   expect apart.works()
   hiding = apart.rig
   expect assess(hiding, 4.5) is :strained(_, faults) and faults.all(fault => fault is :bight(_))
