@@ -5,7 +5,7 @@ import system
 import ./approval
 import ./description { Description, Positive }
 import ./envelope { holds_throughout, is_approved_and_even }
-import ./moves
+import ./moves { Adjustment }
 import ./plan
 import ./report
 import ./rig { Rig }
@@ -52,81 +52,74 @@ fn run(options: Options) -> Exit {
   // It answers for the rig that was read, with its lengths adjusted unless they were to be kept,
   // and with small moves skipped only if that was asked for.
   claim if succeeds { last answer returned exit and result == exit }
-  claim before answer(_, _, first, chosen, final) {
+  claim before answer(_, _, adjustment) {
     last read_description returned described
       and described.rig() returns given
-      and identical(first, given)
-      and identical(chosen, if options.keep_lengths { given } else { trim.trim(given) })
-      and identical(final, match options.least_move {
-        some(least_move) if not options.keep_lengths => moves.skip_small(given, chosen, least_move)
-        else => chosen
+      and identical(adjustment, match options.least_move {
+        _ if options.keep_lengths => moves.keep_lengths(given)
+        some(least_move) => moves.skip_small(given, trim.trim(given), least_move)
+        none => moves.make_all(given, trim.trim(given))
       })
   }
 
   // However the lengths were arrived at, no winch moves unless the rig is then approved.
-  claim before answer(_, _, first, _, final) {
-    identical(final, first) or standing.approved_error(final) is not none
+  claim before answer(_, _, adjustment) {
+    identical(adjustment.final, adjustment.given)
+      or standing.approved_error(adjustment.final) is not none
   }
 
   described = read_description(options)
-  given = described.rig()
-  if options.keep_lengths { return answer(options, described, given, given, given) }
-
-  chosen = trim.trim(given)
-  rig = options.least_move.map(least => moves.skip_small(given, chosen, least)) else copy chosen
-  answer(options, described, given, chosen, rig)
+  answer(options, described, adjust(options, described.rig()))
 }
 
-// Judges `rig`, and prints what was asked for. `given` is the rig before it was adjusted, and
-// `chosen` is what it would be if no move were skipped.
-fn answer(options: Options, described: Description, given: Rig, chosen: Rig, rig: Rig) -> Exit {
-  proved require rig.streamers.size >= 2
+fn adjust(options: Options, given: Rig) -> Adjustment {
+  if options.keep_lengths { return moves.keep_lengths(given) }
+  chosen = trim.trim(given)
+  least_move = options.least_move else return moves.make_all(given, chosen)
+  moves.skip_small(given, chosen, least_move)
+}
+
+// Judges the final rig, and prints what was asked for.
+fn answer(options: Options, described: Description, adjustment: Adjustment) -> Exit {
+  proved require adjustment.final.streamers.size >= 2
 
   // It works if, and only if, the rig is approved with even spacing at the ship's own speed and
   // current, and at every point of any envelope.
   claim result
     == if io.with_stdout failed _ {
       Exit.output_lost
-    } else if is_approved_and_even(rig) and holds_throughout(rig) {
+    } else if is_approved_and_even(adjustment.final) and holds_throughout(adjustment.final) {
       Exit.works
     } else {
       Exit.does_not_work
     }
 
   // Whatever is printed is made from that same rig, with its own verdict, speeds and outcomes.
-  claim before report.report(shown, verdict, found, outcomes) {
-    identical(shown, rig)
-      and identical(verdict, approval.assess(rig, rig.survey.speed))
-      and found == speeds.sweep(rig)
-      and identical(outcomes, envelope.judge(rig))
+  claim before report.report(final, verdict, found, outcomes) {
+    identical(final, adjustment.final)
+      and identical(verdict, approval.assess(final, final.survey.speed))
+      and found == speeds.sweep(final)
+      and identical(outcomes, envelope.judge(final))
   }
 
-  claim before plan.draw(shown, verdict) {
-    identical(shown, rig) and identical(verdict, approval.assess(rig, rig.survey.speed))
+  claim before plan.draw(final, verdict) {
+    identical(final, adjustment.final)
+      and identical(verdict, approval.assess(final, final.survey.speed))
   }
 
-  claim before report.adjustment(first, _, shown, _, _) {
-    identical(first, given) and identical(shown, rig)
-  }
+  claim before report.adjustment(made, _) { identical(made, adjustment) }
+  claim before Description.written_with_lengths(_, final) { identical(final, adjustment.final) }
 
-  claim before Description.written_with_lengths(_, shown) { identical(shown, rig) }
-
-  verdict = approval.assess(rig, rig.survey.speed)
-  outcomes = envelope.judge(rig)
-  is_even = verdict is :approved(shape) and shape.is_even(rig.survey)
+  final = adjustment.final
+  verdict = approval.assess(final, final.survey.speed)
+  outcomes = envelope.judge(final)
+  is_even = verdict is :approved(shape) and shape.is_even(final.survey)
   works = is_even and outcomes.all(outcome => outcome.holds())
   output = match options.print {
-    :report => {
-      changes = if options.keep_lengths {
-        ""
-      } else {
-        report.adjustment(given, chosen, rig, options.least_move, works) + "\n"
-      }
-
-      changes + report.report(rig, verdict, speeds.sweep(rig), outcomes)
-    }
-    :plan => plan.draw(rig, verdict)
-    :rig => described.written_with_lengths(rig)
+    :report => report.adjustment(adjustment, works)
+      + report.report(final, verdict, speeds.sweep(final), outcomes)
+    :plan => plan.draw(final, verdict)
+    :rig => described.written_with_lengths(final)
   }
 
   io.with_stdout(add => add(output)) catch e {

@@ -16,7 +16,16 @@ test "a winch stays only if its move, in or out and in metres, is under the leas
     six_streamers(usual_lengths).rig(),
     six_streamers(even_lengths).rig(),
     least_move,
-  ) == six_streamers(lengths).rig()
+  ).final == six_streamers(lengths).rig()
+}
+
+test "the decision says which moves were skipped, if there were any" {
+  (given, chosen) = (six_streamers(usual_lengths).rig(), six_streamers(even_lengths).rig())
+  expect skip_small(given, given, 6).decision == :none_chosen
+  expect skip_small(given, chosen, 5).decision == :all_made
+  expect skip_small(given, chosen, 8).decision
+    == :large_made(SmallMoves { least_move: 8, ropes: [3, 4] })
+  expect skip_small(given, chosen, 12).decision == :all_small(12)
 }
 
 test "no winch moves if the large moves alone would tangle or strain an approved rig" {
@@ -31,7 +40,7 @@ test "no winch moves if the large moves alone would tangle or strain an approved
   (given, chosen) = (six_streamers(from).rig(), six_streamers(to).rig())
   expect assess(given, 4.5) is :approved(_) and assess(chosen, 4.5) is :approved(_)
   expect assess(without_small_moves(given, chosen, least_move), 4.5) is not :approved(_)
-  expect skip_small(given, chosen, least_move) == given
+  expect skip_small(given, chosen, least_move).final == given
 }
 
 test "no winch moves if the large moves alone would widen the worst gap" {
@@ -40,7 +49,7 @@ test "no winch moves if the large moves alone would widen the worst gap" {
   expect approved_error(given) is some(before)
     and approved_error(without_small_moves(given, chosen, 12)) is some(after)
     and after > before
-  expect skip_small(given, chosen, 12) == given
+  expect skip_small(given, chosen, 12).final == given
 }
 
 test "no winch moves if the large moves alone would lose points of the envelope" {
@@ -52,7 +61,7 @@ test "no winch moves if the large moves alone would lose points of the envelope"
   expect Standing.of(without_small_moves(given.rig(), chosen.rig(), 8)) is some(after)
     and after.unapproved == 4
     and after.is_even
-  expect skip_small(given.rig(), chosen.rig(), 8) == given.rig()
+  expect skip_small(given.rig(), chosen.rig(), 8).final == given.rig()
 }
 
 test "a tangled rig gets no moves if the large ones alone would leave it tangled" {
@@ -60,5 +69,6 @@ test "a tangled rig gets no moves if the large ones alone would leave it tangled
   chosen = six_streamers([500, 457, 386, 350, 404, 438, 459, 498]).rig()
   spared = six_streamers([490, 457, 386, 350, 386, 430, 440, 484]).rig()
   expect assess(given, 4.5) is :rejected(_, _) and assess(spared, 4.5) is :rejected(_, _)
-  expect without_small_moves(given, chosen, 23) == spared and skip_small(given, chosen, 23) == given
+  expect without_small_moves(given, chosen, 23) == spared
+    and skip_small(given, chosen, 23).final == given
 }

@@ -2,12 +2,11 @@
 import unicode
 import ./approval { Fault, Verdict }
 import ./envelope { Outcome }
-import ./moves
+import ./moves { Adjustment, SmallMoves }
 import ./rig { Rig, Rope }
 import ./shape { Line, Shape }
 import ./speeds { Band, Speeds }
-import ./standing
-import ./winch { Length }
+import ./winch { Metres }
 
 // One line that sums up the verdict, followed by one for each fault.
 pub fn summary(rig: Rig, verdict: Verdict) -> List<Text> {
@@ -78,7 +77,7 @@ fn rope_table(rig: Rig, shape: Shape) -> Text {
     rows.push([
       rope.name,
       marks_cell(rope),
-      rope.length().text().without_trailing_zeros(),
+      metres(rope.length()),
       kilonewtons(line.least_tension),
       kilonewtons(line.most_tension),
       load_cell(line.load(rope.cable)),
@@ -137,6 +136,8 @@ fn table_text(rows: [List<Text>]) -> Text {
 }
 
 fn load_cell(percentage: F64) -> Text { "{rounded(percentage, 0)}%" }
+
+fn metres(length: Metres) -> Text { length.text().without_trailing_zeros() }
 
 fn kilonewtons(newtons: F64) -> Text { rounded(newtons / 1000.0, 1) }
 
@@ -224,44 +225,41 @@ fn envelope_parts(rig: Rig, outcomes: [Outcome]) -> List<Text> {
   ]
 }
 
-// What adjusting did. `chosen` is what `adjusted` would be if no move were skipped, and `works`
-// says whether the adjusted rig does.
-pub fn adjustment(
-  given: Rig,
-  chosen: Rig,
-  adjusted: Rig,
-  least_move: Length?,
-  works: Bool,
-) -> Text {
+// What adjusting did, to go before the report. `works` says whether the final rig does.
+pub fn adjustment(made: Adjustment, works: Bool) -> Text {
   // The table of winches is for the final lengths, and not for those that were chosen.
-  claim before new_lengths(from, to) { identical(from, given) and identical(to, adjusted) }
+  claim before new_lengths(from, to) { identical(from, made.given) and identical(to, made.final) }
 
-  if chosen == given {
-    return if works { "The lengths needn't change.\n" } else { "No better lengths were found.\n" }
+  words = match made.decision {
+    :lengths_kept => return ""
+    :none_chosen if works => "The lengths needn't change.\n"
+    :none_chosen => "No better lengths were found.\n"
+    :all_made => new_lengths(made.given, made.final)
+    :all_small(least_move) => "No move is as much as {metres(least_move)} m.\n"
+    :large_made(small) => new_lengths(made.given, made.final)
+      + "\nSkipped, as under {metres(small.least_move)} m: {names(made.given, small)}\n"
+    :none_made(small, harm) => {
+      state = match harm {
+        :still_unapproved => "unapproved"
+        :worse => "worse than as given"
+      }
+
+      "No winch is moved, since skipping these moves, as under {metres(small.least_move)} m, would leave the rig {state}: {names(made.given, small)}\n"
+    }
   }
 
-  least = least_move else return new_lengths(given, adjusted)
-  moving = given.winched_ropes().filter(rope => chosen.ropes[rope] != given.ropes[rope])
-  small = moving.filter(rope => moves.is_small_move(given.ropes[rope], chosen.ropes[rope], least))
-  if small.is_empty() { return new_lengths(given, adjusted) }
-
-  metres = least.text().without_trailing_zeros()
-  if small == moving { return "No move is as much as {metres} m.\n" }
-
-  names = small.map(rope => given.ropes[rope].name).join(", ")
-  if adjusted == given {
-    harm = if standing.approved_error(given) is none { "unapproved" } else { "worse than as given" }
-    return "No winch is moved, since skipping these moves, as under {metres} m, would leave the rig {harm}: {names}\n"
-  }
-
-  new_lengths(given, adjusted) + "\nSkipped, as under {metres} m: {names}\n"
+  words + "\n"
 }
 
-fn new_lengths(given: Rig, adjusted: Rig) -> Text {
+fn names(rig: Rig, small: SmallMoves) -> Text {
+  small.ropes.map(at => rig.ropes[at].name).join(", ")
+}
+
+fn new_lengths(given: Rig, final: Rig) -> Text {
   var rows: List<List<Text>> = [["Winch", "From mark", "To mark", "Pay out m"]]
   for rope in given.winched_ropes() {
-    (before, after) = (given.winch(rope), adjusted.winch(rope))
-    change = (after.paid_out - before.paid_out).text().without_trailing_zeros()
+    (before, after) = (given.winch(rope), final.winch(rope))
+    change = metres(after.paid_out - before.paid_out)
     rows.push([given.ropes[rope].name, "{before.marks()}", "{after.marks()}", change])
   }
 

@@ -3,7 +3,7 @@ import vectors { vec2 }
 import ./description { CableEntry, Description }
 import ./rig { Joint }
 import ./samples
-import ./winch { Length, Metres }
+import ./winch { Length }
 
 fn summary_of(rig: Rig) -> List<Text> { summary(rig, approval.assess(rig, rig.survey.speed)) }
 
