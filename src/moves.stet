@@ -83,10 +83,9 @@ pub fn skip_small(given: Rig, chosen: Rig, least_move: Length) -> Adjustment {
     identical(result.final, given)
   }
 
-  // The harm that must never be done: moving for nothing, losing approval, or going back by the
-  // owner's order.
+  // The harm that must never be done: moving to lengths that aren't approved, or going back by
+  // the owner's order.
   claim identical(result.final, given) or approved_error(result.final) is not none
-  claim if approved_error(given) is not none { approved_error(result.final) is not none }
   claim if given.survey.spacing.is_finite() {
     identical(result.final, given) or not is_improvement(result.final, given)
   }

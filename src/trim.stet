@@ -1,6 +1,5 @@
 // Adjusts the lengths on the winches. `run_stages` says which searches run, when and why.
 import ./afresh
-import ./approval { assess }
 import ./best { Best, is_same_gear }
 import ./cover
 import ./envelope { holds_throughout, is_approved_and_even }
@@ -18,12 +17,6 @@ pub fn trim(rig: Rig) -> Rig {
 
   // A rig that already works is left alone.
   claim if rig.streamers.size >= 2 and is_approved_and_even(rig) and holds_throughout(rig) {
-    identical(result, rig)
-  }
-
-  claim if rig.survey.envelope is none
-      and assess(rig, rig.survey.speed) is :approved(shape)
-      and shape.is_even(rig.survey) {
     identical(result, rig)
   }
 

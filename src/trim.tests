@@ -1,4 +1,5 @@
 import vectors { vec2 }
+import ./approval { assess }
 import ./best { with_lengths }
 import ./fit { Trial, aims }
 import ./net { Net }
