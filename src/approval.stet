@@ -128,7 +128,9 @@ pub proof fn either_end_may_be_from(given: Rig, exchanged: Rig, speed: F64) {
   }
 
   shape.either_end_gives_same_shape(given, exchanged, speed)
-  rows.either_end_gives_same_rows(given, exchanged)
+  if shape.solve(given, speed) returns found and found is some(solved) {
+    bight.either_end_gives_same_stretches(given, exchanged, solved)
+  }
 }
 
 spec fn has_no_swap(offsets: [F64]) -> Bool {
@@ -192,6 +194,12 @@ fn find_strains(rig: Rig, shape: Shape) -> List<Fault> {
   straightness = bight.straightness(rig, Rows.of(rig), shape)
   var faults = List<Fault>()
   for at, rope in rig.ropes {
+    invariant faults.is_empty() == every done in 0..at {
+      shape.ropes[done].least_tension >= rig.ropes[done].cable.min_tension
+        and not is_bight(straightness[done])
+        and shape.ropes[done].most_tension <= rig.ropes[done].cable.working_load
+    }
+
     line = shape.ropes[at]
     if not (line.least_tension >= rope.cable.min_tension) {
       faults.push(:slack(at))

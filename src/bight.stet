@@ -7,8 +7,8 @@ import ./shape { Shape }
 pub const min_straightness = 0.9
 
 pub spec fn has_no_bight(rig: Rig, shape: Shape) -> Bool {
-  in_row = straightness_in_rows(Rows.of(rig), rig.joints, shape)
-  every at in 0..rig.ropes.size { shape.ropes[at].straightness() >= 0.9 and in_row[at] >= 0.9 }
+  (every line in shape.ropes { line.straightness() >= 0.9 })
+    and every share in straightness_in_rows(Rows.of(rig), rig.joints, shape) { share >= 0.9 }
 }
 
 // This is written so that a NaN is a bight.
@@ -16,6 +16,13 @@ pub fn is_bight(straightness: F64) -> Bool { not (straightness >= min_straightne
 
 // For each rope, the straightness that it's judged by: its own, or its row's if that's less.
 pub fn straightness(rig: Rig, rows: Rows, shape: Shape) -> List<F64> {
+  claim result.size == rig.ropes.size
+  claim if shape.ropes.size == rig.ropes.size
+      and Rows.of(rig) returns all
+      and identical(rows, all) {
+    (every share in result { not is_bight(share) }) == has_no_bight(rig, shape)
+  }
+
   in_row = straightness_in_rows(rows, rig.joints, shape)
   List.filled_by(rig.ropes.size, at => min(shape.ropes[at].straightness(), in_row[at]))
 }
@@ -42,4 +49,15 @@ fn straightness_in_rows(rows: Rows, joints: [Joint], shape: Shape) -> List<F64> 
   }
 
   least
+}
+
+pub proof fn either_end_gives_same_stretches(given: Rig, exchanged: Rig, shape: Shape) {
+  require given.is_same_but_for_ends(exchanged)
+
+  claim if straightness_in_rows(Rows.of(given), given.joints, shape) returns first
+      and straightness_in_rows(Rows.of(exchanged), exchanged.joints, shape) returns second {
+    identical(first, second)
+  }
+
+  rows.either_end_gives_same_rows(given, exchanged)
 }

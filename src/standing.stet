@@ -140,17 +140,38 @@ fn Standing.with_own_error(rig: Rig, points: [Point], own_error: F64) -> Standin
 }
 
 pub fn Standing.from_outcomes(rig: Rig, own_error: F64, take outcomes: List<Outcome>) -> Standing {
-  var worst_error = own_error
-  for outcome in outcomes {
-    if outcome.figures is some(figures) { worst_error = max(worst_error, figures.spacing_error) }
-  }
-
   Standing {
     unapproved: outcomes.count(outcome => not outcome.is_approved()),
     is_even: own_error <= rig.survey.spacing_tolerance,
-    worst_error,
+    worst_error: worst_error(own_error, outcomes),
     outcomes,
   }
+}
+
+fn worst_error(own_error: F64, outcomes: [Outcome]) -> F64 {
+  claim result.is_nan()
+    == (own_error.is_nan() or any outcome in outcomes {
+      outcome.figures is some(figures) and figures.spacing_error.is_nan()
+    })
+
+  claim if not result.is_nan() {
+    own_error <= result and every outcome in outcomes {
+      if outcome.figures is some(figures) { figures.spacing_error <= result }
+    }
+  }
+
+  claim if not result.is_nan() {
+    own_error == result or any outcome in outcomes {
+      outcome.figures is some(figures) and figures.spacing_error == result
+    }
+  }
+
+  var worst = own_error
+  for outcome in outcomes {
+    if outcome.figures is some(figures) { worst = max(worst, figures.spacing_error) }
+  }
+
+  worst
 }
 
 pub fn Standing.works(self) -> Bool { @is_even and @outcomes.all(outcome => outcome.holds()) }
