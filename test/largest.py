@@ -1,11 +1,16 @@
 #!/usr/bin/env python3
-# Adjusts a spread of 24 streamers, about the most that any ship tows, and checks the answer.
+# Runs the built program on large rigs and through its slowest searches. Each check makes its own
+# rig, so they can run alone or in any order. An argument sets the number of streamers in place of
+# 24, which is about the most that any ship tows.
+import functools
 import json
 import math
 import os
 import subprocess
 import sys
 import time
+
+LARGEST = int(sys.argv[1]) if len(sys.argv) > 1 else 24
 
 
 def make_rig(count):
@@ -58,95 +63,135 @@ def make_rig(count):
     }
 
 
-def run(rig_text, *options, exit_code=0):
-    done = subprocess.run([os.environ["PROGRAM"], "-", *options], input=rig_text,
+def run(rig, *options, exit_code=0):
+    done = subprocess.run([os.environ["PROGRAM"], "-", *options], input=json.dumps(rig),
                           capture_output=True, text=True)
     assert done.returncode == exit_code, done.stdout + done.stderr
     return done.stdout
+
+
+def timed_report(rig, exit_code=0):
+    start = time.monotonic()
+    report = run(rig, exit_code=exit_code)
+    return report, time.monotonic() - start
+
+
+def adjusted(rig, *options, exit_code=0):
+    return json.loads(run(rig, *options, "--print", "rig", exit_code=exit_code))
+
+
+# Only the text is kept, so that no check can change another's rig.
+@functools.cache
+def even_rig_text():
+    return run(make_rig(LARGEST), "--print", "rig")
+
+
+def even_rig():
+    return json.loads(even_rig_text())
 
 
 def lengths_of(rig):
     return [rope["length_m"] for rope in rig["ropes"]]
 
 
-count = int(sys.argv[1]) if len(sys.argv) > 1 else 24
-given = make_rig(count)
-adjusted = run(json.dumps(given), "--print", "rig")
-for before, after in zip(given["ropes"], json.loads(adjusted)["ropes"]):
-    if "drum" in before:
-        assert after["length_m"] % 1 == 0 and 0 < after["length_m"] <= before["drum"]["capacity_m"]
-    else:
-        assert after["length_m"] == before["length_m"]
+def winched_ropes(rig):
+    return [rope for rope in rig["ropes"] if "drum" in rope]
 
-report = run(adjusted, "--keep-lengths")
-streamers = {streamer["name"] for streamer in given["streamers"]}
-rows = [line.split() for line in report.splitlines() if line.split(" ")[0] in streamers]
-assert len(rows) == count and all(abs(float(row[3]) - 100) <= 1 for row in rows[1:]), report
-assert "Approved speeds: none" not in report, report
-assert run(adjusted, "--print", "plan").count("<polyline") == len(given["ropes"]) + count
-print("\n".join(report.splitlines()[-6:]))
 
-# Without its one move of under 5 m the rig would stay tangled, so no winch moves.
-spared = json.loads(run(json.dumps(given), "--least-move", "5", "--print", "rig", exit_code=1))
-assert lengths_of(spared) == lengths_of(given)
+def with_77_points(rig, tolerance):
+    return rig | {"envelope": dict(speed_knots=[4.2, 4.8], cross_current_knots=[-0.5, 0.5],
+                                   spacing_tolerance_m=tolerance)}
 
-# Each winch goes where it would have gone, unless that's under 3 m from where it is.
-eased = json.loads(adjusted)
-eased["ropes"][0]["length_m"] += 6
-answers = [json.loads(run(json.dumps(eased), *options, "--print", "rig"))
-           for options in ([], ["--least-move", "3"])]
-moves = [[after - before for before, after in zip(lengths_of(eased), lengths_of(answer))]
-         for answer in answers]
-assert moves[0] != moves[1] == [move if abs(move) >= 3 else 0 for move in moves[0]], moves
 
-# Every third drum is now stopped 2.5 m short of that answer, and the others have to make up for it.
-winched = [pair for pair in zip(given["ropes"], json.loads(adjusted)["ropes"]) if "drum" in pair[0]]
-for before, after in winched[::3]:
-    before["drum"]["least_m"] = after["length_m"] + 2.5
-    before["length_m"] = max(before["length_m"], after["length_m"] + 3)
-for rope in json.loads(run(json.dumps(given), "--print", "rig"))["ropes"]:
-    if "drum" in rope:
+def check_only_winches_move_and_stay_on_their_marks():
+    for before, after in zip(make_rig(LARGEST)["ropes"], even_rig()["ropes"]):
+        if "drum" in before:
+            assert after["length_m"] % 1 == 0
+            assert 0 < after["length_m"] <= before["drum"]["capacity_m"]
+        else:
+            assert after["length_m"] == before["length_m"]
+
+
+def check_every_gap_is_even_once_adjusted():
+    report = run(even_rig(), "--keep-lengths")
+    streamers = {streamer["name"] for streamer in make_rig(LARGEST)["streamers"]}
+    rows = [line.split() for line in report.splitlines() if line.split(" ")[0] in streamers]
+    assert len(rows) == LARGEST and all(abs(float(row[3]) - 100) <= 1 for row in rows[1:]), report
+    assert "Approved speeds: none" not in report, report
+
+
+def check_the_plan_draws_every_line():
+    plan = run(even_rig(), "--print", "plan")
+    assert plan.count("<polyline") == len(make_rig(LARGEST)["ropes"]) + LARGEST
+
+
+# The rig has one move of under 5 m, and can't be untangled without it.
+def check_no_winch_moves_if_skipping_would_leave_a_tangle():
+    given = make_rig(LARGEST)
+    assert lengths_of(adjusted(given, "--least-move", "5", exit_code=1)) == lengths_of(given)
+
+
+def check_just_the_small_moves_are_skipped():
+    given = even_rig()
+    given["ropes"][0]["length_m"] += 6
+
+    def moves(*options):
+        final = adjusted(given, *options)
+        return [after - before for before, after in zip(lengths_of(given), lengths_of(final))]
+
+    chosen, made = moves(), moves("--least-move", "3")
+    assert chosen != made == [move if abs(move) >= 3 else 0 for move in chosen], (chosen, made)
+
+
+# Every third drum is stopped 2.5 m short of the usual answer.
+def check_other_winches_make_up_for_least_lengths():
+    given = make_rig(LARGEST)
+    for rope, usual in zip(winched_ropes(given)[::3], winched_ropes(even_rig())[::3]):
+        rope["drum"]["least_m"] = usual["length_m"] + 2.5
+        rope["length_m"] = max(rope["length_m"], usual["length_m"] + 3)
+    for rope in winched_ropes(adjusted(given)):
         assert rope["drum"].get("least_m", 1) <= rope["length_m"] <= rope["drum"]["capacity_m"]
 
-# With every drum fully paid out, the even settings are all far away.
-for streamer_count in (12, count):
-    paid_out = make_rig(streamer_count)
-    for rope in paid_out["ropes"]:
-        if "drum" in rope:
+
+# The even settings are all far away.
+def check_fully_paid_out_rigs_are_made_even():
+    for count in (12, LARGEST):
+        given = make_rig(count)
+        for rope in winched_ropes(given):
             rope["length_m"] = rope["drum"]["capacity_m"]
-    start = time.monotonic()
-    assert "Spacing: even" in run(json.dumps(paid_out))
-    seconds = time.monotonic() - start
-    print(f"{streamer_count} paid-out streamers were made even. That took {seconds:.1f} s.")
+        assert "Spacing: even" in run(given)
+
 
 # No setting is as even as this, so every search has its turn.
-hopeless = make_rig(6)
-hopeless["spacing_tolerance_m"] = 0.0001
-start = time.monotonic()
-assert "Spacing: UNEVEN" in run(json.dumps(hopeless), exit_code=1)
-assert time.monotonic() - start < 10
-
-
-# Adjusts a rig for an envelope of 77 points, and returns the report and the seconds it took.
-def adjust_for_envelope(rig, speeds, currents, tolerance, exit_code):
-    rig["envelope"] = dict(speed_knots=speeds, cross_current_knots=currents,
-                           spacing_tolerance_m=tolerance)
-    start = time.monotonic()
-    report = run(json.dumps(rig), exit_code=exit_code)
-    seconds = time.monotonic() - start
-    print(f"{report[report.index('The envelope '):].splitlines()[0]} That took {seconds:.1f} s.")
-    return report, seconds
+def check_six_streamers_get_through_every_search_in_10_seconds():
+    report, seconds = timed_report(make_rig(6) | {"spacing_tolerance_m": 0.0001}, exit_code=1)
+    assert "Spacing: UNEVEN" in report, report
+    assert seconds < 10, seconds
 
 
 # The lengths that suit 4.5 knots overload a rope at 4.8, so others have to be found.
-report, seconds = adjust_for_envelope(json.loads(adjusted), [4.2, 4.8], [-0.5, 0.5], 2, exit_code=0)
-assert seconds < 30
-assert "and the envelope fails at" in report, report
-assert report.endswith("The envelope holds at 77 of 77 points.\n"), report
+def check_an_envelope_is_covered_in_30_seconds():
+    report, seconds = timed_report(with_77_points(even_rig(), tolerance=2))
+    assert seconds < 30, seconds
+    assert "and the envelope fails at" in report, report
+    assert report.endswith("The envelope holds at 77 of 77 points.\n"), report
+
 
 # No setting is as even as this, so every stage of the search has its turn. It takes up to half of
 # the 30 seconds, so its time is printed, but left unchecked in case the machine is busy.
-hopeless = make_rig(count)
-hopeless["spacing_tolerance_m"] = 0.01
-report, _ = adjust_for_envelope(hopeless, [4.2, 4.8], [-0.5, 0.5], 0.01, exit_code=1)
-assert report.endswith("0 not approved, and 77 uneven.\n"), report
+def check_an_envelope_that_cannot_be_even_is_still_approved():
+    given = with_77_points(make_rig(LARGEST) | {"spacing_tolerance_m": 0.01}, tolerance=0.01)
+    report = run(given, exit_code=1)
+    assert report.endswith("0 not approved, and 77 uneven.\n"), report
+
+
+def main():
+    for name, check in globals().items():
+        if name.startswith("check_"):
+            start = time.monotonic()
+            check()
+            print(f"{name} passed in {time.monotonic() - start:.1f} s.")
+
+
+if __name__ == "__main__":
+    main()
