@@ -143,7 +143,7 @@ A rope is slack if its tension anywhere is under its cable's minimum, or if it h
 Two lines that share an end may meet there, and may not cross anywhere else. **Beside a shared end, an overlap of less than 5 cm may pass as that end.** Lines that leave it close together, and don't cross, are approved. Anywhere else, lines that come within about 5 mm count as crossing, even where each has a joint of its own. Only ropes of up to 1 cm tie two ends into one.
 
 ## What's proved, and what's only tested
-In short, it's proved that the program judges the shape that it has worked out by the rules. It approves no shape that's out of order, crossed, slack or overloaded. Every length that it gives is a whole number of marks within the drum's limits, and it moves no winch unless the rig is then approved. It's only tested that the shape is physically right, that the search finds good lengths, and that the file is read and the report is written rightly. Nothing has been compared with measurements at sea.
+In short, it's proved that the program judges the shape that it has worked out by the rules. It approves no shape that's out of order, crossed, slack or overloaded. Every length that it gives is a whole number of marks within the drum's limits, and it moves no winch unless the rig is then approved. It's only tested that the shape is physically right, that a bight is rightly measured, that the search finds good lengths, and that the file is read and the report is written rightly. Nothing has been compared with measurements at sea.
 
 The proofs are about the positions and tensions that were worked out, in floating point. How close those are to the real ones is only tested. The proofs begin once the file and the options have been read, and end before the answer is written out, so putting the answer on the page is only tested too. No proof says that the program finishes, or never panics.
 
